@@ -1,0 +1,70 @@
+// Keys, and how one is rewritten when a provisional key in it becomes permanent.
+
+// Stands for all the parts of a key that the server hasn't assigned yet.
+pub data Placeholder { kind: Text, serial: Int }
+
+pub type Part = number(Int) | text(Text) | placeholder(Placeholder)
+
+// Names a record. The kind is what sort of record it is, such as "order", and a compound key has
+// several parts.
+pub data RecordKey { kind: Text, parts: List<Part> }
+
+pub fn RecordKey.number(kind: Str, number: Int) -> RecordKey {
+  RecordKey { kind, parts: [:number(number)] }
+}
+
+pub fn RecordKey.named(kind: Str, name: Str) -> RecordKey {
+  RecordKey { kind, parts: [:text(name)] }
+}
+
+// Builds a compound key from this key's parts and some more, as for a line of an order.
+pub fn RecordKey.child(self, kind: Str, more: [Part]) -> RecordKey {
+  RecordKey { kind, parts: @parts + more }
+}
+
+// Whether no part of the key is still to be assigned.
+pub fn RecordKey.is_permanent(self) -> Bool { @parts.all(part => part is not :placeholder(_)) }
+
+// Whether this is a key that `create` issues. One that's only built from such a key is neither
+// provisional nor permanent.
+pub fn RecordKey.is_provisional(self) -> Bool { @placeholder() is not none }
+
+internal fn RecordKey.placeholder(self) -> Placeholder? {
+  [:placeholder(only)] = @parts else return none
+  if only.kind == @kind { only } else { none }
+}
+
+// The provisional key that a placeholder was issued as.
+internal fn Placeholder.key(self) -> RecordKey {
+  RecordKey { kind: @kind, parts: [:placeholder(self)] }
+}
+
+// Replaces each placeholder that has a permanent key with that key's parts.
+internal fn RecordKey.rewritten(self, permanent: Map<Placeholder, RecordKey>) -> RecordKey {
+  var parts = List<Part>()
+  for part in @parts {
+    if part is :placeholder(placeholder) and permanent.get(placeholder) is some(key) {
+      parts.extend(key.parts)
+    } else {
+      parts.push(part)
+    }
+  }
+
+  RecordKey { kind: @kind, parts }
+}
+
+// As in "line/1001/2", or "line/?1/2" while the order's key is provisional.
+pub RecordKey is Shown {
+  fn text(self) -> Text {
+    var text = copy @kind
+    for part in @parts {
+      match part {
+        :number(number) => text.add("/{number}")
+        :text(name) => text.add("/{name}")
+        :placeholder(placeholder) => text.add("/?{placeholder.serial}")
+      }
+    }
+
+    text
+  }
+}
