@@ -39,6 +39,15 @@ internal fn Placeholder.key(self) -> RecordKey {
   RecordKey { kind: @kind, parts: [:placeholder(self)] }
 }
 
+// The provisional keys that this key is built from.
+internal fn RecordKey.provisional_keys(self) -> List<RecordKey> {
+  @parts.filter_map(part => if part is :placeholder(placeholder) {
+    placeholder.key()
+  } else {
+    none
+  })
+}
+
 // Replaces each placeholder that has a permanent key with that key's parts.
 internal fn RecordKey.rewritten(self, permanent: Map<Placeholder, RecordKey>) -> RecordKey {
   var parts = List<Part>()
