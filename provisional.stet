@@ -22,6 +22,10 @@ pub type Refusal =
   | no_parts(RecordKey)
   | unknown_provisional(RecordKey)
   | not_permanent(RecordKey)
+  | not_provisional(RecordKey)
+  | wrong_kind(RecordKey)
+  | already_confirmed(RecordKey)  // This holds the key that it was first confirmed as.
+  | not_confirmed(RecordKey)
 
 pub Refusal is Shown {
   fn text(self) -> Text {
@@ -31,12 +35,18 @@ pub Refusal is Shown {
       :no_parts(key) => "a key of kind {key.kind} has no parts"
       :unknown_provisional(key) => "{key} was retired, removed or never issued"
       :not_permanent(key) => "{key} isn't a permanent key"
+      :not_provisional(key) => "{key} isn't a provisional key"
+      :wrong_kind(key) => "{key} isn't of the same kind as the provisional key"
+      :already_confirmed(key) => "the key was already confirmed as {key}"
+      :not_confirmed(key) => "{key} hasn't been confirmed"
     }
   }
 }
 
 pub type Records<T: Owned + Copy> {
   shelf: Shelf<T>,
+  // The permanent key of each provisional key that's confirmed and not yet retired.
+  confirmed: Map<Placeholder, RecordKey> = Map(),
   last_serial: Int = 0,
   last_revision: Int = 0,
   merge: fn(Record<T>, Record<T>) -> Content<T>,
@@ -47,10 +57,22 @@ pub fn Records.new(take merge: fn(Record<T>, Record<T>) -> Content<T>) -> Record
   Records { shelf: Shelf.new(), merge }
 }
 
-pub fn Records.get(self, key: RecordKey) -> read Record<T>? { @shelf.records.get(key) }
+// The key as it is now, with each confirmed key in it replaced by the permanent one.
+pub fn Records.resolve(self, key: RecordKey) -> RecordKey { key.rewritten(@confirmed) }
+
+// Like every other call, this accepts a confirmed key in place of the permanent one, until it's
+// retired.
+pub fn Records.get(self, key: RecordKey) -> read Record<T>? { @shelf.records.get(@resolve(key)) }
 
 // Every record, with the most recently changed last. The other lists have the same order.
 pub fn Records.all(self) -> List<Record<T>> { @select(_ => true) }
+
+// The other records that refer to this key, or that hold this provisional key inside a compound
+// one.
+pub fn Records.referrers(self, key: RecordKey) -> List<Record<T>> {
+  current = @resolve(key)
+  @mentioning(current).filter(record => record.key != current)
+}
 
 // Adds a record whose key the server will assign, and returns its provisional key.
 pub fn Records.create(edit self, kind: Str, take content: Content<T>) -> RecordKey fails Refusal {
@@ -96,6 +118,87 @@ pub fn Records.load(edit self, key: RecordKey, take content: Content<T>) fails R
   }
 }
 
+// Gives a provisional key its permanent one, and rewrites every reference and compound key that
+// mentions it. Records that end up with the same key are merged. It's harmless to repeat a
+// confirmation, until the key is retired.
+pub fn Records.confirm(edit self, provisional: RecordKey, permanent: RecordKey) fails Refusal {
+  placeholder = provisional.placeholder() else fail :not_provisional(provisional)
+  key = @admit(permanent)
+  if not key.is_permanent() { fail :not_permanent(key) }
+  if key.kind != provisional.kind { fail :wrong_kind(key) }
+  if @confirmed.get(placeholder) is some(earlier) {
+    if earlier != key { fail :already_confirmed(earlier) }
+    return
+  }
+
+  if not @shelf.records.has(provisional) { fail :unknown_provisional(provisional) }
+
+  // A merge can be refused, so nothing is changed until all of them have been made.
+  (replacements, last_revision) = @plan_confirmation(placeholder, key)
+  for stale in @shelf.mentioning(provisional) { @shelf.remove(stale) }
+  for _, record in replacements { @shelf.put(record) }
+  @last_revision = last_revision
+  @confirmed[placeholder] = key
+}
+
+// Forgets a confirmed key, so that it no longer finds its record, and nor does a key built from it.
+pub fn Records.retire(edit self, provisional: RecordKey) fails Refusal {
+  placeholder = provisional.placeholder() else fail :not_provisional(provisional)
+  if @shelf.records.has(provisional) { fail :not_confirmed(provisional) }
+  @confirmed.swap_remove(placeholder)
+}
+
+// Returns what's to replace the records that mention a placeholder, and the last revision used.
+fn Records.plan_confirmation(
+  self,
+  placeholder: Placeholder,
+  permanent: RecordKey,
+) -> (Map<RecordKey, Record<T>>, Int) fails Refusal {
+  change = Map.of_pairs([(placeholder, permanent)])
+  var plan = Map<RecordKey, Record<T>>(), revision = @last_revision
+  for record in @mentioning(placeholder.key()) {
+    var moved = record.rewritten(change)
+    if record.key == placeholder.key() { moved.creation = :accepted }
+
+    // The record that's already there may mention the placeholder too, or be this very record.
+    if not plan.has(moved.key) and @shelf.records.get(moved.key) is some(resident) {
+      plan[moved.key] = resident.rewritten(change)
+    }
+
+    if moved.key == record.key { continue }
+    if plan.get(moved.key) is some(resident) {
+      revision += 1
+      moved = @merged(moved, resident, revision).rewritten(change)
+    }
+
+    plan[moved.key] = moved
+  }
+
+  (plan, revision)
+}
+
+// The result needs a new revision, so that a send of either half isn't taken for a send of it.
+fn Records.merged(self, local: Record<T>, loaded: Record<T>, revision: Int) -> Record<T>
+    fails Refusal {
+  content = @admit_content(@merge(local, loaded))
+
+  // The server can't have been sent a provisional reference.
+  is_new = content.references.any((_, target) => not target.is_permanent())
+  Record {
+    key: loaded.key,
+    content,
+    creation: records.merged_creation(local.creation, loaded.creation),
+    has_changes: local.has_changes or loaded.has_changes or is_new,
+    revision,
+  }
+}
+
+fn Records.mentioning(self, key: RecordKey) -> List<Record<T>> {
+  var found = @shelf.mentioning(key).map(each => copy @shelf.records[each])
+  found.sort_by_int(record => record.revision)
+  found
+}
+
 fn Records.find(self, key: RecordKey) -> read Record<T> fails Refusal {
   @get(key) else fail :not_found(key)
 }
@@ -114,11 +217,12 @@ fn Records.select(self, is_wanted: fn(Record<T>) -> Bool) -> List<Record<T>> {
 // nothing could ever confirm it.
 fn Records.admit(self, key: RecordKey) -> RecordKey fails Refusal {
   if key.parts.is_empty() { fail :no_parts(key) }
-  for provisional in key.provisional_keys() {
+  current = @resolve(key)
+  for provisional in current.provisional_keys() {
     if not @shelf.records.has(provisional) { fail :unknown_provisional(provisional) }
   }
 
-  key
+  current
 }
 
 fn Records.admit_content(self, take content: Content<T>) -> Content<T> fails Refusal {

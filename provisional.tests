@@ -62,3 +62,137 @@ test "a loaded record can't mention a key that's still provisional" {
   expect book.load(line_of(order, 1), plain("b")) fails :not_permanent(_)
   expect book.load(ann, about("b", order)) fails :not_permanent(_)
 }
+
+fn keys_of(list: [Record<Text>]) -> Text { list.map(record => "{record.key}").join(" ") }
+
+fn target_of(book: Records<Text>, key: RecordKey) -> RecordKey? {
+  try (try book.get(key)).content.references.get("to")
+}
+
+test "confirming a key rewrites references and compound keys, however deep" {
+  var book = empty()
+  order = book.create("order", plain("order"))
+  line = line_of(order, 1)
+  book.add(line, about("line", order))
+  book.add(line.child("lot", [:text("x")]), plain("lot"))
+  note = book.create("note", about("note", line))
+  expect values(book.referrers(order)) == "line lot note"
+
+  book.confirm(order, order_7)
+  expect keys_of(book.all()) == "order/7 line/7/1 lot/7/1/x note/?2"
+  expect target_of(book, line) == order_7 and target_of(book, note) == line_of(order_7, 1)
+}
+
+test "keys can be confirmed in any order" {
+  var book = empty()
+  order = book.create("order", plain("order"))
+  product = book.create("product", plain("tea"))
+  book.add(order.child("line", product.parts), about("line", product))
+  var answers = [(order, order_7), (product, RecordKey.named("product", "tea"))]
+  if each(false, true) { answers.reverse() }
+  for (provisional, permanent) in answers { book.confirm(provisional, permanent) }
+  expect keys_of(book.all()) == "order/7 product/tea line/7/tea"
+}
+
+test "a permanent key can be compound" {
+  var book = empty()
+  order = book.create("order", plain("order"))
+  line = book.create("line", about("line", order))
+  book.add(line.child("lot", [:number(1)]), plain("lot"))
+  book.confirm(line, line_of(order_7, 3))
+  expect keys_of(book.all()) == "order/?1 line/7/3 lot/7/3/1"
+}
+
+test "a provisional key finds its record until it's retired, and isn't issued again" {
+  var book = empty()
+  order = book.create("order", plain("order"))
+  expect book.retire(order) fails :not_confirmed(_)
+  book.confirm(order, order_7)
+  book.update(order, plain("edited"))
+  book.add(line_of(order, 1), about("line", order))
+  expect book.get(order)?.key == order_7 and target_of(book, line_of(order, 1)) == order_7
+
+  book.retire(order)
+  expect book.get(order) is none and book.get(line_of(order, 1)) is none
+  expect values(book.all()) == "edited line" and keys_of(book.all()) == "order/7 line/7/1"
+  expect book.create("note", about("note", order)) fails :unknown_provisional(_)
+  expect book.confirm(order, RecordKey.number("order", 8)) fails :unknown_provisional(_)
+  expect book.create("order", plain("next")) != order
+}
+
+test "a second confirmation is harmless if it agrees, and refused if it doesn't" {
+  var book = empty()
+  order = book.create("order", plain("order"))
+  book.confirm(order, order_7)
+  before = book
+  book.confirm(order, order_7)
+  expect book.confirm(order, RecordKey.number("order", 8)) fails :already_confirmed(_)
+  expect book == before
+}
+
+test "only a provisional key can be confirmed, and only as a permanent key of its kind" {
+  var book = empty()
+  order = book.create("order", plain("a"))
+  other = book.create("order", plain("b"))
+  before = book
+  expect book.confirm(order_7, order_7) fails :not_provisional(_)
+  expect book.confirm(line_of(order, 1), line_of(order_7, 1)) fails :not_provisional(_)
+  expect book.confirm(order, other) fails :not_permanent(_)
+  expect book.confirm(order, ann) fails :wrong_kind(_)
+  expect book == before
+}
+
+test "an order and its lines merge with those that were already loaded" {
+  var book = empty()
+  order = book.create("order", plain("order"))
+  book.add(line_of(order, 1), plain("one"))
+  book.add(line_of(order, 2), plain("two"))
+  book.load(order_7, about("ORDER", ann))
+  book.load(line_of(order_7, 1), plain("ONE"))
+  book.confirm(order, order_7)
+  expect values(book.all()) == "two order+ORDER one+ONE" and target_of(book, order) == ann
+  expect book.all().all(record => record.has_changes)
+}
+
+test "the record that's merged into has its own references rewritten too" {
+  var book = empty()
+  order = book.create("order", plain("local"))
+  book.load(order_7, plain("loaded"))
+  book.update(order_7, about("edited", order))
+  book.confirm(order, order_7)
+  expect values(book.all()) == "local+edited" and target_of(book, order) == order_7
+}
+
+test "two rewritten keys can collide with each other" {
+  var book = empty()
+  order = book.create("order", plain("order"))
+  book.add(order.child("pair", order_7.parts), plain("a"))
+  book.add(order_7.child("pair", order.parts), plain("b"))
+  book.confirm(order, order_7)
+  expect values(book.all()) == "order b+a"
+}
+
+test "two provisional keys can turn out to be the same record" {
+  var book = empty()
+  first = book.create("order", plain("a"))
+  second = book.create("order", plain("b"))
+  book.confirm(first, order_7)
+  book.confirm(second, order_7)
+  expect values(book.all()) == "b+a" and book.get(first) == book.get(second)
+}
+
+fn spoil_lines(local: Record<Text>, _loaded: Record<Text>) -> Content<Text> {
+  if local.key.kind != "line" { return local.content }
+  about("bad", Placeholder { kind: "order", serial: 99 }.key())
+}
+
+test "a merge that returns an unknown key is refused, and undoes the merges before it" {
+  var book = Records<Text>.new(spoil_lines)
+  order = book.create("order", plain("order"))
+  book.add(line_of(order, 1), plain("line"))
+  book.load(order_7, plain("ORDER"))
+  book.load(line_of(order_7, 1), plain("LINE"))
+  before = book
+  expect book.confirm(order, order_7) fails :unknown_provisional(_)
+  expect book == before
+}

@@ -1,6 +1,6 @@
 // A record, and the keys that it depends on.
 
-import ./keys { RecordKey }
+import ./keys { Placeholder, RecordKey }
 
 // What the app puts in a record. Keys go in references, under names such as "customer", since the
 // collection can't rewrite a key that's inside the value.
@@ -38,4 +38,19 @@ internal fn Record.mentions(self) -> List<RecordKey> {
   }
 
   found
+}
+
+internal fn Record.rewritten<T: Copy>(self, permanent: Map<Placeholder, RecordKey>) -> Record<T> {
+  var references = Map<Text, RecordKey>()
+  for name, target in @content.references { references[name] = target.rewritten(permanent) }
+  content = Content { value: @content.value, references }
+  Record { ..self, key: @key.rewritten(permanent), content }
+}
+
+// The server has a merged record if it had either half.
+internal table merged_creation(local: Creation, loaded: Creation) -> Creation {
+  :accepted | _         => :accepted
+  _         | :accepted => :accepted
+  :unsent   | :unsent   => :unsent
+  _         | _         => :rejected
 }
