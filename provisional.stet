@@ -52,6 +52,10 @@ pub type Records<T: Owned + Copy> {
   merge: fn(Record<T>, Record<T>) -> Content<T>,
 }
 
+// A record as it was when it was listed as ready. Only `ready` makes one, so nothing else can be
+// marked as sent.
+pub type Outgoing<T> { pub readonly record: Record<T> }
+
 // When two records turn out to be the same one, merge(local, loaded) gives the content to keep.
 pub fn Records.new(take merge: fn(Record<T>, Record<T>) -> Content<T>) -> Records<T> {
   Records { shelf: Shelf.new(), merge }
@@ -146,6 +150,41 @@ pub fn Records.retire(edit self, provisional: RecordKey) fails Refusal {
   placeholder = provisional.placeholder() else fail :not_provisional(provisional)
   if @shelf.records.has(provisional) { fail :not_confirmed(provisional) }
   @confirmed.swap_remove(placeholder)
+}
+
+// The records whose changes can be sent now. None depends on another, so they can go in any order.
+// A record stays on this list until it's marked as sent.
+pub fn Records.ready(self) -> List<Outgoing<T>> {
+  @select(record => @is_ready(record)).map(record => Outgoing { record })
+}
+
+// The records whose changes have to wait for a key to be confirmed or another record to be sent.
+pub fn Records.waiting(self) -> List<Record<T>> {
+  @select(record => record.has_changes and not @is_ready(record))
+}
+
+// Notes that the server has accepted a record. If the record has changed since it was listed, those
+// changes still have to be sent.
+pub fn Records.mark_sent(edit self, sent: Outgoing<T>) fails Refusal {
+  record = @find(sent.record.key)
+  has_changes = record.has_changes and record.revision != sent.record.revision
+  @shelf.put(Record { ..record, creation: :accepted, has_changes })
+}
+
+fn Records.is_ready(self, record: Record<T>) -> Bool {
+  // A record goes out under a provisional key only to be created. A later edit waits for the
+  // permanent key, or the server would create the record again.
+  is_creation = record.key.is_provisional() and record.creation == :unsent
+  record.has_changes
+    and (is_creation or record.key.is_permanent())
+    and record.content.references.all(
+      (_, target) => target.is_permanent() and (target == record.key or not @is_only_local(target))
+    )
+}
+
+// A key that has no record here is taken to be one of the server's that hasn't been loaded.
+fn Records.is_only_local(self, key: RecordKey) -> Bool {
+  @shelf.records.get(key) is some(record) and record.creation != :accepted
 }
 
 // Returns what's to replace the records that mention a placeholder, and the last revision used.

@@ -196,3 +196,73 @@ test "a merge that returns an unknown key is refused, and undoes the merges befo
   expect book.confirm(order, order_7) fails :unknown_provisional(_)
   expect book == before
 }
+
+fn ready_values(book: Records<Text>) -> Text { values(book.ready().map(each => each.record)) }
+
+test "an order is ready, then its line, and then a note on the line" {
+  var book = empty()
+  order = book.create("order", about("order", ann))
+  book.add(line_of(order, 1), plain("line"))
+  _ = book.create("note", about("note", line_of(order, 1)))
+  expect ready_values(book) == "order" and values(book.waiting()) == "line note"
+  book.mark_sent(book.ready()[0])
+  expect ready_values(book) == ""
+  book.confirm(order, order_7)
+  expect ready_values(book) == "line"
+  book.mark_sent(book.ready()[0])
+  expect ready_values(book) == "note" and book.waiting().is_empty()
+}
+
+test "a confirmation can arrive before the record is marked as sent" {
+  var book = empty()
+  order = book.create("order", plain("order"))
+  sent = book.ready()[0]
+  book.confirm(order, order_7)
+  book.mark_sent(sent)
+  expect ready_values(book) == "" and book.get(order)?.has_changes == false
+}
+
+test "an edit during a send is kept, and doesn't create the record twice" {
+  var book = empty()
+  order = book.create("order", plain("first"))
+  sent = book.ready()[0]
+  book.update(order, plain("second"))
+  book.mark_sent(sent)
+  expect ready_values(book) == "" and values(book.waiting()) == "second"
+  book.confirm(order, order_7)
+  expect ready_values(book) == "second"
+}
+
+test "a merge during a send still has to be sent" {
+  var book = empty()
+  book.add(order_7, plain("a"))
+  sent = book.ready()[0]
+  book.confirm(book.create("order", plain("b")), order_7)
+  book.mark_sent(sent)
+  expect ready_values(book) == "b+a"
+}
+
+test "merging two records that the server has leaves nothing to send" {
+  var book = empty()
+  order = book.create("order", plain("a"))
+  book.mark_sent(book.ready()[0])
+  book.load(order_7, plain("b"))
+  book.confirm(order, order_7)
+  expect values(book.all()) == "a+b" and ready_values(book) == ""
+}
+
+test "records in a circle wait until a reference is taken out" {
+  var book = empty()
+  first = book.create("person", plain("a"))
+  second = book.create("person", about("b", first))
+  book.update(first, about("a", each(first, second)))
+  expect ready_values(book) == "" and values(book.waiting()) == "b a"
+  book.update(first, plain("a"))
+  expect ready_values(book) == "a"
+}
+
+test "a record with a permanent key may refer to itself" {
+  var book = empty()
+  book.add(ann, about("ann", ann))
+  expect ready_values(book) == "ann"
+}
