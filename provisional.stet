@@ -26,6 +26,9 @@ pub type Refusal =
   | wrong_kind(RecordKey)
   | already_confirmed(RecordKey)  // This holds the key that it was first confirmed as.
   | not_confirmed(RecordKey)
+  | rejected(RecordKey)
+  | already_created(RecordKey)
+  | still_needed(RecordKey)  // This holds the key of a record that needs it.
 
 pub Refusal is Shown {
   fn text(self) -> Text {
@@ -39,6 +42,9 @@ pub Refusal is Shown {
       :wrong_kind(key) => "{key} isn't of the same kind as the provisional key"
       :already_confirmed(key) => "the key was already confirmed as {key}"
       :not_confirmed(key) => "{key} hasn't been confirmed"
+      :rejected(key) => "the creation of {key} was rejected"
+      :already_created(key) => "the server already has {key}"
+      :still_needed(key) => "{key} depends on a record that would be removed"
     }
   }
 }
@@ -135,12 +141,13 @@ pub fn Records.confirm(edit self, provisional: RecordKey, permanent: RecordKey) 
     return
   }
 
-  if not @shelf.records.has(provisional) { fail :unknown_provisional(provisional) }
+  record = @shelf.records.get(provisional) else fail :unknown_provisional(provisional)
+  if record.creation == :rejected { fail :rejected(provisional) }
 
   // A merge can be refused, so nothing is changed until all of them have been made.
   (replacements, last_revision) = @plan_confirmation(placeholder, key)
   for stale in @shelf.mentioning(provisional) { @shelf.remove(stale) }
-  for _, record in replacements { @shelf.put(record) }
+  for _, replacement in replacements { @shelf.put(replacement) }
   @last_revision = last_revision
   @confirmed[placeholder] = key
 }
@@ -160,15 +167,72 @@ pub fn Records.ready(self) -> List<Outgoing<T>> {
 
 // The records whose changes have to wait for a key to be confirmed or another record to be sent.
 pub fn Records.waiting(self) -> List<Record<T>> {
-  @select(record => record.has_changes and not @is_ready(record))
+  blocked = @rejected_and_stranded()
+  @select(record => record.has_changes and not @is_ready(record) and not blocked.has(record.key))
 }
 
 // Notes that the server has accepted a record. If the record has changed since it was listed, those
 // changes still have to be sent.
 pub fn Records.mark_sent(edit self, sent: Outgoing<T>) fails Refusal {
   record = @find(sent.record.key)
+  if record.creation == :rejected { fail :rejected(record.key) }
   has_changes = record.has_changes and record.revision != sent.record.revision
   @shelf.put(Record { ..record, creation: :accepted, has_changes })
+}
+
+// Notes that the server won't create a record. The record is kept, to be retried or removed.
+pub fn Records.reject(edit self, key: RecordKey) fails Refusal {
+  record = @find(key)
+  if record.is_created() { fail :already_created(record.key) }
+  @shelf.put(Record { ..record, creation: :rejected, has_changes: true })
+}
+
+// Lets a rejected record be sent again, which frees the records that it stranded.
+pub fn Records.retry(edit self, key: RecordKey) fails Refusal {
+  record = @find(key)
+  if record.creation == :rejected { @shelf.put(Record { ..record, creation: :unsent }) }
+}
+
+pub fn Records.rejected(self) -> List<Record<T>> { @select(record => record.creation == :rejected) }
+
+// The records whose changes can't be sent because they depend on a rejected record, directly or
+// through other new records.
+pub fn Records.stranded(self) -> List<Record<T>> {
+  blocked = @rejected_and_stranded()
+  @select(record => record.creation != :rejected and blocked.has(record.key))
+}
+
+// Forgets records, along with any unsent changes. It doesn't ask the server to delete them. A
+// record that isn't created yet can only go together with the records that depend on it.
+pub fn Records.remove(edit self, unwanted: [RecordKey]) fails Refusal {
+  going = Set.of(unwanted.map(key => copy @find(key).key))
+  for key in going {
+    if @shelf.records[key].is_created() { continue }
+    for dependent in @dependents(key) {
+      if not going.has(dependent) { fail :still_needed(dependent) }
+    }
+  }
+
+  for key in going { @shelf.remove(key) }
+}
+
+fn Records.rejected_and_stranded(self) -> Set<RecordKey> {
+  var unvisited = @rejected().map(record => record.key)
+  var found = Set.of(unvisited)
+  while unvisited.pop() is some(key) {
+    for dependent in @dependents(key) {
+      // If the server has accepted a record, then only its edits are stranded, and other records
+      // can still refer to it.
+      if found.add(dependent) and @is_only_local(dependent) { unvisited.push(dependent) }
+    }
+  }
+
+  found
+}
+
+// The keys of the records that have changes to send and mention this key.
+fn Records.dependents(self, key: RecordKey) -> List<RecordKey> {
+  @shelf.mentioning(key).filter(each => @shelf.records[each].has_changes)
 }
 
 fn Records.is_ready(self, record: Record<T>) -> Bool {
@@ -176,6 +240,7 @@ fn Records.is_ready(self, record: Record<T>) -> Bool {
   // permanent key, or the server would create the record again.
   is_creation = record.key.is_provisional() and record.creation == :unsent
   record.has_changes
+    and record.creation != :rejected
     and (is_creation or record.key.is_permanent())
     and record.content.references.all(
       (_, target) => target.is_permanent() and (target == record.key or not @is_only_local(target))

@@ -266,3 +266,68 @@ test "a record with a permanent key may refer to itself" {
   book.add(ann, about("ann", ann))
   expect ready_values(book) == "ann"
 }
+
+test "a rejection strands all that depends on the record, until it's retried" {
+  var book = empty()
+  order = book.create("order", plain("order"))
+  book.add(line_of(order, 1), plain("line"))
+  invoice = book.create("invoice", about("invoice", order))
+  _ = book.create("payment", about("payment", invoice))
+  _ = book.create("order", plain("other"))
+  if each(false, true) { book.mark_sent(book.ready()[0]) }
+  book.reject(order)
+  expect values(book.rejected()) == "order" and values(book.stranded()) == "line invoice payment"
+  expect ready_values(book) == "other" and book.waiting().is_empty()
+  expect book.confirm(order, order_7) fails :rejected(_)
+
+  book.retry(order)
+  expect ready_values(book) == "order other" and book.stranded().is_empty()
+}
+
+test "a rejected line strands a note on it, though its key is permanent" {
+  var book = empty()
+  book.add(line_of(order_7, 1), plain("line"))
+  _ = book.create("note", about("note", line_of(order_7, 1)))
+  sent = book.ready()[0]
+  book.reject(sent.record.key)
+  expect values(book.stranded()) == "note" and ready_values(book) == ""
+  expect book.mark_sent(sent) fails :rejected(_)
+}
+
+test "stranding stops at a record that the server has" {
+  var book = empty()
+  order = book.create("order", plain("order"))
+  book.load(ann, plain("ann"))
+  book.update(ann, about("ann", order))
+  _ = book.create("note", about("note", ann))
+  book.reject(order)
+  expect values(book.stranded()) == "ann" and ready_values(book) == "note"
+  book.update(ann, plain("ann"))
+  expect book.stranded().is_empty() and ready_values(book) == "note ann"
+}
+
+test "a record that was created can't be rejected" {
+  var book = empty()
+  order = book.create("order", plain("order"))
+  book.confirm(order, order_7)
+  expect book.reject(order) fails :already_created(_)
+}
+
+test "a new record can only be removed with all that depends on it" {
+  var book = empty()
+  order = book.create("order", plain("order"))
+  book.add(line_of(order, 1), plain("line"))
+  book.reject(order)
+  expect book.remove([order]) fails :still_needed(_)
+  book.remove([order] + book.stranded().map(record => record.key))
+  expect book.all().is_empty()
+  expect book.confirm(order, order_7) fails :unknown_provisional(_)
+}
+
+test "a record that the server has can be removed while others refer to it" {
+  var book = empty()
+  book.load(ann, plain("ann"))
+  _ = book.create("order", about("order", ann))
+  book.remove([ann])
+  expect ready_values(book) == "order" and book.get(ann) is none
+}

@@ -28,6 +28,9 @@ pub data Record<T> {
   revision: Int,
 }
 
+// Whether the server has the record, and its permanent key is known.
+internal fn Record.is_created(self) -> Bool { @creation == :accepted and not @key.is_provisional() }
+
 // Every key that the record refers to, and every provisional key that's part of one of those or of
 // its own key. A record with a provisional key is thus among its own mentions.
 internal fn Record.mentions(self) -> List<RecordKey> {
