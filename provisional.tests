@@ -331,3 +331,15 @@ test "a record that the server has can be removed while others refer to it" {
   book.remove([ann])
   expect ready_values(book) == "order" and book.get(ann) is none
 }
+
+test "a line that's merged with a rejected one is rejected too" {
+  var book = empty()
+  order = book.create("order", plain("order"))
+  book.add(line_of(order, 1), plain("a"))
+  book.add(line_of(order_7, 1), plain("b"))
+  book.reject(line_of(each(order, order_7), 1))
+  book.confirm(order, order_7)
+  expect values(book.rejected()) == "a+b"
+}
+
+expect "{Refusal.already_confirmed(order_7)}" == "the key was already confirmed as order/7"

@@ -1,0 +1,164 @@
+// Runs the same steps on the collection and on the model, and compares all that a user can see.
+
+import provisional { Content, Outgoing, Record, RecordKey, Records }
+import random
+import ./model { Model, Row, Words }
+
+type Action =
+  | create
+  | add
+  | update
+  | load
+  | confirm
+  | retire
+  | list
+  | mark_sent
+  | reject
+  | retry
+  | remove
+
+// The known keys are all that have been used so far, including stale and retired ones.
+data World {
+  book: Records<Text>,
+  model: Model = Model {},
+  known: List<RecordKey> = [RecordKey.number("a", 0), RecordKey.number("b", 0)],
+  issued: List<RecordKey> = [],
+  in_flight: List<(Outgoing<Text>, Row)> = [],
+}
+
+fn join(local: Record<Text>, loaded: Record<Text>) -> Content<Text> {
+  kept = if local.content.references.is_empty() { loaded.content } else { local.content }
+  Content { value: "{local.content.value}+{loaded.content.value}", references: kept.references }
+}
+
+fn words(key: RecordKey) -> Words {
+  [key.kind] + key.parts.map(part => match part {
+    :number(number) => "{number}"
+    :text(name) => name
+    :placeholder(placeholder) => "{placeholder.kind}?{placeholder.serial}"
+  })
+}
+
+fn pick<T: Copy>(edit rng: random.Rng, choices: [T]) -> T { choices[rng.below(choices.size)] }
+
+// There are two kinds and two numbers, so that keys often collide.
+fn World.some_key(edit self, edit rng: random.Rng) -> RecordKey {
+  base = pick(edit rng, @known)
+  kind = pick(edit rng, ["a", "b"])
+  key = match rng.below(8) {
+    0 => RecordKey.number(kind, rng.below(2))
+    1 => base.child(kind, [:number(rng.below(2))])
+    2 => base.child(kind, pick(edit rng, @known).parts.first_items(1))
+    3 => base.child(kind, [])
+    else => base
+  }
+
+  @known.push_unique(key)
+  key
+}
+
+fn is_accepted<E>(call: fn() fails E) -> Bool {
+  call() catch _ { return false }
+  true
+}
+
+fn World.act(edit self, action: Action, value: Str, edit rng: random.Rng) {
+  key = @some_key(edit rng)
+  other = @some_key(edit rng)
+  provisional = if @issued.is_empty() or rng.below(8) == 0 { key } else { pick(edit rng, @issued) }
+  permanent = if rng.below(3) == 0 { key } else { RecordKey.number(provisional.kind, rng.below(2)) }
+  target: Words? = if rng.below(3) == 0 { none } else { words(other) }
+  var content = Content<Text> { value }
+  if target is not none { content.references["to"] = other }
+  flight = if @in_flight.is_empty() { none } else { some(pick(edit rng, @in_flight)) }
+  before = @book
+
+  was_accepted = is_accepted(() => match action {
+    :create => {
+      fresh = @book.create(key.kind, content)
+      expect not @issued.has(fresh)
+      @issued.push(fresh)
+      @known.push(fresh)
+    }
+    :add => @book.add(key, content)
+    :update => @book.update(key, content)
+    :load => @book.load(key, content)
+    :confirm => @book.confirm(provisional, permanent)
+    :retire => @book.retire(provisional)
+    :list => for outgoing in @book.ready() {
+      @in_flight.push(
+        (outgoing, @model.row(words(outgoing.record.key)) else panic("not in the model"))
+      )
+    }
+    :mark_sent => if flight is some((outgoing, _)) { @book.mark_sent(outgoing) }
+    :reject => @book.reject(key)
+    :retry => @book.retry(key)
+    :remove => @book.remove([key, other])
+  })
+
+  expect was_accepted == is_accepted(() => match action {
+    :create => @model.create(key.kind, value, target)
+    :add => @model.add(words(key), value, target)
+    :update => @model.update(words(key), value, target)
+    :load => @model.load(words(key), value, target)
+    :confirm => @model.confirm(words(provisional), words(permanent))
+    :retire => @model.retire(words(provisional))
+    :list => {}
+    :mark_sent => if flight is some((_, row)) { @model.mark_sent(row) }
+    :reject => @model.reject(words(key))
+    :retry => @model.retry(words(key))
+    :remove => @model.remove([words(key), words(other)])
+  })
+
+  expect was_accepted or @book == before
+}
+
+fn as_row(record: Record<Text>) -> Row {
+  Row {
+    key: words(record.key),
+    value: record.content.value,
+    target: record.content.references.get("to").map(key => words(key)),
+    state: match record.creation {
+      :unsent => :local
+      :accepted => :on_server
+      :rejected => :refused
+    },
+    is_dirty: record.has_changes,
+    stamp: record.revision,
+  }
+}
+
+fn World.compare(self) {
+  rows = @model.rows
+  stranded = @model.stranded()
+  expect @book.all().map(as_row) == rows
+  expect @book.ready().map(each => as_row(each.record)) == rows.filter(row => @model.is_ready(row))
+  expect @book.rejected().map(as_row) == rows.filter(row => row.state == :refused)
+  expect @book.stranded().map(as_row) == stranded
+  expect @book.waiting().map(as_row) == rows.filter(
+    row => row.is_dirty
+      and row.state != :refused
+      and not @model.is_ready(row)
+      and not stranded.has(row)
+  )
+
+  for key in @known {
+    expect @book.get(key).map(record => as_row(record)) == @model.row(words(key))
+    if @model.row(words(key)) is some(found) {
+      expect @book.referrers(key).map(as_row) == rows.filter(row => row.needs(found))
+    }
+  }
+}
+
+// Each run repeats a few actions more often than the rest, so that runs differ in kind.
+test "the collection agrees with a plain list" (seed: u32) {
+  set_time_limit(120s)
+  var rng = random.new(seed), world = World { book: Records<Text>.new(join) }
+  var favorites = List.filled_by(8, _ => pick(edit rng, Action.all))
+  favorites.extend(Action.all)
+  favorites.extend([:create, :add, :confirm])
+  for step in 0..60 {
+    world.act(pick(edit rng, favorites), "v{step}", edit rng)
+    world.compare()
+  }
+}
