@@ -1,5 +1,8 @@
 // Keys, and how one is rewritten when a provisional key in it becomes permanent.
 
+import bytes { Bytes }
+import json { Json }
+
 // Stands for all the parts of a key that the server hasn't assigned yet.
 pub data Placeholder { kind: Text, serial: Int }
 
@@ -8,6 +11,8 @@ pub type Part = number(Int) | text(Text) | placeholder(Placeholder)
 // Names a record. The kind is what sort of record it is, such as "order", and a compound key has
 // several parts.
 pub data RecordKey { kind: Text, parts: List<Part> }
+
+pub RecordKey is Json, Bytes
 
 pub fn RecordKey.number(kind: Str, number: Int) -> RecordKey {
   RecordKey { kind, parts: [:number(number)] }

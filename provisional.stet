@@ -8,6 +8,7 @@ pub module
 import ./keys
 import ./record as records
 import ./shelf { Shelf }
+import ./snapshot as snapshots
 
 pub type RecordKey = keys.RecordKey
 pub type Part = keys.Part
@@ -15,6 +16,8 @@ pub type Placeholder = keys.Placeholder
 pub type Content<T> = records.Content<T>
 pub type Creation = records.Creation
 pub type Record<T> = records.Record<T>
+pub type Snapshot<T> = snapshots.Snapshot<T>
+pub type Damaged = snapshots.Damaged
 
 pub type Refusal =
   | not_found(RecordKey)
@@ -65,6 +68,27 @@ pub type Outgoing<T> { pub readonly record: Record<T> }
 // When two records turn out to be the same one, merge(local, loaded) gives the content to keep.
 pub fn Records.new(take merge: fn(Record<T>, Record<T>) -> Content<T>) -> Records<T> {
   Records { shelf: Shelf.new(), merge }
+}
+
+// All that the collection knows, to be saved as JSON or bytes.
+pub fn Records.snapshot(self) -> Snapshot<T> {
+  Snapshot {
+    records: @all(),
+    confirmed: @confirmed,
+    last_serial: @last_serial,
+    last_revision: @last_revision,
+  }
+}
+
+pub fn Records.restore(
+  take saved: Snapshot<T>,
+  take merge: fn(Record<T>, Record<T>) -> Content<T>,
+) -> Records<T> fails Damaged {
+  saved.check()
+  Snapshot { records: stored, confirmed, last_serial, last_revision } = take saved
+  var shelf = Shelf<T>.new()
+  for record in take stored { shelf.put(record) }
+  Records { shelf, confirmed, last_serial, last_revision, merge }
 }
 
 // The key as it is now, with each confirmed key in it replaced by the permanent one.

@@ -16,6 +16,7 @@ type Action =
   | reject
   | retry
   | remove
+  | restart
 
 // The known keys are all that have been used so far, including stale and retired ones.
 data World {
@@ -94,6 +95,7 @@ fn World.act(edit self, action: Action, value: Str, edit rng: random.Rng) {
     :reject => @book.reject(key)
     :retry => @book.retry(key)
     :remove => @book.remove([key, other])
+    :restart => @book = Records<Text>.restore(@book.snapshot(), join)
   })
 
   expect was_accepted == is_accepted(() => match action {
@@ -103,7 +105,7 @@ fn World.act(edit self, action: Action, value: Str, edit rng: random.Rng) {
     :load => @model.load(words(key), value, target)
     :confirm => @model.confirm(words(provisional), words(permanent))
     :retire => @model.retire(words(provisional))
-    :list => {}
+    :list | :restart => {}
     :mark_sent => if flight is some((_, row)) { @model.mark_sent(row) }
     :reject => @model.reject(words(key))
     :retry => @model.retry(words(key))

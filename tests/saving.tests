@@ -1,0 +1,48 @@
+import bytes
+import json
+import provisional { Content, Damaged, Placeholder, Record, RecordKey, Records, Snapshot }
+
+const order_7 = RecordKey.number("order", 7)
+
+fn keep_local(local: Record<Text>, _loaded: Record<Text>) -> Content<Text> { local.content }
+
+// Has a confirmed order, a pending one, and a line of the pending one.
+fn sample() -> Snapshot<Text> {
+  var book = Records<Text>.new(keep_local)
+  book.confirm(book.create("order", Content("first")), order_7)
+  order = book.create("order", Content("second"))
+  book.add(order.child("line", [:number(1)]), Content<Text>("line").with_reference("order", order))
+  book.snapshot()
+}
+
+test "a snapshot comes back the same through JSON and through bytes" {
+  from_json = json.decode<Snapshot<Text>>(json.encode(sample()))
+  expect Records<Text>.restore(from_json, keep_local).snapshot() == sample()
+  expect bytes.try_decode<Snapshot<Text>>(bytes.encode(sample())) == sample()
+}
+
+type Damage =
+  | duplicate
+  | lost_order
+  | low_serial
+  | low_revision
+  | line_taken_for_sent
+  | empty_reference
+  | confirmed_and_pending
+  | confirmed_as_provisional
+
+test "a snapshot that no collection could have made is refused" {
+  var saved = sample()
+  match each(Damage.all) {
+    :duplicate => saved.records.push(saved.records[0])
+    :lost_order => _ = saved.records.remove(1)
+    :low_serial => saved.last_serial = 1
+    :low_revision => saved.last_revision = 2
+    :line_taken_for_sent => saved.records[2].has_changes = false
+    :empty_reference => saved.records[2].content.references["order"].parts.clear()
+    :confirmed_and_pending => saved.confirmed[Placeholder { kind: "order", serial: 2 }] = order_7
+    :confirmed_as_provisional => saved.confirmed.value_at(0) = saved.records[1].key
+  }
+
+  expect Records<Text>.restore(saved, keep_local) fails Damaged { .. }
+}
