@@ -1,0 +1,17 @@
+import system { FakeLog, FakeStdout }
+
+test "one order is saved with its lines, and the other strands its line" {
+  var stdout = FakeStdout.new()
+  code = with Console = edit stdout, Log = FakeLog.new() { main() }
+  expect code == 0
+  expect stdout.out.utf8_lossy().lines() == [
+    "waiting: line/?1/1, line/?1/2, line/?2/1",
+    "order/?1 was saved as order/1001",
+    "order/?2 was rejected",
+    "line/1001/1 was saved as line/1001/1",
+    "line/1001/2 was saved as line/1001/2",
+    "stranded: line/?2/1",
+    "kept: order/1001, line/1001/1, line/1001/2",
+    "order/?1 still finds order/1001",
+  ]
+}

@@ -1,0 +1,69 @@
+// Runs large collections of three shapes, and prints how long each takes. If a call came to visit
+// every record, this would take hours.
+
+import provisional { Content, Record, RecordKey, Records }
+
+const size = 100_000
+
+fn keep_local(local: Record<Int>, _loaded: Record<Int>) -> Content<Int> { local.content }
+
+fn insist(condition: Bool) {
+  if not condition { panic("a large collection gave a wrong answer") }
+}
+
+// Every order has a line, and was also loaded, so each confirmation rewrites and merges.
+fn many_orders() {
+  var book = Records<Int>.new(keep_local)
+  for number in 0..size {
+    order = book.create("order", Content(number))
+    book.add(order.child("line", [:number(1)]), Content(number).with_reference("order", order))
+    book.load(RecordKey.number("order", number), Content(number))
+  }
+
+  for sent in book.ready() {
+    book.mark_sent(sent)
+    book.confirm(sent.record.key, RecordKey.number("order", sent.record.content.value))
+    book.retire(sent.record.key)
+  }
+
+  restored = Records<Int>.restore(book.snapshot(), keep_local)
+  insist(restored.ready().size == size and restored.all().size == 2 * size)
+}
+
+fn one_long_order() {
+  var book = Records<Int>.new(keep_local)
+  order = book.create("order", Content(0))
+  for number in 0..size {
+    book.add(order.child("line", [:number(number)]), Content(number))
+  }
+
+  book.confirm(order, RecordKey.number("order", 1))
+  insist(book.ready().size == size + 1)
+}
+
+fn rejected_chain() {
+  var book = Records<Int>.new(keep_local)
+  first = book.create("step", Content(0))
+  var last = first
+  for number in 0..size {
+    last = book.create("step", Content(number).with_reference("after", last))
+  }
+
+  book.reject(first)
+  stranded = book.stranded()
+  insist(stranded.size == size)
+  for _, record in reverse stranded { book.remove([record.key]) }
+  insist(book.all().size == 1)
+}
+
+fn timed<E>(name: Str, run: fn() fails E) {
+  start = Clock.monotonic()
+  run()
+  Console.print("{name}: {Clock.monotonic() - start}")
+}
+
+fn main() {
+  timed("many orders", many_orders)
+  timed("one long order", one_long_order)
+  timed("rejected chain", rejected_chain)
+}
