@@ -55,8 +55,19 @@ internal fn RecordKey.provisional_keys(self) -> List<RecordKey> {
 
 // Replaces each placeholder that has a permanent key with that key's parts.
 internal fn RecordKey.rewritten(self, permanent: Map<Placeholder, RecordKey>) -> RecordKey {
+  claim result.kind == @kind
+  claim if @is_permanent() { result == self }
+  claim if @placeholder() is some(own) and permanent.get(own) is some(key) {
+    result.parts == key.parts
+  }
+
   var parts = List<Part>()
-  for part in @parts {
+  for at, part in @parts {
+    invariant if @is_permanent() { parts == @parts[..at] }
+    invariant if @placeholder() is some(own) and permanent.get(own) is some(key) {
+      if at == 0 { parts.is_empty() } else { parts == key.parts }
+    }
+
     if part is :placeholder(placeholder) and permanent.get(placeholder) is some(key) {
       parts.extend(key.parts)
     } else {

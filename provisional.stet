@@ -60,6 +60,13 @@ pub type Records<T: Owned + Copy> {
   last_revision: Int = 0,
   merge: fn(Record<T>, Record<T>) -> Content<T>,
 }
+  claim every pub method {
+    if fails { identical(self, old self) }
+  }
+  claim every pub method { @last_serial >= old @last_serial }
+  claim every pub method except [retire] {
+    every placeholder, key in old @confirmed { @confirmed.get(placeholder) == key }
+  }
 
 // A record as it was when it was listed as ready. Only `ready` makes one, so nothing else can be
 // marked as sent.
@@ -110,6 +117,10 @@ pub fn Records.referrers(self, key: RecordKey) -> List<Record<T>> {
 
 // Adds a record whose key the server will assign, and returns its provisional key.
 pub fn Records.create(edit self, kind: Str, take content: Content<T>) -> RecordKey fails Refusal {
+  claim if succeeds {
+    result.placeholder() is some(own) and old @last_serial < own.serial <= @last_serial
+  }
+
   admitted = @admit_content(content)
   @last_serial += 1
   key = Placeholder { kind, serial: @last_serial }.key()
@@ -156,6 +167,12 @@ pub fn Records.load(edit self, key: RecordKey, take content: Content<T>) fails R
 // mentions it. Records that end up with the same key are merged. It's harmless to repeat a
 // confirmation, until the key is retired.
 pub fn Records.confirm(edit self, provisional: RecordKey, permanent: RecordKey) fails Refusal {
+  claim if provisional.placeholder() is some(own) and (old @confirmed).get(own) is some(earlier) {
+    identical(self, old self) and if (old self).resolve(permanent) != earlier { fails }
+  }
+
+  claim if succeeds { @resolve(provisional) == (old self).resolve(permanent) }
+
   placeholder = provisional.placeholder() else fail :not_provisional(provisional)
   key = @admit(permanent)
   if not key.is_permanent() { fail :not_permanent(key) }
@@ -186,6 +203,16 @@ pub fn Records.retire(edit self, provisional: RecordKey) fails Refusal {
 // The records whose changes can be sent now. None depends on another, so they can go in any order.
 // A record stays on this list until it's marked as sent.
 pub fn Records.ready(self) -> List<Outgoing<T>> {
+  claim every outgoing in result {
+    every _, target in outgoing.record.content.references {
+      every part in target.parts { part is not :placeholder(_) }
+    }
+  }
+
+  claim every outgoing in result {
+    outgoing.record.key.is_permanent() or outgoing.record.key.is_provisional()
+  }
+
   @select(record => @is_ready(record)).map(record => Outgoing { record })
 }
 
