@@ -44,8 +44,16 @@ internal fn Placeholder.key(self) -> RecordKey {
   RecordKey { kind: @kind, parts: [:placeholder(self)] }
 }
 
+internal spec fn RecordKey.holds(self, placeholder: Placeholder) -> Bool {
+  @parts.has(:placeholder(placeholder))
+}
+
 // The provisional keys that this key is built from.
 internal fn RecordKey.provisional_keys(self) -> List<RecordKey> {
+  claim every placeholder: Placeholder {
+    if @holds(placeholder) { result.has(placeholder.key()) }
+  }
+
   @parts.filter_map(part => if part is :placeholder(placeholder) {
     placeholder.key()
   } else {
@@ -59,6 +67,10 @@ internal fn RecordKey.rewritten(self, permanent: Map<Placeholder, RecordKey>) ->
   claim if @is_permanent() { result == self }
   claim if @placeholder() is some(own) and permanent.get(own) is some(key) {
     result.parts == key.parts
+  }
+
+  claim if every _, key in permanent { key.is_permanent() } {
+    every placeholder, _ in permanent { not result.holds(placeholder) }
   }
 
   var parts = List<Part>()

@@ -67,6 +67,11 @@ pub type Records<T: Owned + Copy> {
   claim every pub method except [retire] {
     every placeholder, key in old @confirmed { @confirmed.get(placeholder) == key }
   }
+  claim every pub method except [remove] {
+    every key, _ in old @shelf.records {
+      if key.is_permanent() { @shelf.records.has(key) }
+    }
+  }
 
 // A record as it was when it was listed as ready. Only `ready` makes one, so nothing else can be
 // marked as sent.
@@ -172,6 +177,13 @@ pub fn Records.confirm(edit self, provisional: RecordKey, permanent: RecordKey) 
   }
 
   claim if succeeds { @resolve(provisional) == (old self).resolve(permanent) }
+  claim if succeeds and provisional.placeholder() is some(own) and not (old @confirmed).has(own) {
+    @resolve(provisional).is_permanent() and @get(provisional) is not none
+  }
+
+  claim if succeeds and provisional.placeholder() is some(own) and not (old @confirmed).has(own) {
+    every _, record in @shelf.records { not record.holds(own) }
+  }
 
   placeholder = provisional.placeholder() else fail :not_provisional(provisional)
   key = @admit(permanent)
@@ -186,10 +198,9 @@ pub fn Records.confirm(edit self, provisional: RecordKey, permanent: RecordKey) 
   if record.creation == :rejected { fail :rejected(provisional) }
 
   // A merge can be refused, so nothing is changed until all of them have been made.
-  (replacements, last_revision) = @plan_confirmation(placeholder, key)
-  for stale in @shelf.mentioning(provisional) { @shelf.remove(stale) }
-  for _, replacement in replacements { @shelf.put(replacement) }
-  @last_revision = last_revision
+  plan = @plan_confirmation(placeholder, key)
+  @shelf.exchange(@shelf.mentioning(provisional), plan.replacements)
+  @last_revision = plan.last_revision
   @confirmed[placeholder] = key
 }
 
@@ -303,38 +314,89 @@ fn Records.is_only_local(self, key: RecordKey) -> Bool {
   @shelf.records.get(key) is some(record) and record.creation != :accepted
 }
 
-// Returns what's to replace the records that mention a placeholder, and the last revision used.
-fn Records.plan_confirmation(
-  self,
-  placeholder: Placeholder,
-  permanent: RecordKey,
-) -> (Map<RecordKey, Record<T>>, Int) fails Refusal {
-  change = Map.of_pairs([(placeholder, permanent)])
-  var plan = Map<RecordKey, Record<T>>(), revision = @last_revision
-  for record in @mentioning(placeholder.key()) {
-    var moved = record.rewritten(change)
-    if record.key == placeholder.key() { moved.creation = :accepted }
+// The records that are to replace those that mention a placeholder.
+type Plan<T: Owned + Copy> { replacements: Map<RecordKey, Record<T>>, last_revision: Int }
 
-    // The record that's already there may mention the placeholder too, or be this very record.
-    if not plan.has(moved.key) and @shelf.records.get(moved.key) is some(resident) {
-      plan[moved.key] = resident.rewritten(change)
+fn Plan.put(edit self, take record: Record<T>) { @replacements[record.key] = record }
+
+spec fn Plan.is_free_of(self, placeholder: Placeholder) -> Bool {
+  every key, record in @replacements { record.key == key and not record.holds(placeholder) }
+}
+
+fn Records.plan_confirmation(self, placeholder: Placeholder, permanent: RecordKey) -> Plan<T>
+    fails Refusal {
+  proved require permanent.is_permanent() and permanent.kind == placeholder.kind
+
+  claim if succeeds { result.is_free_of(placeholder) }
+  claim if succeeds and @shelf.records.has(placeholder.key()) { result.replacements.has(permanent) }
+  claim if succeeds {
+    every key in @shelf.mentioning(placeholder.key()) {
+      if key.is_permanent() { result.replacements.has(key) }
     }
-
-    if moved.key == record.key { continue }
-    if plan.get(moved.key) is some(resident) {
-      revision += 1
-      moved = @merged(moved, resident, revision).rewritten(change)
-    }
-
-    plan[moved.key] = moved
   }
 
-  (plan, revision)
+  var plan = Plan<T> { replacements: Map(), last_revision: @last_revision }
+  affected = @mentioning(placeholder.key())
+  for at, record in affected {
+    invariant plan.is_free_of(placeholder)
+    invariant every done in affected[..at] {
+      if done.key.is_permanent() { plan.replacements.has(done.key) }
+    }
+
+    invariant every done in affected[..at] {
+      if done.key == placeholder.key() { plan.replacements.has(permanent) }
+    }
+
+    @plan_rewrite(edit plan, record, placeholder, permanent)
+  }
+
+  plan
+}
+
+fn Records.plan_rewrite(
+  self,
+  edit plan: Plan<T>,
+  record: Record<T>,
+  placeholder: Placeholder,
+  permanent: RecordKey,
+) fails Refusal {
+  proved require permanent.is_permanent() and permanent.kind == placeholder.kind
+  proved require plan.is_free_of(placeholder) and @shelf.records.has(record.key)
+
+  claim plan.is_free_of(placeholder)
+  claim every key, _ in old plan.replacements { plan.replacements.has(key) }
+  claim if succeeds and record.key.is_permanent() { plan.replacements.has(record.key) }
+  claim if succeeds and record.key == placeholder.key() { plan.replacements.has(permanent) }
+
+  change = Map.of_pairs([(placeholder, permanent)])
+  prove change.get(placeholder) == permanent
+  prove every _, key in change { key.is_permanent() }
+  var moved = record.rewritten(change)
+  prove not moved.holds(placeholder)
+  prove if record.key.is_permanent() { moved.key == record.key }
+  prove if record.key == placeholder.key() { moved.key == permanent }
+  if record.key == placeholder.key() { moved.creation = :accepted }
+  prove not moved.holds(placeholder)
+
+  // The record that's already there may mention the placeholder too, or be this very record.
+  if not plan.replacements.has(moved.key) and @shelf.records.get(moved.key) is some(resident) {
+    plan.put(resident.rewritten(change))
+  }
+
+  if moved.key == record.key { return }
+  if plan.replacements.get(moved.key) is some(resident) {
+    plan.last_revision += 1
+    moved = @merged(moved, resident, plan.last_revision).rewritten(change)
+  }
+
+  plan.put(moved)
 }
 
 // The result needs a new revision, so that a send of either half isn't taken for a send of it.
 fn Records.merged(self, local: Record<T>, loaded: Record<T>, revision: Int) -> Record<T>
     fails Refusal {
+  claim if succeeds { result.key == loaded.key }
+
   content = @admit_content(@merge(local, loaded))
 
   // The server can't have been sent a provisional reference.
@@ -349,6 +411,11 @@ fn Records.merged(self, local: Record<T>, loaded: Record<T>, revision: Int) -> R
 }
 
 fn Records.mentioning(self, key: RecordKey) -> List<Record<T>> {
+  claim every record in result { @shelf.records.has(record.key) }
+  claim every each in @shelf.mentioning(key) {
+    any record in result { record.key == each }
+  }
+
   var found = @shelf.mentioning(key).map(each => copy @shelf.records[each])
   found.sort_by_int(record => record.revision)
   found

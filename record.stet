@@ -31,9 +31,18 @@ pub data Record<T> {
 // Whether the server has the record, and its permanent key is known.
 internal fn Record.is_created(self) -> Bool { @creation == :accepted and not @key.is_provisional() }
 
+// Whether a placeholder is anywhere in the record's key or its references.
+internal spec fn Record.holds(self, placeholder: Placeholder) -> Bool {
+  @key.holds(placeholder) or any _, target in @content.references { target.holds(placeholder) }
+}
+
 // Every key that the record refers to, and every provisional key that's part of one of those or of
 // its own key. A record with a provisional key is thus among its own mentions.
 internal fn Record.mentions(self) -> List<RecordKey> {
+  claim every placeholder: Placeholder {
+    if @holds(placeholder) { result.has(placeholder.key()) }
+  }
+
   var found = @key.provisional_keys()
   for _, target in @content.references {
     found.push(target)
@@ -44,6 +53,11 @@ internal fn Record.mentions(self) -> List<RecordKey> {
 }
 
 internal fn Record.rewritten<T: Copy>(self, permanent: Map<Placeholder, RecordKey>) -> Record<T> {
+  claim result.key == @key.rewritten(permanent)
+  claim if every _, key in permanent { key.is_permanent() } {
+    every placeholder, _ in permanent { not result.holds(placeholder) }
+  }
+
   var references = Map<Text, RecordKey>()
   for name, target in @content.references { references[name] = target.rewritten(permanent) }
   content = Content { value: @content.value, references }

@@ -1,34 +1,133 @@
 // Holds records by key, with an index of which records mention each key. The index lets a
 // confirmation visit only the records that it changes.
 
-import ./keys { RecordKey }
+import ./keys { Placeholder, RecordKey }
 import ./record { Record }
+
+type Index = Map<RecordKey, Set<RecordKey>>
 
 internal type Shelf<T: Owned + Copy> {
   internal readonly records: Map<RecordKey, Record<T>> = Map(),
-  index: Map<RecordKey, Set<RecordKey>> = Map(),
+  index: Index = Map(),
+}
+  claim every key, record in @records { record.key == key }
+  claim is_indexed(@records, @index)
+
+spec fn is_indexed<T: Owned + Copy>(records: Map<RecordKey, Record<T>>, index: Index) -> Bool {
+  every key, record in records {
+    every placeholder: Placeholder {
+      if record.holds(placeholder) { lists(index, placeholder.key(), key) }
+    }
+  }
+}
+
+spec fn lists(index: Index, target: RecordKey, key: RecordKey) -> Bool {
+  index.get(target) is some(keys) and keys.has(key)
 }
 
 internal fn Shelf.new() -> Shelf<T> { Shelf {} }
 
 // The keys of the records that mention the target.
 internal fn Shelf.mentioning(self, target: RecordKey) -> List<RecordKey> {
+  claim if target.placeholder() is some(placeholder) {
+    every key, record in @records {
+      if record.holds(placeholder) { result.has(key) }
+    }
+  }
+
   if @index.get(target) is some(keys) { keys.keys() } else { [] }
 }
 
 // Stores a record, in place of any that has its key.
 internal fn Shelf.put(edit self, take record: Record<T>) {
+  claim identical(@records.get(old record.key), some(old record))
+  claim every other: RecordKey {
+    other == old record.key or identical(@records.get(other), (old @records).get(other))
+  }
+
   @remove(record.key)
-  for target in record.mentions() { @index.get_or_insert(target, Set()).add(record.key) }
+  link(edit @index, record.mentions(), record.key)
   @records[record.key] = record
 }
 
 internal fn Shelf.remove(edit self, key: RecordKey) {
+  claim not @records.has(key)
+  claim every other: RecordKey {
+    other == key or identical(@records.get(other), (old @records).get(other))
+  }
+
   record = @records.swap_remove(key) else return
-  for target in record.mentions() {
+  unlink(edit @index, record.mentions(), key)
+}
+
+// Removes some records, and then stores others.
+internal fn Shelf.exchange(edit self, stale: [RecordKey], fresh: Map<RecordKey, Record<T>>) {
+  proved require every key, record in fresh { record.key == key }
+
+  claim every key: RecordKey {
+    if fresh.has(key) {
+      identical(@records.get(key), fresh.get(key))
+    } else if stale.has(key) {
+      not @records.has(key)
+    } else {
+      identical(@records.get(key), (old @records).get(key))
+    }
+  }
+
+  for at, gone in stale {
+    invariant every key: RecordKey {
+      if stale[..at].has(key) {
+        not @records.has(key)
+      } else {
+        identical(@records.get(key), (old @records).get(key))
+      }
+    }
+
+    @remove(gone)
+  }
+
+  spec cleared = @records
+  for _, record in fresh {
+    invariant every key: RecordKey {
+      identical(
+        @records.get(key),
+        if fresh.has(key) and not _rest.has(key) { fresh.get(key) } else { cleared.get(key) },
+      )
+    }
+
+    @put(record)
+  }
+}
+
+fn link(edit index: Index, targets: [RecordKey], key: RecordKey) {
+  claim every target in targets { lists(index, target, key) }
+  claim keeps_others(old index, index, key)
+
+  for at, target in targets {
+    invariant every done in targets[..at] { lists(index, done, key) }
+    invariant keeps_others(old index, index, key)
+
+    index.get_or_insert(target, Set()).add(key)
+  }
+}
+
+fn unlink(edit index: Index, targets: [RecordKey], key: RecordKey) {
+  claim keeps_others(old index, index, key)
+
+  for target in targets {
+    invariant keeps_others(old index, index, key)
+
     // A record can mention a key twice, and the first mention may have emptied its set.
-    edit keys = @index.get(target) else continue
+    edit keys = index.get(target) else continue
     keys.swap_remove(key)
-    if keys.is_empty() { @index.swap_remove(target) }
+    if keys.is_empty() { index.swap_remove(target) }
+  }
+}
+
+spec fn keeps_others(before: Index, after: Index, key: RecordKey) -> Bool {
+  every target: RecordKey {
+    every other: RecordKey {
+      if other != key and lists(before, target, other) { lists(after, target, other) }
+    }
   }
 }
