@@ -28,7 +28,11 @@ pub fn RecordKey.child(self, kind: Str, more: [Part]) -> RecordKey {
 }
 
 // Whether no part of the key is still to be assigned.
-pub fn RecordKey.is_permanent(self) -> Bool { @parts.all(part => part is not :placeholder(_)) }
+pub fn RecordKey.is_permanent(self) -> Bool {
+  claim result == every part in @parts { part is :number(_) | :text(_) }
+
+  @parts.all(part => part is not :placeholder(_))
+}
 
 // Whether this is a key that `create` issues. One that's only built from such a key is neither
 // provisional nor permanent.
@@ -65,6 +69,7 @@ internal fn RecordKey.provisional_keys(self) -> List<RecordKey> {
 internal fn RecordKey.rewritten(self, permanent: Map<Placeholder, RecordKey>) -> RecordKey {
   claim result.kind == @kind
   claim if @is_permanent() { result == self }
+  claim if @placeholder() is some(own) and not permanent.has(own) { result == self }
   claim if @placeholder() is some(own) and permanent.get(own) is some(key) {
     result.parts == key.parts
   }
@@ -76,6 +81,7 @@ internal fn RecordKey.rewritten(self, permanent: Map<Placeholder, RecordKey>) ->
   var parts = List<Part>()
   for at, part in @parts {
     invariant if @is_permanent() { parts == @parts[..at] }
+    invariant if @placeholder() is some(own) and not permanent.has(own) { parts == @parts[..at] }
     invariant if @placeholder() is some(own) and permanent.get(own) is some(key) {
       if at == 0 { parts.is_empty() } else { parts == key.parts }
     }

@@ -73,6 +73,19 @@ pub type Records<T: Owned + Copy> {
     }
   }
 
+internal spec fn Records.is_confirmed(self, provisional: RecordKey) -> Bool {
+  provisional.placeholder() is some(own) and @confirmed.has(own)
+}
+
+// Whether a provisional key has been confirmed as this key, and the record is there.
+internal spec fn Records.leads_to(self, provisional: RecordKey, key: RecordKey) -> Bool {
+  provisional.placeholder() is some(own)
+    and @confirmed.get(own) == key
+    and key.kind == own.kind
+    and key.is_permanent()
+    and @shelf.records.has(key)
+}
+
 // A record as it was when it was listed as ready. Only `ready` makes one, so nothing else can be
 // marked as sent.
 pub type Outgoing<T> { pub readonly record: Record<T> }
@@ -177,8 +190,8 @@ pub fn Records.confirm(edit self, provisional: RecordKey, permanent: RecordKey) 
   }
 
   claim if succeeds { @resolve(provisional) == (old self).resolve(permanent) }
-  claim if succeeds and provisional.placeholder() is some(own) and not (old @confirmed).has(own) {
-    @resolve(provisional).is_permanent() and @get(provisional) is not none
+  claim if succeeds and permanent.is_permanent() and not (old self).is_confirmed(provisional) {
+    @leads_to(provisional, permanent)
   }
 
   claim if succeeds and provisional.placeholder() is some(own) and not (old @confirmed).has(own) {
@@ -206,6 +219,11 @@ pub fn Records.confirm(edit self, provisional: RecordKey, permanent: RecordKey) 
 
 // Forgets a confirmed key, so that it no longer finds its record, and nor does a key built from it.
 pub fn Records.retire(edit self, provisional: RecordKey) fails Refusal {
+  claim if succeeds { @get(provisional) is none }
+  claim every other, key in old @confirmed {
+    other.key() == provisional or @confirmed.get(other) == key
+  }
+
   placeholder = provisional.placeholder() else fail :not_provisional(provisional)
   if @shelf.records.has(provisional) { fail :not_confirmed(provisional) }
   @confirmed.swap_remove(placeholder)
@@ -224,6 +242,18 @@ pub fn Records.ready(self) -> List<Outgoing<T>> {
     outgoing.record.key.is_permanent() or outgoing.record.key.is_provisional()
   }
 
+  // A new record isn't held back if all that it refers to is on the server.
+  claim every key, record in @shelf.records {
+    if record.has_changes
+        and record.creation == :unsent
+        and (key.is_permanent() or key.is_provisional())
+        and every _, target in record.content.references {
+          target.is_permanent() and not @is_only_local(target)
+        } {
+      any outgoing in result { outgoing.record.key == key }
+    }
+  }
+
   @select(record => @is_ready(record)).map(record => Outgoing { record })
 }
 
@@ -236,6 +266,14 @@ pub fn Records.waiting(self) -> List<Record<T>> {
 // Notes that the server has accepted a record. If the record has changed since it was listed, those
 // changes still have to be sent.
 pub fn Records.mark_sent(edit self, sent: Outgoing<T>) fails Refusal {
+  // A later edit is never taken for sent.
+  claim if (old self).get(sent.record.key) is some(before)
+      and before.revision != sent.record.revision {
+    @get(sent.record.key) is some(after)
+      and after.has_changes == before.has_changes
+      and identical(after.content, before.content)
+  }
+
   record = @find(sent.record.key)
   if record.creation == :rejected { fail :rejected(record.key) }
   has_changes = record.has_changes and record.revision != sent.record.revision
@@ -426,8 +464,22 @@ fn Records.find(self, key: RecordKey) -> read Record<T> fails Refusal {
 }
 
 fn Records.select(self, is_wanted: fn(Record<T>) -> Bool) -> List<Record<T>> {
+  claim every record in result { is_wanted(record) }
+  claim every key, record in @shelf.records {
+    if is_wanted(record) {
+      any each in result { each.key == key }
+    }
+  }
+
   var found = List<Record<T>>()
   for _, record in @shelf.records {
+    invariant every each in found { is_wanted(each) }
+    invariant every key, done in @shelf.records {
+      if not _rest.has(key) and is_wanted(done) {
+        any each in found { each.key == key }
+      }
+    }
+
     if is_wanted(record) { found.push(record) }
   }
 

@@ -1,0 +1,52 @@
+// Laws about several calls. This file is only here for its proofs, and users can't import it.
+
+import ./provisional { Content, RecordKey, Records }
+
+// Every call that changes a collection, apart from `remove`.
+pub type Call =
+  | create(Text, Content<Text>)
+  | add(RecordKey, Content<Text>)
+  | update(RecordKey, Content<Text>)
+  | load(RecordKey, Content<Text>)
+  | confirm(RecordKey, RecordKey)
+  | retire(RecordKey)
+  | mark_ready_as_sent(Int)
+  | reject(RecordKey)
+  | retry(RecordKey)
+
+// After its confirmation, a provisional key finds the record that has the permanent key, whatever
+// calls follow, so long as they don't retire it.
+pub fn confirm_then_call(
+  edit book: Records<Text>,
+  provisional: RecordKey,
+  permanent: RecordKey,
+  calls: [Call],
+) -> RecordKey? {
+  proved require not book.is_confirmed(provisional) and permanent.is_permanent()
+  proved require not calls.has(:retire(provisional))
+
+  claim if succeeds { result == permanent }
+
+  book.confirm(provisional, permanent)
+  for call in calls {
+    invariant book.leads_to(provisional, permanent)
+
+    make(edit book, call) catch _ { continue }
+  }
+
+  (try book.get(provisional)).key
+}
+
+fn make(edit book: Records<Text>, call: Call) {
+  match call {
+    :create(kind, content) => _ = book.create(kind, content)
+    :add(key, content) => book.add(key, content)
+    :update(key, content) => book.update(key, content)
+    :load(key, content) => book.load(key, content)
+    :confirm(provisional, permanent) => book.confirm(provisional, permanent)
+    :retire(provisional) => book.retire(provisional)
+    :mark_ready_as_sent(index) => if book.ready().get(index) is some(sent) { book.mark_sent(sent) }
+    :reject(key) => book.reject(key)
+    :retry(key) => book.retry(key)
+  }
+}
