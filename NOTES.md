@@ -13,3 +13,18 @@
 5. My unsent work is never dropped or taken for sent, unless I remove it or my merge function leaves it out.
 6. When a creation is rejected, I'm shown exactly the records that can't be sent because of it.
 7. A provisional key is never issued twice.
+
+## Other rules
+- A reference to a permanent key that isn't in the collection is taken to name a record on the server.
+- A key with no parts is refused, and so is one that mentions a provisional key that was retired, removed or never issued.
+- A permanent key has to be of the same kind as the provisional key that it confirms.
+- Repeating a confirmation does nothing until the key is retired, and is refused after that.
+- A key can't be retired before it's confirmed. Retiring an unknown key does nothing.
+- Two provisional keys may be confirmed as the same permanent key, and their records are merged.
+- In a merge by `confirm`, `local` is the record whose key changed, and `loaded` is the one that already had the key.
+- A merged record has to be sent if either half had to be. It's rejected if either half was, unless the server has the other half.
+- A record that's edited after its creation was sent waits for its permanent key.
+- Stranding stops at a record that the server has: its edits are stranded, but other records can still refer to it.
+- Editing a rejected record doesn't retry it.
+- A loaded record can't mention a key that's still provisional.
+- Lists are in the order in which the records' content was last set or merged.
