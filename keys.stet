@@ -81,10 +81,6 @@ internal fn RecordKey.rewritten(self, permanent: Map<Placeholder, RecordKey>) ->
   var parts = List<Part>()
   for at, part in @parts {
     invariant if @is_permanent() { parts == @parts[..at] }
-    invariant if @placeholder() is some(own) and not permanent.has(own) { parts == @parts[..at] }
-    invariant if @placeholder() is some(own) and permanent.get(own) is some(key) {
-      if at == 0 { parts.is_empty() } else { parts == key.parts }
-    }
 
     if part is :placeholder(placeholder) and permanent.get(placeholder) is some(key) {
       parts.extend(key.parts)

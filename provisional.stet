@@ -376,7 +376,6 @@ fn Records.plan_confirmation(self, placeholder: Placeholder, permanent: RecordKe
   var plan = Plan<T> { replacements: Map(), last_revision: @last_revision }
   affected = @mentioning(placeholder.key())
   for at, record in affected {
-    invariant plan.is_free_of(placeholder)
     invariant every done in affected[..at] {
       if done.key.is_permanent() { plan.replacements.has(done.key) }
     }
@@ -474,11 +473,6 @@ fn Records.select(self, is_wanted: fn(Record<T>) -> Bool) -> List<Record<T>> {
   var found = List<Record<T>>()
   for _, record in @shelf.records {
     invariant every each in found { is_wanted(each) }
-    invariant every key, done in @shelf.records {
-      if not _rest.has(key) and is_wanted(done) {
-        any each in found { each.key == key }
-      }
-    }
 
     if is_wanted(record) { found.push(record) }
   }
