@@ -12,7 +12,7 @@
 4. Once a key is confirmed, every reference and compound key that mentioned it has the permanent key instead.
 5. My unsent work is never dropped or taken for sent, unless I remove it or my merge function leaves it out.
 6. When a creation is rejected, I'm shown exactly the records that can't be sent because of it.
-7. A provisional key is never issued twice.
+7. My collection never issues the same provisional key twice.
 
 ## Other rules
 - A reference to a permanent key that isn't in the collection is taken to name a record on the server.

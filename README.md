@@ -55,19 +55,19 @@ A record's `Content` is a value of your own type, and its references by name. **
 
 A call that can't be done fails with a `Refusal`, and `restore` with `Damaged`.
 
-Call `mark_sent` before `confirm`. If you don't, the record may be sent once more, as an update. A record stays ready until it's marked, so finish one batch before you ask for the next. If a reply is lost, a creation is sent again, so have your server recognize repeats, as by the device's id and the provisional key.
+Call `mark_sent` before `confirm`. If you don't, the record may be sent once more, as an update. A record stays ready until it's marked, so finish one batch before you ask for the next. If a reply is lost, a creation is sent again, so have your server recognize repeats, as by the device's id and the provisional key. Save a snapshot before you send, since a collection restored from an older one doesn't know of the keys issued since, and issues them again.
 
 `confirm` visits only the records that mention the key, and the lists of ready, waiting, stranded and rejected records read them all. Creating, merging, confirming and restoring 100,000 orders with a line each takes about a second and 250 MB.
 
 ## What's proved
-For calls that return, with any merge function, and checked for values of Text or Int:
+These hold for calls that return, and are checked for values of Text or Int:
 - A record is listed as ready only if all its references are permanent, and its own key is permanent or is the provisional key that it's to be created under. A new record with such a key is listed if all that it refers to is permanent and none of it is unsent or rejected.
 - Confirming a confirmed key as a different one is refused. Every refused call changes nothing.
 - After a key is confirmed as a permanent key, it finds the record with that key, through any later calls but `remove` and its own `retire`. Once retired, it finds nothing.
 - When `confirm` first accepts a key, no record's key or references mention it any more.
 - Only `remove` takes away a record that has a permanent key.
 - `mark_sent` leaves a record's content, and its need to be sent, alone if its revision has changed since it was listed.
-- A collection never issues the same provisional key twice.
+- One collection never issues the same provisional key twice. Carrying that across a snapshot is only tested.
 
 ## What's only tested
 That good calls are accepted, what compound keys and references are rewritten to, what a merge keeps, that edits get new revisions, which records are waiting or stranded, removal, and snapshots. The tests compare the collection with a plain model on random steps, and sync it with a strict fake server while edits go on. `restore` checks each snapshot at run time.
