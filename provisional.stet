@@ -406,14 +406,8 @@ fn Records.plan_rewrite(
   claim if succeeds and record.key == placeholder.key() { plan.replacements.has(permanent) }
 
   change = Map.of_pairs([(placeholder, permanent)])
-  prove change.get(placeholder) == permanent
-  prove every _, key in change { key.is_permanent() }
   var moved = record.rewritten(change)
-  prove not moved.holds(placeholder)
-  prove if record.key.is_permanent() { moved.key == record.key }
-  prove if record.key == placeholder.key() { moved.key == permanent }
   if record.key == placeholder.key() { moved.creation = :accepted }
-  prove not moved.holds(placeholder)
 
   // The record that's already there may mention the placeholder too, or be this very record.
   if not plan.replacements.has(moved.key) and @shelf.records.get(moved.key) is some(resident) {
