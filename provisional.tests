@@ -83,6 +83,23 @@ test "confirming a key rewrites references and compound keys, however deep" {
   expect target_of(book, line) == order_7 and target_of(book, note) == line_of(order_7, 1)
 }
 
+test "confirming a key keeps each of a record's references, under its name" {
+  var book = empty()
+  order = book.create("order", plain("order"))
+  other = book.create("order", plain("other"))
+  note = book.create("note", mixed_note(order, other))
+  book.confirm(order, order_7)
+  expect book.get(note)?.content == mixed_note(order_7, other)
+}
+
+fn mixed_note(order: RecordKey, other: RecordKey) -> Content<Text> {
+  about("note", ann)
+    .with_reference("order", order)
+    .with_reference("other", other)
+    .with_reference("pair", other.child("pair", order.parts))
+    .with_reference("again", order)
+}
+
 test "keys can be confirmed in any order" {
   var book = empty()
   order = book.create("order", plain("order"))

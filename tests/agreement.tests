@@ -2,7 +2,7 @@
 
 import provisional { Content, Outgoing, Record, RecordKey, Records }
 import random
-import ./model { Model, Row, Words }
+import ./model { Model, Row, Targets, Words }
 
 type Action =
   | create
@@ -28,8 +28,9 @@ data World {
 }
 
 fn join(local: Record<Text>, loaded: Record<Text>) -> Content<Text> {
-  kept = if local.content.references.is_empty() { loaded.content } else { local.content }
-  Content { value: "{local.content.value}+{loaded.content.value}", references: kept.references }
+  var content = Content { ..loaded.content, value: "{local.content.value}+{loaded.content.value}" }
+  for name, target in local.content.references { content.references[name] = target }
+  content
 }
 
 fn words(key: RecordKey) -> Words {
@@ -38,6 +39,10 @@ fn words(key: RecordKey) -> Words {
     :text(name) => name
     :placeholder(placeholder) => "{placeholder.kind}?{placeholder.serial}"
   })
+}
+
+fn targets_of(content: Content<Text>) -> Targets {
+  Map.of_pairs(content.references.map((name, key) => (copy name, words(key))))
 }
 
 fn pick<T: Copy>(edit rng: random.Rng, choices: [T]) -> T { choices[rng.below(choices.size)] }
@@ -68,9 +73,12 @@ fn World.act(edit self, action: Action, value: Str, edit rng: random.Rng) {
   other = @some_key(edit rng)
   provisional = if @issued.is_empty() or rng.below(8) == 0 { key } else { pick(edit rng, @issued) }
   permanent = if rng.below(3) == 0 { key } else { RecordKey.number(provisional.kind, rng.below(2)) }
-  target: Words? = if rng.below(3) == 0 { none } else { words(other) }
   var content = Content<Text> { value }
-  if target is not none { content.references["to"] = other }
+  for _ in 0..pick(edit rng, [0, 0, 1, 1, 2, 4]) {
+    content.references[pick(edit rng, ["to", "from", "via"])] = @some_key(edit rng)
+  }
+
+  targets = targets_of(content)
   flight = if @in_flight.is_empty() { none } else { some(pick(edit rng, @in_flight)) }
   before = @book
 
@@ -99,10 +107,10 @@ fn World.act(edit self, action: Action, value: Str, edit rng: random.Rng) {
   })
 
   expect was_accepted == is_accepted(() => match action {
-    :create => @model.create(key.kind, value, target)
-    :add => @model.add(words(key), value, target)
-    :update => @model.update(words(key), value, target)
-    :load => @model.load(words(key), value, target)
+    :create => @model.create(key.kind, value, targets)
+    :add => @model.add(words(key), value, targets)
+    :update => @model.update(words(key), value, targets)
+    :load => @model.load(words(key), value, targets)
     :confirm => @model.confirm(words(provisional), words(permanent))
     :retire => @model.retire(words(provisional))
     :list | :restart => {}
@@ -119,7 +127,7 @@ fn as_row(record: Record<Text>) -> Row {
   Row {
     key: words(record.key),
     value: record.content.value,
-    target: record.content.references.get("to").map(key => words(key)),
+    targets: targets_of(record.content),
     state: match record.creation {
       :unsent => :local
       :accepted => :on_server

@@ -2,9 +2,10 @@
 // such as ["line", "order?1", "2"], and every question is answered by reading all the rows.
 
 pub type Words = List<Text>
+pub type Targets = Map<Text, Words>
 pub type State = local | on_server | refused
 
-pub data Row { key: Words, value: Text, target: Words?, state: State, is_dirty: Bool, stamp: Int }
+pub data Row { key: Words, value: Text, targets: Targets, state: State, is_dirty: Bool, stamp: Int }
 
 // The rows are in the order in which they were last changed.
 pub data Model {
@@ -28,6 +29,12 @@ fn insist(condition: Bool) {
   if not condition { fail Refused {} }
 }
 
+fn both(local: Targets, loaded: Targets) -> Targets {
+  var all = copy loaded
+  for name, words in local { all[name] = words }
+  all
+}
+
 pub fn Model.current(self, key: Words) -> Words {
   key.flat_map(word => if @answers.get(word) is some(answer) { copy answer[1..] } else { [word] })
 }
@@ -45,33 +52,33 @@ fn Model.checked(self, key: Words) -> Words {
   @current(key)
 }
 
-fn Model.write(edit self, key: Words, value: Str, target: Words?, state: State, is_dirty: Bool) {
-  checked = target.map(words => @checked(words))
+fn Model.write(edit self, key: Words, value: Str, targets: Targets, state: State, is_dirty: Bool) {
+  checked = Map.of_pairs(targets.map((name, words) => (copy name, @checked(words))))
   @clock += 1
   @rows.retain(row => row.key != key)
-  @rows.push(Row { key, value, target: checked, state, is_dirty, stamp: @clock })
+  @rows.push(Row { key, value, targets: checked, state, is_dirty, stamp: @clock })
 }
 
-pub fn Model.create(edit self, kind: Str, value: Str, target: Words?) {
-  @write([kind, "{kind}?{@issued + 1}"], value, target, :local, true)
+pub fn Model.create(edit self, kind: Str, value: Str, targets: Targets) {
+  @write([kind, "{kind}?{@issued + 1}"], value, targets, :local, true)
   @issued += 1
 }
 
-pub fn Model.add(edit self, key: Words, value: Str, target: Words?) {
+pub fn Model.add(edit self, key: Words, value: Str, targets: Targets) {
   insist(@row(key) is none)
-  @write(@checked(key), value, target, :local, true)
+  @write(@checked(key), value, targets, :local, true)
 }
 
-pub fn Model.update(edit self, key: Words, value: Str, target: Words?) {
-  @write(@current(key), value, target, @rows[@at(key)].state, true)
+pub fn Model.update(edit self, key: Words, value: Str, targets: Targets) {
+  @write(@current(key), value, targets, @rows[@at(key)].state, true)
 }
 
-pub fn Model.load(edit self, key: Words, value: Str, target: Words?) {
-  insist(is_final(@current(key)) and is_final(@current(target else [])))
+pub fn Model.load(edit self, key: Words, value: Str, targets: Targets) {
+  insist(is_final(@current(key)) and targets.all((_, words) => is_final(@current(words))))
   if @row(key) is some(row) and row.is_dirty {
-    @write(row.key, "{row.value}+{value}", row.target else target, :on_server, true)
+    @write(row.key, "{row.value}+{value}", both(row.targets, targets), :on_server, true)
   } else {
-    @write(@current(key), value, target, :on_server, false)
+    @write(@current(key), value, targets, :on_server, false)
   }
 }
 
@@ -84,7 +91,7 @@ pub fn Model.confirm(edit self, key: Words, permanent: Words) {
   @answers[key[1]] = answer
 
   for index in 0..@rows.size {
-    @rows[index].target = @rows[index].target.map(words => @current(words))
+    for name, words in copy @rows[index].targets { @rows[index].targets[name] = @current(words) }
   }
 
   for row in @rows.filter(each => each.key.has(key[1])) {
@@ -101,7 +108,7 @@ pub fn Model.confirm(edit self, key: Words, permanent: Words) {
 
       @rows.retain(each => each.key != row.key)
       is_dirty = row.is_dirty or other.is_dirty
-      @write(moved, "{row.value}+{other.value}", row.target else other.target, state, is_dirty)
+      @write(moved, "{row.value}+{other.value}", both(row.targets, other.targets), state, is_dirty)
     } else {
       for edit each in @rows {
         if each.key == row.key { each.key = moved }
@@ -147,14 +154,16 @@ pub fn Model.remove(edit self, keys: [Words]) {
 }
 
 pub fn Row.needs(self, other: Row) -> Bool {
-  words = @key + (@target else [])
-  @key != other.key and (@target == other.key or (is_owner(other.key) and words.has(other.key[1])))
+  targets = @targets.values()
+  words = @key + targets.flat_map(target => copy target)
+  @key != other.key
+    and (targets.has(other.key) or (is_owner(other.key) and words.has(other.key[1])))
 }
 
 pub fn Model.is_ready(self, row: Row) -> Bool {
   row.is_dirty
     and row.state != :refused
-    and is_final(row.target else [])
+    and row.targets.all((_, words) => is_final(words))
     and (is_final(row.key) or (is_owner(row.key) and row.state == :local))
     and not @rows.any(other => other.state != :on_server and row.needs(other))
 }
