@@ -268,6 +268,26 @@ test "merging two records that the server has leaves nothing to send" {
   expect values(book.all()) == "a+b" and ready_values(book) == ""
 }
 
+fn refer_to(local: Record<Text>, _loaded: Record<Text>, target: RecordKey) -> Content<Text> {
+  about(local.content.value, target)
+}
+
+test "a merge that adds a reference to a new record has to be sent, though neither half had to" {
+  report = Placeholder { kind: "report", serial: 1 }.key()
+  var book = Records<Text>.new(refer_to(_, _, each(report, line_of(report, 1))))
+  expect book.create("report", plain("report")) == report
+  order = book.create("order", plain("order"))
+  book.mark_sent(book.ready()[1])
+  book.load(order_7, plain("ORDER"))
+  book.confirm(order, order_7)
+  expect values(book.waiting()) == "order"
+  expect book.remove([report]) fails :still_needed(_)
+  expect Records<Text>.restore(book.snapshot(), join) succeeds
+
+  book.confirm(report, RecordKey.number("report", 1))
+  expect ready_values(book) == "report order"
+}
+
 test "records in a circle wait until a reference is taken out" {
   var book = empty()
   first = book.create("person", plain("a"))

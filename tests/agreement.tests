@@ -1,6 +1,6 @@
 // Runs the same steps on the collection and on the model, and compares all that a user can see.
 
-import provisional { Content, Outgoing, Record, RecordKey, Records }
+import provisional { Content, Outgoing, Placeholder, Record, RecordKey, Records }
 import random
 import ./model { Model, Row, Targets, Words }
 
@@ -21,15 +21,17 @@ type Action =
 // The known keys are all that have been used so far, including stale and retired ones.
 data World {
   book: Records<Text>,
-  model: Model = Model {},
+  model: Model,
+  added_by_merge: RecordKey?,
   known: List<RecordKey> = [RecordKey.number("a", 0), RecordKey.number("b", 0)],
   issued: List<RecordKey> = [],
   in_flight: List<(Outgoing<Text>, Row)> = [],
 }
 
-fn join(local: Record<Text>, loaded: Record<Text>) -> Content<Text> {
+fn join(local: Record<Text>, loaded: Record<Text>, added: RecordKey?) -> Content<Text> {
   var content = Content { ..loaded.content, value: "{local.content.value}+{loaded.content.value}" }
   for name, target in local.content.references { content.references[name] = target }
+  if added is some(target) { content.references["added"] = target }
   content
 }
 
@@ -46,6 +48,17 @@ fn targets_of(content: Content<Text>) -> Targets {
 }
 
 fn pick<T: Copy>(edit rng: random.Rng, choices: [T]) -> T { choices[rng.below(choices.size)] }
+
+fn World.new(merge_adds_reference: Bool) -> World {
+  // This is the first key that a collection issues, if it's asked for one of this kind.
+  first = RecordKey { kind: "a", parts: [:placeholder(Placeholder { kind: "a", serial: 1 })] }
+  added_by_merge = if merge_adds_reference { some(first) } else { none }
+  World {
+    book: Records<Text>.new(join(_, _, added_by_merge)),
+    model: Model { added_by_merge: added_by_merge.map(key => words(key)) },
+    added_by_merge,
+  }
+}
 
 // There are two kinds and two numbers, so that keys often collide.
 fn World.some_key(edit self, edit rng: random.Rng) -> RecordKey {
@@ -81,6 +94,7 @@ fn World.act(edit self, action: Action, value: Str, edit rng: random.Rng) {
   targets = targets_of(content)
   flight = if @in_flight.is_empty() { none } else { some(pick(edit rng, @in_flight)) }
   before = @book
+  model_before = @model
 
   was_accepted = is_accepted(() => match action {
     :create => {
@@ -103,7 +117,7 @@ fn World.act(edit self, action: Action, value: Str, edit rng: random.Rng) {
     :reject => @book.reject(key)
     :retry => @book.retry(key)
     :remove => @book.remove([key, other])
-    :restart => @book = Records<Text>.restore(@book.snapshot(), join)
+    :restart => @book = Records<Text>.restore(@book.snapshot(), join(_, _, @added_by_merge))
   })
 
   expect was_accepted == is_accepted(() => match action {
@@ -121,6 +135,7 @@ fn World.act(edit self, action: Action, value: Str, edit rng: random.Rng) {
   })
 
   expect was_accepted or @book == before
+  if not was_accepted { @model = model_before }
 }
 
 fn as_row(record: Record<Text>) -> Row {
@@ -163,7 +178,7 @@ fn World.compare(self) {
 // Each run repeats a few actions more often than the rest, so that runs differ in kind.
 test "the collection agrees with a plain list" (seed: u32) {
   set_time_limit(120s)
-  var rng = random.new(seed), world = World { book: Records<Text>.new(join) }
+  var rng = random.new(seed), world = World.new(merge_adds_reference: rng.below(3) == 0)
   var favorites = List.filled_by(8, _ => pick(edit rng, Action.all))
   favorites.extend(Action.all)
   favorites.extend([:create, :add, :confirm])

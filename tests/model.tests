@@ -13,8 +13,11 @@ pub data Model {
   answers: Map<Text, Words> = Map(),
   issued: Int = 0,
   clock: Int = 0,
+  // A reference that each merge adds, though neither half had it.
+  added_by_merge: Words?,
 }
 
+// A call may have changed the model before it fails, so the caller goes back to a copy.
 pub data Refused {}
 
 fn is_temporary(word: Str) -> Bool { word.contains("?") }
@@ -29,9 +32,10 @@ fn insist(condition: Bool) {
   if not condition { fail Refused {} }
 }
 
-fn both(local: Targets, loaded: Targets) -> Targets {
+fn Model.merged(self, local: Targets, loaded: Targets) -> Targets {
   var all = copy loaded
   for name, words in local { all[name] = words }
+  if @added_by_merge is some(words) { all["added"] = words }
   all
 }
 
@@ -76,7 +80,7 @@ pub fn Model.update(edit self, key: Words, value: Str, targets: Targets) {
 pub fn Model.load(edit self, key: Words, value: Str, targets: Targets) {
   insist(is_final(@current(key)) and targets.all((_, words) => is_final(@current(words))))
   if @row(key) is some(row) and row.is_dirty {
-    @write(row.key, "{row.value}+{value}", both(row.targets, targets), :on_server, true)
+    @write(row.key, "{row.value}+{value}", @merged(row.targets, targets), :on_server, true)
   } else {
     @write(@current(key), value, targets, :on_server, false)
   }
@@ -87,6 +91,7 @@ pub fn Model.confirm(edit self, key: Words, permanent: Words) {
   insist(is_owner(key) and is_final(answer) and answer[0] == key[0])
   if @answers.get(key[1]) is some(earlier) { return insist(earlier == answer) }
   insist(@rows[@at(key)].state != :refused)
+  before = copy self
   @rows[@at(key)].state = :on_server
   @answers[key[1]] = answer
 
@@ -107,8 +112,11 @@ pub fn Model.confirm(edit self, key: Words, permanent: Words) {
       }
 
       @rows.retain(each => each.key != row.key)
-      is_dirty = row.is_dirty or other.is_dirty
-      @write(moved, "{row.value}+{other.value}", both(row.targets, other.targets), state, is_dirty)
+      targets = @merged(row.targets, other.targets)
+      is_dirty = row.is_dirty
+        or other.is_dirty
+        or targets.any((_, words) => not is_final(before.current(words)))
+      @write(moved, "{row.value}+{other.value}", targets, state, is_dirty)
     } else {
       for edit each in @rows {
         if each.key == row.key { each.key = moved }
