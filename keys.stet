@@ -39,6 +39,10 @@ pub fn RecordKey.is_permanent(self) -> Bool {
 pub fn RecordKey.is_provisional(self) -> Bool { @placeholder() is not none }
 
 internal fn RecordKey.placeholder(self) -> Placeholder? {
+  claim every each: Placeholder {
+    (result == each) == (@kind == each.kind and @parts == [:placeholder(each)])
+  }
+
   [:placeholder(only)] = @parts else return none
   if only.kind == @kind { only } else { none }
 }
@@ -52,11 +56,13 @@ internal spec fn RecordKey.holds(self, placeholder: Placeholder) -> Bool {
   @parts.has(:placeholder(placeholder))
 }
 
+internal spec fn RecordKey.is_built_from(self, provisional: RecordKey) -> Bool {
+  provisional.placeholder() is some(placeholder) and @holds(placeholder)
+}
+
 // The provisional keys that this key is built from.
 internal fn RecordKey.provisional_keys(self) -> List<RecordKey> {
-  claim every placeholder: Placeholder {
-    if @holds(placeholder) { result.has(placeholder.key()) }
-  }
+  claim every key: RecordKey { result.has(key) == @is_built_from(key) }
 
   @parts.filter_map(part => if part is :placeholder(placeholder) {
     placeholder.key()
@@ -65,9 +71,22 @@ internal fn RecordKey.provisional_keys(self) -> List<RecordKey> {
   })
 }
 
+spec fn replacement(part: Part, permanent: Map<Placeholder, RecordKey>) -> [Part] {
+  if part is :placeholder(own) and permanent.get(own) is some(key) { key.parts } else { [part] }
+}
+
+// Whether this is the earlier key, with all of its parts in order and each confirmed one replaced.
+internal spec fn RecordKey.is_rewrite_of(
+  self,
+  before: RecordKey,
+  permanent: Map<Placeholder, RecordKey>,
+) -> Bool {
+  @kind == before.kind and @parts == before.parts.flat_map(part => replacement(part, permanent))
+}
+
 // Replaces each placeholder that has a permanent key with that key's parts.
 internal fn RecordKey.rewritten(self, permanent: Map<Placeholder, RecordKey>) -> RecordKey {
-  claim result.kind == @kind
+  claim result.is_rewrite_of(self, permanent)
   claim if @is_permanent() { result == self }
   claim if @placeholder() is some(own) and not permanent.has(own) { result == self }
   claim if @placeholder() is some(own) and permanent.get(own) is some(key) {
@@ -80,6 +99,7 @@ internal fn RecordKey.rewritten(self, permanent: Map<Placeholder, RecordKey>) ->
 
   var parts = List<Part>()
   for at, part in @parts {
+    invariant parts == @parts[..at].flat_map(each => replacement(each, permanent))
     invariant if @is_permanent() { parts == @parts[..at] }
 
     if part is :placeholder(placeholder) and permanent.get(placeholder) is some(key) {

@@ -36,12 +36,16 @@ internal spec fn Record.holds(self, placeholder: Placeholder) -> Bool {
   @key.holds(placeholder) or any _, target in @content.references { target.holds(placeholder) }
 }
 
+// Whether the record refers to a key, or holds it as a provisional key.
+internal spec fn Record.names(self, key: RecordKey) -> Bool {
+  (key.placeholder() is some(placeholder) and @holds(placeholder))
+    or any _, target in @content.references { target == key }
+}
+
 // Every key that the record refers to, and every provisional key that's part of one of those or of
 // its own key. A record with a provisional key is thus among its own mentions.
 internal fn Record.mentions(self) -> List<RecordKey> {
-  claim every placeholder: Placeholder {
-    if @holds(placeholder) { result.has(placeholder.key()) }
-  }
+  claim every key: RecordKey { result.has(key) == @names(key) }
 
   var found = @key.provisional_keys()
   for _, target in @content.references {
@@ -52,8 +56,25 @@ internal fn Record.mentions(self) -> List<RecordKey> {
   found
 }
 
+// Whether this has the same value and references as before, with each of their keys rewritten.
+internal spec fn Content.is_rewrite_of(
+  self,
+  before: Content<T>,
+  permanent: Map<Placeholder, RecordKey>,
+) -> Bool {
+  identical(@value, before.value)
+    and (every name, _ in @references { before.references.has(name) })
+    and every name, target in before.references {
+      @references.get(name) is some(now) and now.is_rewrite_of(target, permanent)
+    }
+}
+
 internal fn Record.rewritten<T: Copy>(self, permanent: Map<Placeholder, RecordKey>) -> Record<T> {
   claim result.key == @key.rewritten(permanent)
+  claim result.content.is_rewrite_of(@content, permanent)
+  claim result.creation == @creation
+    and result.has_changes == @has_changes
+    and result.revision == @revision
   claim if every _, key in permanent { key.is_permanent() } {
     every placeholder, _ in permanent { not result.holds(placeholder) }
   }
