@@ -14,9 +14,9 @@ internal type Shelf<T: Owned + Copy> {
   claim is_indexed(@records, @index)
 
 spec fn is_indexed<T: Owned + Copy>(records: Map<RecordKey, Record<T>>, index: Index) -> Bool {
-  every key, record in records {
-    every placeholder: Placeholder {
-      if record.holds(placeholder) { lists(index, placeholder.key(), key) }
+  every target: RecordKey {
+    every key: RecordKey {
+      lists(index, target, key) == (records.get(key) is some(record) and record.names(target))
     }
   }
 }
@@ -29,10 +29,8 @@ internal fn Shelf.new() -> Shelf<T> { Shelf {} }
 
 // The keys of the records that mention the target.
 internal fn Shelf.mentioning(self, target: RecordKey) -> List<RecordKey> {
-  claim if target.placeholder() is some(placeholder) {
-    every key, record in @records {
-      if record.holds(placeholder) { result.has(key) }
-    }
+  claim every key: RecordKey {
+    result.has(key) == (@records.get(key) is some(record) and record.names(target))
   }
 
   if @index.get(target) is some(keys) { keys.keys() } else { [] }
@@ -100,22 +98,20 @@ internal fn Shelf.exchange(edit self, stale: [RecordKey], fresh: Map<RecordKey, 
 }
 
 fn link(edit index: Index, targets: [RecordKey], key: RecordKey) {
-  claim every target in targets { lists(index, target, key) }
-  claim keeps_others(old index, index, key)
+  claim is_updated(old index, index, targets, key, is_listed: true)
 
   for at, target in targets {
-    invariant every done in targets[..at] { lists(index, done, key) }
-    invariant keeps_others(old index, index, key)
+    invariant is_updated(old index, index, targets[..at], key, is_listed: true)
 
     index.get_or_insert(target, Set()).add(key)
   }
 }
 
 fn unlink(edit index: Index, targets: [RecordKey], key: RecordKey) {
-  claim keeps_others(old index, index, key)
+  claim is_updated(old index, index, targets, key, is_listed: false)
 
-  for target in targets {
-    invariant keeps_others(old index, index, key)
+  for at, target in targets {
+    invariant is_updated(old index, index, targets[..at], key, is_listed: false)
 
     // A record can mention a key twice, and the first mention may have emptied its set.
     edit keys = index.get(target) else continue
@@ -124,10 +120,18 @@ fn unlink(edit index: Index, targets: [RecordKey], key: RecordKey) {
   }
 }
 
-spec fn keeps_others(before: Index, after: Index, key: RecordKey) -> Bool {
+// Whether the key was put under these targets or taken from them, and nothing else was changed.
+spec fn is_updated(
+  before: Index,
+  after: Index,
+  targets: [RecordKey],
+  key: RecordKey,
+  is_listed: Bool,
+) -> Bool {
   every target: RecordKey {
-    every other: RecordKey {
-      if other != key and lists(before, target, other) { lists(after, target, other) }
+    every each: RecordKey {
+      lists(after, target, each)
+        == if each == key and targets.has(target) { is_listed } else { lists(before, target, each) }
     }
   }
 }
