@@ -5,6 +5,8 @@
 
 pub module
 
+part confirmation, sending
+
 import ./keys
 import ./record as records
 import ./shelf { Shelf }
@@ -314,131 +316,6 @@ pub fn Records.remove(edit self, unwanted: [RecordKey]) fails Refusal {
   }
 
   for key in going { @shelf.remove(key) }
-}
-
-fn Records.rejected_and_stranded(self) -> Set<RecordKey> {
-  var unvisited = @rejected().map(record => record.key)
-  var found = Set.of(unvisited)
-  while unvisited.pop() is some(key) {
-    for dependent in @dependents(key) {
-      // If the server has accepted a record, then only its edits are stranded, and other records
-      // can still refer to it.
-      if found.add(dependent) and @is_only_local(dependent) { unvisited.push(dependent) }
-    }
-  }
-
-  found
-}
-
-// The keys of the records that have changes to send and mention this key.
-fn Records.dependents(self, key: RecordKey) -> List<RecordKey> {
-  @shelf.mentioning(key).filter(each => @shelf.records[each].has_changes)
-}
-
-fn Records.is_ready(self, record: Record<T>) -> Bool {
-  // A record goes out under a provisional key only to be created. A later edit waits for the
-  // permanent key, or the server would create the record again.
-  is_creation = record.key.is_provisional() and record.creation == :unsent
-  record.has_changes
-    and record.creation != :rejected
-    and (is_creation or record.key.is_permanent())
-    and record.content.references.all(
-      (_, target) => target.is_permanent() and (target == record.key or not @is_only_local(target))
-    )
-}
-
-// A key that has no record here is taken to be one of the server's that hasn't been loaded.
-fn Records.is_only_local(self, key: RecordKey) -> Bool {
-  @shelf.records.get(key) is some(record) and record.creation != :accepted
-}
-
-// The records that are to replace those that mention a placeholder.
-type Plan<T: Owned + Copy> { replacements: Map<RecordKey, Record<T>>, last_revision: Int }
-
-fn Plan.put(edit self, take record: Record<T>) { @replacements[record.key] = record }
-
-spec fn Plan.is_free_of(self, placeholder: Placeholder) -> Bool {
-  every key, record in @replacements { record.key == key and not record.holds(placeholder) }
-}
-
-fn Records.plan_confirmation(self, placeholder: Placeholder, permanent: RecordKey) -> Plan<T>
-    fails Refusal {
-  proved require permanent.is_permanent() and permanent.kind == placeholder.kind
-
-  claim if succeeds { result.is_free_of(placeholder) }
-  claim if succeeds and @shelf.records.has(placeholder.key()) { result.replacements.has(permanent) }
-  claim if succeeds {
-    every key in @shelf.mentioning(placeholder.key()) {
-      if key.is_permanent() { result.replacements.has(key) }
-    }
-  }
-
-  var plan = Plan<T> { replacements: Map(), last_revision: @last_revision }
-  affected = @mentioning(placeholder.key())
-  for at, record in affected {
-    invariant every done in affected[..at] {
-      if done.key.is_permanent() { plan.replacements.has(done.key) }
-    }
-
-    invariant every done in affected[..at] {
-      if done.key == placeholder.key() { plan.replacements.has(permanent) }
-    }
-
-    @plan_rewrite(edit plan, record, placeholder, permanent)
-  }
-
-  plan
-}
-
-fn Records.plan_rewrite(
-  self,
-  edit plan: Plan<T>,
-  record: Record<T>,
-  placeholder: Placeholder,
-  permanent: RecordKey,
-) fails Refusal {
-  proved require permanent.is_permanent() and permanent.kind == placeholder.kind
-  proved require plan.is_free_of(placeholder) and @shelf.records.has(record.key)
-
-  claim plan.is_free_of(placeholder)
-  claim every key, _ in old plan.replacements { plan.replacements.has(key) }
-  claim if succeeds and record.key.is_permanent() { plan.replacements.has(record.key) }
-  claim if succeeds and record.key == placeholder.key() { plan.replacements.has(permanent) }
-
-  change = Map.of_pairs([(placeholder, permanent)])
-  var moved = record.rewritten(change)
-  if record.key == placeholder.key() { moved.creation = :accepted }
-
-  // The record that's already there may mention the placeholder too, or be this very record.
-  if not plan.replacements.has(moved.key) and @shelf.records.get(moved.key) is some(resident) {
-    plan.put(resident.rewritten(change))
-  }
-
-  if moved.key == record.key { return }
-  if plan.replacements.get(moved.key) is some(resident) {
-    plan.last_revision += 1
-    moved = @merged(moved, resident, plan.last_revision).rewritten(change)
-  }
-
-  plan.put(moved)
-}
-
-// The result needs a new revision, so that a send of either half isn't taken for a send of it.
-fn Records.merged(self, local: Record<T>, loaded: Record<T>, revision: Int) -> Record<T>
-    fails Refusal {
-  claim if succeeds { result.key == loaded.key }
-
-  content = @admit_content(@merge(local, loaded))
-
-  // The server can't have been sent a provisional reference.
-  is_new = content.references.any((_, target) => not target.is_permanent())
-  Record {
-    key: loaded.key,
-    content,
-    creation: records.merged_creation(local.creation, loaded.creation),
-    has_changes: local.has_changes or loaded.has_changes or is_new,
-    revision,
-  }
 }
 
 fn Records.mentioning(self, key: RecordKey) -> List<Record<T>> {
