@@ -278,7 +278,12 @@ pub fn Records.mark_sent(edit self, sent: Outgoing<T>) fails Refusal {
 
   record = @find(sent.record.key)
   if record.creation == :rejected { fail :rejected(record.key) }
-  has_changes = record.has_changes and record.revision != sent.record.revision
+
+  // Revisions repeat after an older snapshot is restored. If a record that waits for a key were
+  // taken for sent, no later snapshot could be restored.
+  is_same = record.revision == sent.record.revision
+    and record.content.references == sent.record.content.references
+  has_changes = record.has_changes and not is_same
   @shelf.put(Record { ..record, creation: :accepted, has_changes })
 }
 

@@ -46,3 +46,16 @@ test "a snapshot that no collection could have made is refused" {
 
   expect Records<Text>.restore(saved, keep_local) fails Damaged { .. }
 }
+
+// Both edits get the same revision, since the restored collection doesn't know of the first.
+test "a late answer can't mark a record that waits for a key, after going back to a snapshot" {
+  var book = Records<Text>.restore(sample(), keep_local)
+  pending = book.all()[1].key
+  book.update(order_7, Content("sent"))
+  sent = book.ready()[1]
+  book = Records<Text>.restore(sample(), keep_local)
+  book.update(order_7, Content<Text>("unsent").with_reference("next", pending))
+  book.mark_sent(sent)
+  expect Records<Text>.restore(book.snapshot(), keep_local) succeeds
+  expect sent.record.key == order_7 and book.get(order_7)?.has_changes == true
+}
