@@ -7,27 +7,33 @@ type Plan<T: Owned + Copy> { replacements: Map<RecordKey, Record<T>>, last_revis
 
 fn Plan.put(edit self, take record: Record<T>) { @replacements[record.key] = record }
 
-spec fn Plan.is_free_of(self, placeholder: Placeholder) -> Bool {
-  every key, record in @replacements { record.key == key and not record.holds(placeholder) }
+spec fn Records.is_sound(self, plan: Plan<T>, placeholder: Placeholder) -> Bool {
+  plan.last_revision >= @last_revision and every key, record in plan.replacements {
+    record.key == key
+      and record.is_sound(plan.last_revision)
+      and @holds_only_pending(record)
+      and not record.holds(placeholder)
+  }
 }
 
 fn Records.plan_confirmation(self, placeholder: Placeholder, permanent: RecordKey) -> Plan<T>
     fails Refusal {
-  proved require permanent.is_permanent() and permanent.kind == placeholder.kind
+  proved require permanent.can_replace(placeholder)
 
-  claim if succeeds { result.is_free_of(placeholder) }
+  claim if succeeds { @is_sound(result, placeholder) }
   claim if succeeds and @shelf.records.has(placeholder.key()) { result.replacements.has(permanent) }
   claim if succeeds {
     every key in @shelf.mentioning(placeholder.key()) {
-      if key.is_permanent() { result.replacements.has(key) }
+      if not key.holds(placeholder) { result.replacements.has(key) }
     }
   }
 
   var plan = Plan<T> { replacements: Map(), last_revision: @last_revision }
   affected = @mentioning(placeholder.key())
   for at, record in affected {
+    invariant @is_sound(plan, placeholder)
     invariant every done in affected[..at] {
-      if done.key.is_permanent() { plan.replacements.has(done.key) }
+      if not done.key.holds(placeholder) { plan.replacements.has(done.key) }
     }
 
     invariant every done in affected[..at] {
@@ -47,12 +53,12 @@ fn Records.plan_rewrite(
   placeholder: Placeholder,
   permanent: RecordKey,
 ) fails Refusal {
-  proved require permanent.is_permanent() and permanent.kind == placeholder.kind
-  proved require plan.is_free_of(placeholder) and @shelf.records.has(record.key)
+  proved require permanent.can_replace(placeholder)
+  proved require @is_sound(plan, placeholder) and @stores(record)
 
-  claim plan.is_free_of(placeholder)
+  claim if succeeds { @is_sound(plan, placeholder) }
   claim every key, _ in old plan.replacements { plan.replacements.has(key) }
-  claim if succeeds and record.key.is_permanent() { plan.replacements.has(record.key) }
+  claim if succeeds and not record.key.holds(placeholder) { plan.replacements.has(record.key) }
   claim if succeeds and record.key == placeholder.key() { plan.replacements.has(permanent) }
 
   change = Map.of_pairs([(placeholder, permanent)])
@@ -76,7 +82,9 @@ fn Records.plan_rewrite(
 // The result needs a new revision, so that a send of either half isn't taken for a send of it.
 fn Records.merged(self, local: Record<T>, loaded: Record<T>, revision: Int) -> Record<T>
     fails Refusal {
-  claim if succeeds { result.key == loaded.key }
+  claim if succeeds { result.key == loaded.key and result.revision == revision }
+  claim if succeeds and loaded.is_sound(revision) { result.is_sound(revision) }
+  claim if succeeds and @holds_only_pending(loaded) { @holds_only_pending(result) }
 
   content = @admit_content(@merge(local, loaded))
 

@@ -56,6 +56,10 @@ internal spec fn RecordKey.holds(self, placeholder: Placeholder) -> Bool {
   @parts.has(:placeholder(placeholder))
 }
 
+internal spec fn RecordKey.can_replace(self, placeholder: Placeholder) -> Bool {
+  @is_permanent() and @parts.size > 0 and @kind == placeholder.kind
+}
+
 internal spec fn RecordKey.is_built_from(self, provisional: RecordKey) -> Bool {
   provisional.placeholder() is some(placeholder) and @holds(placeholder)
 }
@@ -86,7 +90,10 @@ internal spec fn RecordKey.is_rewrite_of(
 
 // Replaces each placeholder that has a permanent key with that key's parts.
 internal fn RecordKey.rewritten(self, permanent: Map<Placeholder, RecordKey>) -> RecordKey {
+  spec is_current = every placeholder, _ in permanent { not @holds(placeholder) }
+
   claim result.is_rewrite_of(self, permanent)
+  claim if is_current { result == self }
   claim if @is_permanent() { result == self }
   claim if @placeholder() is some(own) and not permanent.has(own) { result == self }
   claim if @placeholder() is some(own) and permanent.get(own) is some(key) {
@@ -94,13 +101,17 @@ internal fn RecordKey.rewritten(self, permanent: Map<Placeholder, RecordKey>) ->
   }
 
   claim if every _, key in permanent { key.is_permanent() } {
-    every placeholder, _ in permanent { not result.holds(placeholder) }
+    every placeholder: Placeholder {
+      result.holds(placeholder) == (@holds(placeholder) and not permanent.has(placeholder))
+    }
   }
+
+  claim if every _, key in permanent { key.parts.size > 0 } { result.parts.size >= @parts.size }
 
   var parts = List<Part>()
   for at, part in @parts {
     invariant parts == @parts[..at].flat_map(each => replacement(each, permanent))
-    invariant if @is_permanent() { parts == @parts[..at] }
+    invariant if is_current { parts == @parts[..at] }
 
     if part is :placeholder(placeholder) and permanent.get(placeholder) is some(key) {
       parts.extend(key.parts)

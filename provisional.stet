@@ -62,6 +62,12 @@ pub type Records<T: Owned + Copy> {
   last_revision: Int = 0,
   merge: fn(Record<T>, Record<T>) -> Content<T>,
 }
+  claim every _, record in @shelf.records { record.is_sound(@last_revision) }
+  // No record is ever left with a key that was confirmed, or with one that nothing could confirm.
+  claim every _, record in @shelf.records { @holds_only_pending(record) }
+  claim every placeholder, key in @confirmed {
+    key.can_replace(placeholder) and placeholder.serial <= @last_serial
+  }
   claim every pub method {
     if fails { identical(self, old self) }
   }
@@ -74,6 +80,29 @@ pub type Records<T: Owned + Copy> {
       if key.is_permanent() { @shelf.records.has(key) }
     }
   }
+
+// Whether a provisional key was issued, still has its record, and is yet to be confirmed.
+spec fn Records.is_pending(self, placeholder: Placeholder) -> Bool {
+  placeholder.serial <= @last_serial
+    and @shelf.records.has(placeholder.key())
+    and not @confirmed.has(placeholder)
+}
+
+spec fn Records.holds_only_pending(self, record: Record<T>) -> Bool {
+  every placeholder: Placeholder {
+    if record.holds(placeholder) { @is_pending(placeholder) }
+  }
+}
+
+spec fn Records.stores(self, record: Record<T>) -> Bool {
+  identical(@shelf.records.get(record.key), some(record))
+}
+
+spec fn Records.is_admitted(self, key: RecordKey) -> Bool {
+  key.parts.size > 0 and every placeholder: Placeholder {
+    if key.holds(placeholder) { @is_pending(placeholder) }
+  }
+}
 
 internal spec fn Records.is_confirmed(self, provisional: RecordKey) -> Bool {
   provisional.placeholder() is some(own) and @confirmed.has(own)
@@ -91,6 +120,7 @@ internal spec fn Records.leads_to(self, provisional: RecordKey, key: RecordKey) 
 // A record as it was when it was listed as ready. Only `ready` makes one, so nothing else can be
 // marked as sent.
 pub type Outgoing<T> { pub readonly record: Record<T> }
+  claim @record.can_travel()
 
 // When two records turn out to be the same one, merge(local, loaded) gives the content to keep.
 pub fn Records.new(take merge: fn(Record<T>, Record<T>) -> Content<T>) -> Records<T> {
@@ -113,13 +143,18 @@ pub fn Records.restore(
 ) -> Records<T> fails Damaged {
   saved.check()
   Snapshot { records: stored, confirmed, last_serial, last_revision } = take saved
-  var shelf = Shelf<T>.new()
-  for record in take stored { shelf.put(record) }
-  Records { shelf, confirmed, last_serial, last_revision, merge }
+  Records { shelf: Shelf.of(stored), confirmed, last_serial, last_revision, merge }
 }
 
 // The key as it is now, with each confirmed key in it replaced by the permanent one.
-pub fn Records.resolve(self, key: RecordKey) -> RecordKey { key.rewritten(@confirmed) }
+pub fn Records.resolve(self, key: RecordKey) -> RecordKey {
+  claim result.is_rewrite_of(key, @confirmed)
+  claim every placeholder: Placeholder {
+    result.holds(placeholder) == (key.holds(placeholder) and not @confirmed.has(placeholder))
+  }
+
+  key.rewritten(@confirmed)
+}
 
 // Like every other call, this accepts a confirmed key in place of the permanent one, until it's
 // retired.
@@ -314,17 +349,38 @@ pub fn Records.stranded(self) -> List<Record<T>> {
 pub fn Records.remove(edit self, unwanted: [RecordKey]) fails Refusal {
   going = Set.of(unwanted.map(key => copy @find(key).key))
   for key in going {
-    if @shelf.records[key].is_created() { continue }
-    for dependent in @dependents(key) {
-      if not going.has(dependent) { fail :still_needed(dependent) }
+    invariant every done in going { _rest.has(done) or @can_go(done, going) }
+
+    @check_unneeded(key, going)
+  }
+
+  prove every key, record in @shelf.records {
+    every own: Placeholder {
+      if record.holds(own) and key != own.key() { record.names(own.key()) and record.has_changes }
     }
   }
 
-  for key in going { @shelf.remove(key) }
+  @shelf.exchange(going.keys(), Map())
+}
+
+spec fn Records.can_go(self, key: RecordKey, going: Set<RecordKey>) -> Bool {
+  (@shelf.records.get(key) is some(gone) and gone.is_created())
+    or every other, record in @shelf.records {
+      if record.has_changes and record.names(key) { going.has(other) }
+    }
+}
+
+fn Records.check_unneeded(self, key: RecordKey, going: Set<RecordKey>) fails Refusal {
+  claim succeeds == @can_go(key, going)
+
+  if @shelf.records[key].is_created() { return }
+  for dependent in @dependents(key) {
+    if not going.has(dependent) { fail :still_needed(dependent) }
+  }
 }
 
 fn Records.mentioning(self, key: RecordKey) -> List<Record<T>> {
-  claim every record in result { @shelf.records.has(record.key) }
+  claim every record in result { @stores(record) }
   claim every each in @shelf.mentioning(key) {
     any record in result { record.key == each }
   }
@@ -360,18 +416,46 @@ fn Records.select(self, is_wanted: fn(Record<T>) -> Bool) -> List<Record<T>> {
 // Returns a key as it's to be stored. A provisional key that has no record is refused, since
 // nothing could ever confirm it.
 fn Records.admit(self, key: RecordKey) -> RecordKey fails Refusal {
+  claim if succeeds { result == @resolve(key) and @is_admitted(result) }
+  claim if succeeds { result.is_rewrite_of(key, @confirmed) }
+  claim if succeeds and key.is_permanent() { result == key }
+
   if key.parts.is_empty() { fail :no_parts(key) }
   current = @resolve(key)
   for provisional in current.provisional_keys() {
     if not @shelf.records.has(provisional) { fail :unknown_provisional(provisional) }
   }
 
+  prove every own: Placeholder {
+    if current.holds(own) { current.is_built_from(own.key()) }
+  }
+
+  prove every own: Placeholder {
+    if current.holds(own) {
+      @shelf.records.get(own.key()) is some(record) and record.holds(own)
+    }
+  }
+
   current
 }
 
 fn Records.admit_content(self, take content: Content<T>) -> Content<T> fails Refusal {
+  claim if succeeds { result.is_rewrite_of(old content, @confirmed) }
+  claim if succeeds {
+    every _, target in result.references { @is_admitted(target) }
+  }
+
   var references = Map<Text, RecordKey>()
-  for name, target in content.references { references[name] = @admit(target) }
+  for name, target in content.references {
+    invariant every done, now in references {
+      content.references.get(done) is some(given) and now.is_rewrite_of(given, @confirmed)
+    }
+
+    invariant every done, _ in content.references { _rest.has(done) or references.has(done) }
+
+    references[name] = @admit(target)
+  }
+
   Content { value: take content.value, references }
 }
 
@@ -382,6 +466,12 @@ fn Records.store(
   creation: Creation,
   has_changes: Bool,
 ) {
+  proved require @is_admitted(key)
+    or (key.placeholder() is some(own) and own.serial <= @last_serial and not @confirmed.has(own))
+  proved require every _, target in content.references { @is_admitted(target) }
+  proved require has_changes
+    or (creation == :accepted and key.is_permanent() and content.is_permanent())
+
   @last_revision += 1
   @shelf.put(Record { key, content, creation, has_changes, revision: @last_revision })
 }

@@ -15,6 +15,10 @@ pub fn Content.with_reference(take self, name: Str, take target: RecordKey) -> C
   content
 }
 
+internal spec fn Content.is_permanent(self) -> Bool {
+  every _, target in @references { target.is_permanent() }
+}
+
 // Whether the server has the record.
 pub type Creation = unsent | accepted | rejected
 
@@ -30,6 +34,19 @@ pub data Record<T> {
 
 // Whether the server has the record, and its permanent key is known.
 internal fn Record.is_created(self) -> Bool { @creation == :accepted and not @key.is_provisional() }
+
+// Whether a server could make sense of all the record's keys.
+internal spec fn Record.can_travel(self) -> Bool {
+  (@key.is_permanent() or @key.is_provisional()) and @content.is_permanent()
+}
+
+// Only a record that the server could have been sent, as it is now, may count as sent.
+internal spec fn Record.is_sound(self, last_revision: Int) -> Bool {
+  (@has_changes or (@creation == :accepted and @can_travel()))
+    and @revision <= last_revision
+    and @key.parts.size > 0
+    and every _, target in @content.references { target.parts.size > 0 }
+}
 
 // Whether a placeholder is anywhere in the record's key or its references.
 internal spec fn Record.holds(self, placeholder: Placeholder) -> Bool {
@@ -76,7 +93,13 @@ internal fn Record.rewritten<T: Copy>(self, permanent: Map<Placeholder, RecordKe
     and result.has_changes == @has_changes
     and result.revision == @revision
   claim if every _, key in permanent { key.is_permanent() } {
-    every placeholder, _ in permanent { not result.holds(placeholder) }
+    every placeholder: Placeholder {
+      if result.holds(placeholder) { @holds(placeholder) and not permanent.has(placeholder) }
+    }
+  }
+
+  claim if @is_sound(@revision) and every own, key in permanent { key.can_replace(own) } {
+    result.is_sound(@revision)
   }
 
   var references = Map<Text, RecordKey>()

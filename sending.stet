@@ -18,6 +18,11 @@ fn Records.rejected_and_stranded(self) -> Set<RecordKey> {
 
 // The keys of the records that have changes to send and mention this key.
 fn Records.dependents(self, key: RecordKey) -> List<RecordKey> {
+  claim every other: RecordKey {
+    result.has(other)
+      == (@shelf.records.get(other) is some(record) and record.has_changes and record.names(key))
+  }
+
   @shelf.mentioning(key).filter(each => @shelf.records[each].has_changes)
 }
 

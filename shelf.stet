@@ -27,6 +27,25 @@ spec fn lists(index: Index, target: RecordKey, key: RecordKey) -> Bool {
 
 internal fn Shelf.new() -> Shelf<T> { Shelf {} }
 
+internal fn Shelf.of(take stored: List<Record<T>>) -> Shelf<T> {
+  claim every record in old stored { result.records.has(record.key) }
+  claim every _, record in result.records {
+    any each in old stored { identical(each, record) }
+  }
+
+  var shelf = Shelf<T>.new()
+  for at, record in take stored {
+    invariant every done in (old stored)[..at] { shelf.records.has(done.key) }
+    invariant every _, kept in shelf.records {
+      any each in old stored { identical(each, kept) }
+    }
+
+    shelf.put(record)
+  }
+
+  shelf
+}
+
 // The keys of the records that mention the target.
 internal fn Shelf.mentioning(self, target: RecordKey) -> List<RecordKey> {
   claim every key: RecordKey {

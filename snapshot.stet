@@ -22,17 +22,56 @@ pub Damaged is Shown {
   fn text(self) -> Text { "the snapshot is damaged at {@key}" }
 }
 
+internal spec fn Snapshot.is_valid(self) -> Bool {
+  (every record in @records { record.is_sound(@last_revision) })
+    and (every record in @records {
+      every placeholder: Placeholder {
+        if record.holds(placeholder) {
+          placeholder.serial <= @last_serial and @has(placeholder.key())
+        }
+      }
+    })
+    and every placeholder, key in @confirmed {
+      key.can_replace(placeholder)
+        and placeholder.serial <= @last_serial
+        and not @has(placeholder.key())
+    }
+}
+
+spec fn Snapshot.has(self, key: RecordKey) -> Bool {
+  any record in @records { record.key == key }
+}
+
 internal fn Snapshot.check(self) fails Damaged {
+  claim if succeeds { @is_valid() }
+
   var present = Set<RecordKey>()
-  for record in @records {
+  for at, record in @records {
+    invariant every key: RecordKey {
+      present.has(key) == any done in @records[..at] { done.key == key }
+    }
+
     if not present.add(record.key) { fail Damaged { key: record.key } }
   }
 
-  for record in @records {
+  for at, record in @records {
+    invariant every done in @records[..at] { @accepts(done, present) }
+
     if not @is_sound(record, present) { fail Damaged { key: record.key } }
   }
 
+  prove every own: Placeholder {
+    if present.has(own.key()) { own.serial <= @last_serial }
+  }
+
   for placeholder, key in @confirmed {
+    invariant every done, answer in @confirmed {
+      _rest.has(done)
+        or (answer.can_replace(done)
+          and done.serial <= @last_serial
+          and not present.has(done.key()))
+    }
+
     is_answer = key.is_permanent() and not key.parts.is_empty() and key.kind == placeholder.kind
     if not is_answer or placeholder.serial > @last_serial or present.has(placeholder.key()) {
       fail Damaged { key: placeholder.key() }
@@ -40,7 +79,17 @@ internal fn Snapshot.check(self) fails Damaged {
   }
 }
 
+spec fn Snapshot.accepts(self, record: Record<T>, present: Set<RecordKey>) -> Bool {
+  record.is_sound(@last_revision)
+    and (if record.key.placeholder() is some(own) { own.serial <= @last_serial })
+    and every own: Placeholder {
+      if record.holds(own) { present.has(own.key()) }
+    }
+}
+
 fn Snapshot.is_sound(self, record: Record<T>, present: Set<RecordKey>) -> Bool {
+  claim result == @accepts(record, present)
+
   if record.key.placeholder() is some(own) and own.serial > @last_serial { return false }
 
   could_have_been_sent = record.creation == :accepted
