@@ -1,88 +1,198 @@
-// Works out all that a confirmation will change, without changing anything.
+// Works out all that a confirmation will change, and then makes those changes at once.
 
 part of provisional
 
 // The records that are to replace those that mention a placeholder.
 type Plan<T: Owned + Copy> { replacements: Map<RecordKey, Record<T>>, last_revision: Int }
 
-fn Plan.put(edit self, take record: Record<T>) { @replacements[record.key] = record }
+// The placeholder that's being confirmed, with its permanent key as the one entry of a map.
+type Change { placeholder: Placeholder, permanent: Map<Placeholder, RecordKey> }
+  claim @permanent.has(@placeholder)
+  claim every own, key in @permanent { own == @placeholder and key.can_replace(own) }
 
-spec fn Records.is_sound(self, plan: Plan<T>, placeholder: Placeholder) -> Bool {
+fn Plan.put(edit self, take record: Record<T>) {
+  @last_revision = max(@last_revision, record.revision)
+  @replacements[record.key] = record
+}
+
+spec fn Records.can_store(self, record: Record<T>, change: Change) -> Bool {
+  record.is_sound(record.revision)
+    and @holds_only_pending(record)
+    and not record.holds(change.placeholder)
+}
+
+// Whether each replacement can be stored, and loses nothing of a record that it would overwrite.
+spec fn Records.is_sound(self, plan: Plan<T>, change: Change) -> Bool {
   plan.last_revision >= @last_revision and every key, record in plan.replacements {
     record.key == key
-      and record.is_sound(plan.last_revision)
-      and @holds_only_pending(record)
-      and not record.holds(placeholder)
+      and record.revision <= plan.last_revision
+      and @can_store(record, change)
+      and if @shelf.records.get(key) is some(before) {
+        record.continues(before, change.permanent, @last_revision)
+      }
   }
 }
 
-fn Records.plan_confirmation(self, placeholder: Placeholder, permanent: RecordKey) -> Plan<T>
-    fails Refusal {
-  proved require permanent.can_replace(placeholder)
+spec fn Records.is_carried(self, before: Record<T>, plan: Plan<T>, change: Change) -> Bool {
+  any _, record in plan.replacements { record.continues(before, change.permanent, @last_revision) }
+}
 
-  claim if succeeds { @is_sound(result, placeholder) }
-  claim if succeeds and @shelf.records.has(placeholder.key()) { result.replacements.has(permanent) }
-  claim if succeeds {
-    every key in @shelf.mentioning(placeholder.key()) {
-      if not key.holds(placeholder) { result.replacements.has(key) }
+// Whether the plan has each record that mentions the placeholder, and adds or merges nothing else.
+spec fn Records.is_complete(self, plan: Plan<T>, change: Change) -> Bool {
+  opaque
+  (every _, before in @shelf.records {
+    if before.holds(change.placeholder) { @is_carried(before, plan, change) }
+  })
+    and (every key, _ in plan.replacements {
+      any source, before in @shelf.records {
+        before.holds(change.placeholder) and key.is_rewrite_of(source, change.permanent)
+      }
+    })
+    and every key, record in plan.replacements {
+      if record.revision > @last_revision { @collide_at(key, change.permanent) }
+    }
+}
+
+// Whether two records would both come to have this key.
+spec fn Records.collide_at(self, key: RecordKey, permanent: Map<Placeholder, RecordKey>) -> Bool {
+  any first, _ in @shelf.records {
+    any second, _ in @shelf.records {
+      first != second
+        and key.is_rewrite_of(first, permanent)
+        and key.is_rewrite_of(second, permanent)
     }
   }
+}
+
+// Whether the records are the earlier ones, with each confirmed key replaced by its permanent one.
+spec fn Records.is_rewrite_of(self, earlier: Records<T>) -> Bool {
+  opaque
+  none_is_lost = every _, before in earlier.shelf.records {
+    any _, after in @shelf.records { after.continues(before, @confirmed, earlier.last_revision) }
+  }
+
+  none_is_made_up = every key, _ in @shelf.records {
+    any source, _ in earlier.shelf.records { key.is_rewrite_of(source, @confirmed) }
+  }
+
+  only_collisions_merge = every key, after in @shelf.records {
+    if after.revision > earlier.last_revision { earlier.collide_at(key, @confirmed) }
+  }
+
+  others_are_untouched = every key, before in earlier.shelf.records {
+    identical(@shelf.records.get(key), some(before))
+      or earlier.collide_at(key, @confirmed)
+      or any placeholder, _ in @confirmed { before.holds(placeholder) }
+  }
+
+  none_is_lost and none_is_made_up and only_collisions_merge and others_are_untouched
+}
+
+fn Records.make_permanent(edit self, placeholder: Placeholder, key: RecordKey) fails Refusal {
+  proved require @is_pending(placeholder) and key.can_replace(placeholder)
+
+  claim if fails { identical(self, old self) }
+  claim if succeeds { @is_rewrite_of(old self) }
+  claim if succeeds {
+    @confirmed.get(placeholder) == key and @shelf.records.has(key)
+  }
+
+  claim every other: Placeholder {
+    other == placeholder or @confirmed.get(other) == (old @confirmed).get(other)
+  }
+
+  claim every each, _ in old @shelf.records { each.holds(placeholder) or @shelf.records.has(each) }
+  claim @last_revision >= old @last_revision
+
+  // A merge can be refused, so nothing is changed until all of them have been made.
+  change = Change { placeholder, permanent: Map.of_pairs([(placeholder, key)]) }
+  plan = @plan_confirmation(change)
+  proof keys_are_kept(self, plan, change)
+  @shelf.exchange(@shelf.mentioning(placeholder.key()), plan.replacements)
+  @last_revision = plan.last_revision
+  @confirmed[placeholder] = key
+  prove every own: Placeholder {
+    if own != placeholder and (old self).is_pending(own) { @is_pending(own) }
+  }
+
+  prove every _, record in @shelf.records { (old self).can_store(record, change) }
+  proof plan_is_carried_out(old self, self, plan, change)
+}
+
+fn Records.plan_confirmation(self, change: Change) -> Plan<T> fails Refusal {
+  claim if succeeds { @is_sound(result, change) and @is_complete(result, change) }
 
   var plan = Plan<T> { replacements: Map(), last_revision: @last_revision }
-  affected = @mentioning(placeholder.key())
+  affected = @mentioning(change.placeholder.key())
+  prove every i in 0..affected.size {
+    @stores(affected[i]) and affected[i].holds(change.placeholder)
+  }
+
   for at, record in affected {
-    invariant @is_sound(plan, placeholder)
-    invariant every done in affected[..at] {
-      if not done.key.holds(placeholder) { plan.replacements.has(done.key) }
+    invariant @is_sound(plan, change)
+    invariant every i in 0..at { @is_carried(affected[i], plan, change) }
+    invariant every key, _ in plan.replacements {
+      any i in 0..at { key.is_rewrite_of(affected[i].key, change.permanent) }
     }
 
-    invariant every done in affected[..at] {
-      if done.key == placeholder.key() { plan.replacements.has(permanent) }
+    invariant every key, each in plan.replacements {
+      if each.revision > @last_revision { @collide_at(key, change.permanent) }
     }
 
-    @plan_rewrite(edit plan, record, placeholder, permanent)
+    plan.put(@replacement(record, plan, change))
   }
 
   plan
 }
 
-fn Records.plan_rewrite(
-  self,
-  edit plan: Plan<T>,
-  record: Record<T>,
-  placeholder: Placeholder,
-  permanent: RecordKey,
-) fails Refusal {
-  proved require permanent.can_replace(placeholder)
-  proved require @is_sound(plan, placeholder) and @stores(record)
+// The record with its keys rewritten, and merged with any other that has its new key so far.
+fn Records.replacement(self, record: Record<T>, plan: Plan<T>, change: Change) -> Record<T>
+    fails Refusal {
+  proved require @is_sound(plan, change) and @stores(record)
 
-  claim if succeeds { @is_sound(plan, placeholder) }
-  claim every key, _ in old plan.replacements { plan.replacements.has(key) }
-  claim if succeeds and not record.key.holds(placeholder) { plan.replacements.has(record.key) }
-  claim if succeeds and record.key == placeholder.key() { plan.replacements.has(permanent) }
-
-  change = Map.of_pairs([(placeholder, permanent)])
-  var moved = record.rewritten(change)
-  if record.key == placeholder.key() { moved.creation = :accepted }
-
-  // The record that's already there may mention the placeholder too, or be this very record.
-  if not plan.replacements.has(moved.key) and @shelf.records.get(moved.key) is some(resident) {
-    plan.put(resident.rewritten(change))
+  claim if succeeds { @can_store(result, change) }
+  claim if succeeds { result.continues(record, change.permanent, @last_revision) }
+  claim if succeeds and @shelf.records.get(result.key) is some(before) {
+    result.continues(before, change.permanent, @last_revision)
   }
 
-  if moved.key == record.key { return }
-  if plan.replacements.get(moved.key) is some(resident) {
-    plan.last_revision += 1
-    moved = @merged(moved, resident, plan.last_revision).rewritten(change)
+  claim if succeeds and plan.replacements.get(result.key) is some(earlier) {
+    every _, before in @shelf.records {
+      if earlier.continues(before, change.permanent, @last_revision) {
+        result.continues(before, change.permanent, @last_revision)
+      }
+    }
   }
 
-  plan.put(moved)
+  claim if succeeds and result.revision > @last_revision {
+    plan.replacements.has(result.key) or @collide_at(result.key, change.permanent)
+  }
+
+  var moved = record.rewritten(change.permanent)
+  if record.key == change.placeholder.key() { moved.creation = :accepted }
+
+  // Another record may have been merged into this one already.
+  if moved.key == record.key { return plan.replacements.get(moved.key) else moved }
+  resident = plan.replacements.get(moved.key) else @shelf.records.get(moved.key) else return moved
+
+  // The record that's already there may mention the placeholder too, and so may a merge's result.
+  @merged(moved, resident.rewritten(change.permanent), plan.last_revision + 1)
+    .rewritten(change.permanent)
 }
 
 // The result needs a new revision, so that a send of either half isn't taken for a send of it.
 fn Records.merged(self, local: Record<T>, loaded: Record<T>, revision: Int) -> Record<T>
     fails Refusal {
   claim if succeeds { result.key == loaded.key and result.revision == revision }
+  claim if succeeds {
+    result.content.is_rewrite_of(@merge(local, loaded), @confirmed)
+  }
+
+  claim if succeeds {
+    result.has_changes
+      == (local.has_changes or loaded.has_changes or not result.content.is_permanent())
+  }
+
   claim if succeeds and loaded.is_sound(revision) { result.is_sound(revision) }
   claim if succeeds and @holds_only_pending(loaded) { @holds_only_pending(result) }
 

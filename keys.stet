@@ -88,6 +88,34 @@ internal spec fn RecordKey.is_rewrite_of(
   @kind == before.kind and @parts == before.parts.flat_map(part => replacement(part, permanent))
 }
 
+// A rewrite depends only on the placeholders that are in the key.
+internal proof fn rewrites_agree(
+  key: RecordKey,
+  first: Map<Placeholder, RecordKey>,
+  second: Map<Placeholder, RecordKey>,
+) {
+  require every own: Placeholder {
+    if key.holds(own) { first.get(own) == second.get(own) }
+  }
+
+  claim every after: RecordKey {
+    after.is_rewrite_of(key, first) == after.is_rewrite_of(key, second)
+  }
+
+  flat_map_same(
+    key.parts,
+    part => replacement(part, first),
+    key.parts,
+    part => replacement(part, second),
+  )
+}
+
+internal proof fn rewrite_leaves_alone(key: RecordKey, permanent: Map<Placeholder, RecordKey>) {
+  require every own, _ in permanent { not key.holds(own) }
+
+  claim key.is_rewrite_of(key, permanent)
+}
+
 // Replaces each placeholder that has a permanent key with that key's parts.
 internal fn RecordKey.rewritten(self, permanent: Map<Placeholder, RecordKey>) -> RecordKey {
   spec is_current = every placeholder, _ in permanent { not @holds(placeholder) }

@@ -5,7 +5,7 @@
 
 pub module
 
-part confirmation, sending
+part confirmation, sending, proofs/confirmation
 
 import ./keys
 import ./record as records
@@ -235,6 +235,8 @@ pub fn Records.confirm(edit self, provisional: RecordKey, permanent: RecordKey) 
     every _, record in @shelf.records { not record.holds(own) }
   }
 
+  claim if succeeds and not (old self).is_confirmed(provisional) { @is_rewrite_of(old self) }
+
   placeholder = provisional.placeholder() else fail :not_provisional(provisional)
   key = @admit(permanent)
   if not key.is_permanent() { fail :not_permanent(key) }
@@ -246,12 +248,7 @@ pub fn Records.confirm(edit self, provisional: RecordKey, permanent: RecordKey) 
 
   record = @shelf.records.get(provisional) else fail :unknown_provisional(provisional)
   if record.creation == :rejected { fail :rejected(provisional) }
-
-  // A merge can be refused, so nothing is changed until all of them have been made.
-  plan = @plan_confirmation(placeholder, key)
-  @shelf.exchange(@shelf.mentioning(provisional), plan.replacements)
-  @last_revision = plan.last_revision
-  @confirmed[placeholder] = key
+  @make_permanent(placeholder, key)
 }
 
 // Forgets a confirmed key, so that it no longer finds its record, and nor does a key built from it.
@@ -380,7 +377,8 @@ fn Records.check_unneeded(self, key: RecordKey, going: Set<RecordKey>) fails Ref
 }
 
 fn Records.mentioning(self, key: RecordKey) -> List<Record<T>> {
-  claim every record in result { @stores(record) }
+  claim every record in result { @stores(record) and record.names(key) }
+  claim result.all_distinct(record => record.key)
   claim every each in @shelf.mentioning(key) {
     any record in result { record.key == each }
   }

@@ -86,8 +86,34 @@ internal spec fn Content.is_rewrite_of(
     }
 }
 
+// Whether this is what a confirmation should make of an earlier record. One with a revision after
+// last_revision is the result of a merge.
+internal spec fn Record.continues(
+  self,
+  before: Record<T>,
+  permanent: Map<Placeholder, RecordKey>,
+  last_revision: Int,
+) -> Bool {
+  opaque
+
+  claim if result { @key.is_rewrite_of(before.key, permanent) }
+
+  is_confirmed = before.key.placeholder() is some(own) and permanent.has(own)
+  creation: Creation = if is_confirmed { :accepted } else { before.creation }
+  @key.is_rewrite_of(before.key, permanent)
+    and if @revision > last_revision {
+      (@has_changes or not before.has_changes)
+        and (@creation == creation or @creation == :accepted or creation == :unsent)
+    } else {
+      @content.is_rewrite_of(before.content, permanent)
+        and @has_changes == before.has_changes
+        and @creation == creation
+        and @revision == before.revision
+    }
+}
+
 internal fn Record.rewritten<T: Copy>(self, permanent: Map<Placeholder, RecordKey>) -> Record<T> {
-  claim result.key == @key.rewritten(permanent)
+  claim result.key == @key.rewritten(permanent) and result.key.is_rewrite_of(@key, permanent)
   claim result.content.is_rewrite_of(@content, permanent)
   claim result.creation == @creation
     and result.has_changes == @has_changes

@@ -52,6 +52,8 @@ internal fn Shelf.mentioning(self, target: RecordKey) -> List<RecordKey> {
     result.has(key) == (@records.get(key) is some(record) and record.names(target))
   }
 
+  claim result.all_distinct(key => key)
+
   if @index.get(target) is some(keys) { keys.keys() } else { [] }
 }
 

@@ -1,0 +1,134 @@
+// Lemmas that lead from a confirmation's plan to the collection that it leaves.
+
+part of provisional
+
+proof fn keys_are_kept<T: Owned + Copy>(book: Records<T>, plan: Plan<T>, change: Change) {
+  require book.is_sound(plan, change),
+    book.is_complete(plan, change),
+    book.is_pending(change.placeholder)
+
+  claim plan.replacements.has(change.permanent[change.placeholder])
+  claim every key, record in book.shelf.records {
+    if record.holds(change.placeholder) and not key.holds(change.placeholder) {
+      plan.replacements.has(key)
+    }
+  }
+
+  unfold book.is_complete(plan, change)
+  prove change.permanent[change.placeholder].is_rewrite_of(
+    change.placeholder.key(),
+    change.permanent,
+  )
+  prove book.is_carried(book.shelf.records[change.placeholder.key()], plan, change)
+  prove every key, _ in book.shelf.records {
+    if not key.holds(change.placeholder) { key.is_rewrite_of(key, change.permanent) }
+  } by {
+    keys.rewrite_leaves_alone(key, change.permanent)
+  }
+}
+
+// The plan only rewrites one placeholder. That's the same as rewriting all the confirmed ones,
+// since no record holds any of the others.
+proof fn plan_is_carried_out<T: Owned + Copy>(
+  earlier: Records<T>,
+  later: Records<T>,
+  plan: Plan<T>,
+  change: Change,
+) {
+  require earlier.is_sound(plan, change), earlier.is_complete(plan, change)
+  require every own: Placeholder {
+    later.confirmed.get(own)
+      == if own == change.placeholder {
+        change.permanent.get(own)
+      } else {
+        earlier.confirmed.get(own)
+      }
+  }
+
+  require every key: RecordKey {
+    if plan.replacements.has(key) {
+      identical(later.shelf.records.get(key), plan.replacements.get(key))
+    } else if earlier.shelf.records.get(key) is some(before) and before.holds(change.placeholder) {
+      not later.shelf.records.has(key)
+    } else {
+      identical(later.shelf.records.get(key), earlier.shelf.records.get(key))
+    }
+  }
+
+  claim later.is_rewrite_of(earlier)
+
+  unfold earlier.is_complete(plan, change)
+  unfold later.is_rewrite_of(earlier)
+  prove every _, before in earlier.shelf.records {
+    if not before.holds(change.placeholder) {
+      before.continues(before, change.permanent, earlier.last_revision)
+    }
+  } by {
+    continues_itself(before, change.permanent, earlier.last_revision)
+  }
+
+  prove every _, before in earlier.shelf.records {
+    any _, after in later.shelf.records {
+      after.continues(before, change.permanent, earlier.last_revision)
+    }
+  }
+
+  prove every _, before in earlier.shelf.records {
+    any _, after in later.shelf.records {
+      after.continues(before, later.confirmed, earlier.last_revision)
+    }
+  } by {
+    continuations_agree(before, change.permanent, later.confirmed, earlier.last_revision)
+  }
+
+  prove every source, _ in earlier.shelf.records {
+    every key: RecordKey {
+      key.is_rewrite_of(source, change.permanent) == key.is_rewrite_of(source, later.confirmed)
+    }
+  } by {
+    keys.rewrites_agree(source, change.permanent, later.confirmed)
+  }
+}
+
+proof fn continuations_agree<T: Copy>(
+  before: Record<T>,
+  first: Map<Placeholder, RecordKey>,
+  second: Map<Placeholder, RecordKey>,
+  last_revision: Int,
+) {
+  require every own: Placeholder {
+    if before.holds(own) { first.get(own) == second.get(own) }
+  }
+
+  claim every after: Record<T> {
+    if after.continues(before, first, last_revision) {
+      after.continues(before, second, last_revision)
+    }
+  }
+
+  keys.rewrites_agree(before.key, first, second)
+  prove every _, target in before.content.references {
+    every key: RecordKey {
+      key.is_rewrite_of(target, first) == key.is_rewrite_of(target, second)
+    }
+  } by {
+    keys.rewrites_agree(target, first, second)
+  }
+}
+
+proof fn continues_itself<T: Copy>(
+  record: Record<T>,
+  permanent: Map<Placeholder, RecordKey>,
+  last_revision: Int,
+) {
+  require every own, _ in permanent { not record.holds(own) }
+
+  claim record.continues(record, permanent, last_revision)
+
+  keys.rewrite_leaves_alone(record.key, permanent)
+  prove every _, target in record.content.references {
+    target.is_rewrite_of(target, permanent)
+  } by {
+    keys.rewrite_leaves_alone(target, permanent)
+  }
+}
