@@ -64,6 +64,10 @@ spec fn Records.collide_at(self, key: RecordKey, permanent: Map<Placeholder, Rec
   }
 }
 
+spec fn Records.has_collision(self, placeholder: Placeholder, permanent: RecordKey) -> Bool {
+  any key: RecordKey { @collide_at(key, Map.of_pairs([(placeholder, permanent)])) }
+}
+
 // Whether the records are the earlier ones, with each confirmed key replaced by its permanent one.
 spec fn Records.is_rewrite_of(self, earlier: Records<T>) -> Bool {
   opaque
@@ -91,7 +95,10 @@ spec fn Records.is_rewrite_of(self, earlier: Records<T>) -> Bool {
 fn Records.make_permanent(edit self, placeholder: Placeholder, key: RecordKey) fails Refusal {
   proved require @is_pending(placeholder) and key.can_replace(placeholder)
 
-  claim if fails { identical(self, old self) }
+  claim if fails {
+    identical(self, old self) and @has_collision(placeholder, key)
+  }
+
   claim if succeeds { @is_rewrite_of(old self) }
   claim if succeeds {
     @confirmed.get(placeholder) == key and @shelf.records.has(key)
@@ -121,6 +128,9 @@ fn Records.make_permanent(edit self, placeholder: Placeholder, key: RecordKey) f
 
 fn Records.plan_confirmation(self, change: Change) -> Plan<T> fails Refusal {
   claim if succeeds { @is_sound(result, change) and @is_complete(result, change) }
+  claim if fails {
+    any key: RecordKey { @collide_at(key, change.permanent) }
+  }
 
   var plan = Plan<T> { replacements: Map(), last_revision: @last_revision }
   affected = @mentioning(change.placeholder.key())
@@ -166,6 +176,13 @@ fn Records.replacement(self, record: Record<T>, plan: Plan<T>, change: Change) -
 
   claim if succeeds and result.revision > @last_revision {
     plan.replacements.has(result.key) or @collide_at(result.key, change.permanent)
+  }
+
+  claim if fails {
+    any key: RecordKey {
+      key.is_rewrite_of(record.key, change.permanent)
+        and (plan.replacements.has(key) or @collide_at(key, change.permanent))
+    }
   }
 
   var moved = record.rewritten(change.permanent)

@@ -5,7 +5,7 @@
 
 pub module
 
-part confirmation, sending, proofs/confirmation
+part confirmation, sending, terms, proofs/confirmation
 
 import ./keys
 import ./record as records
@@ -71,7 +71,9 @@ pub type Records<T: Owned + Copy> {
   claim every pub method {
     if fails { identical(self, old self) }
   }
-  claim every pub method { @last_serial >= old @last_serial }
+  claim every pub method {
+    @last_serial >= old @last_serial and @last_revision >= old @last_revision
+  }
   claim every pub method except [retire] {
     every placeholder, key in old @confirmed { @confirmed.get(placeholder) == key }
   }
@@ -80,42 +82,21 @@ pub type Records<T: Owned + Copy> {
       if key.is_permanent() { @shelf.records.has(key) }
     }
   }
-
-// Whether a provisional key was issued, still has its record, and is yet to be confirmed.
-spec fn Records.is_pending(self, placeholder: Placeholder) -> Bool {
-  placeholder.serial <= @last_serial
-    and @shelf.records.has(placeholder.key())
-    and not @confirmed.has(placeholder)
-}
-
-spec fn Records.holds_only_pending(self, record: Record<T>) -> Bool {
-  every placeholder: Placeholder {
-    if record.holds(placeholder) { @is_pending(placeholder) }
+  // No record is dropped, and its content never changes without a new revision. For this claim and
+  // the next, `confirm` has its own, which follows the records to their new keys.
+  claim every pub method except [confirm, remove] {
+    every key, before in old @shelf.records {
+      @shelf.records.get(key) is some(after)
+        and (after.revision > old @last_revision
+          or (after.revision == before.revision and identical(after.content, before.content)))
+    }
   }
-}
-
-spec fn Records.stores(self, record: Record<T>) -> Bool {
-  identical(@shelf.records.get(record.key), some(record))
-}
-
-spec fn Records.is_admitted(self, key: RecordKey) -> Bool {
-  key.parts.size > 0 and every placeholder: Placeholder {
-    if key.holds(placeholder) { @is_pending(placeholder) }
+  // Only `mark_sent` takes changes for sent.
+  claim every pub method except [confirm, mark_sent] {
+    every key, before in old @shelf.records {
+      if before.has_changes and @shelf.records.get(key) is some(after) { after.has_changes }
+    }
   }
-}
-
-internal spec fn Records.is_confirmed(self, provisional: RecordKey) -> Bool {
-  provisional.placeholder() is some(own) and @confirmed.has(own)
-}
-
-// Whether a provisional key has been confirmed as this key, and the record is there.
-internal spec fn Records.leads_to(self, provisional: RecordKey, key: RecordKey) -> Bool {
-  provisional.placeholder() is some(own)
-    and @confirmed.get(own) == key
-    and key.kind == own.kind
-    and key.is_permanent()
-    and @shelf.records.has(key)
-}
 
 // A record as it was when it was listed as ready. Only `ready` makes one, so nothing else can be
 // marked as sent.
@@ -176,6 +157,12 @@ pub fn Records.create(edit self, kind: Str, take content: Content<T>) -> RecordK
     result.placeholder() is some(own) and old @last_serial < own.serial <= @last_serial
   }
 
+  claim succeeds == (old self).knows_all(old content)
+  claim if succeeds {
+    not (old @shelf.records).has(result)
+      and @has_stored(old self, result, old content, :unsent, has_changes: true)
+  }
+
   admitted = @admit_content(content)
   @last_serial += 1
   key = Placeholder { kind, serial: @last_serial }.key()
@@ -185,6 +172,16 @@ pub fn Records.create(edit self, kind: Str, take content: Content<T>) -> RecordK
 
 // Adds a new record whose key the app chooses, such as one that's built from a provisional key.
 pub fn Records.add(edit self, key: RecordKey, take content: Content<T>) fails Refusal {
+  spec place = (old self).resolve(key)
+
+  claim succeeds
+    == ((old self).knows(key)
+      and (old self).knows_all(old content)
+      and not (old @shelf.records).has(place))
+  claim if succeeds {
+    @has_stored(old self, place, old content, :unsent, has_changes: true)
+  }
+
   current = @admit(key)
   if @shelf.records.has(current) { fail :already_exists(current) }
   @store(current, @admit_content(content), :unsent, has_changes: true)
@@ -192,6 +189,11 @@ pub fn Records.add(edit self, key: RecordKey, take content: Content<T>) fails Re
 
 // Replaces a record's content, which then has to be sent.
 pub fn Records.update(edit self, key: RecordKey, take content: Content<T>) fails Refusal {
+  claim succeeds == ((old self).get(key) is not none and (old self).knows_all(old content))
+  claim if succeeds and (old self).get(key) is some(before) {
+    @has_stored(old self, before.key, old content, before.creation, has_changes: true)
+  }
+
   record = @find(key)
   @store(record.key, @admit_content(content), record.creation, has_changes: true)
 }
@@ -199,6 +201,21 @@ pub fn Records.update(edit self, key: RecordKey, take content: Content<T>) fails
 // Stores a record that came from the server. It's merged with a local one that has unsent changes,
 // and replaces one that has none.
 pub fn Records.load(edit self, key: RecordKey, take content: Content<T>) fails Refusal {
+  spec place = (old self).resolve(key)
+
+  // Unsent changes are only ever replaced by what the app's own function makes of them.
+  claim if succeeds {
+    if (old self).get(key) is some(local) and local.has_changes {
+      any theirs: Record<T> {
+        theirs.key == place
+          and theirs.content.is_rewrite_of(old content, @confirmed)
+          and @has_stored(old self, place, @merge(local, theirs), :accepted, has_changes: true)
+      }
+    } else {
+      @has_stored(old self, place, old content, :accepted, has_changes: false)
+    }
+  }
+
   loaded = Record {
     key: @admit(key),
     content: @admit_content(content),
@@ -237,6 +254,15 @@ pub fn Records.confirm(edit self, provisional: RecordKey, permanent: RecordKey) 
 
   claim if succeeds and not (old self).is_confirmed(provisional) { @is_rewrite_of(old self) }
 
+  // Only a merge can get a good confirmation refused.
+  claim if fails
+      and provisional.placeholder() is some(own)
+      and permanent.can_replace(own)
+      and (old @shelf.records).get(provisional) is some(record)
+      and record.creation != :rejected {
+    @has_collision(own, permanent)
+  }
+
   placeholder = provisional.placeholder() else fail :not_provisional(provisional)
   key = @admit(permanent)
   if not key.is_permanent() { fail :not_permanent(key) }
@@ -254,6 +280,7 @@ pub fn Records.confirm(edit self, provisional: RecordKey, permanent: RecordKey) 
 // Forgets a confirmed key, so that it no longer finds its record, and nor does a key built from it.
 pub fn Records.retire(edit self, provisional: RecordKey) fails Refusal {
   claim if succeeds { @get(provisional) is none }
+  claim identical(@shelf, old @shelf) and if (old self).is_confirmed(provisional) { succeeds }
   claim every other, key in old @confirmed {
     other.key() == provisional or @confirmed.get(other) == key
   }
@@ -306,6 +333,18 @@ pub fn Records.mark_sent(edit self, sent: Outgoing<T>) fails Refusal {
     @get(sent.record.key) is some(after)
       and after.has_changes == before.has_changes
       and identical(after.content, before.content)
+  }
+
+  claim succeeds
+    == ((old self).get(sent.record.key) is some(before) and before.creation != :rejected)
+  claim if succeeds and (old self).get(sent.record.key) is some(before) {
+    @differs_only_by(old self, Record {
+      ..before,
+      creation: :accepted,
+      has_changes: before.has_changes
+        and (before.revision != sent.record.revision
+          or before.content.references != sent.record.content.references),
+    })
   }
 
   record = @find(sent.record.key)
@@ -414,6 +453,7 @@ fn Records.select(self, is_wanted: fn(Record<T>) -> Bool) -> List<Record<T>> {
 // Returns a key as it's to be stored. A provisional key that has no record is refused, since
 // nothing could ever confirm it.
 fn Records.admit(self, key: RecordKey) -> RecordKey fails Refusal {
+  claim succeeds == @knows(key)
   claim if succeeds { result == @resolve(key) and @is_admitted(result) }
   claim if succeeds { result.is_rewrite_of(key, @confirmed) }
   claim if succeeds and key.is_permanent() { result == key }
@@ -438,6 +478,7 @@ fn Records.admit(self, key: RecordKey) -> RecordKey fails Refusal {
 }
 
 fn Records.admit_content(self, take content: Content<T>) -> Content<T> fails Refusal {
+  claim succeeds == @knows_all(old content)
   claim if succeeds { result.is_rewrite_of(old content, @confirmed) }
   claim if succeeds {
     every _, target in result.references { @is_admitted(target) }
@@ -450,6 +491,7 @@ fn Records.admit_content(self, take content: Content<T>) -> Content<T> fails Ref
     }
 
     invariant every done, _ in content.references { _rest.has(done) or references.has(done) }
+    invariant every done, given in content.references { _rest.has(done) or @knows(given) }
 
     references[name] = @admit(target)
   }

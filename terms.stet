@@ -1,0 +1,77 @@
+// The words that the collection's claims use. None of this is built into a program.
+
+part of provisional
+
+// Whether a provisional key was issued, still has its record, and is yet to be confirmed.
+spec fn Records.is_pending(self, placeholder: Placeholder) -> Bool {
+  placeholder.serial <= @last_serial
+    and @shelf.records.has(placeholder.key())
+    and not @confirmed.has(placeholder)
+}
+
+spec fn Records.holds_only_pending(self, record: Record<T>) -> Bool {
+  every placeholder: Placeholder {
+    if record.holds(placeholder) { @is_pending(placeholder) }
+  }
+}
+
+spec fn Records.stores(self, record: Record<T>) -> Bool {
+  identical(@shelf.records.get(record.key), some(record))
+}
+
+spec fn Records.is_admitted(self, key: RecordKey) -> Bool {
+  key.parts.size > 0 and every placeholder: Placeholder {
+    if key.holds(placeholder) { @is_pending(placeholder) }
+  }
+}
+
+internal spec fn Records.is_confirmed(self, provisional: RecordKey) -> Bool {
+  provisional.placeholder() is some(own) and @confirmed.has(own)
+}
+
+// Whether a provisional key has been confirmed as this key, and the record is there.
+internal spec fn Records.leads_to(self, provisional: RecordKey, key: RecordKey) -> Bool {
+  provisional.placeholder() is some(own)
+    and @confirmed.get(own) == key
+    and key.kind == own.kind
+    and key.is_permanent()
+    and @shelf.records.has(key)
+}
+
+// Whether a caller may use this key.
+spec fn Records.knows(self, key: RecordKey) -> Bool {
+  key.parts.size > 0 and every own: Placeholder {
+    if key.holds(own) { @is_pending(own) or @confirmed.has(own) }
+  }
+}
+
+spec fn Records.knows_all(self, content: Content<T>) -> Bool {
+  every _, target in content.references { @knows(target) }
+}
+
+spec fn Records.differs_only_at(self, earlier: Records<T>, key: RecordKey) -> Bool {
+  every other: RecordKey {
+    other == key or identical(@shelf.records.get(other), earlier.shelf.records.get(other))
+  }
+}
+
+// Whether just one record was given this content, and a revision that no record has had before.
+spec fn Records.has_stored(
+  self,
+  earlier: Records<T>,
+  key: RecordKey,
+  content: Content<T>,
+  creation: Creation,
+  has_changes: Bool,
+) -> Bool {
+  @shelf.records.get(key) is some(record)
+    and record.content.is_rewrite_of(content, earlier.confirmed)
+    and record.creation == creation
+    and record.has_changes == has_changes
+    and record.revision > earlier.last_revision
+    and @differs_only_at(earlier, key)
+}
+
+spec fn Records.differs_only_by(self, earlier: Records<T>, record: Record<T>) -> Bool {
+  @stores(record) and @differs_only_at(earlier, record.key)
+}
