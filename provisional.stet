@@ -142,7 +142,11 @@ pub fn Records.resolve(self, key: RecordKey) -> RecordKey {
 pub fn Records.get(self, key: RecordKey) -> read Record<T>? { @shelf.records.get(@resolve(key)) }
 
 // Every record, with the most recently changed last. The other lists have the same order.
-pub fn Records.all(self) -> List<Record<T>> { @select(_ => true) }
+pub fn Records.all(self) -> List<Record<T>> {
+  claim @lists(result, _ => true)
+
+  @select(_ => true)
+}
 
 // The other records that refer to this key, or that hold this provisional key inside a compound
 // one.
@@ -303,11 +307,26 @@ pub fn Records.ready(self) -> List<Outgoing<T>> {
     outgoing.record.key.is_permanent() or outgoing.record.key.is_provisional()
   }
 
-  // A new record isn't held back if all that it refers to is on the server.
+  claim every outgoing in result { @stores(outgoing.record) and @can_send(outgoing.record) }
+  claim every key, record in @shelf.records {
+    if @can_send(record) {
+      any outgoing in result { outgoing.record.key == key }
+    }
+  }
+
+  claim result.all_distinct(outgoing => outgoing.record.key)
+
+  // Nothing that's rejected or stranded is sent.
+  claim every outgoing in result { not @is_blocked(outgoing.record.key) } by {
+    ready_is_not_blocked(self, outgoing.record)
+  }
+
+  // A new record, or an edit to one of the server's, isn't held back if all that it refers to is on
+  // the server.
   claim every key, record in @shelf.records {
     if record.has_changes
-        and record.creation == :unsent
-        and (key.is_permanent() or key.is_provisional())
+        and record.creation != :rejected
+        and (key.is_permanent() or (key.is_provisional() and record.creation == :unsent))
         and every _, target in record.content.references {
           target.is_permanent() and not @is_only_local(target)
         } {
@@ -320,6 +339,12 @@ pub fn Records.ready(self) -> List<Outgoing<T>> {
 
 // The records whose changes have to wait for a key to be confirmed or another record to be sent.
 pub fn Records.waiting(self) -> List<Record<T>> {
+  claim terminates
+  claim @lists(
+    result,
+    record => record.has_changes and not @can_send(record) and not @is_blocked(record.key),
+  )
+
   blocked = @rejected_and_stranded()
   @select(record => record.has_changes and not @is_ready(record) and not blocked.has(record.key))
 }
@@ -360,6 +385,13 @@ pub fn Records.mark_sent(edit self, sent: Outgoing<T>) fails Refusal {
 
 // Notes that the server won't create a record. The record is kept, to be retried or removed.
 pub fn Records.reject(edit self, key: RecordKey) fails Refusal {
+  claim succeeds
+    == ((old self).get(key) is some(before)
+      and (before.creation != :accepted or before.key.is_provisional()))
+  claim if succeeds and (old self).get(key) is some(before) {
+    @differs_only_by(old self, Record { ..before, creation: :rejected, has_changes: true })
+  }
+
   record = @find(key)
   if record.is_created() { fail :already_created(record.key) }
   @shelf.put(Record { ..record, creation: :rejected, has_changes: true })
@@ -367,15 +399,30 @@ pub fn Records.reject(edit self, key: RecordKey) fails Refusal {
 
 // Lets a rejected record be sent again, which frees the records that it stranded.
 pub fn Records.retry(edit self, key: RecordKey) fails Refusal {
+  claim succeeds == ((old self).get(key) is not none)
+  claim if (old self).get(key) is some(before) and before.creation == :rejected {
+    @differs_only_by(old self, Record { ..before, creation: :unsent })
+  } else {
+    identical(self, old self)
+  }
+
   record = @find(key)
   if record.creation == :rejected { @shelf.put(Record { ..record, creation: :unsent }) }
 }
 
-pub fn Records.rejected(self) -> List<Record<T>> { @select(record => record.creation == :rejected) }
+pub fn Records.rejected(self) -> List<Record<T>> {
+  claim @lists(result, record => record.creation == :rejected)
+
+  @select(record => record.creation == :rejected)
+}
 
 // The records whose changes can't be sent because they depend on a rejected record, directly or
 // through other new records.
 pub fn Records.stranded(self) -> List<Record<T>> {
+  claim terminates
+  claim @lists(result, record => record.creation != :rejected and @is_blocked(record.key))
+  claim every record in result { record.has_changes }
+
   blocked = @rejected_and_stranded()
   @select(record => record.creation != :rejected and blocked.has(record.key))
 }
@@ -432,16 +479,15 @@ fn Records.find(self, key: RecordKey) -> read Record<T> fails Refusal {
 }
 
 fn Records.select(self, is_wanted: fn(Record<T>) -> Bool) -> List<Record<T>> {
-  claim every record in result { is_wanted(record) }
-  claim every key, record in @shelf.records {
-    if is_wanted(record) {
-      any each in result { each.key == key }
-    }
-  }
+  claim @lists(result, is_wanted)
 
   var found = List<Record<T>>()
   for _, record in @shelf.records {
-    invariant every each in found { is_wanted(each) }
+    invariant every each in found {
+      is_wanted(each) and @stores(each) and not _rest.has(each.key)
+    }
+
+    invariant found.all_distinct(each => each.key)
 
     if is_wanted(record) { found.push(record) }
   }

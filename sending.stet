@@ -2,18 +2,107 @@
 
 part of provisional
 
+// Whether a record's changes need a record that the server doesn't have.
+spec fn Records.waits_for(self, key: RecordKey, cause: RecordKey) -> Bool {
+  @shelf.records.get(key) is some(record)
+    and record.has_changes
+    and record.names(cause)
+    and @shelf.records.get(cause) is some(needed)
+    and needed.creation != :accepted
+}
+
+// Whether these keys include each rejected record, and each record that waits for one of them.
+spec fn Records.is_closed(self, stuck: [RecordKey]) -> Bool {
+  (every key, record in @shelf.records {
+    if record.creation == :rejected { stuck.has(key) }
+  })
+    and every cause: RecordKey {
+      every key: RecordKey {
+        if stuck.has(cause) and @waits_for(key, cause) { stuck.has(key) }
+      }
+    }
+}
+
+// Whether a record is rejected, or a chain of waits leads from it to one that is. No closed list
+// can leave out such a record, and one can leave out all the others.
+spec fn Records.is_blocked(self, key: RecordKey) -> Bool {
+  every stuck: List<RecordKey> {
+    if @is_closed(stuck) { stuck.has(key) }
+  }
+}
+
+spec fn Records.can_send(self, record: Record<T>) -> Bool {
+  record.has_changes
+    and record.creation != :rejected
+    and record.can_travel()
+    and (record.key.is_permanent() or record.creation == :unsent)
+    and every cause: RecordKey { cause == record.key or not @waits_for(record.key, cause) }
+}
+
+proof fn ready_is_not_blocked<T: Owned + Copy>(book: Records<T>, record: Record<T>) {
+  require book.stores(record), book.can_send(record)
+
+  claim not book.is_blocked(record.key)
+
+  others = book.shelf.records.keys().filter(key => key != record.key)
+  prove every key: RecordKey {
+    others.has(key) == (book.shelf.records.has(key) and key != record.key)
+  }
+
+  prove book.is_closed(others)
+}
+
 fn Records.rejected_and_stranded(self) -> Set<RecordKey> {
+  claim terminates
+  claim every key: RecordKey { result.has(key) == @is_blocked(key) }
+  claim every key in result {
+    @shelf.records.get(key) is some(record) and record.has_changes
+  }
+
   var unvisited = @rejected().map(record => record.key)
   var found = Set.of(unvisited)
   while unvisited.pop() is some(key) {
-    for dependent in @dependents(key) {
+    invariant @is_searching(found, unvisited)
+    invariant every cause in found { unvisited.has(cause) or @is_visited(cause, found) }
+    decreases unvisited.size + @shelf.records.size - found.size
+
+    dependents = @dependents(key)
+    spec steps_left = unvisited.size - found.size
+    for at, dependent in dependents {
+      invariant @is_searching(found, unvisited) and found.has(key)
+      invariant every cause in found {
+        cause == key or unvisited.has(cause) or @is_visited(cause, found)
+      }
+
+      invariant every done in dependents[..at] { found.has(done) }
+      invariant unvisited.size - found.size <= steps_left
+
       // If the server has accepted a record, then only its edits are stranded, and other records
       // can still refer to it.
       if found.add(dependent) and @is_only_local(dependent) { unvisited.push(dependent) }
     }
+
+    proof pigeonhole(found.keys(), each => each, @shelf.records.keys())
   }
 
+  prove @is_closed(found.keys())
   found
+}
+
+spec fn Records.is_searching(self, found: Set<RecordKey>, unvisited: [RecordKey]) -> Bool {
+  (every key, record in @shelf.records {
+    if record.creation == :rejected { found.has(key) }
+  })
+    and (every key in found {
+      @is_blocked(key) and @shelf.records.get(key) is some(record) and record.has_changes
+    })
+    and every key in unvisited { found.has(key) and @is_only_local(key) }
+}
+
+spec fn Records.is_visited(self, cause: RecordKey, found: Set<RecordKey>) -> Bool {
+  every key: RecordKey {
+    if @waits_for(key, cause) { found.has(key) }
+  }
 }
 
 // The keys of the records that have changes to send and mention this key.
@@ -27,6 +116,8 @@ fn Records.dependents(self, key: RecordKey) -> List<RecordKey> {
 }
 
 fn Records.is_ready(self, record: Record<T>) -> Bool {
+  claim if @stores(record) { result == @can_send(record) }
+
   // A record goes out under a provisional key only to be created. A later edit waits for the
   // permanent key, or the server would create the record again.
   is_creation = record.key.is_provisional() and record.creation == :unsent

@@ -75,3 +75,14 @@ spec fn Records.has_stored(
 spec fn Records.differs_only_by(self, earlier: Records<T>, record: Record<T>) -> Bool {
   @stores(record) and @differs_only_at(earlier, record.key)
 }
+
+// Whether a list has exactly the wanted records, once each.
+spec fn Records.lists(self, list: [Record<T>], is_wanted: fn(Record<T>) -> Bool) -> Bool {
+  (every record in list { @stores(record) and is_wanted(record) })
+    and (every key, record in @shelf.records {
+      if is_wanted(record) {
+        any each in list { each.key == key }
+      }
+    })
+    and list.all_distinct(record => record.key)
+}
