@@ -2,7 +2,7 @@
 
 import ./provisional { Content, RecordKey, Records }
 
-// Every call that changes a collection, apart from `remove`.
+// Every call that changes a collection.
 pub type Call =
   | create(Text, Content<Text>)
   | add(RecordKey, Content<Text>)
@@ -13,9 +13,10 @@ pub type Call =
   | mark_ready_as_sent(Int)
   | reject(RecordKey)
   | retry(RecordKey)
+  | remove(List<RecordKey>)
 
 // After its confirmation, a provisional key finds the record that has the permanent key, whatever
-// calls follow, so long as they don't retire it.
+// calls follow, so long as they don't retire it or remove that very record.
 pub fn confirm_then_call(
   edit book: Records<Text>,
   provisional: RecordKey,
@@ -31,10 +32,15 @@ pub fn confirm_then_call(
   for call in calls {
     invariant book.leads_to(provisional, permanent)
 
+    if removes(book, call, provisional) { continue }
     make(edit book, call) catch _ { continue }
   }
 
   (try book.get(provisional)).key
+}
+
+fn removes(book: Records<Text>, call: Call, key: RecordKey) -> Bool {
+  call is :remove(unwanted) and unwanted.any(each => book.resolve(each) == book.resolve(key))
 }
 
 fn make(edit book: Records<Text>, call: Call) {
@@ -48,5 +54,6 @@ fn make(edit book: Records<Text>, call: Call) {
     :mark_ready_as_sent(index) => if book.ready().get(index) is some(sent) { book.mark_sent(sent) }
     :reject(key) => book.reject(key)
     :retry(key) => book.retry(key)
+    :remove(unwanted) => book.remove(unwanted)
   }
 }

@@ -430,7 +430,24 @@ pub fn Records.stranded(self) -> List<Record<T>> {
 // Forgets records, along with any unsent changes. It doesn't ask the server to delete them. A
 // record that isn't created yet can only go together with the records that depend on it.
 pub fn Records.remove(edit self, unwanted: [RecordKey]) fails Refusal {
-  going = Set.of(unwanted.map(key => copy @find(key).key))
+  claim if succeeds {
+    every key: RecordKey {
+      if any each in unwanted { key.is_rewrite_of(each, @confirmed) } {
+        not @shelf.records.has(key)
+      } else {
+        identical(@shelf.records.get(key), (old @shelf.records).get(key))
+      }
+    }
+  }
+
+  // Nothing is left waiting for a record that's gone.
+  claim every key, _ in @shelf.records {
+    every cause: RecordKey {
+      if (old self).waits_for(key, cause) { @shelf.records.has(cause) }
+    }
+  }
+
+  going = @find_keys(unwanted)
   for key in going {
     invariant every done in going { _rest.has(done) or @can_go(done, going) }
 
@@ -476,6 +493,25 @@ fn Records.mentioning(self, key: RecordKey) -> List<Record<T>> {
 
 fn Records.find(self, key: RecordKey) -> read Record<T> fails Refusal {
   @get(key) else fail :not_found(key)
+}
+
+fn Records.find_keys(self, given: [RecordKey]) -> Set<RecordKey> fails Refusal {
+  claim if succeeds {
+    every key: RecordKey {
+      result.has(key) == any each in given { key.is_rewrite_of(each, @confirmed) }
+    }
+  }
+
+  var found = Set<RecordKey>()
+  for at, next in given {
+    invariant every key: RecordKey {
+      found.has(key) == any each in given[..at] { key.is_rewrite_of(each, @confirmed) }
+    }
+
+    found.add(@find(next).key)
+  }
+
+  found
 }
 
 fn Records.select(self, is_wanted: fn(Record<T>) -> Bool) -> List<Record<T>> {
