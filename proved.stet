@@ -1,6 +1,6 @@
 // Laws about several calls. This file is only here for its proofs, and users can't import it.
 
-import ./provisional { Content, RecordKey, Records }
+import ./provisional { Content, Record, RecordKey, Records }
 
 // Every call that changes a collection.
 pub type Call =
@@ -14,6 +14,7 @@ pub type Call =
   | reject(RecordKey)
   | retry(RecordKey)
   | remove(List<RecordKey>)
+  | restart
 
 // After its confirmation, a provisional key finds the record that has the permanent key, whatever
 // calls follow, so long as they don't retire it or remove that very record.
@@ -39,6 +40,15 @@ pub fn confirm_then_call(
   (try book.get(provisional)).key
 }
 
+// A collection's own snapshot is never refused, and nothing is lost in it.
+pub fn restarted(book: Records<Text>) -> Records<Text> {
+  claim succeeds and result.is_same_as(book)
+
+  Records<Text>.restore(book.snapshot(), keep_local)
+}
+
+fn keep_local(local: Record<Text>, _loaded: Record<Text>) -> Content<Text> { local.content }
+
 fn removes(book: Records<Text>, call: Call, key: RecordKey) -> Bool {
   call is :remove(unwanted) and unwanted.any(each => book.resolve(each) == book.resolve(key))
 }
@@ -55,5 +65,6 @@ fn make(edit book: Records<Text>, call: Call) {
     :reject(key) => book.reject(key)
     :retry(key) => book.retry(key)
     :remove(unwanted) => book.remove(unwanted)
+    :restart => book = restarted(book)
   }
 }

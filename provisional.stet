@@ -110,9 +110,11 @@ pub fn Records.new(take merge: fn(Record<T>, Record<T>) -> Content<T>) -> Record
 
 // All that the collection knows, to be saved as JSON or bytes.
 pub fn Records.snapshot(self) -> Snapshot<T> {
+  claim result.is_valid() and @is_saved_as(result)
+
   Snapshot {
     records: @all(),
-    confirmed: @confirmed,
+    confirmed: copy @confirmed,
     last_serial: @last_serial,
     last_revision: @last_revision,
   }
@@ -122,6 +124,9 @@ pub fn Records.restore(
   take saved: Snapshot<T>,
   take merge: fn(Record<T>, Record<T>) -> Content<T>,
 ) -> Records<T> fails Damaged {
+  claim succeeds == (old saved).is_valid()
+  claim if succeeds { result.is_saved_as(old saved) }
+
   saved.check()
   Snapshot { records: stored, confirmed, last_serial, last_revision } = take saved
   Records { shelf: Shelf.of(stored), confirmed, last_serial, last_revision, merge }

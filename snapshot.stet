@@ -23,7 +23,8 @@ pub Damaged is Shown {
 }
 
 internal spec fn Snapshot.is_valid(self) -> Bool {
-  (every record in @records { record.is_sound(@last_revision) })
+  @records.all_distinct(record => record.key)
+    and (every record in @records { record.is_sound(@last_revision) })
     and (every record in @records {
       every placeholder: Placeholder {
         if record.holds(placeholder) {
@@ -43,13 +44,15 @@ spec fn Snapshot.has(self, key: RecordKey) -> Bool {
 }
 
 internal fn Snapshot.check(self) fails Damaged {
-  claim if succeeds { @is_valid() }
+  claim succeeds == @is_valid()
 
   var present = Set<RecordKey>()
   for at, record in @records {
     invariant every key: RecordKey {
       present.has(key) == any done in @records[..at] { done.key == key }
     }
+
+    invariant @records[..at].all_distinct(done => done.key)
 
     if not present.add(record.key) { fail Damaged { key: record.key } }
   }

@@ -86,3 +86,20 @@ spec fn Records.lists(self, list: [Record<T>], is_wanted: fn(Record<T>) -> Bool)
     })
     and list.all_distinct(record => record.key)
 }
+
+spec fn Records.is_saved_as(self, saved: Snapshot<T>) -> Bool {
+  @lists(saved.records, _ => true)
+    and identical(@confirmed, saved.confirmed)
+    and @last_serial == saved.last_serial
+    and @last_revision == saved.last_revision
+}
+
+// This leaves out the merge function, and the order in which the records happen to be stored.
+internal spec fn Records.is_same_as(self, other: Records<T>) -> Bool {
+  identical(@confirmed, other.confirmed)
+    and @last_serial == other.last_serial
+    and @last_revision == other.last_revision
+    and every key: RecordKey {
+      identical(@shelf.records.get(key), other.shelf.records.get(key))
+    }
+}
