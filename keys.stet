@@ -116,6 +116,44 @@ internal proof fn rewrite_leaves_alone(key: RecordKey, permanent: Map<Placeholde
   claim key.is_rewrite_of(key, permanent)
 }
 
+// A key that was rewritten earlier ends up just as the original does, once more keys are confirmed.
+internal proof fn rewrites_compose(
+  key: RecordKey,
+  middle: RecordKey,
+  fewer: Map<Placeholder, RecordKey>,
+  more: Map<Placeholder, RecordKey>,
+) {
+  require middle.is_rewrite_of(key, fewer)
+  require every own, permanent in fewer { permanent.is_permanent() and more.get(own) == permanent }
+
+  claim every after: RecordKey {
+    after.is_rewrite_of(middle, more) == after.is_rewrite_of(key, more)
+  }
+
+  parts_compose(key.parts, fewer, more)
+}
+
+proof fn parts_compose(
+  parts: [Part],
+  fewer: Map<Placeholder, RecordKey>,
+  more: Map<Placeholder, RecordKey>,
+) {
+  require every own, permanent in fewer { permanent.is_permanent() and more.get(own) == permanent }
+
+  claim parts.flat_map(part => replacement(part, fewer)).flat_map(part => replacement(part, more))
+    == parts.flat_map(part => replacement(part, more))
+
+  if parts.last() is some(last) {
+    parts_compose(parts[..parts.size - 1], fewer, more)
+    if last is :placeholder(own) and fewer.get(own) is some(permanent) {
+      rewrite_leaves_alone(permanent, more)
+    }
+
+    prove replacement(last, fewer).flat_map(part => replacement(part, more))
+      == replacement(last, more)
+  }
+}
+
 // Replaces each placeholder that has a permanent key with that key's parts.
 internal fn RecordKey.rewritten(self, permanent: Map<Placeholder, RecordKey>) -> RecordKey {
   spec is_current = every placeholder, _ in permanent { not @holds(placeholder) }

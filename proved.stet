@@ -1,6 +1,6 @@
 // Laws about several calls. This file is only here for its proofs, and users can't import it.
 
-import ./provisional { Content, Record, RecordKey, Records }
+import ./provisional { Content, Outgoing, Record, RecordKey, Records }
 
 // Every call that changes a collection.
 pub type Call =
@@ -10,7 +10,7 @@ pub type Call =
   | load(RecordKey, Content<Text>)
   | confirm(RecordKey, RecordKey)
   | retire(RecordKey)
-  | mark_ready_as_sent(Int)
+  | mark_sent(Int)  // This holds a position in a batch of records that were listed as ready.
   | reject(RecordKey)
   | retry(RecordKey)
   | remove(List<RecordKey>)
@@ -23,6 +23,7 @@ pub fn confirm_then_call(
   provisional: RecordKey,
   permanent: RecordKey,
   calls: [Call],
+  batch: [Outgoing<Text>],
 ) -> RecordKey? {
   proved require not book.is_confirmed(provisional) and permanent.is_permanent()
   proved require not calls.has(:retire(provisional))
@@ -34,10 +35,75 @@ pub fn confirm_then_call(
     invariant book.leads_to(provisional, permanent)
 
     if removes(book, call, provisional) { continue }
-    make(edit book, call) catch _ { continue }
+    make(edit book, call, batch) catch _ { continue }
   }
 
   (try book.get(provisional)).key
+}
+
+// An edit still has to be sent, and is found by the key that it was made under, whatever calls
+// follow. Those may mark any record of an earlier batch as sent. They don't send a later batch,
+// remove that very record or retire a part of its key.
+pub fn edit_then_call(
+  edit book: Records<Text>,
+  key: RecordKey,
+  content: Content<Text>,
+  calls: [Call],
+) -> Record<Text>? {
+  proved require every call in calls {
+    if call is :retire(retired) { not key.is_built_from(retired) }
+  }
+
+  claim if succeeds { result is some(record) and record.has_changes }
+
+  batch = book.ready()
+  spec listed_at = book.latest_revision()
+  prove every sent in batch { sent.record.revision <= listed_at }
+  book.update(key, content)
+  for call in calls {
+    invariant book.has_changes_since(key, listed_at)
+
+    if removes(book, call, key) { continue }
+    make(edit book, call, batch) catch _ { continue }
+  }
+
+  try book.get(key)
+}
+
+// Two calls of `create` never return the same key, whatever calls come between them.
+pub fn create_twice(
+  edit book: Records<Text>,
+  kind: Str,
+  content: Content<Text>,
+  calls: [Call],
+  batch: [Outgoing<Text>],
+) -> (RecordKey, RecordKey) {
+  claim if succeeds { result.0 != result.1 }
+
+  first = book.create(kind, content)
+  for call in calls {
+    invariant book.has_issued(first)
+
+    make(edit book, call, batch) catch _ { continue }
+  }
+
+  (first, book.create(kind, content))
+}
+
+// Each record that has changes to send is on exactly one of the four lists, and no other is on any.
+pub fn lists_that_show(book: Records<Text>, key: RecordKey) -> Int {
+  claim result == if book.get(key) is some(record) and record.has_changes { 1 } else { 0 }
+
+  current = book.resolve(key)
+  ready = book.ready().map(outgoing => outgoing.record)
+  shows(ready, current)
+    + shows(book.waiting(), current)
+    + shows(book.stranded(), current)
+    + shows(book.rejected(), current)
+}
+
+fn shows(list: [Record<Text>], key: RecordKey) -> Int {
+  if list.any(record => record.key == key) { 1 } else { 0 }
 }
 
 // A collection's own snapshot is never refused, and nothing is lost in it.
@@ -50,10 +116,25 @@ pub fn restarted(book: Records<Text>) -> Records<Text> {
 fn keep_local(local: Record<Text>, _loaded: Record<Text>) -> Content<Text> { local.content }
 
 fn removes(book: Records<Text>, call: Call, key: RecordKey) -> Bool {
-  call is :remove(unwanted) and unwanted.any(each => book.resolve(each) == book.resolve(key))
+  claim result == (call is :remove(keys) and book.is_among(key, keys))
+
+  :remove(unwanted) = call else return false
+  current = book.resolve(key)
+  unwanted.any(each => book.resolve(each) == current)
 }
 
-fn make(edit book: Records<Text>, call: Call) {
+fn make(edit book: Records<Text>, call: Call, batch: [Outgoing<Text>]) {
+  claim every kept: RecordKey {
+    every since: Int {
+      if (old book).has_changes_since(kept, since)
+          and (every sent in batch { sent.record.revision <= since })
+          and not (call is :retire(retired) and kept.is_built_from(retired))
+          and not (call is :remove(unwanted) and (old book).is_among(kept, unwanted)) {
+        book.has_changes_since(kept, since)
+      }
+    }
+  }
+
   match call {
     :create(kind, content) => _ = book.create(kind, content)
     :add(key, content) => book.add(key, content)
@@ -61,7 +142,7 @@ fn make(edit book: Records<Text>, call: Call) {
     :load(key, content) => book.load(key, content)
     :confirm(provisional, permanent) => book.confirm(provisional, permanent)
     :retire(provisional) => book.retire(provisional)
-    :mark_ready_as_sent(index) => if book.ready().get(index) is some(sent) { book.mark_sent(sent) }
+    :mark_sent(index) => if batch.get(index) is some(sent) { book.mark_sent(sent) }
     :reject(key) => book.reject(key)
     :retry(key) => book.retry(key)
     :remove(unwanted) => book.remove(unwanted)

@@ -82,14 +82,18 @@ pub type Records<T: Owned + Copy> {
       if key.is_permanent() { @shelf.records.has(key) }
     }
   }
-  // No record is dropped, and its content never changes without a new revision. For this claim and
-  // the next, `confirm` has its own, which follows the records to their new keys.
+  // No record is dropped, and its content never changes without a new revision. There's one for
+  // `confirm` too, which follows the records to their new keys.
   claim every pub method except [confirm, remove] {
     every key, before in old @shelf.records {
       @shelf.records.get(key) is some(after)
         and (after.revision > old @last_revision
           or (after.revision == before.revision and identical(after.content, before.content)))
     }
+  }
+  // Whatever key found unsent changes still finds them.
+  claim every pub method except [mark_sent, remove, retire] {
+    every each: RecordKey { @keeps_changes(old self, each) }
   }
   // Only `mark_sent` takes changes for sent.
   claim every pub method except [confirm, mark_sent] {
@@ -284,11 +288,18 @@ pub fn Records.confirm(edit self, provisional: RecordKey, permanent: RecordKey) 
   record = @shelf.records.get(provisional) else fail :unknown_provisional(provisional)
   if record.creation == :rejected { fail :rejected(provisional) }
   @make_permanent(placeholder, key)
+  prove every each: RecordKey { @keeps_changes(old self, each) } by {
+    changes_are_kept(old self, self, each)
+  }
 }
 
 // Forgets a confirmed key, so that it no longer finds its record, and nor does a key built from it.
 pub fn Records.retire(edit self, provisional: RecordKey) fails Refusal {
   claim if succeeds { @get(provisional) is none }
+  claim every key: RecordKey {
+    if not key.is_built_from(provisional) { @keeps_changes(old self, key) }
+  }
+
   claim identical(@shelf, old @shelf) and if (old self).is_confirmed(provisional) { succeeds }
   claim every other, key in old @confirmed {
     other.key() == provisional or @confirmed.get(other) == key
@@ -297,6 +308,11 @@ pub fn Records.retire(edit self, provisional: RecordKey) fails Refusal {
   placeholder = provisional.placeholder() else fail :not_provisional(provisional)
   if @shelf.records.has(provisional) { fail :not_confirmed(provisional) }
   @confirmed.swap_remove(placeholder)
+  prove every key: RecordKey {
+    if not key.holds(placeholder) { @keeps_changes(old self, key) }
+  } by {
+    keys.rewrites_agree(key, old @confirmed, @confirmed)
+  }
 }
 
 // The records whose changes can be sent now. None depends on another, so they can go in any order.
@@ -377,6 +393,14 @@ pub fn Records.mark_sent(edit self, sent: Outgoing<T>) fails Refusal {
     })
   }
 
+  claim every key: RecordKey {
+    every since: Int {
+      if sent.record.revision <= since and (old self).has_changes_since(key, since) {
+        @has_changes_since(key, since)
+      }
+    }
+  }
+
   record = @find(sent.record.key)
   if record.creation == :rejected { fail :rejected(record.key) }
 
@@ -444,6 +468,8 @@ pub fn Records.remove(edit self, unwanted: [RecordKey]) fails Refusal {
       }
     }
   }
+
+  claim every key: RecordKey { @is_among(key, unwanted) or @keeps_changes(old self, key) }
 
   // Nothing is left waiting for a record that's gone.
   claim every key, _ in @shelf.records {

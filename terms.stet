@@ -103,3 +103,32 @@ internal spec fn Records.is_same_as(self, other: Records<T>) -> Bool {
       identical(@shelf.records.get(key), other.shelf.records.get(key))
     }
 }
+
+// Whether this key finds a record with changes to send that were made after a revision.
+internal spec fn Records.has_changes_since(self, key: RecordKey, revision: Int) -> Bool {
+  opaque
+  any _, record in @shelf.records {
+    record.key.is_rewrite_of(key, @confirmed) and record.has_changes and record.revision > revision
+  }
+}
+
+internal spec fn Records.latest_revision(self) -> Int { @last_revision }
+
+spec fn Records.keeps_changes(self, earlier: Records<T>, key: RecordKey) -> Bool {
+  every revision: Int {
+    if earlier.has_changes_since(key, revision) { @has_changes_since(key, revision) }
+  }
+}
+
+internal spec fn Records.has_issued(self, key: RecordKey) -> Bool {
+  key.placeholder() is some(own) and own.serial <= @last_serial
+}
+
+// Whether one of these keys has come to be the same as this one.
+internal spec fn Records.is_among(self, key: RecordKey, others: [RecordKey]) -> Bool {
+  any other in others {
+    any current: RecordKey {
+      current.is_rewrite_of(key, @confirmed) and current.is_rewrite_of(other, @confirmed)
+    }
+  }
+}

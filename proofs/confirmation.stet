@@ -132,3 +132,21 @@ proof fn continues_itself<T: Copy>(
     keys.rewrite_leaves_alone(target, permanent)
   }
 }
+
+proof fn changes_are_kept<T: Owned + Copy>(earlier: Records<T>, later: Records<T>, key: RecordKey) {
+  require later.is_rewrite_of(earlier)
+  require every own, permanent in earlier.confirmed { later.confirmed.get(own) == permanent }
+
+  claim later.keeps_changes(earlier, key)
+
+  unfold later.is_rewrite_of(earlier)
+  prove every middle, _ in earlier.shelf.records {
+    if middle.is_rewrite_of(key, earlier.confirmed) {
+      every after: RecordKey {
+        after.is_rewrite_of(middle, later.confirmed) == after.is_rewrite_of(key, later.confirmed)
+      }
+    }
+  } by {
+    keys.rewrites_compose(key, middle, earlier.confirmed, later.confirmed)
+  }
+}
