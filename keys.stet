@@ -36,7 +36,11 @@ pub fn RecordKey.is_permanent(self) -> Bool {
 
 // Whether this is a key that `create` issues. One that's only built from such a key is neither
 // provisional nor permanent.
-pub fn RecordKey.is_provisional(self) -> Bool { @placeholder() is not none }
+pub fn RecordKey.is_provisional(self) -> Bool {
+  claim result == (@parts is [:placeholder(only)] and only.kind == @kind)
+
+  @placeholder() is not none
+}
 
 internal fn RecordKey.placeholder(self) -> Placeholder? {
   claim every each: Placeholder {
@@ -49,6 +53,8 @@ internal fn RecordKey.placeholder(self) -> Placeholder? {
 
 // The provisional key that a placeholder was issued as.
 internal fn Placeholder.key(self) -> RecordKey {
+  claim result.placeholder() == self
+
   RecordKey { kind: @kind, parts: [:placeholder(self)] }
 }
 

@@ -62,6 +62,7 @@ pub type Records<T: Owned + Copy> {
   last_revision: Int = 0,
   merge: fn(Record<T>, Record<T>) -> Content<T>,
 }
+  // No record counts as sent while it mentions a key that the server can't know.
   claim every _, record in @shelf.records { record.is_sound(@last_revision) }
   // No record is ever left with a key that was confirmed, or with one that nothing could confirm.
   claim every _, record in @shelf.records { @holds_only_pending(record) }
@@ -82,8 +83,8 @@ pub type Records<T: Owned + Copy> {
       if key.is_permanent() { @shelf.records.has(key) }
     }
   }
-  // No record is dropped, and its content never changes without a new revision. There's one for
-  // `confirm` too, which follows the records to their new keys.
+  // No record is dropped, and its content never changes without a new revision. `confirm` has
+  // a claim of its own, which follows the records to their new keys.
   claim every pub method except [confirm, remove] {
     every key, before in old @shelf.records {
       @shelf.records.get(key) is some(after)
