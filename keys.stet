@@ -107,13 +107,6 @@ internal proof fn rewrites_agree(
   claim every after: RecordKey {
     after.is_rewrite_of(key, first) == after.is_rewrite_of(key, second)
   }
-
-  flat_map_same(
-    key.parts,
-    part => replacement(part, first),
-    key.parts,
-    part => replacement(part, second),
-  )
 }
 
 internal proof fn rewrite_leaves_alone(key: RecordKey, permanent: Map<Placeholder, RecordKey>) {
@@ -154,9 +147,6 @@ proof fn parts_compose(
     if last is :placeholder(own) and fewer.get(own) is some(permanent) {
       rewrite_leaves_alone(permanent, more)
     }
-
-    prove replacement(last, fewer).flat_map(part => replacement(part, more))
-      == replacement(last, more)
   }
 }
 
@@ -183,7 +173,6 @@ internal fn RecordKey.rewritten(self, permanent: Map<Placeholder, RecordKey>) ->
   var parts = List<Part>()
   for at, part in @parts {
     invariant parts == @parts[..at].flat_map(each => replacement(each, permanent))
-    invariant if is_current { parts == @parts[..at] }
 
     if part is :placeholder(placeholder) and permanent.get(placeholder) is some(key) {
       parts.extend(key.parts)

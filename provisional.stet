@@ -579,10 +579,6 @@ fn Records.admit(self, key: RecordKey) -> RecordKey fails Refusal {
   }
 
   prove every own: Placeholder {
-    if current.holds(own) { current.is_built_from(own.key()) }
-  }
-
-  prove every own: Placeholder {
     if current.holds(own) {
       @shelf.records.get(own.key()) is some(record) and record.holds(own)
     }

@@ -49,6 +49,7 @@ proof fn ready_is_not_blocked<T: Owned + Copy>(book: Records<T>, record: Record<
     others.has(key) == (book.shelf.records.has(key) and key != record.key)
   }
 
+  // The record waits for none of the others, so a closed list can leave it out.
   prove book.is_closed(others)
 }
 

@@ -19,7 +19,6 @@ proof fn keys_are_kept<T: Owned + Copy>(book: Records<T>, plan: Plan<T>, change:
     change.placeholder.key(),
     change.permanent,
   )
-  prove book.is_carried(book.shelf.records[change.placeholder.key()], plan, change)
   prove every key, _ in book.shelf.records {
     if not key.holds(change.placeholder) { key.is_rewrite_of(key, change.permanent) }
   } by {
@@ -65,6 +64,18 @@ proof fn plan_is_carried_out<T: Owned + Copy>(
     }
   } by {
     continues_itself(before, change.permanent, earlier.last_revision)
+  }
+
+  // A record that holds the placeholder is continued by one of the plan's.
+  prove every key, after in plan.replacements {
+    identical(later.shelf.records.get(key), some(after))
+  }
+
+  // Any other is continued under the key that it had.
+  prove every key, before in earlier.shelf.records {
+    before.holds(change.placeholder)
+      or (later.shelf.records.get(key) is some(after)
+        and after.continues(before, change.permanent, earlier.last_revision))
   }
 
   prove every _, before in earlier.shelf.records {
@@ -125,12 +136,7 @@ proof fn continues_itself<T: Copy>(
 
   claim record.continues(record, permanent, last_revision)
 
-  keys.rewrite_leaves_alone(record.key, permanent)
-  prove every _, target in record.content.references {
-    target.is_rewrite_of(target, permanent)
-  } by {
-    keys.rewrite_leaves_alone(target, permanent)
-  }
+  prove every _, target in record.content.references { target.is_rewrite_of(target, permanent) }
 }
 
 proof fn changes_are_kept<T: Owned + Copy>(earlier: Records<T>, later: Records<T>, key: RecordKey) {
