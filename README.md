@@ -55,19 +55,31 @@ A record's `Content` is a value of your own type, and its references by name. **
 
 A call that can't be done fails with a `Refusal`, and `restore` with `Damaged`.
 
-Call `mark_sent` before `confirm`. If you don't, the record may be sent once more, as an update. A record stays ready until it's marked, so finish one batch before you ask for the next. If a reply is lost, a creation is sent again, so have your server recognize repeats, as by the device's id and the provisional key. Save a snapshot before you send, since a collection restored from an older one doesn't know of the keys issued since, and issues them again.
+Call `mark_sent` before `confirm`. If you don't, the record may be sent once more, as an update. A record stays ready until it's marked, so finish one batch before you ask for the next. If a reply is lost, a creation is sent again, so have your server recognize repeats, as by the device's id and the provisional key. Save a snapshot before you send, since a collection restored from an older one doesn't know of the keys issued since, and issues them again. If you do go back to an older one, drop the `Outgoing`s that were listed since, or `mark_sent` may take a new edit for the one that was sent.
 
-`confirm` visits only the records that mention the key, and the lists of ready, waiting, stranded and rejected records read them all. Creating, merging, confirming and restoring 100,000 orders with a line each takes about a second and 250 MB.
+`confirm` visits only the records that mention the key, and the lists of ready, waiting, stranded and rejected records read them all. Creating, merging, confirming and restoring 100,000 orders with a line each takes a second or two and 250 MB.
 
 ## What's proved
-These hold for calls that return, and are checked for values of Text or Int:
-- A record is listed as ready only if all its references are permanent, and its own key is permanent or is the provisional key that it's to be created under. A new record with such a key is listed if all that it refers to is permanent and none of it is unsent or rejected.
-- Confirming a confirmed key as a different one is refused. Every refused call changes nothing.
-- After a key is confirmed as a permanent key, it finds the record with that key, through any later calls but `remove` and its own `retire`. Once retired, it finds nothing.
-- When `confirm` first accepts a key, no record's key or references mention it any more.
-- Only `remove` takes away a record that has a permanent key.
-- `mark_sent` leaves a record's content, and its need to be sent, alone if its revision has changed since it was listed.
-- One collection never issues the same provisional key twice. Carrying that across a snapshot is only tested.
+These are numbered as the rules in NOTES.md are. They hold for calls that return, and are proved for this package's own uses, with values of Text or Int. "Any later calls" includes a restart from an up-to-date snapshot. The laws about several calls are in proved.stet.
+
+1. **A confirmed key keeps finding its record,** through any later calls but its own `retire` and the removal of that very record. Once retired, it finds nothing.
+2. **A record is ready only if all its references are permanent,** and its own key is permanent or is the provisional key that it's to be created under. Such a record is ready exactly when it has changes, isn't rejected, and refers to no other record here that the server lacks. That goes for edits as well as new records.
+3. **Confirming a confirmed key as a different one is refused,** and every refused call changes nothing. `create`, `add`, `update`, `mark_sent`, `reject`, `retry` and the `retire` of a confirmed key accept every good call. So does a first `confirm` that has nothing to merge.
+4. **A confirmation puts the permanent key in the provisional key's place,** in every key and reference, and no later call brings the provisional key back. Every record is still there, with the other parts of its key in order, and none is made up. Records are merged only if they come to have the same key. Any other keeps its value, each of its references, its revision and its need to be sent, and is untouched if it didn't mention the key.
+5. **Unsent work isn't dropped or taken for sent.**
+   - `create`, `add` and `update` store what they're given, with a new revision, and touch no other record. So does `load`, which stores the merge function's result if there were unsent changes.
+   - A merged record gets a new revision, and has to be sent if either half did, or if it refers to a key that isn't permanent.
+   - After an `update`, its key finds a record that has to be sent, through any later calls, including `mark_sent` of a batch that was listed just before. That ends if a later batch is marked, the record is removed or a part of that key is retired.
+   - `remove` takes just the records that it's given, and leaves nothing waiting for one of them.
+   - A collection's own snapshot is always restored, with the same records and confirmed keys.
+6. **The stranded records are exactly those with changes that depend on a rejected one,** directly or through other records that the server lacks, and aren't rejected themselves. The search for them ends. Each record with changes is on exactly one of the ready, waiting, stranded and rejected lists, and no other is on any.
+7. **No provisional key is issued twice,** through any later calls.
 
 ## What's only tested
-That good calls are accepted, what compound keys and references are rewritten to, what a merge keeps, that edits get new revisions, which records are waiting or stranded, removal, and snapshots. The tests compare the collection with a plain model on random steps, and sync it with a strict fake server while edits go on. `restore` checks each snapshot at run time.
+- That the content of a record which `confirm` merges is what the merge function made of the right two halves. The helper that calls it is proved to keep its result, but not to be given the right records, or to have that content stored. Nor is it proved that merging two new records leaves a new one.
+- That a good `load`, `remove`, merging `confirm` or repeated `confirm` is accepted, and which `Refusal` a bad call gets.
+- The order of the lists, `referrers`, and writing a snapshot as JSON or bytes.
+
+The tests compare the collection with a plain model on random steps, with up to three references given to a record and a merge function that may add another. They also sync it with a strict fake server, amid edits, lost requests, rejections, loads, merges, retirements and restarts.
+
+At run time, `restore` checks each snapshot, and nine guards check the counters and three lookups. Rules 5 and 7 don't hold across going back to an older snapshot.
