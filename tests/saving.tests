@@ -59,3 +59,13 @@ test "a late answer can't mark a record that waits for a key, after going back t
   expect Records<Text>.restore(book.snapshot(), keep_local) succeeds
   expect sent.record.key == order_7 and book.get(order_7)?.has_changes == true
 }
+
+test "a late answer can't mark a value that was never sent, after going back to a snapshot" {
+  var book = Records<Text>.restore(sample(), keep_local)
+  book.update(order_7, Content("sent"))
+  sent = book.ready()[1]
+  book = Records<Text>.restore(sample(), keep_local)
+  book.update(order_7, Content("unsent"))
+  book.mark_sent(sent)
+  expect sent.record.key == order_7 and book.get(order_7)?.has_changes == true
+}
