@@ -373,7 +373,19 @@ pub fn Records.waiting(self) -> List<Record<T>> {
 
 // Notes that the server has accepted a record. If the record has changed since it was listed, those
 // changes still have to be sent.
-pub fn Records.mark_sent(edit self, sent: Outgoing<T>) fails Refusal {
+pub fn Records.mark_sent<T: Owned + Copy + Equal>(edit self, sent: Outgoing<T>) fails Refusal {
+  // Only what was sent is taken for sent, wherever the Outgoing came from. A value that holds a NaN
+  // isn't even equal to itself, so it's left out.
+  claim every key, after in @shelf.records {
+    if (old @shelf.records).get(key) is some(before)
+        and before.has_changes
+        and not after.has_changes {
+      after.content.references == sent.record.content.references
+        and (after.content.value == sent.record.content.value
+          or after.content.value != after.content.value)
+    }
+  }
+
   // A later edit is never taken for sent.
   claim if (old self).get(sent.record.key) is some(before)
       and before.revision != sent.record.revision {
