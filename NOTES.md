@@ -5,7 +5,7 @@
 - **Who wins a merge?** The spec doesn't say, so the app gives the collection a merge function.
 - **Can a rejected creation still be confirmed?** Here that's refused until the app retries it.
 - **Does a key depend on the record that it was built from?** Here only if that record's key is provisional. A lot whose key is built from line/7/1 neither waits for that line nor is stranded by it, unless it also refers to it.
-- **May an app go back to an older snapshot?** The collection can't tell that it has, so keys and revisions repeat, and rules 5 and 7 depend on the app following the README's advice.
+- **May an app go back to an older snapshot?** The collection can't tell that it has, so it issues keys again, and rule 7 depends on the app following the README's advice. The alternative is random keys, for which every importer would have to grant the package a port.
 
 ## Rules that must always hold
 1. My provisional key keeps finding my record after it's confirmed, until I retire it.
@@ -25,7 +25,7 @@
 - Two provisional keys may be confirmed as the same permanent key, and their records are merged.
 - In a merge by `confirm`, `local` is the record whose key changed, and `loaded` is the one that already had the key.
 - A merged record has to be sent if either half had to be, or if the merge gave it a reference to a key that wasn't yet permanent. It's rejected if either half was, unless the server has the other half.
-- `mark_sent` takes a record's changes for sent only if its revision and its references are those that were listed.
+- `mark_sent` takes a record's changes for sent only if its revision, references and value are those that were listed. Any two values that hold a NaN count as the same.
 - A record that's edited after its creation was sent waits for its permanent key.
 - Stranding stops at a record that the server has: its edits are stranded, but other records can still refer to it.
 - Editing a rejected record doesn't retry it.

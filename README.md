@@ -34,7 +34,7 @@ demo/main.stet has a whole sync loop, with a rejection.
 ## Keys and records
 A `RecordKey` is a kind, such as "order", and one or more parts, each a number or a text. Make one with `RecordKey.number`, `RecordKey.named` or `key.child(kind, more_parts)`. A provisional key stands for a whole permanent key, which may itself be compound. Use it only with the collection that issued it.
 
-A record's `Content` is a value of your own type, and its references by name. **Put keys in the references,** since one that's inside the value isn't rewritten.
+A record's `Content` is a value of your own type, which `mark_sent` compares with `==`, and its references by name. **Put keys in the references,** since one that's inside the value isn't rewritten.
 
 | Call | What it does |
 |-|-|
@@ -55,7 +55,7 @@ A record's `Content` is a value of your own type, and its references by name. **
 
 A call that can't be done fails with a `Refusal`, and `restore` with `Damaged`.
 
-Call `mark_sent` before `confirm`. If you don't, the record may be sent once more, as an update. A record stays ready until it's marked, so finish one batch before you ask for the next. If a reply is lost, a creation is sent again, so have your server recognize repeats, as by the device's id and the provisional key. Save a snapshot before you send, since a collection restored from an older one doesn't know of the keys issued since, and issues them again. If you do go back to an older one, drop the `Outgoing`s that were listed since, or `mark_sent` may take a new edit for the one that was sent.
+Call `mark_sent` before `confirm`. If you don't, the record may be sent once more, as an update. A record stays ready until it's marked, so finish one batch before you ask for the next. If a reply is lost, a creation is sent again, so have your server recognize repeats, as by the device's id and the provisional key. Save a snapshot before you send, since a collection restored from an older one doesn't know of the keys issued since, and issues them again. If you do go back to an older one, drop the answers to what was sent since, as their keys may now name other records.
 
 `confirm` visits only the records that mention the key, and the lists of ready, waiting, stranded and rejected records read them all. Creating, merging, confirming and restoring 100,000 orders with a line each takes a second or two and 250 MB.
 
@@ -70,6 +70,7 @@ These are numbered as the rules in NOTES.md are. They hold for calls that return
    - `create`, `add` and `update` store what they're given, with a new revision, and touch no other record. So does `load`, which stores the merge function's result if there were unsent changes.
    - A merged record gets a new revision, and has to be sent if either half did, or if it refers to a key that isn't permanent.
    - After an `update`, its key finds a record that has to be sent, through any later calls, including `mark_sent` of a batch that was listed just before. That ends if a later batch is marked, the record is removed or a part of that key is retired.
+   - `mark_sent` only takes a record for sent if it has the references and the value that were sent, even after going back to an older snapshot. That leaves out a value that holds a NaN.
    - `remove` takes just the records that it's given, and leaves nothing waiting for one of them.
    - A collection's own snapshot is always restored, with the same records and confirmed keys.
 6. **The stranded records are exactly those with changes that depend on a rejected one,** directly or through other records that the server lacks, and aren't rejected themselves. The search for them ends. Each record with changes is on exactly one of the ready, waiting, stranded and rejected lists, and no other is on any.
@@ -82,4 +83,4 @@ These are numbered as the rules in NOTES.md are. They hold for calls that return
 
 The tests compare the collection with a plain model on random steps, with up to three references given to a record and a merge function that may add another. They also sync it with a strict fake server, amid edits, lost requests, rejections, loads, merges, retirements and restarts.
 
-At run time, `restore` checks each snapshot, and nine guards check the counters and three lookups. Rules 5 and 7 don't hold across going back to an older snapshot.
+At run time, `restore` checks each snapshot, and nine guards check the counters and three lookups. Going back to an older snapshot drops all that was done since, and rule 7 doesn't hold across it.

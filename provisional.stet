@@ -402,7 +402,7 @@ pub fn Records.mark_sent<T: Owned + Copy + Equal>(edit self, sent: Outgoing<T>) 
       creation: :accepted,
       has_changes: before.has_changes
         and (before.revision != sent.record.revision
-          or before.content.references != sent.record.content.references),
+          or not before.content.matches(sent.record.content)),
     })
   }
 
@@ -417,10 +417,8 @@ pub fn Records.mark_sent<T: Owned + Copy + Equal>(edit self, sent: Outgoing<T>) 
   record = @find(sent.record.key)
   if record.creation == :rejected { fail :rejected(record.key) }
 
-  // Revisions repeat after an older snapshot is restored. If a record that waits for a key were
-  // taken for sent, no later snapshot could be restored.
-  is_same = record.revision == sent.record.revision
-    and record.content.references == sent.record.content.references
+  // Revisions repeat after an older snapshot is restored, so the content has to match too.
+  is_same = record.revision == sent.record.revision and record.content.matches(sent.record.content)
   has_changes = record.has_changes and not is_same
   @shelf.put(Record { ..record, creation: :accepted, has_changes })
 }

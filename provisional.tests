@@ -250,6 +250,15 @@ test "an edit during a send is kept, and doesn't create the record twice" {
   expect ready_values(book) == "second"
 }
 
+fn keep_reading(local: Record<F64>, _loaded: Record<F64>) -> Content<F64> { local.content }
+
+test "a value that isn't equal to itself can still be marked as sent" {
+  var book = Records<F64>.new(keep_reading)
+  book.add(order_7, Content(0.0 / 0.0))
+  book.mark_sent(book.ready()[0])
+  expect book.ready().is_empty()
+}
+
 test "a merge during a send still has to be sent" {
   var book = empty()
   book.add(order_7, plain("a"))

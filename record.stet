@@ -15,6 +15,14 @@ pub fn Content.with_reference(take self, name: Str, take target: RecordKey) -> C
   content
 }
 
+internal fn Content.matches<T: Equal>(self, other: Content<T>) -> Bool {
+  claim if self == other { result }
+
+  // A value that holds a NaN equals nothing. If it didn't match, it would be sent forever.
+  are_incomparable = @value != @value and other.value != other.value
+  @references == other.references and (@value == other.value or are_incomparable)
+}
+
 internal spec fn Content.is_permanent(self) -> Bool {
   every _, target in @references { target.is_permanent() }
 }
