@@ -69,3 +69,14 @@ test "a late answer can't mark a value that was never sent, after going back to 
   book.mark_sent(sent)
   expect sent.record.key == order_7 and book.get(order_7)?.has_changes == true
 }
+
+test "a collection whose counter is at its limit can still be saved" {
+  saved = each(
+    Snapshot { ..sample(), last_serial: Size.largest() },
+    Snapshot { ..sample(), last_revision: Size.largest() },
+  )
+
+  var book = Records<Text>.restore(saved, keep_local)
+  _ = book.create("order", Content("third")) catch _ {}
+  expect book.snapshot() == saved
+}
