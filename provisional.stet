@@ -58,8 +58,8 @@ pub type Records<T: Owned + Copy> {
   shelf: Shelf<T>,
   // The permanent key of each provisional key that's confirmed and not yet retired.
   confirmed: Map<Placeholder, RecordKey> = Map(),
-  last_serial: Int = 0,
-  last_revision: Int = 0,
+  last_serial: Size = 0,
+  last_revision: Size = 0,
   merge: fn(Record<T>, Record<T>) -> Content<T>,
 }
   // No record counts as sent while it mentions a key that the server can't know.
