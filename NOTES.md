@@ -30,4 +30,5 @@
 - Stranding stops at a record that the server has: its edits are stranded, but other records can still refer to it.
 - Editing a rejected record doesn't retry it.
 - A loaded record can't mention a key that's still provisional.
+- Once a counter of keys or revisions reaches 2^56, which takes a damaged or hand-made snapshot, `create`, `add`, `update` and `load` are refused. So is a merge that has no revision left.
 - Lists are in the order in which the records' content was last set or merged.

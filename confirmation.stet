@@ -3,7 +3,7 @@
 part of provisional
 
 // The records that are to replace those that mention a placeholder.
-type Plan<T: Owned + Copy> { replacements: Map<RecordKey, Record<T>>, last_revision: Int }
+type Plan<T: Owned + Copy> { replacements: Map<RecordKey, Record<T>>, last_revision: Size }
 
 // The placeholder that's being confirmed, with its permanent key as the one entry of a map.
 type Change { placeholder: Placeholder, permanent: Map<Placeholder, RecordKey> }
@@ -11,6 +11,8 @@ type Change { placeholder: Placeholder, permanent: Map<Placeholder, RecordKey> }
   claim every own, key in @permanent { own == @placeholder and key.can_replace(own) }
 
 fn Plan.put(edit self, take record: Record<T>) {
+  proved require record.revision <= Size.largest()
+
   @last_revision = max(@last_revision, record.revision)
   @replacements[record.key] = record
 }
@@ -160,7 +162,10 @@ fn Records.replacement(self, record: Record<T>, plan: Plan<T>, change: Change) -
     fails Refusal {
   proved require @is_sound(plan, change) and @stores(record)
 
-  claim if succeeds { @can_store(result, change) }
+  claim if succeeds {
+    @can_store(result, change) and result.revision <= Size.largest()
+  }
+
   claim if succeeds { result.continues(record, change.permanent, @last_revision) }
   claim if succeeds and @shelf.records.get(result.key) is some(before) {
     result.continues(before, change.permanent, @last_revision)
@@ -191,10 +196,13 @@ fn Records.replacement(self, record: Record<T>, plan: Plan<T>, change: Change) -
   // Another record may have been merged into this one already.
   if moved.key == record.key { return plan.replacements.get(moved.key) else moved }
   resident = plan.replacements.get(moved.key) else @shelf.records.get(moved.key) else return moved
+  if plan.last_revision == Size.largest() { fail :exhausted }
 
   // The record that's already there may mention the placeholder too, and so may a merge's result.
-  @merged(moved, resident.rewritten(change.permanent), plan.last_revision + 1)
-    .rewritten(change.permanent)
+  joined = @merged(moved, resident.rewritten(change.permanent), plan.last_revision + 1)
+  prove resident.key == moved.key and not moved.key.holds(change.placeholder)
+  prove joined.key == moved.key
+  joined.rewritten(change.permanent)
 }
 
 // The result needs a new revision, so that a send of either half isn't taken for a send of it.
@@ -208,6 +216,11 @@ fn Records.merged(self, local: Record<T>, loaded: Record<T>, revision: Int) -> R
   claim if succeeds {
     result.has_changes
       == (local.has_changes or loaded.has_changes or not result.content.is_permanent())
+  }
+
+  claim if succeeds {
+    (result.creation == :accepted) == (local.creation == :accepted or loaded.creation == :accepted)
+      and (result.creation == :unsent) == (local.creation == :unsent and loaded.creation == :unsent)
   }
 
   claim if succeeds and loaded.is_sound(revision) { result.is_sound(revision) }

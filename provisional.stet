@@ -34,6 +34,7 @@ pub type Refusal =
   | rejected(RecordKey)
   | already_created(RecordKey)
   | still_needed(RecordKey)  // This holds the key of a record that needs it.
+  | exhausted
 
 pub Refusal is Shown {
   fn text(self) -> Text {
@@ -50,6 +51,7 @@ pub Refusal is Shown {
       :rejected(key) => "the creation of {key} was rejected"
       :already_created(key) => "the server already has {key}"
       :still_needed(key) => "{key} depends on a record that would be removed"
+      :exhausted => "the collection has run out of keys or revisions"
     }
   }
 }
@@ -171,12 +173,13 @@ pub fn Records.create(edit self, kind: Str, take content: Content<T>) -> RecordK
     result.placeholder() is some(own) and old @last_serial < own.serial <= @last_serial
   }
 
-  claim succeeds == (old self).knows_all(old content)
+  claim succeeds == ((old self).knows_all(old content) and (old self).has_room())
   claim if succeeds {
     not (old @shelf.records).has(result)
       and @has_stored(old self, result, old content, :unsent, has_changes: true)
   }
 
+  @check_room()
   admitted = @admit_content(content)
   @last_serial += 1
   key = Placeholder { kind, serial: @last_serial }.key()
@@ -191,11 +194,13 @@ pub fn Records.add(edit self, key: RecordKey, take content: Content<T>) fails Re
   claim succeeds
     == ((old self).knows(key)
       and (old self).knows_all(old content)
+      and (old self).has_room()
       and not (old @shelf.records).has(place))
   claim if succeeds {
     @has_stored(old self, place, old content, :unsent, has_changes: true)
   }
 
+  @check_room()
   current = @admit(key)
   if @shelf.records.has(current) { fail :already_exists(current) }
   @store(current, @admit_content(content), :unsent, has_changes: true)
@@ -203,11 +208,15 @@ pub fn Records.add(edit self, key: RecordKey, take content: Content<T>) fails Re
 
 // Replaces a record's content, which then has to be sent.
 pub fn Records.update(edit self, key: RecordKey, take content: Content<T>) fails Refusal {
-  claim succeeds == ((old self).get(key) is not none and (old self).knows_all(old content))
+  claim succeeds
+    == ((old self).get(key) is not none
+      and (old self).knows_all(old content)
+      and (old self).has_room())
   claim if succeeds and (old self).get(key) is some(before) {
     @has_stored(old self, before.key, old content, before.creation, has_changes: true)
   }
 
+  @check_room()
   record = @find(key)
   @store(record.key, @admit_content(content), record.creation, has_changes: true)
 }
@@ -230,6 +239,7 @@ pub fn Records.load(edit self, key: RecordKey, take content: Content<T>) fails R
     }
   }
 
+  @check_room()
   loaded = Record {
     key: @admit(key),
     content: @admit_content(content),
@@ -574,6 +584,11 @@ fn Records.select(self, is_wanted: fn(Record<T>) -> Bool) -> List<Record<T>> {
   found
 }
 
+// No app makes this many edits, but a snapshot can start the counters anywhere.
+fn Records.check_room(self) fails Refusal {
+  if max(@last_serial, @last_revision) == Size.largest() { fail :exhausted }
+}
+
 // Returns a key as it's to be stored. A provisional key that has no record is refused, since
 // nothing could ever confirm it.
 fn Records.admit(self, key: RecordKey) -> RecordKey fails Refusal {
@@ -626,6 +641,7 @@ fn Records.store(
   creation: Creation,
   has_changes: Bool,
 ) {
+  proved require @last_revision < Size.largest()
   proved require @is_admitted(key)
     or (key.placeholder() is some(own) and own.serial <= @last_serial and not @confirmed.has(own))
   proved require every _, target in content.references { @is_admitted(target) }

@@ -49,6 +49,8 @@ spec fn Records.knows_all(self, content: Content<T>) -> Bool {
   every _, target in content.references { @knows(target) }
 }
 
+spec fn Records.has_room(self) -> Bool { @last_serial < 1 << 56 and @last_revision < 1 << 56 }
+
 spec fn Records.differs_only_at(self, earlier: Records<T>, key: RecordKey) -> Bool {
   every other: RecordKey {
     other == key or identical(@shelf.records.get(other), earlier.shelf.records.get(other))

@@ -77,6 +77,14 @@ test "a collection whose counter is at its limit can still be saved" {
   )
 
   var book = Records<Text>.restore(saved, keep_local)
-  _ = book.create("order", Content("third")) catch _ {}
+  expect book.create("order", Content("third")) fails :exhausted
   expect book.snapshot() == saved
+}
+
+test "the last revision can be used, and then a merge is refused" {
+  saved = Snapshot { ..sample(), last_revision: Size.largest() - 1 }
+  var book = Records<Text>.restore(saved, keep_local)
+  book.update(order_7, Content("last"))
+  expect book.confirm(saved.records[1].key, order_7) fails :exhausted
+  expect book.confirm(saved.records[1].key, RecordKey.number("order", 8)) succeeds
 }
