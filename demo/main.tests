@@ -15,3 +15,14 @@ test "one order is saved with its lines, and the other strands its line" {
     "order/?1 still finds order/1001",
   ]
 }
+
+// The order's answer was lost, so the user went on to edit the copy that was loaded.
+test "a merge keeps the edits to both copies of an order" {
+  var book = Records<Text>.new(merge)
+  order = take_order(edit book, "ann", [])
+  saved = RecordKey.number("order", 1001)
+  book.load(saved, Content("for ann"))
+  book.update(saved, Content("by noon"))
+  book.confirm(order, saved)
+  expect book.get(order)?.content.value == "for ann; by noon"
+}
