@@ -6,9 +6,13 @@ Add it to a Stet project with `stet add PATH/TO/THIS/FOLDER local/provisional`.
 ```stet
 import local/provisional { Content, Record, RecordKey, Records }
 
-// Called when two records turn out to be the same one. Here, unsent edits win.
+// Called when two records turn out to be the same one. Either or both may have unsent edits.
 fn merge(local: Record<Text>, loaded: Record<Text>) -> Content<Text> {
-  if local.has_changes { local.content } else { loaded.content }
+  if not local.has_changes { return loaded.content }
+  if not loaded.has_changes { return local.content }
+  var both = Content { ..local.content, value: "{local.content.value}; {loaded.content.value}" }
+  for name, target in loaded.content.references { both.references[name] = target }
+  both
 }
 
 fn main() {

@@ -2,9 +2,13 @@
 
 import provisional { Content, Outgoing, Record, RecordKey, Records }
 
-// Unsent edits win. Otherwise the server's copy is at least as new.
+// Unsent edits win, and both halves may have some. Otherwise the server's copy is at least as new.
 fn merge(local: Record<Text>, loaded: Record<Text>) -> Content<Text> {
-  if local.has_changes { local.content } else { loaded.content }
+  if not local.has_changes { return loaded.content }
+  if not loaded.has_changes { return local.content }
+  var both = Content { ..local.content, value: "{local.content.value}; {loaded.content.value}" }
+  for name, target in loaded.content.references { both.references[name] = target }
+  both
 }
 
 // Returns the order's provisional key.
