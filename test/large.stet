@@ -1,4 +1,4 @@
-// Runs large collections of three shapes, and prints how long each takes. If a call came to visit
+// Runs large collections of several shapes, and prints how long each takes. If a call came to visit
 // every record, this would take hours.
 
 import provisional { Content, Record, RecordKey, Records }
@@ -41,6 +41,24 @@ fn one_long_order() {
   insist(book.ready().size == size + 1)
 }
 
+// One record refers to every order, so a confirmation can't afford to read all of its references.
+fn one_long_manifest() {
+  var book = Records<Int>.new(keep_local), content = Content(0)
+  for number in 0..size {
+    content.references["{number}"] = book.create("order", Content(number))
+  }
+
+  _ = book.create("manifest", content)
+
+  deadline = Clock.monotonic() + 30s
+  for number, sent in book.ready() {
+    book.confirm(sent.record.key, RecordKey.number("order", number))
+    if Clock.monotonic() > deadline { panic("only {number} orders were confirmed in time") }
+  }
+
+  insist(book.ready().size == size + 1)
+}
+
 fn rejected_chain() {
   var book = Records<Int>.new(keep_local)
   first = book.create("step", Content(0))
@@ -65,5 +83,6 @@ fn timed<E>(name: Str, run: fn() fails E) {
 fn main() {
   timed("many orders", many_orders)
   timed("one long order", one_long_order)
+  timed("one long manifest", one_long_manifest)
   timed("rejected chain", rejected_chain)
 }
