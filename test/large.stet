@@ -5,7 +5,7 @@ import provisional { Content, Record, RecordKey, Records }
 
 const size = 100_000
 
-fn keep_local(local: Record<Int>, _loaded: Record<Int>) -> Content<Int> { local.content }
+fn keep_local<T: Copy>(local: Record<T>, _loaded: Record<T>) -> Content<T> { local.content }
 
 fn insist(condition: Bool) {
   if not condition { panic("a large collection gave a wrong answer") }
@@ -41,22 +41,26 @@ fn one_long_order() {
   insist(book.ready().size == size + 1)
 }
 
-// One record refers to every order, so a confirmation can't afford to read all of its references.
+// One record mentions every order, so a confirmation can't afford to read or copy all of it. Half
+// of its references are compound, its value is large, and all the orders have one customer.
 fn one_long_manifest() {
-  var book = Records<Int>.new(keep_local), content = Content(0)
+  var book = Records<Text>.new(keep_local), content = Content<Text>("packed ".repeat(10 * size))
+  for_ann = Content<Text>("order").with_reference("customer", RecordKey.named("customer", "ann"))
   for number in 0..size {
-    content.references["{number}"] = book.create("order", Content(number))
+    order = book.create("order", for_ann)
+    content.references["{number}"] = if number % 2 == 0 { order } else { order.child("box", []) }
   }
 
   _ = book.create("manifest", content)
-
   deadline = Clock.monotonic() + 30s
   for number, sent in book.ready() {
+    book.mark_sent(sent)
     book.confirm(sent.record.key, RecordKey.number("order", number))
+    book.retire(sent.record.key)
     if Clock.monotonic() > deadline { panic("only {number} orders were confirmed in time") }
   }
 
-  insist(book.ready().size == size + 1)
+  insist(book.ready().size == 1)
 }
 
 fn rejected_chain() {
