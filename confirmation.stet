@@ -2,7 +2,7 @@
 
 part of provisional
 
-// The records that are to replace those that mention a placeholder.
+// The records that are to replace those whose own keys hold a placeholder.
 type Plan<T: Owned + Copy> { replacements: Map<RecordKey, Record<T>>, last_revision: Size }
 
 // The placeholder that's being confirmed, with its permanent key as the one entry of a map.
@@ -39,15 +39,15 @@ spec fn Records.is_carried(self, before: Record<T>, plan: Plan<T>, change: Chang
   any _, record in plan.replacements { record.continues(before, change.permanent, @last_revision) }
 }
 
-// Whether the plan has each record that mentions the placeholder, and adds or merges nothing else.
+// Whether the plan has each record whose key changes, and adds or merges nothing else.
 spec fn Records.is_complete(self, plan: Plan<T>, change: Change) -> Bool {
   opaque
   (every _, before in @shelf.records {
-    if before.holds(change.placeholder) { @is_carried(before, plan, change) }
+    if before.key.holds(change.placeholder) { @is_carried(before, plan, change) }
   })
     and (every key, _ in plan.replacements {
-      any source, before in @shelf.records {
-        before.holds(change.placeholder) and key.is_rewrite_of(source, change.permanent)
+      any source, _ in @shelf.records {
+        source.holds(change.placeholder) and key.is_rewrite_of(source, change.permanent)
       }
     })
     and every key, record in plan.replacements {
@@ -116,8 +116,15 @@ fn Records.make_permanent(edit self, placeholder: Placeholder, key: RecordKey) f
   // A merge can be refused, so nothing is changed until all of them have been made.
   change = Change { placeholder, permanent: Map.of_pairs([(placeholder, key)]) }
   plan = @plan_confirmation(change)
-  proof keys_are_kept(self, plan, change)
-  @shelf.exchange(@shelf.mentioning(placeholder.key()), plan.replacements)
+  proof key_is_planned(self, plan, change)
+  @shelf.redirect(placeholder, change.permanent)
+  prove every each, after in @shelf.records {
+    if not each.holds(placeholder) { (old self).can_store(after, change) }
+  } by {
+    redirect_can_be_stored(old self, (old @shelf.records)[each], after, change)
+  }
+
+  @shelf.exchange(@shelf.keys_holding(placeholder), plan.replacements)
   @last_revision = plan.last_revision
   @confirmed[placeholder] = key
   prove every own: Placeholder {
@@ -125,6 +132,7 @@ fn Records.make_permanent(edit self, placeholder: Placeholder, key: RecordKey) f
   }
 
   prove every _, record in @shelf.records { (old self).can_store(record, change) }
+  prove every _, record in @shelf.records { record.revision <= @last_revision }
   proof plan_is_carried_out(old self, self, plan, change)
 }
 
@@ -135,9 +143,9 @@ fn Records.plan_confirmation(self, change: Change) -> Plan<T> fails Refusal {
   }
 
   var plan = Plan<T> { replacements: Map(), last_revision: @last_revision }
-  affected = @mentioning(change.placeholder.key())
+  affected = @in_order(@shelf.keys_holding(change.placeholder))
   prove every i in 0..affected.size {
-    @stores(affected[i]) and affected[i].holds(change.placeholder)
+    @stores(affected[i]) and affected[i].key.holds(change.placeholder)
   }
 
   for at, record in affected {
@@ -160,7 +168,9 @@ fn Records.plan_confirmation(self, change: Change) -> Plan<T> fails Refusal {
 // The record with its keys rewritten, and merged with any other that has its new key so far.
 fn Records.replacement(self, record: Record<T>, plan: Plan<T>, change: Change) -> Record<T>
     fails Refusal {
-  proved require @is_sound(plan, change) and @stores(record)
+  proved require @is_sound(plan, change)
+    and @stores(record)
+    and record.key.holds(change.placeholder)
 
   claim if succeeds {
     @can_store(result, change) and result.revision <= Size.largest()
@@ -193,9 +203,9 @@ fn Records.replacement(self, record: Record<T>, plan: Plan<T>, change: Change) -
   var moved = record.rewritten(change.permanent)
   if record.key == change.placeholder.key() { moved.creation = :accepted }
 
-  // Another record may have been merged into this one already.
-  if moved.key == record.key { return plan.replacements.get(moved.key) else moved }
   resident = plan.replacements.get(moved.key) else @shelf.records.get(moved.key) else return moved
+  prove moved.key != record.key and moved.key.is_rewrite_of(moved.key, change.permanent)
+  prove plan.replacements.has(moved.key) or @collide_at(moved.key, change.permanent)
   if plan.last_revision == Size.largest() { fail :exhausted }
 
   // The record that's already there may mention the placeholder too, and so may a merge's result.

@@ -115,6 +115,22 @@ internal proof fn rewrite_leaves_alone(key: RecordKey, permanent: Map<Placeholde
   claim key.is_rewrite_of(key, permanent)
 }
 
+// A rewrite takes placeholders out, and never adds one or empties a key.
+internal proof fn rewrite_only_settles(
+  before: RecordKey,
+  after: RecordKey,
+  permanent: Map<Placeholder, RecordKey>,
+) {
+  require after.is_rewrite_of(before, permanent)
+  require every own, key in permanent { key.can_replace(own) }
+
+  claim if before.is_permanent() { after == before }
+  claim if before.parts.size > 0 { after.parts.size > 0 }
+  claim every own: Placeholder {
+    if after.holds(own) { before.holds(own) and not permanent.has(own) }
+  }
+}
+
 // A key that was rewritten earlier ends up just as the original does, once more keys are confirmed.
 internal proof fn rewrites_compose(
   key: RecordKey,

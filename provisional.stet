@@ -164,7 +164,7 @@ pub fn Records.all(self) -> List<Record<T>> {
 // one.
 pub fn Records.referrers(self, key: RecordKey) -> List<Record<T>> {
   current = @resolve(key)
-  @mentioning(current).filter(record => record.key != current)
+  @in_order(@shelf.mentioning(current).filter(each => each != current))
 }
 
 // Adds a record whose key the server will assign, and returns its provisional key.
@@ -531,14 +531,18 @@ fn Records.check_unneeded(self, key: RecordKey, going: Set<RecordKey>) fails Ref
   }
 }
 
-fn Records.mentioning(self, key: RecordKey) -> List<Record<T>> {
-  claim every record in result { @stores(record) and record.names(key) }
+// The records that have these keys, with the most recently changed last.
+fn Records.in_order(self, wanted: [RecordKey]) -> List<Record<T>> {
+  proved require wanted.all_distinct(key => key)
+  proved require every key in wanted { @shelf.records.has(key) }
+
+  claim every record in result { @stores(record) and wanted.has(record.key) }
   claim result.all_distinct(record => record.key)
-  claim every each in @shelf.mentioning(key) {
+  claim every each in wanted {
     any record in result { record.key == each }
   }
 
-  var found = @shelf.mentioning(key).map(each => copy @shelf.records[each])
+  var found = wanted.map(each => copy @shelf.records[each])
   found.sort_by_int(record => record.revision)
   found
 }

@@ -67,6 +67,15 @@ internal spec fn Record.names(self, key: RecordKey) -> Bool {
     or any _, target in @content.references { target == key }
 }
 
+// The same, for just one of its references, or with none for its own key.
+internal spec fn Record.names_in(self, reference: Text?, key: RecordKey) -> Bool {
+  if reference is some(name) {
+    @content.references.get(name) is some(target) and (target == key or target.is_built_from(key))
+  } else {
+    @key.is_built_from(key)
+  }
+}
+
 // Every key that the record refers to, and every provisional key that's part of one of those or of
 // its own key. A record with a provisional key is thus among its own mentions.
 internal fn Record.mentions(self) -> List<RecordKey> {
@@ -92,6 +101,26 @@ internal spec fn Content.is_rewrite_of(
     and every name, target in before.references {
       @references.get(name) is some(now) and now.is_rewrite_of(target, permanent)
     }
+}
+
+internal spec fn Record.differs_only_in_targets(self, before: Record<T>) -> Bool {
+  @key == before.key
+    and @creation == before.creation
+    and @has_changes == before.has_changes
+    and @revision == before.revision
+    and identical(@content.value, before.content.value)
+    and every name: Text {
+      @content.references.has(name) == before.content.references.has(name)
+    }
+}
+
+// Whether this is the earlier record with its references rewritten, but not its own key.
+internal spec fn Record.is_redirect_of(
+  self,
+  before: Record<T>,
+  permanent: Map<Placeholder, RecordKey>,
+) -> Bool {
+  @differs_only_in_targets(before) and @content.is_rewrite_of(before.content, permanent)
 }
 
 // Whether this is what a confirmation should make of an earlier record. One with a revision after

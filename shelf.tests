@@ -27,3 +27,11 @@ test "the index keeps nothing of a record that was replaced or removed" {
   shelf.remove(note)
   expect shelf.index.is_empty() and shelf.records.is_empty()
 }
+
+test "the index follows references that are rewritten in place" {
+  placeholder = Placeholder { kind: "order", serial: 1 }
+  order_7 = RecordKey.number("order", 7)
+  var shelf = Shelf<Int>.of([referring(note, line)])
+  shelf.redirect(placeholder, Map.of_pairs([(placeholder, order_7)]))
+  expect shelf == Shelf<Int>.of([referring(note, order_7.child("line", [:number(1)]))])
+}

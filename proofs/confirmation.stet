@@ -2,27 +2,40 @@
 
 part of provisional
 
-proof fn keys_are_kept<T: Owned + Copy>(book: Records<T>, plan: Plan<T>, change: Change) {
+proof fn key_is_planned<T: Owned + Copy>(book: Records<T>, plan: Plan<T>, change: Change) {
   require book.is_sound(plan, change),
     book.is_complete(plan, change),
     book.is_pending(change.placeholder)
 
   claim plan.replacements.has(change.permanent[change.placeholder])
-  claim every key, record in book.shelf.records {
-    if record.holds(change.placeholder) and not key.holds(change.placeholder) {
-      plan.replacements.has(key)
-    }
-  }
 
   unfold book.is_complete(plan, change)
   prove change.permanent[change.placeholder].is_rewrite_of(
     change.placeholder.key(),
     change.permanent,
   )
-  prove every key, _ in book.shelf.records {
-    if not key.holds(change.placeholder) { key.is_rewrite_of(key, change.permanent) }
+}
+
+proof fn redirect_can_be_stored<T: Owned + Copy>(
+  book: Records<T>,
+  before: Record<T>,
+  after: Record<T>,
+  change: Change,
+) {
+  require book.stores(before), after.is_redirect_of(before, change.permanent)
+  require not before.key.holds(change.placeholder)
+
+  claim book.can_store(after, change)
+
+  prove every name, target in after.content.references {
+    before.content.references.get(name) is some(earlier)
+      and target.parts.size > 0
+      and (if earlier.is_permanent() { target == earlier })
+      and every own: Placeholder {
+        if target.holds(own) { earlier.holds(own) and own != change.placeholder }
+      }
   } by {
-    keys.rewrite_leaves_alone(key, change.permanent)
+    keys.rewrite_only_settles(before.content.references[name], target, change.permanent)
   }
 }
 
@@ -47,10 +60,12 @@ proof fn plan_is_carried_out<T: Owned + Copy>(
   require every key: RecordKey {
     if plan.replacements.has(key) {
       identical(later.shelf.records.get(key), plan.replacements.get(key))
-    } else if earlier.shelf.records.get(key) is some(before) and before.holds(change.placeholder) {
-      not later.shelf.records.has(key)
+    } else if earlier.shelf.records.get(key) is some(before) and not key.holds(change.placeholder) {
+      later.shelf.records.get(key) is some(after)
+        and after.is_redirect_of(before, change.permanent)
+        and (before.holds(change.placeholder) or identical(after, before))
     } else {
-      identical(later.shelf.records.get(key), earlier.shelf.records.get(key))
+      not later.shelf.records.has(key)
     }
   }
 
@@ -58,22 +73,20 @@ proof fn plan_is_carried_out<T: Owned + Copy>(
 
   unfold earlier.is_complete(plan, change)
   unfold later.is_rewrite_of(earlier)
-  prove every _, before in earlier.shelf.records {
-    if not before.holds(change.placeholder) {
-      before.continues(before, change.permanent, earlier.last_revision)
-    }
+  prove every key, _ in earlier.shelf.records {
+    if not key.holds(change.placeholder) { key.is_rewrite_of(key, change.permanent) }
   } by {
-    continues_itself(before, change.permanent, earlier.last_revision)
+    keys.rewrite_leaves_alone(key, change.permanent)
   }
 
-  // A record that holds the placeholder is continued by one of the plan's.
+  // A record whose key holds the placeholder is continued by one of the plan's.
   prove every key, after in plan.replacements {
     identical(later.shelf.records.get(key), some(after))
   }
 
   // Any other is continued under the key that it had.
   prove every key, before in earlier.shelf.records {
-    before.holds(change.placeholder)
+    key.holds(change.placeholder)
       or (later.shelf.records.get(key) is some(after)
         and after.continues(before, change.permanent, earlier.last_revision))
   }
@@ -125,18 +138,6 @@ proof fn continuations_agree<T: Copy>(
   } by {
     keys.rewrites_agree(target, first, second)
   }
-}
-
-proof fn continues_itself<T: Copy>(
-  record: Record<T>,
-  permanent: Map<Placeholder, RecordKey>,
-  last_revision: Int,
-) {
-  require every own, _ in permanent { not record.holds(own) }
-
-  claim record.continues(record, permanent, last_revision)
-
-  prove every _, target in record.content.references { target.is_rewrite_of(target, permanent) }
 }
 
 proof fn changes_are_kept<T: Owned + Copy>(earlier: Records<T>, later: Records<T>, key: RecordKey) {
