@@ -94,6 +94,14 @@ internal spec fn RecordKey.is_rewrite_of(
   @kind == before.kind and @parts == before.parts.flat_map(part => replacement(part, permanent))
 }
 
+internal proof fn permanent_holds_nothing(key: RecordKey) {
+  claim key.is_permanent() == every own: Placeholder { not key.holds(own) }
+
+  prove every part in key.parts {
+    if part is :placeholder(own) { key.holds(own) }
+  }
+}
+
 // A rewrite depends only on the placeholders that are in the key.
 internal proof fn rewrites_agree(
   key: RecordKey,

@@ -80,6 +80,9 @@ pub type Records<T: Owned + Copy> {
   claim every pub method except [retire] {
     every placeholder, key in old @confirmed { @confirmed.get(placeholder) == key }
   }
+  claim every pub method except [confirm] {
+    every placeholder, _ in @confirmed { (old @confirmed).has(placeholder) }
+  }
   claim every pub method except [remove] {
     every key, _ in old @shelf.records {
       if key.is_permanent() { @shelf.records.has(key) }
@@ -170,7 +173,9 @@ pub fn Records.referrers(self, key: RecordKey) -> List<Record<T>> {
 // Adds a record whose key the server will assign, and returns its provisional key.
 pub fn Records.create(edit self, kind: Str, take content: Content<T>) -> RecordKey fails Refusal {
   claim if succeeds {
-    result.placeholder() is some(own) and old @last_serial < own.serial <= @last_serial
+    result.kind == kind
+      and result.placeholder() is some(own)
+      and old @last_serial < own.serial <= @last_serial
   }
 
   claim succeeds == ((old self).knows_all(old content) and (old self).has_room())
@@ -226,11 +231,22 @@ pub fn Records.update(edit self, key: RecordKey, take content: Content<T>) fails
 pub fn Records.load(edit self, key: RecordKey, take content: Content<T>) fails Refusal {
   spec place = (old self).resolve(key)
 
+  // Only a merge can get a good record refused.
+  claim if (old self).has_room()
+      and (old self).is_settled(key)
+      and (every _, target in (old content).references { (old self).is_settled(target) }) {
+    succeeds or ((old self).get(key) is some(local) and local.has_changes)
+  } else {
+    fails
+  }
+
   // Unsent changes are only ever replaced by what the app's own function makes of them.
   claim if succeeds {
     if (old self).get(key) is some(local) and local.has_changes {
       any theirs: Record<T> {
         theirs.key == place
+          and theirs.creation == :accepted
+          and not theirs.has_changes
           and theirs.content.is_rewrite_of(old content, @confirmed)
           and @has_stored(old self, place, @merge(local, theirs), :accepted, has_changes: true)
       }
@@ -239,19 +255,7 @@ pub fn Records.load(edit self, key: RecordKey, take content: Content<T>) fails R
     }
   }
 
-  @check_room()
-  loaded = Record {
-    key: @admit(key),
-    content: @admit_content(content),
-    creation: :accepted,
-    has_changes: false,
-    revision: @last_revision + 1,
-  }
-
-  if loaded.mentions().first_where(each => not each.is_permanent()) is some(mention) {
-    fail :not_permanent(mention)
-  }
-
+  loaded = @admit_loaded(key, content)
   if @shelf.records.get(loaded.key) is some(local) and local.has_changes {
     @store(loaded.key, @admit_content(@merge(local, loaded)), :accepted, has_changes: true)
   } else {
@@ -265,6 +269,10 @@ pub fn Records.load(edit self, key: RecordKey, take content: Content<T>) fails R
 pub fn Records.confirm(edit self, provisional: RecordKey, permanent: RecordKey) fails Refusal {
   claim if provisional.placeholder() is some(own) and (old @confirmed).get(own) is some(earlier) {
     identical(self, old self) and if (old self).resolve(permanent) != earlier { fails }
+  }
+
+  claim if provisional.placeholder() is some(own) and (old @confirmed).get(own) == permanent {
+    succeeds
   }
 
   claim if succeeds { @resolve(provisional) == (old self).resolve(permanent) }
@@ -490,6 +498,22 @@ pub fn Records.remove(edit self, unwanted: [RecordKey]) fails Refusal {
     }
   }
 
+  // It's only refused if a record isn't there, or is new and needed by one that would stay.
+  claim if fails {
+    any each in unwanted {
+      every key, gone in @shelf.records {
+        if key.is_rewrite_of(each, @confirmed) {
+          (gone.creation != :accepted or key.is_provisional())
+            and any other, record in @shelf.records {
+              record.has_changes
+                and record.names(key)
+                and every given in unwanted { not other.is_rewrite_of(given, @confirmed) }
+            }
+        }
+      }
+    }
+  }
+
   claim every key: RecordKey { @is_among(key, unwanted) or @keeps_changes(old self, key) }
 
   // Nothing is left waiting for a record that's gone.
@@ -555,6 +579,12 @@ fn Records.find_keys(self, given: [RecordKey]) -> Set<RecordKey> fails Refusal {
   claim if succeeds {
     every key: RecordKey {
       result.has(key) == any each in given { key.is_rewrite_of(each, @confirmed) }
+    }
+  }
+
+  claim if fails {
+    any each in given {
+      every key, _ in @shelf.records { not key.is_rewrite_of(each, @confirmed) }
     }
   }
 
@@ -636,6 +666,52 @@ fn Records.admit_content(self, take content: Content<T>) -> Content<T> fails Ref
   }
 
   Content { value: take content.value, references }
+}
+
+fn Records.admit_loaded(self, key: RecordKey, take content: Content<T>) -> Record<T> fails Refusal {
+  claim succeeds
+    == (@has_room()
+      and @is_settled(key)
+      and every _, target in (old content).references { @is_settled(target) })
+  claim if succeeds {
+    result.key == @resolve(key)
+      and result.content.is_rewrite_of(old content, @confirmed)
+      and result.creation == :accepted
+      and not result.has_changes
+  }
+
+  claim if succeeds { result.key.is_permanent() and result.content.is_permanent() }
+  claim if succeeds {
+    @is_admitted(result.key)
+      and every _, target in result.content.references { @is_admitted(target) }
+  }
+
+  @check_room()
+  loaded = Record {
+    key: @admit(key),
+    content: @admit_content(content),
+    creation: :accepted,
+    has_changes: false,
+    revision: @last_revision + 1,
+  }
+
+  prove every name, target in loaded.content.references {
+    every own: Placeholder {
+      if target.holds(own) {
+        (old content).references[name].holds(own) and not @confirmed.has(own)
+      }
+    }
+  } by {
+    keys.rewrite_only_settles((old content).references[name], target, @confirmed)
+  }
+
+  if loaded.mentions().first_where(each => not each.is_permanent()) is some(mention) {
+    proof keys.permanent_holds_nothing(mention)
+    prove any own: Placeholder { loaded.holds(own) }
+    fail :not_permanent(mention)
+  }
+
+  loaded
 }
 
 fn Records.store(

@@ -45,6 +45,13 @@ spec fn Records.knows(self, key: RecordKey) -> Bool {
   }
 }
 
+// Whether a key is permanent, once the confirmed keys in it are replaced.
+spec fn Records.is_settled(self, key: RecordKey) -> Bool {
+  key.parts.size > 0 and every own: Placeholder {
+    if key.holds(own) { @confirmed.has(own) }
+  }
+}
+
 spec fn Records.knows_all(self, content: Content<T>) -> Bool {
   every _, target in content.references { @knows(target) }
 }
