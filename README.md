@@ -48,7 +48,7 @@ A record's `Content` is a value of your own type, which `mark_sent` compares wit
 | `load(key, content)` | Stores a record from the server, merging it with any unsent changes |
 | `remove(keys)` | Forgets records here, without telling the server. A new one has to go together with those that depend on it |
 | `get(key)`, `resolve(key)` | The record, and the key as it is now |
-| `all()`, `referrers(key)` | Every record, and those that mention a key |
+| `all()`, `referrers(key)` | Every record, and the others that refer to a key. While a key is provisional, that includes those that have it inside a compound key |
 | `ready()` | The records to send now, in any order |
 | `mark_sent(outgoing)` | Notes that the server accepted one. Edits made meanwhile still have to be sent |
 | `confirm(provisional, permanent)` | Rewrites and merges. Keys can be confirmed in any order |
@@ -80,10 +80,12 @@ These are numbered as the rules in NOTES.md are. They hold for calls that return
 6. **The stranded records are exactly those with changes that depend on a rejected one,** directly or through other records that the server lacks, and aren't rejected themselves. The search for them ends. Each record with changes is on exactly one of the ready, waiting, stranded and rejected lists, and no other is on any.
 7. **No provisional key is issued twice,** through any later calls.
 
+`referrers` is also proved to list exactly the records that the table says.
+
 ## What's only tested
 - That the content of a record which `confirm` merges is what the merge function made of the right two halves. The helper that calls it is proved to keep its result, but not to be given the right records, or to have that content stored. Nor is it proved that merging two new records leaves a new one.
 - That a good `load` or `confirm` is accepted when it merges, and which `Refusal` a bad call gets.
-- The order of the lists, `referrers`, and writing a snapshot as JSON or bytes.
+- The order of the lists, and writing a snapshot as JSON or bytes.
 
 The tests compare the collection with a plain model on random steps, with up to three references given to a record and a merge function that may add another. They also sync it with a strict fake server, amid edits, lost requests, rejections, loads, merges, retirements and restarts.
 

@@ -166,6 +166,8 @@ pub fn Records.all(self) -> List<Record<T>> {
 // The other records that refer to this key, or that hold this provisional key inside a compound
 // one.
 pub fn Records.referrers(self, key: RecordKey) -> List<Record<T>> {
+  claim @lists(result, record => record.key != @resolve(key) and record.names(@resolve(key)))
+
   current = @resolve(key)
   @in_order(@shelf.mentioning(current).filter(each => each != current))
 }
