@@ -94,6 +94,70 @@ spec fn Records.is_rewrite_of(self, earlier: Records<T>) -> Bool {
   none_is_lost and none_is_made_up and only_collisions_merge and others_are_untouched
 }
 
+// Whether this is what the app's function makes of a record that moved and the one that was in its
+// place, when it's shown both with their keys rewritten.
+spec fn Records.is_merge_of(
+  self,
+  after: Record<T>,
+  mover: Record<T>,
+  resident: Record<T>,
+  permanent: Map<Placeholder, RecordKey>,
+) -> Bool {
+  opaque
+  any local: Record<T> {
+    any loaded: Record<T> {
+      local.continues(mover, permanent, local.revision)
+        and loaded.is_redirect_of(resident, permanent)
+        and (after.creation == :accepted)
+          == (local.creation == :accepted or loaded.creation == :accepted)
+        and (after.creation == :unsent)
+          == (local.creation == :unsent and loaded.creation == :unsent)
+        and any kept: Content<T> {
+          kept.is_rewrite_of(@merge(local, loaded), @confirmed)
+            and after.content.is_rewrite_of(kept, permanent)
+        }
+    }
+  }
+}
+
+// Whether the source is the only key that's to change into this one.
+spec fn Records.moves_alone(
+  self,
+  source: RecordKey,
+  key: RecordKey,
+  permanent: Map<Placeholder, RecordKey>,
+) -> Bool {
+  source != key and key.is_rewrite_of(source, permanent) and every other, _ in @shelf.records {
+    other == source or other == key or not key.is_rewrite_of(other, permanent)
+  }
+}
+
+// Whether these records have the right merge, wherever just one record moved onto another.
+spec fn Records.has_merged(
+  self,
+  later: Map<RecordKey, Record<T>>,
+  permanent: Map<Placeholder, RecordKey>,
+) -> Bool {
+  opaque
+  every key, after in later {
+    every source, mover in @shelf.records {
+      if @shelf.records.get(key) is some(resident) and @moves_alone(source, key, permanent) {
+        @is_merge_of(after, mover, resident, permanent)
+      }
+    }
+  }
+}
+
+// The same, for the confirmation of one placeholder.
+spec fn Records.has_merged_for(self, later: Records<T>, placeholder: Placeholder) -> Bool {
+  opaque
+  any permanent: Map<Placeholder, RecordKey> {
+    permanent.get(placeholder) == later.confirmed.get(placeholder)
+      and (every own, _ in permanent { own == placeholder })
+      and @has_merged(later.shelf.records, permanent)
+  }
+}
+
 fn Records.make_permanent(edit self, placeholder: Placeholder, key: RecordKey) fails Refusal {
   proved require @is_pending(placeholder) and key.can_replace(placeholder)
 
@@ -102,6 +166,8 @@ fn Records.make_permanent(edit self, placeholder: Placeholder, key: RecordKey) f
   }
 
   claim if succeeds { @is_rewrite_of(old self) }
+  claim if succeeds { (old self).has_merged_for(self, placeholder) }
+
   claim if succeeds {
     @confirmed.get(placeholder) == key and @shelf.records.has(key)
   }
@@ -134,10 +200,12 @@ fn Records.make_permanent(edit self, placeholder: Placeholder, key: RecordKey) f
   prove every _, record in @shelf.records { (old self).can_store(record, change) }
   prove every _, record in @shelf.records { record.revision <= @last_revision }
   proof plan_is_carried_out(old self, self, plan, change)
+  proof merges_are_stored(old self, @shelf.records, plan, change)
 }
 
 fn Records.plan_confirmation(self, change: Change) -> Plan<T> fails Refusal {
   claim if succeeds { @is_sound(result, change) and @is_complete(result, change) }
+  claim if succeeds { @has_merged(result.replacements, change.permanent) }
   claim if fails {
     any key: RecordKey { @collide_at(key, change.permanent) }
   }
@@ -150,6 +218,7 @@ fn Records.plan_confirmation(self, change: Change) -> Plan<T> fails Refusal {
 
   for at, record in affected {
     invariant @is_sound(plan, change)
+    invariant @has_merged(plan.replacements, change.permanent)
     invariant every i in 0..at { @is_carried(affected[i], plan, change) }
     invariant every key, _ in plan.replacements {
       any i in 0..at { key.is_rewrite_of(affected[i].key, change.permanent) }
@@ -189,6 +258,12 @@ fn Records.replacement(self, record: Record<T>, plan: Plan<T>, change: Change) -
     }
   }
 
+  claim if succeeds
+      and not plan.replacements.has(result.key)
+      and @shelf.records.get(result.key) is some(before) {
+    @is_merge_of(result, record, before, change.permanent)
+  }
+
   claim if succeeds and result.revision > @last_revision {
     plan.replacements.has(result.key) or @collide_at(result.key, change.permanent)
   }
@@ -209,10 +284,17 @@ fn Records.replacement(self, record: Record<T>, plan: Plan<T>, change: Change) -
   if plan.last_revision == Size.largest() { fail :exhausted }
 
   // The record that's already there may mention the placeholder too, and so may a merge's result.
-  joined = @merged(moved, resident.rewritten(change.permanent), plan.last_revision + 1)
+  loaded = resident.rewritten(change.permanent)
+  joined = @merged(moved, loaded, plan.last_revision + 1)
   prove resident.key == moved.key and not moved.key.holds(change.placeholder)
   prove joined.key == moved.key
-  joined.rewritten(change.permanent)
+  after = joined.rewritten(change.permanent)
+  prove moved.continues(record, change.permanent, moved.revision)
+  prove loaded.is_redirect_of(resident, change.permanent)
+  proof merge_is_witnessed(
+    self, after, record, resident, moved, loaded, joined.content, change.permanent,
+  )
+  after
 }
 
 // The result needs a new revision, so that a send of either half isn't taken for a send of it.

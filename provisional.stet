@@ -283,7 +283,8 @@ pub fn Records.confirm(edit self, provisional: RecordKey, permanent: RecordKey) 
   }
 
   claim if succeeds and provisional.placeholder() is some(own) and not (old @confirmed).has(own) {
-    every _, record in @shelf.records { not record.holds(own) }
+    (old self).has_merged_for(self, own)
+      and every _, record in @shelf.records { not record.holds(own) }
   }
 
   claim if succeeds and not (old self).is_confirmed(provisional) { @is_rewrite_of(old self) }

@@ -114,6 +114,57 @@ proof fn plan_is_carried_out<T: Owned + Copy>(
   }
 }
 
+proof fn merge_is_witnessed<T: Owned + Copy>(
+  book: Records<T>,
+  after: Record<T>,
+  mover: Record<T>,
+  resident: Record<T>,
+  local: Record<T>,
+  loaded: Record<T>,
+  kept: Content<T>,
+  permanent: Map<Placeholder, RecordKey>,
+) {
+  require local.continues(mover, permanent, local.revision),
+    loaded.is_redirect_of(resident, permanent)
+  require (after.creation == :accepted)
+    == (local.creation == :accepted or loaded.creation == :accepted)
+  require (after.creation == :unsent) == (local.creation == :unsent and loaded.creation == :unsent)
+  require kept.is_rewrite_of(book.merge(local, loaded), book.confirmed)
+  require after.content.is_rewrite_of(kept, permanent)
+
+  claim book.is_merge_of(after, mover, resident, permanent)
+}
+
+proof fn merges_are_stored<T: Owned + Copy>(
+  earlier: Records<T>,
+  later: Map<RecordKey, Record<T>>,
+  plan: Plan<T>,
+  change: Change,
+) {
+  require earlier.is_sound(plan, change), earlier.is_complete(plan, change)
+  require earlier.has_merged(plan.replacements, change.permanent)
+  require every key, after in plan.replacements { identical(later.get(key), some(after)) }
+
+  claim earlier.has_merged(later, change.permanent)
+
+  unfold earlier.is_complete(plan, change)
+  unfold earlier.has_merged(plan.replacements, change.permanent)
+  unfold earlier.has_merged(later, change.permanent)
+  prove every source, _ in earlier.shelf.records {
+    if not source.holds(change.placeholder) { source.is_rewrite_of(source, change.permanent) }
+  } by {
+    keys.rewrite_leaves_alone(source, change.permanent)
+  }
+
+  prove every source, _ in earlier.shelf.records {
+    every key: RecordKey {
+      if source != key and key.is_rewrite_of(source, change.permanent) {
+        plan.replacements.has(key)
+      }
+    }
+  }
+}
+
 proof fn continuations_agree<T: Copy>(
   before: Record<T>,
   first: Map<Placeholder, RecordKey>,
