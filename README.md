@@ -57,7 +57,7 @@ A record's `Content` is a value of your own type, which `mark_sent` compares wit
 | `waiting()`, `stranded()`, `rejected()` | With `ready()`, these list each record that has unsent changes, once |
 | `snapshot()`, `Records.restore(saved, merge)` | The collection as data that can be written as JSON or bytes, and back |
 
-A call that can't be done fails with a `Refusal`, and `restore` with `Damaged`.
+A call that can't be done fails with a `Refusal`, and `restore` with `Damaged`. Read a snapshot's JSON with `json.decode_strict`, since `json.decode` skips a field whose name is damaged, which can drop a record's references.
 
 Call `mark_sent` before `confirm`. If you don't, the record may be sent once more, as an update. A record stays ready until it's marked, so finish one batch before you ask for the next. If a reply is lost, a creation is sent again, so have your server recognize repeats, as by the device's id and the provisional key. Save a snapshot before you send, since a collection restored from an older one doesn't know of the keys issued since, and issues them again. If you do go back to an older one, drop the answers to what was sent since, as their keys may now name other records.
 

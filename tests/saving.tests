@@ -21,6 +21,32 @@ test "a snapshot comes back the same through JSON and through bytes" {
   expect bytes.try_decode<Snapshot<Text>>(bytes.encode(sample())) == sample()
 }
 
+const saved_json: [u8] = embed "samples/snapshot.json"
+const saved_bytes: [u8] = embed "samples/snapshot.bin"
+
+// A round trip would still pass if a field were renamed, but an app's unsent work would be lost.
+test "a snapshot that an earlier version saved is restored" {
+  saved = json.decode_strict<Snapshot<Text>>(saved_json)
+  expect bytes.try_decode<Snapshot<Text>>(saved_bytes) == saved
+
+  book = Records<Text>.restore(saved, keep_local)
+  first = RecordKey {
+    kind: "order",
+    parts: [:placeholder(Placeholder { kind: "order", serial: 1 })],
+  }
+
+  expect book.get(first)?.key == order_7 and book.ready().is_empty()
+  order = book.rejected()[0].key
+  line = book.stranded()[0]
+  expect line.key == order.child("line", [:text("tea")])
+  expect line.content == Content<Text>("line").with_reference("order", order)
+}
+
+test "a strict read refuses a damaged field, where a plain one would drop the references" {
+  damaged = saved_json.replace("references", "referencez")
+  expect json.decode_strict<Snapshot<Text>>(damaged) fails json.Error { .. }
+}
+
 type Damage =
   | duplicate
   | lost_order
