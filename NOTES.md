@@ -4,7 +4,9 @@
 - **Is a record ready as soon as its keys are permanent?** The spec says "only when". Here it also waits for any record that it refers to which was added locally and hasn't been sent, since a server would refuse a note on a line that it has never seen. So new records that refer to each other in a circle wait until the app takes one reference out.
 - **Who wins a merge?** The spec doesn't say, so the app gives the collection a merge function.
 - **Can a rejected creation still be confirmed?** Here that's refused until the app retries it.
-- **Does a key depend on the record that it was built from?** Here only if that record's key is provisional. A lot whose key is built from line/7/1 neither waits for that line nor is stranded by it, unless it also refers to it.
+- **Does a key depend on the record that it was built from?** Here only if that record's key is provisional. A lot whose key is built from line/7/1 neither waits for that line nor is stranded by it, unless it also refers to it. The alternative is for each key to remember its parent, which changes the saved format, and what the server's keys have to say.
+- **Should two new records merge when their keys come to be the same?** The spec only speaks of a loaded one. Here they do, so note 1 of a new order and note 1 of a new invoice become one record if both parents get the number 7. The alternative is to refuse the confirmation, though the server has already assigned the key.
+- **Should a creation that's sent but not confirmed be listed?** Here it's only in `all`, and what depends on it waits until it's confirmed, or rejected and retried. The alternative is to list it as waiting.
 - **May an app go back to an older snapshot?** The collection can't tell that it has, so it issues keys again, and rule 7 depends on the app following the README's advice. The alternative is random keys, for which every importer would have to grant the package a port.
 
 ## Rules that must always hold
@@ -28,6 +30,7 @@
 - `mark_sent` takes a record's changes for sent only if its revision, references and value are those that were listed. Any two values that hold a NaN count as the same.
 - A record that's edited after its creation was sent waits for its permanent key.
 - Stranding stops at a record that the server has: its edits are stranded, but other records can still refer to it.
+- Only a creation can be rejected. An edit that the server refuses stays ready until its record is removed.
 - Editing a rejected record doesn't retry it.
 - A loaded record can't mention a key that's still provisional.
 - Once a counter of keys or revisions reaches 2^56, which takes a damaged or hand-made snapshot, `create`, `add`, `update` and `load` are refused. So is a merge that has no revision left.

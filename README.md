@@ -38,6 +38,8 @@ demo/main.stet has a whole sync loop, with a rejection.
 ## Keys and records
 A `RecordKey` is a kind, such as "order", and one or more parts, each a number or a text. Make one with `RecordKey.number`, `RecordKey.named` or `key.child(kind, more_parts)`. A provisional key stands for a whole permanent key, which may itself be compound. Use it only with the collection that issued it.
 
+A compound key keeps its parent's parts, but not its kind. So give the children of different kinds of parent different kinds, or note 1 of order/7 and note 1 of invoice/7 are both note/7/1, and get merged. And give each child a reference to its parent, since a key alone only makes it wait for a parent whose key is provisional.
+
 A record's `Content` is a value of your own type, which `mark_sent` compares with `==`, and its references by name. **Put keys in the references,** since one that's inside the value isn't rewritten.
 
 | Call | What it does |
@@ -59,7 +61,9 @@ A record's `Content` is a value of your own type, which `mark_sent` compares wit
 
 A call that can't be done fails with a `Refusal`, and `restore` with `Damaged`. Read a snapshot's JSON with `json.decode_strict`, since `json.decode` skips a field whose name is damaged, which can drop a record's references.
 
-Call `mark_sent` before `confirm`. If you don't, the record may be sent once more, as an update. A record stays ready until it's marked, so finish one batch before you ask for the next. If a reply is lost, a creation is sent again, so have your server recognize repeats, as by the device's id and the provisional key. Save a snapshot before you send, since a collection restored from an older one doesn't know of the keys issued since, and issues them again. If you do go back to an older one, drop the answers to what was sent since, as their keys may now name other records.
+Call `mark_sent` before `confirm`, or the record may be sent once more, as an update. Don't save between the two, since a creation that's sent but never confirmed isn't listed again until you `reject` and `retry` it. A record stays ready until it's marked, so finish one batch before you ask for the next. If a reply is lost, a creation is sent again, so have your server recognize repeats, as by the device's id and the provisional key. It has to store a repeat's content, which may have been edited since.
+
+Save a snapshot before you send, since a collection restored from an older one doesn't know of the keys issued since, and issues them again. If you do go back to an older one, drop the answers to what was sent since, as their keys may now name other records.
 
 `confirm` visits only the references that it rewrites and the records that it moves or merges, and the lists of ready, waiting, stranded and rejected records read them all. Creating, merging, confirming and restoring 100,000 orders with a line each takes a second or two and 300 MB.
 
