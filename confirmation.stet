@@ -193,9 +193,6 @@ fn Records.make_permanent(edit self, placeholder: Placeholder, key: RecordKey) f
   @shelf.exchange(@shelf.keys_holding(placeholder), plan.replacements)
   @last_revision = plan.last_revision
   @confirmed[placeholder] = key
-  prove every own: Placeholder {
-    if own != placeholder and (old self).is_pending(own) { @is_pending(own) }
-  }
 
   prove every _, record in @shelf.records { (old self).can_store(record, change) }
   prove every _, record in @shelf.records { record.revision <= @last_revision }

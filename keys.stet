@@ -96,10 +96,6 @@ internal spec fn RecordKey.is_rewrite_of(
 
 internal proof fn permanent_holds_nothing(key: RecordKey) {
   claim key.is_permanent() == every own: Placeholder { not key.holds(own) }
-
-  prove every part in key.parts {
-    if part is :placeholder(own) { key.holds(own) }
-  }
 }
 
 // A rewrite depends only on the placeholders that are in the key.

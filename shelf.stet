@@ -168,7 +168,6 @@ internal fn Shelf.redirect(
 
   places = @places(placeholder.key())
   for at, place in places {
-    invariant every key: RecordKey { @records.has(key) == (old @records).has(key) }
     invariant every key, before in old @records {
       @records.get(key) is some(after)
         and after.differs_only_in_targets(before)
@@ -195,8 +194,6 @@ internal fn Shelf.redirect(
 
   prove every key: RecordKey {
     if not key.holds(placeholder) { key.is_rewrite_of(key, permanent) }
-  } by {
-    keys.rewrite_leaves_alone(key, permanent)
   }
 
   prove every key: RecordKey {

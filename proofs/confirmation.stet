@@ -8,12 +8,6 @@ proof fn key_is_planned<T: Owned + Copy>(book: Records<T>, plan: Plan<T>, change
     book.is_pending(change.placeholder)
 
   claim plan.replacements.has(change.permanent[change.placeholder])
-
-  unfold book.is_complete(plan, change)
-  prove change.permanent[change.placeholder].is_rewrite_of(
-    change.placeholder.key(),
-    change.permanent,
-  )
 }
 
 proof fn redirect_can_be_stored<T: Owned + Copy>(
@@ -147,21 +141,8 @@ proof fn merges_are_stored<T: Owned + Copy>(
 
   claim earlier.has_merged(later, change.permanent)
 
-  unfold earlier.is_complete(plan, change)
-  unfold earlier.has_merged(plan.replacements, change.permanent)
-  unfold earlier.has_merged(later, change.permanent)
   prove every source, _ in earlier.shelf.records {
     if not source.holds(change.placeholder) { source.is_rewrite_of(source, change.permanent) }
-  } by {
-    keys.rewrite_leaves_alone(source, change.permanent)
-  }
-
-  prove every source, _ in earlier.shelf.records {
-    every key: RecordKey {
-      if source != key and key.is_rewrite_of(source, change.permanent) {
-        plan.replacements.has(key)
-      }
-    }
   }
 }
 
@@ -197,7 +178,6 @@ proof fn changes_are_kept<T: Owned + Copy>(earlier: Records<T>, later: Records<T
 
   claim later.keeps_changes(earlier, key)
 
-  unfold later.is_rewrite_of(earlier)
   prove every middle, _ in earlier.shelf.records {
     if middle.is_rewrite_of(key, earlier.confirmed) {
       every after: RecordKey {
