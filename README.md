@@ -72,8 +72,8 @@ These are numbered as the rules in NOTES.md are. They hold for calls that return
 
 1. **A confirmed key keeps finding its record,** through any later calls but its own `retire` and the removal of that very record. Once retired, it finds nothing.
 2. **A record is ready only if all its references are permanent,** and its own key is permanent or is the provisional key that it's to be created under. Such a record is ready exactly when it has changes, isn't rejected, and refers to no other record here that the server lacks. That goes for edits as well as new records.
-3. **Confirming a confirmed key as a different one is refused,** and every refused call changes nothing. `create`, `add`, `update`, `mark_sent`, `reject`, `retry` and the `retire` of a confirmed key accept every good call, unless a counter has reached 2^56. So do a repeated `confirm`, and a `load` or a first `confirm` that has nothing to merge. `remove` is only refused if a record isn't there, or is new and needed by one that would stay.
-4. **A confirmation puts the permanent key in the provisional key's place,** in every key and reference, and no later call brings the provisional key back. Every record is still there, with the other parts of its key in order, and none is made up. Records are merged only if they come to have the same key. When one moves onto another, what's stored is what the merge function made of those two, and the server has it exactly if it had either. A record that isn't merged keeps its value, each of its references, its revision and its need to be sent, and is untouched if it didn't mention the key.
+3. **Confirming a confirmed key as a different one is refused,** and every refused call changes nothing. `create`, `add`, `update`, `mark_sent`, `reject`, `retry` and the `retire` of a confirmed key accept every good call. So do a repeated `confirm`, and a `load` or a first `confirm` that has nothing to merge. The exception is a call that stores content once a counter has reached 2^56. `remove` is only refused if a record isn't there, or is new and needed by one that would stay.
+4. **A confirmation puts the permanent key in the provisional key's place,** in every key and reference, and no later call brings the provisional key back. Every record is still there, with the other parts of its key in order, and none is made up. Records are merged only if they come to have the same key. When just one moves onto another, what's stored is what the merge function made of those two, and the server has it exactly if it had either. A record that isn't merged keeps its value, each of its references, its revision and its need to be sent, and is untouched if it didn't mention the key.
 5. **Unsent work isn't dropped or taken for sent.**
    - `create`, `add` and `update` store what they're given, with a new revision, and touch no other record. So does `load`, which stores the merge function's result if there were unsent changes.
    - A merged record gets a new revision, and has to be sent if either half did, or if it refers to a key that isn't permanent.
@@ -93,4 +93,4 @@ These are numbered as the rules in NOTES.md are. They hold for calls that return
 
 The tests compare the collection with a plain model on random steps, with up to three references given to a record and a merge function that may add another. They also sync it with a strict fake server, amid edits, lost requests, rejections, loads, merges, retirements and restarts.
 
-At run time, `restore` checks each snapshot, and five guards, which only a bug could fail, check the revision counter and three lookups. Going back to an older snapshot drops all that was done since, and rule 7 doesn't hold across it.
+At run time, `restore` checks each snapshot, and guards that only a bug could fail check the revision counter and lookups by stored keys. Going back to an older snapshot drops all that was done since, and rule 7 doesn't hold across it.
