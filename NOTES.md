@@ -1,13 +1,8 @@
 # Notes
 
 ## Open questions about the spec
-- **Is a record ready as soon as its keys are permanent?** The spec says "only when". Here it also waits for any record that it refers to which was added locally and hasn't been sent, since a server would refuse a note on a line that it has never seen. So new records that refer to each other in a circle wait until the app takes one reference out.
-- **Who wins a merge?** The spec doesn't say, so the app gives the collection a merge function.
-- **Can a rejected creation still be confirmed?** Here that's refused until the app retries it.
-- **Does a key depend on the record that it was built from?** Here only if that record's key is provisional. A lot whose key is built from line/7/1 neither waits for that line nor is stranded by it, unless it also refers to it. The alternative is for each key to remember its parent, which changes the saved format, and what the server's keys have to say.
 - **Should two new records merge when their keys come to be the same?** The spec only speaks of a loaded one. Here they do, so note 1 of a new order and note 1 of a new invoice become one record if both parents get the number 7. The alternative is to refuse the confirmation, though the server has already assigned the key.
 - **Should a creation that's sent but not confirmed be listed?** Here it's only in `all`, and what depends on it waits until it's confirmed, or rejected and retried. The alternative is to list it as waiting.
-- **May an app go back to an older snapshot?** The collection can't tell that it has, so it issues keys again, and rule 7 depends on the app following the README's advice. The alternative is random keys, for which every importer would have to grant the package a port.
 
 ## Rules that must always hold
 1. My provisional key keeps finding my record after it's confirmed, until I retire it.
@@ -16,16 +11,19 @@
 4. Once a key is confirmed, every reference and compound key that mentioned it has the permanent key instead.
 5. My unsent work is never dropped or taken for sent, unless I remove it or my merge function leaves it out.
 6. When a creation is rejected, I'm shown exactly the records that can't be sent because of it.
-7. My collection never issues the same provisional key twice.
+7. My collection never issues the same provisional key twice, unless I go back to an older snapshot, which can issue keys again.
 
 ## Other rules
 - A reference to a permanent key that isn't in the collection is taken to name a record on the server.
+- A record isn't ready until the server has each other record here that it refers to. So new records that refer to each other in a circle wait until the app takes one reference out.
+- A key that's built from a permanent key doesn't depend on that record. A lot whose key is built from line/7/1 neither waits for that line nor is stranded by it, unless it also refers to it.
 - A key with no parts is refused, and so is one that mentions a provisional key that was retired, removed or never issued.
 - A permanent key has to be of the same kind as the provisional key that it confirms.
+- A rejected creation has to be retried before it's confirmed.
 - Repeating a confirmation does nothing until the key is retired, and is refused after that.
 - A key can't be retired before it's confirmed. Retiring an unknown key does nothing.
 - Two provisional keys may be confirmed as the same permanent key, and their records are merged.
-- In a merge by `confirm`, `local` is the record whose key changed, and `loaded` is the one that already had the key.
+- The app's function decides a merged record's content. In a merge by `confirm`, `local` is the record whose key changed, and `loaded` is the one that already had the key.
 - A merged record has to be sent if either half had to be, or if the merge gave it a reference to a key that wasn't yet permanent. It's rejected if either half was, unless the server has the other half.
 - `mark_sent` takes a record's changes for sent only if its revision, references and value are those that were listed. Any two values that hold a NaN count as the same.
 - A record that's edited after its creation was sent waits for its permanent key.
