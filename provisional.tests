@@ -388,4 +388,32 @@ test "a line that's merged with a rejected one is rejected too" {
   expect values(book.rejected()) == "a+b"
 }
 
+const invoice_7 = RecordKey.number("invoice", 7)
+
+fn note_of(parent: RecordKey, number: Int) -> RecordKey { parent.child("note", [:number(number)]) }
+
+// An order and an invoice each have a note 1. Both were sent, and the order is confirmed as
+// order/7. Returns the invoice's key.
+fn add_rival_notes(edit book: Records<Text>) -> RecordKey {
+  order = book.create("order", plain("order"))
+  invoice = book.create("invoice", plain("invoice"))
+  book.add(note_of(order, 1), about("back door", order))
+  book.add(note_of(invoice, 1), about("pay by March", invoice))
+  for sent in book.ready() { book.mark_sent(sent) }
+  book.confirm(order, order_7)
+  invoice
+}
+
+test "the notes of an order and an invoice stay apart when both parents get one number" {
+  var book = empty()
+  invoice = add_rival_notes(edit book)
+  expect book.ready().map(sent => sent.record.key) == [note_of(order_7, 1)]
+  expect ready_values(book) == "back door"
+  if each(false, true) { book.reject(note_of(order_7, 1)) }
+
+  before = book.snapshot()
+  expect book.confirm(invoice, invoice_7) fails _
+  expect book.snapshot() == before
+}
+
 expect "{Refusal.already_confirmed(order_7)}" == "the key was already confirmed as order/7"
