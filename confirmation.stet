@@ -66,6 +66,19 @@ spec fn Records.collide_at(self, key: RecordKey, permanent: Map<Placeholder, Rec
   }
 }
 
+// Whether two records that the server lacks would both come to have this key.
+spec fn Records.clash_at(self, key: RecordKey, permanent: Map<Placeholder, RecordKey>) -> Bool {
+  any first, one in @shelf.records {
+    any second, other in @shelf.records {
+      first != second
+        and one.creation != :accepted
+        and other.creation != :accepted
+        and key.is_rewrite_of(first, permanent)
+        and key.is_rewrite_of(second, permanent)
+    }
+  }
+}
+
 spec fn Records.has_collision(self, placeholder: Placeholder, permanent: RecordKey) -> Bool {
   any key: RecordKey { @collide_at(key, Map.of_pairs([(placeholder, permanent)])) }
 }

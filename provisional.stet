@@ -289,6 +289,11 @@ pub fn Records.confirm(edit self, provisional: RecordKey, permanent: RecordKey) 
 
   claim if succeeds and not (old self).is_confirmed(provisional) { @is_rewrite_of(old self) }
 
+  // Two records that the server lacks stay apart, unless the confirmed record is itself merged.
+  claim if succeeds and not (old @shelf.records).has((old self).resolve(permanent)) {
+    every shared: RecordKey { not (old self).clash_at(shared, @confirmed) }
+  }
+
   // Only a merge can get a good confirmation refused.
   claim if fails
       and provisional.placeholder() is some(own)

@@ -187,3 +187,53 @@ test "the collection agrees with a plain list" (seed: u32) {
     world.compare()
   }
 }
+
+type Standing = absent | unsent | rejected | loaded | edited
+
+// The server can only have a record whose key is permanent.
+fn each_standing(key: RecordKey) -> Standing {
+  if key.is_permanent() { each(Standing.all) } else { each(Standing.absent, :unsent, :rejected) }
+}
+
+fn World.create(edit self, kind: Str) -> RecordKey {
+  @model.create(kind, kind, Map())
+  @book.create(kind, Content<Text>(kind))
+}
+
+fn World.place(edit self, key: RecordKey, standing: Standing) {
+  value = "{key}"
+  if standing is :unsent | :rejected {
+    @book.add(key, Content(value))
+    @model.add(words(key), value, Map())
+  } else if standing is :loaded | :edited {
+    @book.load(key, Content(value))
+    @model.load(words(key), value, Map())
+  }
+
+  if standing == :rejected {
+    @book.reject(key)
+    @model.reject(words(key))
+  } else if standing == :edited {
+    @book.update(key, Content(value))
+    @model.update(words(key), value, Map())
+  }
+}
+
+// Random steps seldom bring two new records to one key, so this tries each way that up to four can
+// meet. The key that they'd share may still wait for another confirmation.
+test "the collection and the plain list agree on which records may come to share a key" {
+  var world = World.new(merge_adds_reference: false)
+  order = world.create("order")
+  order_7 = RecordKey.number("order", 7)
+  world.place(order_7, each_standing(order_7))
+  product = if each(false, true) { world.create("product") } else { RecordKey.number("product", 1) }
+  for (left, right) in [(order, order), (order, order_7), (order_7, order), (order_7, order_7)] {
+    key = product.child("pair", left.parts + right.parts)
+    world.place(key, each_standing(key))
+  }
+
+  before = world
+  was_accepted = is_accepted(() => world.book.confirm(order, order_7))
+  expect was_accepted == is_accepted(() => world.model.confirm(words(order), words(order_7)))
+  if was_accepted { world.compare() } else { expect world.book == before.book }
+}

@@ -95,6 +95,11 @@ pub fn Model.confirm(edit self, key: Words, permanent: Words) {
   @rows[@at(key)].state = :on_server
   @answers[key[1]] = answer
 
+  if before.row(answer) is none {
+    lacked = before.rows.filter(row => row.state != :on_server).map(row => @current(row.key))
+    insist(lacked.all(shared => lacked.count(each => each == shared) == 1))
+  }
+
   for index in 0..@rows.size {
     for name, words in copy @rows[index].targets { @rows[index].targets[name] = @current(words) }
   }
