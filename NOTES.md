@@ -1,7 +1,6 @@
 # Notes
 
 ## Open questions about the spec
-- **Should two new records merge when their keys come to be the same?** The spec only speaks of a loaded one. Here they do, so note 1 of a new order and note 1 of a new invoice become one record if both parents get the number 7. The alternative is to refuse the confirmation, though the server has already assigned the key.
 - **Should a creation that's sent but not confirmed be listed?** Here it's only in `all`, and what depends on it waits until it's confirmed, or rejected and retried. The alternative is to list it as waiting.
 
 ## Rules that must always hold
@@ -12,6 +11,7 @@
 5. My unsent work is never dropped or taken for sent, unless I remove it or my merge function leaves it out.
 6. When a creation is rejected, I'm shown exactly the records that can't be sent because of it.
 7. My collection never issues the same provisional key twice, unless I go back to an older snapshot, which can issue keys again.
+8. A confirmation merges two records that the server lacks only if the confirmed record is itself merged.
 
 ## Other rules
 - A reference to a permanent key that isn't in the collection is taken to name a record on the server.
@@ -23,6 +23,7 @@
 - Repeating a confirmation does nothing until the key is retired, and is refused after that.
 - A key can't be retired before it's confirmed. Retiring an unknown key does nothing.
 - Two provisional keys may be confirmed as the same permanent key, and their records are merged.
+- Two records that the server lacks clash even if a third, which it has, would share their key, or if that key still waits for another confirmation. A clash is refused before any merge is tried.
 - The app's function decides a merged record's content. In a merge by `confirm`, `local` is the record whose key changed, and `loaded` is the one that already had the key.
 - A merged record has to be sent if either half had to be, or if the merge gave it a reference to a key that wasn't yet permanent. It's rejected if either half was, unless the server has the other half.
 - `mark_sent` takes a record's changes for sent only if its revision, references and value are those that were listed. Any two values that hold a NaN count as the same.

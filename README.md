@@ -38,7 +38,7 @@ demo/main.stet has a whole sync loop, with a rejection.
 ## Keys and records
 A `RecordKey` is a kind, such as "order", and one or more parts, each a number or a text. Make one with `RecordKey.number`, `RecordKey.named` or `key.child(kind, more_parts)`. A provisional key stands for a whole permanent key, which may itself be compound. Use it only with the collection that issued it.
 
-A compound key keeps its parent's parts, but not its kind. So give the children of different kinds of parent different kinds, or note 1 of order/7 and note 1 of invoice/7 are both note/7/1, and get merged. And give each child a reference to its parent, since a key alone only makes it wait for a parent whose key is provisional.
+A compound key keeps its parent's parts, but not its kind. So give the children of different kinds of parent different kinds, or note 1 of order/7 and note 1 of invoice/7 are both note/7/1, and they clash or get merged (see Clashes). And give each child a reference to its parent, since a key alone only makes it wait for a parent whose key is provisional.
 
 A record's `Content` is a value of your own type, which `mark_sent` compares with `==`, and its references by name. **Put keys in the references,** since one that's inside the value isn't rewritten.
 
@@ -53,7 +53,7 @@ A record's `Content` is a value of your own type, which `mark_sent` compares wit
 | `all()`, `referrers(key)` | Every record, and the others that refer to a key. While a key is provisional, that includes those that have it inside a compound key |
 | `ready()` | The records to send now, in any order |
 | `mark_sent(outgoing)` | Notes that the server accepted one. Edits made meanwhile still have to be sent |
-| `confirm(provisional, permanent)` | Rewrites and merges. Keys can be confirmed in any order |
+| `confirm(provisional, permanent)` | Rewrites and merges, or refuses a clash. Keys can be confirmed in any order |
 | `retire(provisional)` | Forgets a confirmed key, so that it and the keys built from it find nothing |
 | `reject(key)`, `retry(key)` | Notes that the server won't create a record, and lets it be sent again |
 | `waiting()`, `stranded()`, `rejected()` | With `ready()`, these list each record that has unsent changes, once |
@@ -66,6 +66,13 @@ Call `mark_sent` before `confirm`, or the record may be sent once more, as an up
 Save a snapshot before you send, since a collection restored from an older one doesn't know of the keys issued since, and issues them again. If you do go back to an older one, drop the answers to what was sent since, as their keys may now name other records.
 
 `confirm` visits only the references that it rewrites and the records that it moves or merges, and the lists of ready, waiting, stranded and rejected records read them all. Creating, merging, confirming and restoring 100,000 orders with a line each takes a second or two and 300 MB.
+
+## Clashes
+A key can't say whether two records are really the same. So `confirm` is refused with `:clash(key)` if no record here has the permanent key that's being confirmed, and it would give one key to two records that the server lacks, whether unsent or rejected. The refusal holds the key that they'd share, or any one such key, and changes nothing.
+
+To get past it, `remove` one of the two, along with any records that depend on it. If you still want them, add them again, that one under another key. Then repeat the confirmation. `referrers(provisional)` includes each other record whose key it would change.
+
+**A clash is still merged** if the server has one of the two, or if the confirmed record is itself merged. So choose kinds that keep unrelated records apart, as above.
 
 ## What's proved
 These are numbered as the rules in NOTES.md are. They hold for calls that return, and are proved for this package's own uses, with values of Text or Int. "Any later calls" includes a restart from an up-to-date snapshot. The laws about several calls are in proved.stet.
@@ -83,6 +90,7 @@ These are numbered as the rules in NOTES.md are. They hold for calls that return
    - A collection's own snapshot is always restored, with the same records and confirmed keys.
 6. **The stranded records are exactly those with changes that depend on a rejected one,** directly or through other records that the server lacks, and aren't rejected themselves. The search for them ends. Each record with changes is on exactly one of the ready, waiting, stranded and rejected lists, and no other is on any.
 7. **No provisional key is issued twice,** through any later calls.
+8. **A confirmation merges two records that the server lacks only if the confirmed record is itself merged.** It's only refused as a clash if no record has its permanent key, and two that the server lacks would share the key that the refusal holds.
 
 `referrers` is also proved to list exactly the records that the table says.
 
@@ -91,6 +99,6 @@ These are numbered as the rules in NOTES.md are. They hold for calls that return
 - That a good `load` or `confirm` is accepted when it merges, and which `Refusal` a bad call gets.
 - The order of the lists, and writing a snapshot as JSON or bytes.
 
-The tests compare the collection with a plain model on random steps, with up to three references given to a record and a merge function that may add another. They also sync it with a strict fake server, amid edits, lost requests, rejections, loads, merges, retirements and restarts.
+The tests compare the collection with a plain model on random steps, with up to three references given to a record and a merge function that may add another, and on each way that up to four records can come to one key. They also sync it with a strict fake server, amid edits, lost requests, rejections, loads, merges, retirements and restarts.
 
 At run time, `restore` checks each snapshot, and guards that only a bug could fail check the revision counter and lookups by stored keys. Going back to an older snapshot drops all that was done since, and rule 7 doesn't hold across it.

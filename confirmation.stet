@@ -66,15 +66,24 @@ spec fn Records.collide_at(self, key: RecordKey, permanent: Map<Placeholder, Rec
   }
 }
 
+// Whether the server lacks the source's record, which would come to have this key.
+spec fn Records.brings_new(
+  self,
+  source: RecordKey,
+  key: RecordKey,
+  permanent: Map<Placeholder, RecordKey>,
+) -> Bool {
+  @shelf.records.get(source) is some(record)
+    and record.creation != :accepted
+    and key.is_rewrite_of(source, permanent)
+}
+
 // Whether two records that the server lacks would both come to have this key.
 spec fn Records.clash_at(self, key: RecordKey, permanent: Map<Placeholder, RecordKey>) -> Bool {
-  any first, one in @shelf.records {
-    any second, other in @shelf.records {
-      first != second
-        and one.creation != :accepted
-        and other.creation != :accepted
-        and key.is_rewrite_of(first, permanent)
-        and key.is_rewrite_of(second, permanent)
+  opaque
+  any first, _ in @shelf.records {
+    any second, _ in @shelf.records {
+      first != second and @brings_new(first, key, permanent) and @brings_new(second, key, permanent)
     }
   }
 }
@@ -178,6 +187,14 @@ fn Records.make_permanent(edit self, placeholder: Placeholder, key: RecordKey) f
     identical(self, old self) and @has_collision(placeholder, key)
   }
 
+  claim if fails :clash(shared) {
+    not @shelf.records.has(key) and @clash_at(shared, Map.of_pairs([(placeholder, key)]))
+  }
+
+  claim if succeeds and not (old @shelf.records).has(key) {
+    every shared: RecordKey { not (old self).clash_at(shared, @confirmed) }
+  }
+
   claim if succeeds { @is_rewrite_of(old self) }
   claim if succeeds { (old self).has_merged_for(self, placeholder) }
 
@@ -192,8 +209,13 @@ fn Records.make_permanent(edit self, placeholder: Placeholder, key: RecordKey) f
   claim every each, _ in old @shelf.records { each.holds(placeholder) or @shelf.records.has(each) }
   claim @last_revision >= old @last_revision
 
-  // A merge can be refused, so nothing is changed until all of them have been made.
   change = Change { placeholder, permanent: Map.of_pairs([(placeholder, key)]) }
+  moving = @shelf.keys_holding(placeholder)
+
+  // If the confirmed record is itself merged, the records under it are taken to be the same too.
+  if not @shelf.records.has(key) { @check_apart(moving, change) }
+
+  // A merge can be refused, so nothing is changed until all of them have been made.
   plan = @plan_confirmation(change)
   proof key_is_planned(self, plan, change)
   @shelf.redirect(placeholder, change.permanent)
@@ -203,7 +225,7 @@ fn Records.make_permanent(edit self, placeholder: Placeholder, key: RecordKey) f
     redirect_can_be_stored(old self, (old @shelf.records)[each], after, change)
   }
 
-  @shelf.exchange(@shelf.keys_holding(placeholder), plan.replacements)
+  @shelf.exchange(moving, plan.replacements)
   @last_revision = plan.last_revision
   @confirmed[placeholder] = key
 
@@ -211,9 +233,53 @@ fn Records.make_permanent(edit self, placeholder: Placeholder, key: RecordKey) f
   prove every _, record in @shelf.records { record.revision <= @last_revision }
   proof plan_is_carried_out(old self, self, plan, change)
   proof merges_are_stored(old self, @shelf.records, plan, change)
+  proof clashes_agree(old self, change.permanent, @confirmed)
+}
+
+// Refuses a change that would give one key to two records that the server lacks.
+fn Records.check_apart(self, moving: [RecordKey], change: Change) fails Refusal {
+  proved require moving.all_distinct(key => key)
+  proved require every key, _ in @shelf.records { moving.has(key) == key.holds(change.placeholder) }
+
+  claim if fails {
+    fails :clash(shared) and @clash_at(shared, change.permanent)
+  } else {
+    every key: RecordKey { not @clash_at(key, change.permanent) }
+  }
+
+  var taken = Set<RecordKey>()
+  for at, source in moving {
+    invariant every key: RecordKey {
+      taken.has(key) == any i in 0..at { @brings_new(moving[i], key, change.permanent) }
+    }
+
+    invariant every key in taken { not @is_only_local(key) }
+    invariant every key: RecordKey {
+      every i in 0..at {
+        every j in 0..i {
+          not (@brings_new(moving[i], key, change.permanent)
+            and @brings_new(moving[j], key, change.permanent))
+        }
+      }
+    }
+
+    if not @is_only_local(source) { continue }
+    moved = source.rewritten(change.permanent)
+    prove moved != source and @brings_new(source, moved, change.permanent)
+    prove if @is_only_local(moved) { @brings_new(moved, moved, change.permanent) }
+    if @is_only_local(moved) or taken.has(moved) { fail :clash(moved) }
+    taken.add(moved)
+  }
+
+  prove every key, _ in @shelf.records {
+    if not key.holds(change.placeholder) { key.is_rewrite_of(key, change.permanent) }
+  } by {
+    keys.rewrite_leaves_alone(key, change.permanent)
+  }
 }
 
 fn Records.plan_confirmation(self, change: Change) -> Plan<T> fails Refusal {
+  claim never fails :clash(_)
   claim if succeeds { @is_sound(result, change) and @is_complete(result, change) }
   claim if succeeds { @has_merged(result.replacements, change.permanent) }
   claim if fails {
@@ -251,6 +317,7 @@ fn Records.replacement(self, record: Record<T>, plan: Plan<T>, change: Change) -
     and @stores(record)
     and record.key.holds(change.placeholder)
 
+  claim never fails :clash(_)
   claim if succeeds {
     @can_store(result, change) and result.revision <= Size.largest()
   }
@@ -310,6 +377,7 @@ fn Records.replacement(self, record: Record<T>, plan: Plan<T>, change: Change) -
 // The result needs a new revision, so that a send of either half isn't taken for a send of it.
 fn Records.merged(self, local: Record<T>, loaded: Record<T>, revision: Int) -> Record<T>
     fails Refusal {
+  claim never fails :clash(_)
   claim if succeeds { result.key == loaded.key and result.revision == revision }
   claim if succeeds {
     result.content.is_rewrite_of(@merge(local, loaded), @confirmed)

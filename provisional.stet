@@ -35,6 +35,7 @@ pub type Refusal =
   | already_created(RecordKey)
   | still_needed(RecordKey)  // This holds the key of a record that needs it.
   | exhausted
+  | clash(RecordKey)  // This holds the key that two records would share.
 
 pub Refusal is Shown {
   fn text(self) -> Text {
@@ -52,6 +53,7 @@ pub Refusal is Shown {
       :already_created(key) => "the server already has {key}"
       :still_needed(key) => "{key} depends on a record that would be removed"
       :exhausted => "the collection has run out of keys or revisions"
+      :clash(key) => "two new records would both have the key {key}"
     }
   }
 }
@@ -266,8 +268,9 @@ pub fn Records.load(edit self, key: RecordKey, take content: Content<T>) fails R
 }
 
 // Gives a provisional key its permanent one, and rewrites every reference and compound key that
-// mentions it. Records that end up with the same key are merged. It's harmless to repeat a
-// confirmation, until the key is retired.
+// mentions it. Records that end up with the same key are merged. If the server lacks two of them,
+// that's refused as a clash, unless the confirmed record is itself merged. It's harmless to repeat
+// a confirmation, until the key is retired.
 pub fn Records.confirm(edit self, provisional: RecordKey, permanent: RecordKey) fails Refusal {
   claim if provisional.placeholder() is some(own) and (old @confirmed).get(own) is some(earlier) {
     identical(self, old self) and if (old self).resolve(permanent) != earlier { fails }
@@ -290,8 +293,16 @@ pub fn Records.confirm(edit self, provisional: RecordKey, permanent: RecordKey) 
   claim if succeeds and not (old self).is_confirmed(provisional) { @is_rewrite_of(old self) }
 
   // Two records that the server lacks stay apart, unless the confirmed record is itself merged.
-  claim if succeeds and not (old @shelf.records).has((old self).resolve(permanent)) {
+  claim if succeeds
+      and not (old self).is_confirmed(provisional)
+      and not (old @shelf.records).has((old self).resolve(permanent)) {
     every shared: RecordKey { not (old self).clash_at(shared, @confirmed) }
+  }
+
+  claim if fails :clash(shared) {
+    not @shelf.records.has(@resolve(permanent))
+      and provisional.placeholder() is some(own)
+      and @clash_at(shared, Map.of_pairs([(own, @resolve(permanent))]))
   }
 
   // Only a merge can get a good confirmation refused.
@@ -635,6 +646,7 @@ fn Records.check_room(self) fails Refusal {
 // nothing could ever confirm it.
 fn Records.admit(self, key: RecordKey) -> RecordKey fails Refusal {
   claim succeeds == @knows(key)
+  claim never fails :clash(_)
   claim if succeeds { result == @resolve(key) and @is_admitted(result) }
   claim if succeeds { result.is_rewrite_of(key, @confirmed) }
   claim if succeeds and key.is_permanent() { result == key }
@@ -656,6 +668,7 @@ fn Records.admit(self, key: RecordKey) -> RecordKey fails Refusal {
 
 fn Records.admit_content(self, take content: Content<T>) -> Content<T> fails Refusal {
   claim succeeds == @knows_all(old content)
+  claim never fails :clash(_)
   claim if succeeds { result.is_rewrite_of(old content, @confirmed) }
   claim if succeeds {
     every _, target in result.references { @is_admitted(target) }

@@ -180,13 +180,16 @@ test "the record that's merged into has its own references rewritten too" {
   expect values(book.all()) == "local+edited" and target_of(book, order) == order_7
 }
 
-test "two rewritten keys can collide with each other" {
+test "two rewritten keys can collide with each other, and merge only if their order does" {
   var book = empty()
   order = book.create("order", plain("order"))
   book.add(order.child("pair", order_7.parts), plain("a"))
   book.add(order_7.child("pair", order.parts), plain("b"))
+  shared = order_7.child("pair", order_7.parts)
+  expect book.confirm(order, order_7) fails :clash(shared)
+  book.load(order_7, plain("ORDER"))
   book.confirm(order, order_7)
-  expect values(book.all()) == "order b+a"
+  expect values(book.all()) == "order+ORDER b+a"
 }
 
 test "two provisional keys can turn out to be the same record" {
@@ -384,6 +387,8 @@ test "a line that's merged with a rejected one is rejected too" {
   book.add(line_of(order, 1), plain("a"))
   book.add(line_of(order_7, 1), plain("b"))
   book.reject(line_of(each(order, order_7), 1))
+  expect book.confirm(order, order_7) fails :clash(_)
+  book.load(order_7, plain("ORDER"))
   book.confirm(order, order_7)
   expect values(book.rejected()) == "a+b"
 }
@@ -412,8 +417,47 @@ test "the notes of an order and an invoice stay apart when both parents get one 
   if each(false, true) { book.reject(note_of(order_7, 1)) }
 
   before = book.snapshot()
-  expect book.confirm(invoice, invoice_7) fails _
+  shared = note_of(order_7, 1)
+  expect book.confirm(invoice, invoice_7) fails :clash(shared)
   expect book.snapshot() == before
+}
+
+test "a confirmation that clashed is accepted once one of the two has another key" {
+  var book = empty()
+  invoice = add_rival_notes(edit book)
+  expect book.confirm(invoice, invoice_7) fails :clash(_)
+  book.remove([note_of(invoice, 1)])
+  book.add(note_of(invoice, 2), about("pay by March", invoice))
+  book.confirm(invoice, invoice_7)
+
+  ready = book.ready().map(sent => sent.record)
+  expect keys_of(ready) == "note/7/1 note/7/2" and book.waiting().is_empty()
+  expect ready[0].content == about("back door", order_7)
+  expect ready[1].content == about("pay by March", invoice_7)
+}
+
+test "two customers that turn out to be one have their new addresses merged" {
+  var book = empty()
+  customer_7 = RecordKey.number("customer", 7)
+  for name in ["a", "b"] {
+    customer = book.create("customer", plain("customer"))
+    book.add(customer.child("address", [:number(1)]), about(name, customer))
+  }
+
+  batch = book.ready()
+  for sent in batch { book.mark_sent(sent) }
+  for sent in batch { book.confirm(sent.record.key, customer_7) }
+  expect keys_of(book.all()) == "customer/7 address/7/1" and ready_values(book) == "b+a"
+}
+
+test "a new line merges with a loaded one, though its order wasn't loaded" {
+  var book = empty()
+  book.load(line_of(order_7, 1), plain("LINE"))
+  order = book.create("order", plain("order"))
+  book.add(line_of(order, 1), plain("line"))
+  book.mark_sent(book.ready()[0])
+  book.confirm(order, order_7)
+  expect keys_of(book.all()) == "order/7 line/7/1" and ready_values(book) == "line+LINE"
 }
 
 expect "{Refusal.already_confirmed(order_7)}" == "the key was already confirmed as order/7"

@@ -146,6 +146,24 @@ proof fn merges_are_stored<T: Owned + Copy>(
   }
 }
 
+proof fn clashes_agree<T: Owned + Copy>(
+  book: Records<T>,
+  first: Map<Placeholder, RecordKey>,
+  second: Map<Placeholder, RecordKey>,
+) {
+  require every own: Placeholder { book.confirmed.has(own) or first.get(own) == second.get(own) }
+
+  claim every key: RecordKey { book.clash_at(key, first) == book.clash_at(key, second) }
+
+  prove every source, _ in book.shelf.records {
+    every key: RecordKey {
+      key.is_rewrite_of(source, first) == key.is_rewrite_of(source, second)
+    }
+  } by {
+    keys.rewrites_agree(source, first, second)
+  }
+}
+
 proof fn continuations_agree<T: Copy>(
   before: Record<T>,
   first: Map<Placeholder, RecordKey>,
