@@ -419,7 +419,7 @@ test "the notes of an order and an invoice stay apart when both parents get one 
   before = book.snapshot()
   shared = note_of(order_7, 1)
   expect book.confirm(invoice, invoice_7) fails :clash(shared)
-  expect book.snapshot() == before
+  expect book.snapshot() == before and values(book.waiting()) == "invoice pay by March"
 }
 
 test "a confirmation that clashed is accepted once one of the two has another key" {
@@ -458,6 +458,43 @@ test "a new line merges with a loaded one, though its order wasn't loaded" {
   book.mark_sent(book.ready()[0])
   book.confirm(order, order_7)
   expect keys_of(book.all()) == "order/7 line/7/1" and ready_values(book) == "line+LINE"
+}
+
+// The values of the ready, waiting, stranded and rejected records.
+fn four_lists(book: Records<Text>) -> List<Text> {
+  [ready_values(book), values(book.waiting()), values(book.stranded()), values(book.rejected())]
+}
+
+test "an order that was sent waits for its key, even after a restart" {
+  var book = empty()
+  order = book.create("order", plain("order"))
+  book.mark_sent(book.ready()[0])
+  if each(false, true) { book = Records<Text>.restore(book.snapshot(), join) }
+  expect four_lists(book) == ["", "order", "", ""] and not book.waiting()[0].has_changes
+  if each(true, false) { book.confirm(order, order_7) } else { book.remove([order]) }
+  expect four_lists(book) == ["", "", "", ""]
+}
+
+test "an order that was sent waits ahead of its line, until it's rejected" {
+  var book = empty()
+  order = book.create("order", plain("order"))
+  book.add(line_of(order, 1), about("line", order))
+  book.mark_sent(book.ready()[0])
+  expect four_lists(book) == ["", "order line", "", ""]
+  book.reject(order)
+  expect four_lists(book) == ["", "", "line", "order"]
+  book.retry(order)
+  expect four_lists(book) == ["order", "line", "", ""]
+}
+
+test "an order that was sent is only listed as stranded, once an edit has stranded it" {
+  var book = empty()
+  order = book.create("order", plain("order"))
+  book.mark_sent(book.ready()[0])
+  customer = book.create("customer", plain("customer"))
+  book.update(order, about("order", customer))
+  book.reject(customer)
+  expect four_lists(book) == ["", "", "order", "customer"]
 }
 
 expect "{Refusal.already_confirmed(order_7)}" == "the key was already confirmed as order/7"
