@@ -90,9 +90,13 @@ pub fn create_twice(
   (first, book.create(kind, content))
 }
 
-// Each record that has changes to send is on exactly one of the four lists, and no other is on any.
+// Each record that has changes to send, or whose key isn't permanent, is on exactly one of the four
+// lists, and no other is on any.
 pub fn lists_that_show(book: Records<Text>, key: RecordKey) -> Int {
-  claim result == if book.get(key) is some(record) and record.has_changes { 1 } else { 0 }
+  spec is_unsynced =
+    book.get(key) is some(record) and (record.has_changes or not record.key.is_permanent())
+
+  claim result == if is_unsynced { 1 } else { 0 }
 
   current = book.resolve(key)
   ready = book.ready().map(outgoing => outgoing.record)

@@ -161,7 +161,7 @@ fn World.compare(self) {
   expect @book.rejected().map(as_row) == rows.filter(row => row.state == :refused)
   expect @book.stranded().map(as_row) == stranded
   expect @book.waiting().map(as_row) == rows.filter(
-    row => row.is_dirty
+    row => (row.is_dirty or row.awaits_key())
       and row.state != :refused
       and not @model.is_ready(row)
       and not stranded.has(row)

@@ -173,6 +173,8 @@ pub fn Row.needs(self, other: Row) -> Bool {
     and (targets.has(other.key) or (is_owner(other.key) and words.has(other.key[1])))
 }
 
+pub fn Row.awaits_key(self) -> Bool { @state == :on_server and is_owner(@key) }
+
 pub fn Model.is_ready(self, row: Row) -> Bool {
   row.is_dirty
     and row.state != :refused

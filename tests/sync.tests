@@ -1,6 +1,7 @@
 // Syncs with a strict server while the user goes on editing. Requests are lost, answers come late
-// and out of order, creations are rejected, records are loaded before their keys are confirmed,
-// and the app restarts. This looks for harm, and knows nothing of the collection's rules.
+// and out of order, keys have to be asked for, creations are rejected, records are loaded before
+// their keys are confirmed, and the app restarts. This looks for harm, and knows nothing of the
+// collection's rules.
 
 import json
 import provisional { Content, Outgoing, Record, RecordKey, Records, Snapshot }
@@ -155,15 +156,31 @@ fn Session.receive(edit self, edit rng: random.Rng) {
   key = answer.sent.record.key
   assigned = answer.assigned else return @book.reject(key)
   @book.mark_sent(answer.sent)
-  if key.is_provisional() { @book.confirm(key, assigned) }
+
+  // Some answers leave out the key, and the app has to ask for it.
+  if key.is_provisional() and rng.below(3) > 0 { @book.confirm(key, assigned) }
+}
+
+// As the README advises, the app finds these on the lists, and remembers nothing itself.
+fn Session.awaited_keys(self) -> List<RecordKey> {
+  listed = @book.waiting() + @book.stranded()
+  listed
+    .filter(record => record.key.is_provisional() and record.creation == :accepted)
+    .map(record => record.key)
 }
 
 fn Session.sync(edit self, edit rng: random.Rng) {
+  if rng.below(4) == 0 and rng.choice(@awaited_keys()) is some(key) {
+    @book.confirm(key, @assigned[key])
+  }
+
   if @answers.is_empty() { @send(edit rng) } else { @receive(edit rng) }
 }
 
 fn Session.sync_all(edit self, edit rng: random.Rng) {
-  while not @book.ready().is_empty() or not @answers.is_empty() { @sync(edit rng) }
+  while not @book.ready().is_empty() or not @answers.is_empty() or not @awaited_keys().is_empty() {
+    @sync(edit rng)
+  }
 }
 
 fn busy_session(edit rng: random.Rng) -> Session {
