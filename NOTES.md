@@ -1,7 +1,7 @@
 # Notes
 
 ## Open questions about the spec
-- **Should a creation that's sent but not confirmed be listed?** Here it's only in `all`, and what depends on it waits until it's confirmed, or rejected and retried. The alternative is to list it as waiting.
+None.
 
 ## Rules that must always hold
 1. My provisional key keeps finding my record after it's confirmed, until I retire it.
@@ -12,6 +12,7 @@
 6. When a creation is rejected, I'm shown exactly the records that can't be sent because of it.
 7. My collection never issues the same provisional key twice, unless I go back to an older snapshot, which can issue keys again.
 8. A confirmation merges two records that the server lacks only if the confirmed record is itself merged.
+9. Every record that has unsent changes, or whose key isn't permanent, is on exactly one of the four lists, and no other is on any.
 
 ## Other rules
 - A reference to a permanent key that isn't in the collection is taken to name a record on the server.

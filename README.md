@@ -56,16 +56,34 @@ A record's `Content` is a value of your own type, which `mark_sent` compares wit
 | `confirm(provisional, permanent)` | Rewrites and merges, or refuses a clash. Keys can be confirmed in any order |
 | `retire(provisional)` | Forgets a confirmed key, so that it and the keys built from it find nothing |
 | `reject(key)`, `retry(key)` | Notes that the server won't create a record, and lets it be sent again |
-| `waiting()`, `stranded()`, `rejected()` | With `ready()`, these list each record that has unsent changes, once |
+| `waiting()`, `stranded()`, `rejected()` | With `ready()`, these list each record that has unsent changes or whose key isn't permanent, once |
 | `snapshot()`, `Records.restore(saved, merge)` | The collection as data that can be written as JSON or bytes, and back |
 
 A call that can't be done fails with a `Refusal`, and `restore` with `Damaged`. Read a snapshot's JSON with `json.decode_strict`, since `json.decode` skips a field whose name is damaged, which can drop a record's references.
 
-Call `mark_sent` before `confirm`, or the record may be sent once more, as an update. Don't save between the two, since a creation that's sent but never confirmed isn't listed again until you `reject` and `retry` it. A record stays ready until it's marked, so finish one batch before you ask for the next. If a reply is lost, a creation is sent again, so have your server recognize repeats, as by the device's id and the provisional key. It has to store a repeat's content, which may have been edited since.
+Call `mark_sent` before `confirm`, or the record may be sent once more, as an update. A record stays ready until it's marked, so finish one batch before you ask for the next. If a reply is lost, a creation is sent again, so have your server recognize repeats, as by the device's id and the provisional key. It has to store a repeat's content, which may have been edited since.
 
 Save a snapshot before you send, since a collection restored from an older one doesn't know of the keys issued since, and issues them again. If you do go back to an older one, drop the answers to what was sent since, as their keys may now name other records.
 
 `confirm` visits only the references that it rewrites and the records that it moves or merges, and the lists of ready, waiting, stranded and rejected records read them all. Creating, merging, confirming and restoring 100,000 orders with a line each takes a second or two and 300 MB.
+
+## Keys that come later
+A record that was sent under a provisional key is on `waiting` until it's confirmed, rejected or removed. It isn't sent again, and `has_changes` is false unless it was edited. After a restart, pick these records out and ask your server for their keys:
+
+```stet
+fn awaits_key(record: Record<Text>) -> Bool {
+  record.key.is_provisional() and record.creation == :accepted
+}
+
+// ask_server returns none for a record that has no number yet.
+fn ask_for_keys(edit book: Records<Text>, ask_server: fn(RecordKey) -> RecordKey?) {
+  for record in book.waiting().filter(awaits_key) {
+    if ask_server(record.key) is some(permanent) { book.confirm(record.key, permanent) }
+  }
+}
+```
+
+If an edit has stranded such a record, it's on `stranded` alone, where the same test picks it out.
 
 ## Clashes
 A key can't say whether two records are really the same. So `confirm` is refused with `:clash(key)` if no record here has the permanent key that's being confirmed, and it would give one key to two records that the server lacks, whether unsent or rejected. The refusal holds the key that they'd share, or any one such key, and changes nothing.
@@ -88,9 +106,10 @@ These are numbered as the rules in NOTES.md are. They hold for calls that return
    - `mark_sent` only takes a record for sent if it has the references and the value that were sent, even after going back to an older snapshot. That leaves out a value that holds a NaN.
    - `remove` takes just the records that it's given, and leaves nothing waiting for one of them.
    - A collection's own snapshot is always restored, with the same records and confirmed keys.
-6. **The stranded records are exactly those with changes that depend on a rejected one,** directly or through other records that the server lacks, and aren't rejected themselves. The search for them ends. Each record with changes is on exactly one of the ready, waiting, stranded and rejected lists, and no other is on any.
+6. **The stranded records are exactly those with changes that depend on a rejected one,** directly or through other records that the server lacks, and aren't rejected themselves. The search for them ends.
 7. **No provisional key is issued twice,** through any later calls.
 8. **A confirmation merges two records that the server lacks only if the confirmed record is itself merged.** It's only refused as a clash if no record has its permanent key, and two that the server lacks would share the key that the refusal holds.
+9. **Each record that has changes, or whose key isn't permanent, is on exactly one** of the ready, waiting, stranded and rejected lists, and no other is on any.
 
 `referrers` is also proved to list exactly the records that the table says.
 
@@ -99,6 +118,6 @@ These are numbered as the rules in NOTES.md are. They hold for calls that return
 - That a good `load` or `confirm` is accepted when it merges, and which `Refusal` a bad call gets.
 - The order of the lists, and writing a snapshot as JSON or bytes.
 
-The tests compare the collection with a plain model on random steps, with up to three references given to a record and a merge function that may add another, and on each way that up to four records can come to one key. They also sync it with a strict fake server, amid edits, lost requests, rejections, loads, merges, retirements and restarts.
+The tests compare the collection with a plain model on random steps, with up to three references given to a record and a merge function that may add another, and on each way that up to four records can come to one key. They also sync it with a strict fake server, amid edits, lost requests, keys that come later, rejections, loads, merges, retirements and restarts.
 
 At run time, `restore` checks each snapshot, and guards that only a bug could fail check the revision counter and lookups by stored keys. Going back to an older snapshot drops all that was done since, and rule 7 doesn't hold across it.

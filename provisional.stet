@@ -396,16 +396,21 @@ pub fn Records.ready(self) -> List<Outgoing<T>> {
   @select(record => @is_ready(record)).map(record => Outgoing { record })
 }
 
-// The records whose changes have to wait for a key to be confirmed or another record to be sent.
+// The records whose changes have to wait for a key to be confirmed or another record to be sent,
+// and those that were sent and await their own key. A stranded record is left out.
 pub fn Records.waiting(self) -> List<Record<T>> {
   claim terminates
   claim @lists(
     result,
-    record => record.has_changes and not @can_send(record) and not @is_blocked(record.key),
+    record => (record.has_changes or not record.key.is_permanent())
+      and not @can_send(record)
+      and not @is_blocked(record.key),
   )
 
   blocked = @rejected_and_stranded()
-  @select(record => record.has_changes and not @is_ready(record) and not blocked.has(record.key))
+  @select(
+    record => not record.is_synced() and not @is_ready(record) and not blocked.has(record.key)
+  )
 }
 
 // Notes that the server has accepted a record. If the record has changed since it was listed, those

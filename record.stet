@@ -43,6 +43,9 @@ pub data Record<T> {
 // Whether the server has the record, and its permanent key is known.
 internal fn Record.is_created(self) -> Bool { @creation == :accepted and not @key.is_provisional() }
 
+// Whether there's nothing left to send, and no key left to learn.
+internal fn Record.is_synced(self) -> Bool { not @has_changes and @key.is_permanent() }
+
 // Whether a server could make sense of all the record's keys.
 internal spec fn Record.can_travel(self) -> Bool {
   (@key.is_permanent() or @key.is_provisional()) and @content.is_permanent()

@@ -42,6 +42,22 @@ test "a snapshot that an earlier version saved is restored" {
   expect line.content == Content<Text>("line").with_reference("order", order)
 }
 
+const awaiting_json: [u8] = embed "samples/awaiting.json"
+
+// This is the README's test.
+fn awaits_key(record: Record<Text>) -> Bool {
+  record.key.is_provisional() and record.creation == :accepted
+}
+
+test "an order that an earlier version saved as sent can be picked out and confirmed" {
+  var book = Records<Text>.restore(json.decode_strict<Snapshot<Text>>(awaiting_json), keep_local)
+  waiting = book.waiting()
+  expect waiting.map(record => copy record.content.value) == ["order", "invoice"]
+  expect waiting.filter(awaits_key) == [waiting[0]]
+  book.confirm(waiting[0].key, order_7)
+  expect book.waiting().is_empty()
+}
+
 test "a strict read refuses a damaged field, where a plain one would drop the references" {
   damaged = saved_json.replace("references", "referencez")
   expect json.decode_strict<Snapshot<Text>>(damaged) fails json.Error { .. }
