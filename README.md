@@ -67,6 +67,17 @@ Save a snapshot before you send, since a collection restored from an older one d
 
 `confirm` visits only the references that it rewrites and the records that it moves or merges, and the lists of ready, waiting, stranded and rejected records read them all. Creating, merging, confirming and restoring 100,000 orders with a line each takes a second or two and 300 MB.
 
+## The key that a refusal holds
+| Refusal | Its key |
+|-|-|
+| `not_found`, `no_parts`, `not_provisional`, `not_confirmed` | The one at fault, as you gave it |
+| `already_exists`, `already_created`, `rejected`, `wrong_kind` | The one at fault, as it is now |
+| `not_permanent` | The same, or for a loaded record's own key, a provisional key in it |
+| `unknown_provisional` | The provisional key that was retired, removed or never issued |
+| `already_confirmed` | The permanent key that was confirmed first |
+| `still_needed` | That of a record that would stay, and needs one that would go |
+| `clash` | One that two new records would share |
+
 ## Keys that come later
 A record that was sent under a provisional key is on `waiting` until it's confirmed, rejected or removed. It isn't sent again, and `has_changes` is false unless it was edited. After a restart, pick these records out and ask your server for their keys:
 
@@ -113,9 +124,11 @@ These are numbered as the rules in NOTES.md are. They hold for calls that return
 
 `referrers` is also proved to list exactly the records that the table says.
 
+A refusal that holds a key is true of that key, and holds the one that its table says. For `load`'s `not_permanent`, the proof allows either the whole key or a provisional key in it. For a bad key from the merge function, it only shows that the function can return that key.
+
 ## What's only tested
 - What a merged record holds if both halves' keys changed, or if three or more records came to have one key.
-- That a good `load` or `confirm` is accepted when it merges, and which `Refusal` a bad call gets.
+- That a good `load` or `confirm` is accepted when it merges, and which `Refusal` a bad call gets where the proofs allow several.
 - The order of the lists, and writing a snapshot as JSON or bytes.
 
 The tests compare the collection with a plain model on random steps, with up to three references given to a record and a merge function that may add another, and on each way that up to four records can come to one key. They also sync it with a strict fake server, amid edits, lost requests, keys that come later, rejections, loads, merges, retirements and restarts.

@@ -189,6 +189,8 @@ fn Records.make_permanent(edit self, placeholder: Placeholder, key: RecordKey) f
 
   claim if fails :clash(shared) {
     not @shelf.records.has(key) and @clash_at(shared, Map.of_pairs([(placeholder, key)]))
+  } else if fails refusal {
+    refusal == :exhausted or @faults_merge(refusal)
   }
 
   claim if succeeds and not (old @shelf.records).has(key) {
@@ -279,7 +281,7 @@ fn Records.check_apart(self, moving: [RecordKey], change: Change) fails Refusal 
 }
 
 fn Records.plan_confirmation(self, change: Change) -> Plan<T> fails Refusal {
-  claim never fails :clash(_)
+  claim if fails refusal { refusal == :exhausted or @faults_merge(refusal) }
   claim if succeeds { @is_sound(result, change) and @is_complete(result, change) }
   claim if succeeds { @has_merged(result.replacements, change.permanent) }
   claim if fails {
@@ -317,7 +319,7 @@ fn Records.replacement(self, record: Record<T>, plan: Plan<T>, change: Change) -
     and @stores(record)
     and record.key.holds(change.placeholder)
 
-  claim never fails :clash(_)
+  claim if fails refusal { refusal == :exhausted or @faults_merge(refusal) }
   claim if succeeds {
     @can_store(result, change) and result.revision <= Size.largest()
   }
@@ -377,7 +379,7 @@ fn Records.replacement(self, record: Record<T>, plan: Plan<T>, change: Change) -
 // The result needs a new revision, so that a send of either half isn't taken for a send of it.
 fn Records.merged(self, local: Record<T>, loaded: Record<T>, revision: Int) -> Record<T>
     fails Refusal {
-  claim never fails :clash(_)
+  claim if fails refusal { @faults_merge(refusal) }
   claim if succeeds { result.key == loaded.key and result.revision == revision }
   claim if succeeds {
     result.content.is_rewrite_of(@merge(local, loaded), @confirmed)

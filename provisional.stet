@@ -5,7 +5,7 @@
 
 pub module
 
-part confirmation, sending, terms, proofs/confirmation
+part confirmation, sending, terms, proofs/confirmation, proofs/loading
 
 import ./keys
 import ./record as records
@@ -188,6 +188,10 @@ pub fn Records.create(edit self, kind: Str, take content: Content<T>) -> RecordK
       and @has_stored(old self, result, old content, :unsent, has_changes: true)
   }
 
+  claim if fails refusal {
+    refusal == :exhausted or @faults_content(refusal, old content)
+  }
+
   @check_room()
   admitted = @admit_content(content)
   @last_serial += 1
@@ -209,6 +213,12 @@ pub fn Records.add(edit self, key: RecordKey, take content: Content<T>) fails Re
     @has_stored(old self, place, old content, :unsent, has_changes: true)
   }
 
+  claim if fails :already_exists(held) {
+    held == place and @shelf.records.has(held)
+  } else if fails refusal {
+    refusal == :exhausted or @faults_key(refusal, key) or @faults_content(refusal, old content)
+  }
+
   @check_room()
   current = @admit(key)
   if @shelf.records.has(current) { fail :already_exists(current) }
@@ -223,6 +233,12 @@ pub fn Records.update(edit self, key: RecordKey, take content: Content<T>) fails
       and (old self).has_room())
   claim if succeeds and (old self).get(key) is some(before) {
     @has_stored(old self, before.key, old content, before.creation, has_changes: true)
+  }
+
+  claim if fails :not_found(held) {
+    held == key and @get(key) is none
+  } else if fails refusal {
+    refusal == :exhausted or @faults_content(refusal, old content)
   }
 
   @check_room()
@@ -257,6 +273,10 @@ pub fn Records.load(edit self, key: RecordKey, take content: Content<T>) fails R
     } else {
       @has_stored(old self, place, old content, :accepted, has_changes: false)
     }
+  }
+
+  claim if fails refusal {
+    refusal == :exhausted or @faults_loaded(refusal, key, old content) or @faults_merge(refusal)
   }
 
   loaded = @admit_loaded(key, content)
@@ -299,10 +319,21 @@ pub fn Records.confirm(edit self, provisional: RecordKey, permanent: RecordKey) 
     every shared: RecordKey { not (old self).clash_at(shared, @confirmed) }
   }
 
-  claim if fails :clash(shared) {
-    not @shelf.records.has(@resolve(permanent))
-      and provisional.placeholder() is some(own)
-      and @clash_at(shared, Map.of_pairs([(own, @resolve(permanent))]))
+  claim if fails refusal {
+    match refusal {
+      :not_provisional(held) => held == provisional and not held.is_provisional()
+      :not_permanent(held) => held == @resolve(permanent) and not held.is_permanent()
+      :wrong_kind(held) => held == @resolve(permanent) and held.kind != provisional.kind
+      :already_confirmed(held) => @is_confirmed(provisional) and held == @resolve(provisional)
+      :rejected(held) => held == provisional and @shelf.records.get(held)?.creation == :rejected
+      :clash(held) => not @shelf.records.has(@resolve(permanent))
+        and provisional.placeholder() is some(own)
+        and @clash_at(held, Map.of_pairs([(own, @resolve(permanent))]))
+      :exhausted => true
+      else => @faults_key(refusal, provisional)
+        or @faults_key(refusal, permanent)
+        or @faults_merge(refusal)
+    }
   }
 
   // Only a merge can get a good confirmation refused.
@@ -341,6 +372,15 @@ pub fn Records.retire(edit self, provisional: RecordKey) fails Refusal {
   claim identical(@shelf, old @shelf) and if (old self).is_confirmed(provisional) { succeeds }
   claim every other, key in old @confirmed {
     other.key() == provisional or @confirmed.get(other) == key
+  }
+
+  claim if fails refusal {
+    refusal
+      == if provisional.is_provisional() {
+        :not_confirmed(provisional)
+      } else {
+        :not_provisional(provisional)
+      }
   }
 
   placeholder = provisional.placeholder() else fail :not_provisional(provisional)
@@ -456,6 +496,15 @@ pub fn Records.mark_sent<T: Owned + Copy + Equal>(edit self, sent: Outgoing<T>) 
     }
   }
 
+  claim if fails refusal {
+    refusal
+      == if @get(sent.record.key) is some(found) {
+        :rejected(found.key)
+      } else {
+        :not_found(sent.record.key)
+      }
+  }
+
   record = @find(sent.record.key)
   if record.creation == :rejected { fail :rejected(record.key) }
 
@@ -474,6 +523,10 @@ pub fn Records.reject(edit self, key: RecordKey) fails Refusal {
     @differs_only_by(old self, Record { ..before, creation: :rejected, has_changes: true })
   }
 
+  claim if fails refusal {
+    refusal == if @get(key) is some(found) { :already_created(found.key) } else { :not_found(key) }
+  }
+
   record = @find(key)
   if record.is_created() { fail :already_created(record.key) }
   @shelf.put(Record { ..record, creation: :rejected, has_changes: true })
@@ -482,6 +535,7 @@ pub fn Records.reject(edit self, key: RecordKey) fails Refusal {
 // Lets a rejected record be sent again, which frees the records that it stranded.
 pub fn Records.retry(edit self, key: RecordKey) fails Refusal {
   claim succeeds == ((old self).get(key) is not none)
+  claim if fails refusal { refusal == :not_found(key) }
   claim if (old self).get(key) is some(before) and before.creation == :rejected {
     @differs_only_by(old self, Record { ..before, creation: :unsent })
   } else {
@@ -538,6 +592,15 @@ pub fn Records.remove(edit self, unwanted: [RecordKey]) fails Refusal {
     }
   }
 
+  claim if fails :still_needed(held) {
+    (every each in unwanted { not held.is_rewrite_of(each, @confirmed) })
+      and any key, _ in @shelf.records {
+        @needs(held, key) and any each in unwanted { key.is_rewrite_of(each, @confirmed) }
+      }
+  } else if fails refusal {
+    refusal is :not_found(held) and unwanted.has(held) and @get(held) is none
+  }
+
   claim every key: RecordKey { @is_among(key, unwanted) or @keeps_changes(old self, key) }
 
   // Nothing is left waiting for a record that's gone.
@@ -570,8 +633,20 @@ spec fn Records.can_go(self, key: RecordKey, going: Set<RecordKey>) -> Bool {
     }
 }
 
+// Whether one record's changes mention another, which is new or still lacks its permanent key.
+spec fn Records.needs(self, dependent: RecordKey, key: RecordKey) -> Bool {
+  @shelf.records.get(dependent) is some(record)
+    and record.has_changes
+    and record.names(key)
+    and @shelf.records.get(key) is some(needed)
+    and (needed.creation != :accepted or key.is_provisional())
+}
+
 fn Records.check_unneeded(self, key: RecordKey, going: Set<RecordKey>) fails Refusal {
   claim succeeds == @can_go(key, going)
+  claim if fails refusal {
+    refusal is :still_needed(held) and @needs(held, key) and not going.has(held)
+  }
 
   if @shelf.records[key].is_created() { return }
   for dependent in @dependents(key) {
@@ -610,6 +685,10 @@ fn Records.find_keys(self, given: [RecordKey]) -> Set<RecordKey> fails Refusal {
     any each in given {
       every key, _ in @shelf.records { not key.is_rewrite_of(each, @confirmed) }
     }
+  }
+
+  claim if fails refusal {
+    refusal is :not_found(held) and given.has(held) and @get(held) is none
   }
 
   var found = Set<RecordKey>()
@@ -651,7 +730,7 @@ fn Records.check_room(self) fails Refusal {
 // nothing could ever confirm it.
 fn Records.admit(self, key: RecordKey) -> RecordKey fails Refusal {
   claim succeeds == @knows(key)
-  claim never fails :clash(_)
+  claim if fails refusal { @faults_key(refusal, key) }
   claim if succeeds { result == @resolve(key) and @is_admitted(result) }
   claim if succeeds { result.is_rewrite_of(key, @confirmed) }
   claim if succeeds and key.is_permanent() { result == key }
@@ -673,7 +752,7 @@ fn Records.admit(self, key: RecordKey) -> RecordKey fails Refusal {
 
 fn Records.admit_content(self, take content: Content<T>) -> Content<T> fails Refusal {
   claim succeeds == @knows_all(old content)
-  claim never fails :clash(_)
+  claim if fails refusal { @faults_content(refusal, old content) }
   claim if succeeds { result.is_rewrite_of(old content, @confirmed) }
   claim if succeeds {
     every _, target in result.references { @is_admitted(target) }
@@ -712,6 +791,10 @@ fn Records.admit_loaded(self, key: RecordKey, take content: Content<T>) -> Recor
       and every _, target in result.content.references { @is_admitted(target) }
   }
 
+  claim if fails refusal {
+    refusal == :exhausted or @faults_loaded(refusal, key, old content)
+  }
+
   @check_room()
   loaded = Record {
     key: @admit(key),
@@ -734,6 +817,7 @@ fn Records.admit_loaded(self, key: RecordKey, take content: Content<T>) -> Recor
   if loaded.mentions().first_where(each => not each.is_permanent()) is some(mention) {
     proof keys.permanent_holds_nothing(mention)
     prove any own: Placeholder { loaded.holds(own) }
+    proof mention_is_at_fault(self, loaded, key, old content, mention)
     fail :not_permanent(mention)
   }
 

@@ -56,6 +56,43 @@ spec fn Records.knows_all(self, content: Content<T>) -> Bool {
   every _, target in content.references { @knows(target) }
 }
 
+// Whether a refusal says truly why a caller can't use this key, and holds the key at fault.
+spec fn Records.faults_key(self, refusal: Refusal, key: RecordKey) -> Bool {
+  match refusal {
+    :no_parts(held) => held == key and key.parts.size == 0
+    :unknown_provisional(held) => key.is_built_from(held) and not @knows(held)
+    else => false
+  }
+}
+
+spec fn Records.faults_content(self, refusal: Refusal, content: Content<T>) -> Bool {
+  any _, target in content.references { @faults_key(refusal, target) }
+}
+
+// The same, for something that the app's function can return.
+spec fn Records.faults_merge(self, refusal: Refusal) -> Bool {
+  any local: Record<T> {
+    any loaded: Record<T> { @faults_content(refusal, @merge(local, loaded)) }
+  }
+}
+
+// Whether held is a key that isn't permanent, and is what this one has become or a part of that.
+spec fn Records.is_unsettled_in(self, held: RecordKey, key: RecordKey) -> Bool {
+  (held.is_rewrite_of(key, @confirmed) and not held.is_permanent())
+    or (key.is_built_from(held) and not @is_confirmed(held))
+}
+
+// Whether a refusal says truly why this can't be one of the server's records.
+spec fn Records.faults_loaded(self, refusal: Refusal, key: RecordKey, content: Content<T>) -> Bool {
+  opaque
+  if refusal is :not_permanent(held) {
+    @is_unsettled_in(held, key)
+      or any _, target in content.references { @is_unsettled_in(held, target) }
+  } else {
+    @faults_key(refusal, key) or @faults_content(refusal, content)
+  }
+}
+
 spec fn Records.has_room(self) -> Bool { @last_serial < 1 << 56 and @last_revision < 1 << 56 }
 
 spec fn Records.differs_only_at(self, earlier: Records<T>, key: RecordKey) -> Bool {
