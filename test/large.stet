@@ -41,6 +41,27 @@ fn one_long_order() {
   insist(book.ready().size == size + 1)
 }
 
+// Only the last of the new order's lines clashes with one of those that are already there.
+fn one_late_clash() {
+  var book = Records<Int>.new(keep_local)
+  order = book.create("order", Content(0))
+  permanent = RecordKey.number("order", 1)
+  for number in 1..=size {
+    book.add(order.child("line", [:number(number)]), Content(number))
+    book.add(permanent.child("line", [:number(2 * size - number)]), Content(number))
+  }
+
+  shared = permanent.child("line", [:number(size)])
+  book.confirm(order, permanent) catch refusal {
+    insist(refusal == :clash(shared))
+    book.remove([shared])
+  }
+
+  insist(book.resolve(order) == order)
+  book.confirm(order, permanent)
+  insist(book.ready().size == 2 * size)
+}
+
 // One record mentions every order, so a confirmation can't afford to read or copy all of it. Half
 // of its references are compound, its value is large, and all the orders have one customer.
 fn one_long_manifest() {
@@ -87,6 +108,7 @@ fn timed<E>(name: Str, run: fn() fails E) {
 fn main() {
   timed("many orders", many_orders)
   timed("one long order", one_long_order)
+  timed("one late clash", one_late_clash)
   timed("one long manifest", one_long_manifest)
   timed("rejected chain", rejected_chain)
 }
