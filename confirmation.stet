@@ -227,6 +227,9 @@ fn Records.make_permanent(edit self, placeholder: Placeholder, key: RecordKey) f
     redirect_can_be_stored(old self, (old @shelf.records)[each], after, change)
   }
 
+  // These two steps keep the proof quick.
+  prove every _, record in @shelf.records { record.revision <= plan.last_revision }
+  prove every _, record in plan.replacements { record.revision <= plan.last_revision }
   @shelf.exchange(moving, plan.replacements)
   @last_revision = plan.last_revision
   @confirmed[placeholder] = key
