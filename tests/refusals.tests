@@ -154,3 +154,11 @@ test "clash holds the key that two records would share, and not that of another 
   expect book.confirm(order, order_7) fails :clash(shared)
   expect "{Refusal.clash(shared)}" == "two new records would both have the key line/7/1"
 }
+
+test "a clash is reported ahead of a merge that would be refused" {
+  var book = Records<Text>.new(refer_to(_, _, no_parts))
+  order = book.create("order", plain())
+  book.load(order_7.child("box", []), plain())
+  for key in [order.child("box", []), line_of(order), line_of(order_7)] { book.add(key, plain()) }
+  expect book.confirm(order, order_7) fails :clash(_)
+}
