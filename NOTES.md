@@ -1,22 +1,24 @@
 # Notes
 
 ## Open questions about the spec
-None.
+- A clash's message still reads "two new records would both have the key …", since the ticket doesn't change it and apps may show it. A clash can now be between a deleted record and a live one too. Should it be reworded?
 
 ## Rules that must always hold
 1. My provisional key keeps finding my record after it's confirmed, until I retire it.
 2. A record is never listed as ready while a key that it refers to is provisional.
 3. Confirming one provisional key as two different permanent keys is refused, and whatever is refused changes nothing.
 4. Once a key is confirmed, every reference and compound key that mentioned it has the permanent key instead.
-5. My unsent work is never dropped or taken for sent, unless I remove it or my merge function leaves it out.
+5. My unsent work is never dropped or taken for sent, unless I remove or delete its record, or my merge function leaves it out.
 6. When a creation is rejected, I'm shown exactly the records that can't be sent because of it.
 7. My collection never issues the same provisional key twice, unless I go back to an older snapshot, which can issue keys again.
 8. A confirmation merges two records that the server lacks only if the confirmed record is itself merged.
 9. Every record that has unsent changes, or whose key isn't permanent, is on exactly one of the four lists, and no other is on any.
+10. A deletion is ready only if the server is known to have the record, and no other record here may still refer to it there.
+11. A deleted record is never listed as a creation or an edit. It stays deleted until the server is known to lack it, or I remove it.
 
 ## Other rules
 - A reference to a permanent key that isn't in the collection is taken to name a record on the server.
-- A record isn't ready until the server has each other record here that it refers to. So new records that refer to each other in a circle wait until the app takes one reference out.
+- A creation or an edit isn't ready until the server has each other record here that it refers to. So new records that refer to each other in a circle wait until the app takes one reference out.
 - A key that's built from a permanent key doesn't depend on that record. A lot whose key is built from line/7/1 neither waits for that line nor is stranded by it, unless it also refers to it.
 - A key with no parts is refused, and so is one that mentions a provisional key that was retired, removed or never issued.
 - A permanent key has to be of the same kind as the provisional key that it confirms.
@@ -25,13 +27,20 @@ None.
 - A key can't be retired before it's confirmed. Retiring an unknown key does nothing.
 - Two provisional keys may be confirmed as the same permanent key, and their records are merged.
 - Two records that the server lacks clash even if a third, which it has, would share their key, or if that key still waits for another confirmation. A clash is refused before any merge is tried.
-- The app's function decides a merged record's content. In a merge by `confirm`, `local` is the record whose key changed, and `loaded` is the one that already had the key.
-- A merged record has to be sent if either half had to be, or if the merge gave it a reference to a key that wasn't yet permanent. It's rejected if either half was, unless the server has the other half.
-- `mark_sent` takes a record's changes for sent only if its revision, references and value are those that were listed. Any two values that hold a NaN count as the same.
+- The app's function decides a merged record's content, unless the record is deleted. In a merge by `confirm`, `local` is the record whose key changed, and `loaded` is the one that already had the key.
+- A merged record has to be sent if either half had to be, or if the merge gave it a reference to a key that wasn't yet permanent. Its creation is rejected if either half's was, unless the server has the other half.
+- `mark_sent` takes a creation or an edit for sent only if its revision, references and value are those that were listed. Any two values that hold a NaN count as the same.
 - A record that's edited after its creation was sent waits for its permanent key.
 - Stranding stops at a record that the server has: its edits are stranded, but other records can still refer to it.
-- Only a creation can be rejected. An edit that the server refuses stays ready until its record is removed.
+- Only a creation or a deletion can be rejected. An edit that the server refuses stays ready until its record is removed or deleted.
 - Editing a rejected record doesn't retry it.
 - A loaded record can't mention a key that's still provisional.
-- Once a counter of keys or revisions reaches 2^56, which takes a damaged or hand-made snapshot, `create`, `add`, `update` and `load` are refused. So is a merge that has no revision left.
-- Lists are in the order in which the records' content was last set or merged.
+- Once a counter of keys or revisions reaches 2^56, which takes a damaged or hand-made snapshot, `create`, `add`, `update` and `load` are refused. So is a merge or a deletion that has no revision left.
+- Lists are in the order in which the records were last set, merged or deleted. So loading a deleted record moves it last, and a key that's given to `delete` twice counts where it comes first.
+- Deleting a deleted record is accepted even if a live record has come to refer to it, and doesn't retry a rejected deletion.
+- A deletion neither waits for the records that it refers to, nor is stranded by them. But `remove` counts it, like any unsent change, as needing a new record that it refers to.
+- A stranded deletion strands only other deletions.
+- Marking a deletion as sent lets its record go even if it was loaded or rejected since it was listed. It changes nothing if the record was merged since, or is a later one under the same key, deleted or not.
+- A rejected deletion stays rejected through a merge.
+- A rejected creation holds back deletions again, for all the references that it has held, once it's retried or merged with a record that the server has.
+- A merge function's result may refer to a deleted record by a permanent key. One that mentions a deleted record's unconfirmed key is refused as `deleted`, since a rejection would take that key away.
