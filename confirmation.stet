@@ -405,11 +405,15 @@ fn Records.merged(self, local: Record<T>, loaded: Record<T>, revision: Int) -> R
 
   // The server can't have been sent a provisional reference.
   is_new = content.references.any((_, target) => not target.is_permanent())
-  Record {
+  var joined = Record {
     key: loaded.key,
     content,
     creation: records.merged_creation(local.creation, loaded.creation),
     has_changes: local.has_changes or loaded.has_changes or is_new,
     revision,
   }
+
+  joined.inherit(local)
+  joined.inherit(loaded)
+  joined
 }

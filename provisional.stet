@@ -281,7 +281,8 @@ pub fn Records.load(edit self, key: RecordKey, take content: Content<T>) fails R
 
   loaded = @admit_loaded(key, content)
   if @shelf.records.get(loaded.key) is some(local) and local.has_changes {
-    @store(loaded.key, @admit_content(@merge(local, loaded)), :accepted, has_changes: true)
+    kept = @admit_content(@merge(local, loaded))
+    @store(loaded.key, kept, :accepted, has_changes: true, merged_with: loaded)
   } else {
     @store(loaded.key, loaded.content, :accepted, has_changes: false)
   }
@@ -511,7 +512,8 @@ pub fn Records.mark_sent<T: Owned + Copy + Equal>(edit self, sent: Outgoing<T>) 
   // Revisions repeat after an older snapshot is restored, so the content has to match too.
   is_same = record.revision == sent.record.revision and record.content.matches(sent.record.content)
   has_changes = record.has_changes and not is_same
-  @shelf.put(Record { ..record, creation: :accepted, has_changes })
+  former_targets = if has_changes { copy record.former_targets } else { Set<RecordKey>() }
+  @shelf.put(Record { ..record, creation: :accepted, has_changes, former_targets })
 }
 
 // Notes that the server won't create a record. The record is kept, to be retried or removed.
@@ -830,6 +832,7 @@ fn Records.store(
   take content: Content<T>,
   creation: Creation,
   has_changes: Bool,
+  take merged_with: Record<T>? = none,
 ) {
   proved require @last_revision < Size.largest()
   proved require @is_admitted(key)
@@ -839,5 +842,8 @@ fn Records.store(
     or (creation == :accepted and key.is_permanent() and content.is_permanent())
 
   @last_revision += 1
-  @shelf.put(Record { key, content, creation, has_changes, revision: @last_revision })
+  var record = Record { key, content, creation, has_changes, revision: @last_revision }
+  if take merged_with is some(loaded) { record.inherit(loaded) }
+  if @shelf.remove(record.key) is some(earlier) { record.inherit(earlier) }
+  @shelf.put(record)
 }

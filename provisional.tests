@@ -497,4 +497,28 @@ test "an order that was sent is only listed as stranded, once an edit has strand
   expect four_lists(book) == ["", "", "order", "customer"]
 }
 
+test "a record remembers the permanent keys that it stopped referring to, until it's sent" {
+  var book = empty()
+  book.load(ann, about("ann", order_7))
+  book.update(ann, about("ann", invoice_7))
+  earlier = book.ready()[0]
+  book.update(ann, about("ann", book.create("order", plain("order"))))
+  book.update(ann, plain("ann"))
+  book.mark_sent(earlier)
+  expect book.get(ann)?.former_targets == Set.of([order_7, invoice_7])
+  book.mark_sent(book.ready()[1])
+  expect book.get(ann)?.former_targets == Set<RecordKey>()
+}
+
+test "a merged record remembers what either half referred to" {
+  var book = empty()
+  order = book.create("order", about("order", line_of(ann, 1)))
+  book.update(order, about("order", ann))
+  book.add(order_7, about("added", line_of(ann, 2)))
+  book.load(order_7, about("loaded", line_of(ann, 3)))
+  book.confirm(order, order_7)
+  expect target_of(book, order) == ann
+  expect book.get(order)?.former_targets == Set.of([1, 2, 3].map(number => line_of(ann, number)))
+}
+
 expect "{Refusal.already_confirmed(order_7)}" == "the key was already confirmed as order/7"

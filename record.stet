@@ -38,6 +38,23 @@ pub data Record<T> {
   has_changes: Bool,
   // Higher for content that was set later, and never the same for two records.
   revision: Int,
+  // The permanent keys that it has stopped referring to since it last had no changes, or that a
+  // merge left out. The server's copy may still refer to them.
+  former_targets: Set<RecordKey> = Set(),
+}
+
+// Takes over the targets of a record that this one replaces, for as long as it has to be sent.
+internal fn Record.inherit(edit self, take earlier: Record<T>) {
+  if not @has_changes { return }
+
+  // Many edits can make the earlier set large, so it's moved and not copied.
+  var targets = take earlier.former_targets
+  targets.add_all(@former_targets)
+  for name, target in earlier.content.references {
+    if target.is_permanent() and @content.references.get(name) != target { targets.add(target) }
+  }
+
+  @former_targets = targets
 }
 
 // Whether the server has the record, and its permanent key is known.
@@ -56,6 +73,7 @@ internal spec fn Record.is_sound(self, last_revision: Int) -> Bool {
   (@has_changes or (@creation == :accepted and @can_travel()))
     and @revision <= last_revision
     and @key.parts.size > 0
+    and (every target in @former_targets { @has_changes and target.is_permanent() })
     and every _, target in @content.references { target.parts.size > 0 }
 }
 

@@ -96,19 +96,21 @@ internal fn Shelf.put(edit self, take record: Record<T>) {
     other == old record.key or identical(@records.get(other), (old @records).get(other))
   }
 
-  @remove(record.key)
+  _ = @remove(record.key)
   link(edit @index, mentions_in(record))
   @records[record.key] = record
 }
 
-internal fn Shelf.remove(edit self, key: RecordKey) {
+internal fn Shelf.remove(edit self, key: RecordKey) -> Record<T>? {
   claim not @records.has(key)
+  claim identical(result, (old @records).get(key))
   claim every other: RecordKey {
     other == key or identical(@records.get(other), (old @records).get(other))
   }
 
-  record = @records.swap_remove(key) else return
+  record = @records.swap_remove(key) else return none
   unlink(edit @index, mentions_in(record))
+  record
 }
 
 // Removes some records, and then stores others.
@@ -134,7 +136,7 @@ internal fn Shelf.exchange(edit self, stale: [RecordKey], fresh: Map<RecordKey, 
       }
     }
 
-    @remove(gone)
+    _ = @remove(gone)
   }
 
   spec cleared = @records

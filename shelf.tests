@@ -24,7 +24,7 @@ test "the index keeps nothing of a record that was replaced or removed" {
   shelf.put(referring(note, line))
   shelf.put(referring(note, tea))
   expect shelf.index.keys() == [tea]
-  shelf.remove(note)
+  expect shelf.remove(note) == referring(note, tea)
   expect shelf.index.is_empty() and shelf.records.is_empty()
 }
 

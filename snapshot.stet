@@ -102,6 +102,7 @@ fn Snapshot.is_sound(self, record: Record<T>, present: Set<RecordKey>) -> Bool {
   record.revision <= @last_revision
     and (record.has_changes or could_have_been_sent)
     and not record.key.parts.is_empty()
+    and record.former_targets.all(target => record.has_changes and target.is_permanent())
     and record.mentions()
       .all(key => not key.parts.is_empty() and (not key.is_provisional() or present.has(key)))
 }

@@ -72,6 +72,7 @@ type Damage =
   | empty_reference
   | confirmed_and_pending
   | confirmed_as_provisional
+  | provisional_former_target
 
 test "a snapshot that no collection could have made is refused" {
   var saved = sample()
@@ -84,6 +85,7 @@ test "a snapshot that no collection could have made is refused" {
     :empty_reference => saved.records[2].content.references["order"].parts.clear()
     :confirmed_and_pending => saved.confirmed[Placeholder { kind: "order", serial: 2 }] = order_7
     :confirmed_as_provisional => saved.confirmed.value_at(0) = saved.records[1].key
+    :provisional_former_target => saved.records[2].former_targets = Set.of([saved.records[1].key])
   }
 
   expect Records<Text>.restore(saved, keep_local) fails Damaged { .. }
