@@ -5,7 +5,7 @@
 
 pub module
 
-part confirmation, sending, terms, proofs/confirmation, proofs/loading
+part confirmation, deletion, sending, terms, proofs/confirmation, proofs/loading
 
 import ./keys
 import ./record as records
@@ -17,6 +17,7 @@ pub type Part = keys.Part
 pub type Placeholder = keys.Placeholder
 pub type Content<T> = records.Content<T>
 pub type Creation = records.Creation
+pub type Deletion = records.Deletion
 pub type Record<T> = records.Record<T>
 pub type Snapshot<T> = snapshots.Snapshot<T>
 pub type Damaged = snapshots.Damaged
@@ -36,6 +37,7 @@ pub type Refusal =
   | still_needed(RecordKey)  // This holds the key of a record that needs it.
   | exhausted
   | clash(RecordKey)  // This holds the key that two records would share.
+  | deleted(RecordKey)
 
 pub Refusal is Shown {
   fn text(self) -> Text {
@@ -54,6 +56,7 @@ pub Refusal is Shown {
       :still_needed(key) => "{key} depends on a record that would be removed"
       :exhausted => "the collection has run out of keys or revisions"
       :clash(key) => "two new records would both have the key {key}"
+      :deleted(key) => "{key} is deleted"
     }
   }
 }
@@ -193,7 +196,7 @@ pub fn Records.create(edit self, kind: Str, take content: Content<T>) -> RecordK
   }
 
   @check_room()
-  admitted = @admit_content(content)
+  admitted = @admit_edit(content)
   @last_serial += 1
   key = Placeholder { kind, serial: @last_serial }.key()
   @store(key, admitted, :unsent, has_changes: true)
@@ -221,8 +224,9 @@ pub fn Records.add(edit self, key: RecordKey, take content: Content<T>) fails Re
 
   @check_room()
   current = @admit(key)
+  @check_live(current)
   if @shelf.records.has(current) { fail :already_exists(current) }
-  @store(current, @admit_content(content), :unsent, has_changes: true)
+  @store(current, @admit_edit(content), :unsent, has_changes: true)
 }
 
 // Replaces a record's content, which then has to be sent.
@@ -243,7 +247,20 @@ pub fn Records.update(edit self, key: RecordKey, take content: Content<T>) fails
 
   @check_room()
   record = @find(key)
-  @store(record.key, @admit_content(content), record.creation, has_changes: true)
+  if record.is_deleted() { fail :deleted(record.key) }
+  @store(record.key, @admit_edit(content), record.creation, has_changes: true)
+}
+
+// Marks records as deleted, which then has to be sent in place of any edits. One that the server
+// can't have goes at once. A record can only be deleted together with its live referrers.
+pub fn Records.delete(edit self, unwanted: [RecordKey]) fails Refusal {
+  var going = @find_keys(unwanted)
+  going.retain(key => not @is_deleted(key))
+  @check_unreferenced(going)
+  in_order = going.keys()
+  plan = @plan_deletion(in_order)
+  @shelf.exchange(in_order, plan.replacements)
+  @last_revision = plan.last_revision
 }
 
 // Stores a record that came from the server. It's merged with a local one that has unsent changes,
@@ -773,6 +790,13 @@ fn Records.admit_content(self, take content: Content<T>) -> Content<T> fails Ref
   }
 
   Content { value: take content.value, references }
+}
+
+// The app's own content, unlike the server's, mustn't refer to a deleted record.
+fn Records.admit_edit(self, take content: Content<T>) -> Content<T> fails Refusal {
+  admitted = @admit_content(content)
+  for _, target in admitted.references { @check_live(target) }
+  admitted
 }
 
 fn Records.admit_loaded(self, key: RecordKey, take content: Content<T>) -> Record<T> fails Refusal {

@@ -522,3 +522,4 @@ test "a merged record remembers what either half referred to" {
 }
 
 expect "{Refusal.already_confirmed(order_7)}" == "the key was already confirmed as order/7"
+expect "{Refusal.deleted(order_7)}" == "order/7 is deleted"

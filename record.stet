@@ -30,17 +30,41 @@ internal spec fn Content.is_permanent(self) -> Bool {
 // Whether the server has the record.
 pub type Creation = unsent | accepted | rejected
 
+// A deletion that the server hasn't accepted yet.
+pub data Deletion {
+  // The record's revision when it was deleted. Loads leave this alone, so it tells one deletion
+  // from a later one under the same key.
+  revision: Int,
+  is_rejected: Bool,
+}
+
 pub data Record<T> {
   key: RecordKey,
   content: Content<T>,
   creation: Creation,
-  // Whether the content still has to be sent.
+  // Whether the content, or the deletion, still has to be sent.
   has_changes: Bool,
   // Higher for content that was set later, and never the same for two records.
   revision: Int,
   // The permanent keys that it has stopped referring to since it last had no changes, or that a
   // merge left out. The server's copy may still refer to them.
   former_targets: Set<RecordKey> = Set(),
+  deletion: Deletion? = none,
+}
+
+// If a ready record is deleted, then what's to be sent is its deletion.
+pub fn Record.is_deleted(self) -> Bool { @deletion is not none }
+
+// A creation that's still unsent may be on its way, unless its key can't be sent yet.
+internal fn Record.may_be_on_server(self) -> Bool {
+  @creation != :rejected and (@key.is_permanent() or @key.is_provisional())
+}
+
+internal fn Record.deleted_at(take self, revision: Int) -> Record<T> {
+  deletion = Deletion { revision, is_rejected: false }
+  var record = Record { ..self, has_changes: true, revision, deletion }
+  record.content.references.retain((_, target) => target.is_permanent())
+  record
 }
 
 // Takes over the targets of a record that this one replaces, for as long as it has to be sent.
@@ -73,6 +97,13 @@ internal spec fn Record.is_sound(self, last_revision: Int) -> Bool {
   (@has_changes or (@creation == :accepted and @can_travel()))
     and @revision <= last_revision
     and @key.parts.size > 0
+    and (if @deletion is some(deletion) {
+      @has_changes
+        and @creation != :rejected
+        and @can_travel()
+        and deletion.revision <= @revision
+        and (@is_created() or not deletion.is_rejected)
+    })
     and (every target in @former_targets { @has_changes and target.is_permanent() })
     and every _, target in @content.references { target.parts.size > 0 }
 }

@@ -123,6 +123,7 @@ fn Records.is_ready(self, record: Record<T>) -> Bool {
   // permanent key, or the server would create the record again.
   is_creation = record.key.is_provisional() and record.creation == :unsent
   record.has_changes
+    and not record.is_deleted()
     and record.creation != :rejected
     and (is_creation or record.key.is_permanent())
     and record.content.references.all(

@@ -32,6 +32,7 @@ internal spec fn Snapshot.is_valid(self) -> Bool {
         }
       }
     })
+    and @leaves_deleted_keys_unused()
     and every placeholder, key in @confirmed {
       key.can_replace(placeholder)
         and placeholder.serial <= @last_serial
@@ -80,6 +81,35 @@ internal fn Snapshot.check(self) fails Damaged {
       fail Damaged { key: placeholder.key() }
     }
   }
+
+  @check_deleted_keys()
+}
+
+// Whether the provisional key of each deleted record is mentioned by no other.
+spec fn Snapshot.leaves_deleted_keys_unused(self) -> Bool {
+  every record in @records {
+    every other in @records {
+      if other.is_deleted() and other.key.is_provisional() and record.names(other.key) {
+        record.key == other.key
+      }
+    }
+  }
+}
+
+fn Snapshot.check_deleted_keys(self) fails Damaged {
+  claim succeeds == @leaves_deleted_keys_unused()
+
+  var deleted = Set<RecordKey>()
+  for record in @records {
+    if record.is_deleted() and record.key.is_provisional() { deleted.add(record.key) }
+  }
+
+  if deleted.is_empty() { return }
+  for record in @records {
+    if record.mentions().any(key => key != record.key and deleted.has(key)) {
+      fail Damaged { key: record.key }
+    }
+  }
 }
 
 spec fn Snapshot.accepts(self, record: Record<T>, present: Set<RecordKey>) -> Bool {
@@ -95,9 +125,15 @@ fn Snapshot.is_sound(self, record: Record<T>, present: Set<RecordKey>) -> Bool {
 
   if record.key.placeholder() is some(own) and own.serial > @last_serial { return false }
 
-  could_have_been_sent = record.creation == :accepted
-    and (record.key.is_permanent() or record.key.is_provisional())
+  can_travel = (record.key.is_permanent() or record.key.is_provisional())
     and record.content.references.all((_, target) => target.is_permanent())
+  could_have_been_sent = record.creation == :accepted and can_travel
+
+  if record.deletion is some(deletion) {
+    if not record.has_changes or record.creation == :rejected or not can_travel { return false }
+    if deletion.revision > record.revision { return false }
+    if deletion.is_rejected and not record.is_created() { return false }
+  }
 
   record.revision <= @last_revision
     and (record.has_changes or could_have_been_sent)

@@ -1,6 +1,6 @@
 import bytes
 import json
-import provisional { Content, Damaged, Placeholder, Record, RecordKey, Records, Snapshot }
+import provisional { Content, Damaged, Deletion, Placeholder, Record, RecordKey, Records, Snapshot }
 
 const order_7 = RecordKey.number("order", 7)
 
@@ -91,6 +91,29 @@ test "a snapshot that no collection could have made is refused" {
   expect Records<Text>.restore(saved, keep_local) fails Damaged { .. }
 }
 
+test "a snapshot with a deletion that no collection could have made is refused" {
+  var book = Records<Text>.restore(sample(), keep_local)
+  book.delete([order_7])
+  var saved = book.snapshot()
+  [order, line, deleted] = copy saved.records else panic("the sample has three records")
+  saved.records[2] = each(
+    Record { ..deleted, has_changes: false },
+    Record { ..deleted, creation: :rejected },
+    Record { ..deleted, content: line.content },
+    Record { ..deleted, key: order.key.child("box", []) },
+    Record { ..deleted, deletion: Deletion { revision: 5, is_rejected: false } },
+    Record { ..deleted, creation: :unsent, deletion: Deletion { revision: 4, is_rejected: true } },
+  )
+
+  expect Records<Text>.restore(saved, keep_local) fails Damaged { .. }
+}
+
+test "a snapshot in which a deleted record's provisional key is still in use is refused" {
+  var saved = sample()
+  saved.records[1].deletion = Deletion { revision: 2, is_rejected: false }
+  expect Records<Text>.restore(saved, keep_local) fails Damaged { .. }
+}
+
 // Both edits get the same revision, since the restored collection doesn't know of the first.
 test "a late answer can't mark a record that waits for a key, after going back to a snapshot" {
   var book = Records<Text>.restore(sample(), keep_local)
@@ -131,4 +154,13 @@ test "the last revision can be used, and then a merge is refused" {
   book.update(order_7, Content("last"))
   expect book.confirm(saved.records[1].key, order_7) fails :exhausted
   expect book.confirm(saved.records[1].key, RecordKey.number("order", 8)) succeeds
+}
+
+test "a deletion is refused unless there's a revision left for each record that stays" {
+  saved = Snapshot { ..sample(), last_revision: Size.largest() - 1 }
+  var book = Records<Text>.restore(saved, keep_local)
+  all = saved.records.map(record => record.key)
+  expect book.delete(all) fails :exhausted
+  expect book.snapshot() == saved
+  expect book.delete(all[1..]) succeeds
 }
