@@ -412,7 +412,7 @@ pub fn Records.retire(edit self, provisional: RecordKey) fails Refusal {
 }
 
 // The records whose changes can be sent now. None depends on another, so they can go in any order.
-// A record stays on this list until it's marked as sent.
+// A record stays on this list until it's marked as sent. If it's deleted, send its deletion.
 pub fn Records.ready(self) -> List<Outgoing<T>> {
   claim every outgoing in result {
     every _, target in outgoing.record.content.references {
@@ -451,7 +451,8 @@ pub fn Records.ready(self) -> List<Outgoing<T>> {
     }
   }
 
-  @select(record => @is_ready(record)).map(record => Outgoing { record })
+  held_back = @held_back()
+  @select(record => @is_ready(record, held_back)).map(record => Outgoing { record })
 }
 
 // The records whose changes have to wait for a key to be confirmed or another record to be sent,
@@ -466,13 +467,16 @@ pub fn Records.waiting(self) -> List<Record<T>> {
   )
 
   blocked = @rejected_and_stranded()
+  held_back = @held_back()
   @select(
-    record => not record.is_synced() and not @is_ready(record) and not blocked.has(record.key)
+    record => not record.is_synced()
+      and not @is_ready(record, held_back)
+      and not blocked.has(record.key)
   )
 }
 
 // Notes that the server has accepted a record. If the record has changed since it was listed, those
-// changes still have to be sent.
+// changes still have to be sent. If what was accepted is its deletion, the record goes.
 pub fn Records.mark_sent<T: Owned + Copy + Equal>(edit self, sent: Outgoing<T>) fails Refusal {
   // Only what was sent is taken for sent, wherever the Outgoing came from. A value that holds a NaN
   // isn't even equal to itself, so it's left out.
@@ -526,9 +530,14 @@ pub fn Records.mark_sent<T: Owned + Copy + Equal>(edit self, sent: Outgoing<T>) 
   record = @find(sent.record.key)
   if record.creation == :rejected { fail :rejected(record.key) }
 
+  if sent.record.is_deleted() {
+    if record.deletion == sent.record.deletion { _ = @shelf.remove(sent.record.key) }
+    return
+  }
+
   // Revisions repeat after an older snapshot is restored, so the content has to match too.
   is_same = record.revision == sent.record.revision and record.content.matches(sent.record.content)
-  has_changes = record.has_changes and not is_same
+  has_changes = record.is_deleted() or (record.has_changes and not is_same)
   former_targets = if has_changes { copy record.former_targets } else { Set<RecordKey>() }
   @shelf.put(Record { ..record, creation: :accepted, has_changes, former_targets })
 }

@@ -67,6 +67,11 @@ internal fn Record.deleted_at(take self, revision: Int) -> Record<T> {
   record
 }
 
+// The permanent keys that the server's copy may refer to.
+internal fn Record.possible_targets(self) -> List<RecordKey> {
+  @content.references.values().filter(target => target.is_permanent()) + @former_targets.keys()
+}
+
 // Takes over the targets of a record that this one replaces, for as long as it has to be sent.
 internal fn Record.inherit(edit self, take earlier: Record<T>) {
   if not @has_changes { return }

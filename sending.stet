@@ -116,14 +116,29 @@ fn Records.dependents(self, key: RecordKey) -> List<RecordKey> {
   @shelf.mentioning(key).filter(each => @shelf.records[each].has_changes)
 }
 
-fn Records.is_ready(self, record: Record<T>) -> Bool {
+// The keys of the other, deleted records that the server's copy of this one may refer to.
+fn Records.held_back_by(self, record: Record<T>) -> List<RecordKey> {
+  if record.creation == :rejected { return [] }
+  record.possible_targets().filter(target => target != record.key and @is_deleted(target))
+}
+
+// The same, for all the records.
+fn Records.held_back(self) -> Set<RecordKey> {
+  var found = Set<RecordKey>()
+  if not @shelf.records.any((_, record) => record.is_deleted()) { return found }
+  for _, record in @shelf.records { found.extend(@held_back_by(record)) }
+  found
+}
+
+fn Records.is_ready(self, record: Record<T>, held_back: Set<RecordKey>) -> Bool {
   claim if @stores(record) { result == @can_send(record) }
+
+  if record.is_deleted() { return record.is_created() and not held_back.has(record.key) }
 
   // A record goes out under a provisional key only to be created. A later edit waits for the
   // permanent key, or the server would create the record again.
   is_creation = record.key.is_provisional() and record.creation == :unsent
   record.has_changes
-    and not record.is_deleted()
     and record.creation != :rejected
     and (is_creation or record.key.is_permanent())
     and record.content.references.all(

@@ -35,6 +35,22 @@ fn maybe_restart(edit book: Records<Text>) {
   book = Records<Text>.restore(saved, never_merge)
 }
 
+// The keys of the ready, waiting, stranded and rejected records, with a minus before each deletion.
+fn lists(book: Records<Text>) -> List<Text> {
+  ready = book.ready().map(outgoing => outgoing.record)
+  [ready, book.waiting(), book.stranded(), book.rejected()].map(list => list.map(label).join(" "))
+}
+
+fn label(record: Record<Text>) -> Text {
+  if record.is_deleted() { "-{record.key}" } else { "{record.key}" }
+}
+
+fn listed(book: Records<Text>, key: RecordKey) -> Outgoing<Text> {
+  book.ready().first_where(outgoing => outgoing.record.key == key) else panic("{key} isn't ready")
+}
+
+fn send(edit book: Records<Text>, key: RecordKey) { book.mark_sent(listed(book, key)) }
+
 test "a deleted record is found as before, and moves last in the order given" {
   var book = loaded_order([line_1, line_2])
   book.load(shipment, plain())
@@ -106,4 +122,126 @@ test "a key that's built from a deleted record's is refused only while that one 
   expect book.add(line_of(order, 1), plain()) fails :deleted(order)
   expect book.create("note", about(line_of(order, 1))) fails :deleted(order)
   expect book.add(line_1, about(line_2)) succeeds
+}
+
+test "the deletions of an order's lines are sent before the order's" {
+  var book = loaded_order([line_1, line_2])
+  book.delete([order_7, line_1, line_2])
+  maybe_restart(edit book)
+  expect lists(book) == ["-line/7/1 -line/7/2", "-order/7", "", ""]
+  expect book.update(order_7, plain()) fails :deleted(order_7)
+  expect book.add(line_of(order_7, 3), about(order_7)) fails :deleted(order_7)
+
+  for line in [line_1, line_2] { send(edit book, line) }
+  maybe_restart(edit book)
+  expect lists(book) == ["-order/7", "", "", ""]
+  send(edit book, order_7)
+  expect book.all().is_empty()
+}
+
+test "an order that's deleted while its creation is on the way waits for its permanent key" {
+  var book = empty()
+  order = book.create("order", plain())
+  book.add(line_of(order, 1), about(order))
+  creation = listed(book, order)
+  book.delete([order, line_of(order, 1)])
+  maybe_restart(edit book)
+  expect keys_of(book.all()) == "order/?1" and lists(book) == ["", "-order/?1", "", ""]
+
+  book.mark_sent(creation)
+  maybe_restart(edit book)
+  expect lists(book) == ["", "-order/?1", "", ""]
+  book.confirm(order, order_7)
+  maybe_restart(edit book)
+  expect lists(book) == ["-order/7", "", "", ""] and book.get(order)?.is_deleted() == true
+  send(edit book, order_7)
+  expect book.all().is_empty()
+}
+
+test "the deletion of a record with its own key waits until its creation is marked" {
+  var book = empty()
+  book.add(line_1, about(order_7))
+  creation = listed(book, line_1)
+  book.delete([line_1])
+  expect lists(book) == ["", "-line/7/1", "", ""]
+  book.mark_sent(creation)
+  expect lists(book) == ["-line/7/1", "", "", ""]
+}
+
+test "a late mark takes neither a deletion nor a later record for sent" {
+  var book = empty()
+  book.load(line_1, about(order_7))
+  book.update(line_1, about(order_7))
+  change = listed(book, line_1)
+  book.delete([line_1])
+  maybe_restart(edit book)
+  book.mark_sent(change)
+  expect lists(book) == ["-line/7/1", "", "", ""]
+
+  deletion = listed(book, line_1)
+  book.mark_sent(deletion)
+  expect book.mark_sent(deletion) fails :not_found(line_1)
+  book.add(line_1, plain("milk").with_reference("to", order_7))
+  maybe_restart(edit book)
+  before = book.snapshot()
+  book.mark_sent(deletion)
+  expect book.snapshot() == before and lists(book) == ["line/7/1", "", "", ""]
+  expect listed(book, line_1).record.creation == :unsent
+
+  send(edit book, line_1)
+  book.delete([line_1])
+  book.mark_sent(deletion)
+  expect lists(book) == ["-line/7/1", "", "", ""]
+}
+
+// The edit and the deletion have the same revision and content.
+test "a late mark of an edit leaves a deletion, after going back to a snapshot" {
+  var book = loaded_order([])
+  saved = book.snapshot()
+  book.update(order_7, plain("old"))
+  change = listed(book, order_7)
+  book = Records<Text>.restore(saved, never_merge)
+  book.delete([order_7])
+  book.mark_sent(change)
+  expect lists(book) == ["-order/7", "", "", ""] and book.get(order_7)?.has_changes == true
+}
+
+test "a creation holds back the deletion of what it once referred to, unless it's rejected" {
+  var book = loaded_order([])
+  book.add(shipment, about(order_7))
+  book.update(shipment, plain())
+  book.delete([order_7])
+  book.reject(shipment)
+  maybe_restart(edit book)
+  expect lists(book) == ["-order/7", "", "", "shipment/3"]
+  book.retry(shipment)
+  expect lists(book) == ["shipment/3", "-order/7", "", ""]
+}
+
+test "a deletion waits for another whose record once referred to it, but not for itself" {
+  var book = empty()
+  for key in [order_7, shipment] { book.load(key, about(order_7)) }
+  book.update(shipment, plain())
+  book.delete([order_7, shipment])
+  expect lists(book) == ["-shipment/3", "-order/7", "", ""]
+  book.remove([shipment])
+  expect lists(book) == ["-order/7", "", "", ""]
+}
+
+// This is the README's way out.
+test "deletions in a circle wait until one is forgotten, and made again after an edit" {
+  var book = empty()
+  book.load(order_7, about(order_8))
+  book.load(order_8, about(order_7))
+  book.delete([order_7, order_8])
+  expect lists(book) == ["", "-order/7 -order/8", "", ""]
+
+  book.remove([order_7])
+  book.load(order_7, about(order_8))
+  book.update(order_7, plain())
+  send(edit book, order_7)
+  book.delete([order_7])
+  expect lists(book) == ["-order/8", "-order/7", "", ""]
+  for order in [order_8, order_7] { send(edit book, order) }
+  expect book.all().is_empty()
 }
