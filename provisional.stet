@@ -530,8 +530,8 @@ pub fn Records.mark_sent<T: Owned + Copy + Equal>(edit self, sent: Outgoing<T>) 
   record = @find(sent.record.key)
   if record.creation == :rejected { fail :rejected(record.key) }
 
-  if sent.record.is_deleted() {
-    if record.deletion == sent.record.deletion { _ = @shelf.remove(sent.record.key) }
+  if sent.record.deletion is some(deletion) {
+    if record.deletion?.revision == deletion.revision { _ = @shelf.remove(sent.record.key) }
     return
   }
 
@@ -542,7 +542,8 @@ pub fn Records.mark_sent<T: Owned + Copy + Equal>(edit self, sent: Outgoing<T>) 
   @shelf.put(Record { ..record, creation: :accepted, has_changes, former_targets })
 }
 
-// Notes that the server won't create a record. The record is kept, to be retried or removed.
+// Notes that the server won't create a record, or won't delete one that it has. The record is kept,
+// to be retried or removed. But a deleted record goes if it's the creation that was rejected.
 pub fn Records.reject(edit self, key: RecordKey) fails Refusal {
   claim succeeds
     == ((old self).get(key) is some(before)
@@ -556,8 +557,13 @@ pub fn Records.reject(edit self, key: RecordKey) fails Refusal {
   }
 
   record = @find(key)
-  if record.is_created() { fail :already_created(record.key) }
-  @shelf.put(Record { ..record, creation: :rejected, has_changes: true })
+  match (record.deletion, record.is_created()) {
+    (none, true) => fail :already_created(record.key)
+    (none, false) => @shelf.put(Record { ..record, creation: :rejected, has_changes: true })
+    (some(deletion), true) =>
+      @shelf.put(Record { ..record, deletion: Deletion { ..deletion, is_rejected: true } })
+    (some(_), false) => _ = @shelf.remove(record.key)
+  }
 }
 
 // Lets a rejected record be sent again, which frees the records that it stranded.
@@ -571,28 +577,32 @@ pub fn Records.retry(edit self, key: RecordKey) fails Refusal {
   }
 
   record = @find(key)
-  if record.creation == :rejected { @shelf.put(Record { ..record, creation: :unsent }) }
+  if record.creation == :rejected {
+    @shelf.put(Record { ..record, creation: :unsent })
+  } else if record.deletion is some(deletion) and deletion.is_rejected {
+    @shelf.put(Record { ..record, deletion: Deletion { ..deletion, is_rejected: false } })
+  }
 }
 
 pub fn Records.rejected(self) -> List<Record<T>> {
   claim @lists(result, record => record.creation == :rejected)
 
-  @select(record => record.creation == :rejected)
+  @select(record => record.is_rejected())
 }
 
 // The records whose changes can't be sent because they depend on a rejected record, directly or
-// through other new records.
+// through other new records, and the deletions that wait for one of those or a rejected deletion.
 pub fn Records.stranded(self) -> List<Record<T>> {
   claim terminates
   claim @lists(result, record => record.creation != :rejected and @is_blocked(record.key))
   claim every record in result { record.has_changes }
 
   blocked = @rejected_and_stranded()
-  @select(record => record.creation != :rejected and blocked.has(record.key))
+  @select(record => not record.is_rejected() and blocked.has(record.key))
 }
 
-// Forgets records, along with any unsent changes. It doesn't ask the server to delete them. A
-// record that isn't created yet can only go together with the records that depend on it.
+// Forgets records, along with any unsent changes or deletions. It doesn't ask the server to delete
+// them. A record that isn't created yet can only go together with the records that depend on it.
 pub fn Records.remove(edit self, unwanted: [RecordKey]) fails Refusal {
   claim if succeeds {
     every key: RecordKey {

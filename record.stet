@@ -55,6 +55,11 @@ pub data Record<T> {
 // If a ready record is deleted, then what's to be sent is its deletion.
 pub fn Record.is_deleted(self) -> Bool { @deletion is not none }
 
+// Whether the server refused the record's creation or its deletion.
+internal fn Record.is_rejected(self) -> Bool {
+  @creation == :rejected or (@deletion is some(deletion) and deletion.is_rejected)
+}
+
 // A creation that's still unsent may be on its way, unless its key can't be sent yet.
 internal fn Record.may_be_on_server(self) -> Bool {
   @creation != :rejected and (@key.is_permanent() or @key.is_provisional())

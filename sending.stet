@@ -67,7 +67,7 @@ fn Records.rejected_and_stranded(self) -> Set<RecordKey> {
     invariant every cause in found { unvisited.has(cause) or @is_visited(cause, found) }
     decreases unvisited.size + @shelf.records.size - found.size
 
-    dependents = @dependents(key)
+    dependents = @stranded_by(@shelf.records[key])
     spec steps_left = unvisited.size - found.size
     for at, dependent in dependents {
       invariant @is_searching(found, unvisited) and found.has(key)
@@ -78,9 +78,7 @@ fn Records.rejected_and_stranded(self) -> Set<RecordKey> {
       invariant every done in dependents[..at] { found.has(done) }
       invariant unvisited.size - found.size <= steps_left
 
-      // If the server has accepted a record, then only its edits are stranded, and other records
-      // can still refer to it.
-      if found.add(dependent) and @is_only_local(dependent) { unvisited.push(dependent) }
+      if found.add(dependent) { unvisited.push(dependent) }
     }
 
     proof pigeonhole(found.keys(), each => each, @shelf.records.keys())
@@ -104,6 +102,15 @@ spec fn Records.is_visited(self, cause: RecordKey, found: Set<RecordKey>) -> Boo
   every key: RecordKey {
     if @waits_for(key, cause) { found.has(key) }
   }
+}
+
+// The keys of the records that can't be sent for as long as this one can't.
+fn Records.stranded_by(self, record: Record<T>) -> List<RecordKey> {
+  deletions = @held_back_by(record)
+
+  // If it's only the record's edit or deletion that's stuck, other records can still refer to it.
+  if record.creation == :accepted or record.is_deleted() { return deletions }
+  deletions + @dependents(record.key).filter(key => not @is_deleted(key))
 }
 
 // The keys of the records that have changes to send and mention this key.
@@ -133,13 +140,13 @@ fn Records.held_back(self) -> Set<RecordKey> {
 fn Records.is_ready(self, record: Record<T>, held_back: Set<RecordKey>) -> Bool {
   claim if @stores(record) { result == @can_send(record) }
 
+  if record.is_rejected() { return false }
   if record.is_deleted() { return record.is_created() and not held_back.has(record.key) }
 
   // A record goes out under a provisional key only to be created. A later edit waits for the
   // permanent key, or the server would create the record again.
   is_creation = record.key.is_provisional() and record.creation == :unsent
   record.has_changes
-    and record.creation != :rejected
     and (is_creation or record.key.is_permanent())
     and record.content.references.all(
       (_, target) => target.is_permanent() and (target == record.key or not @is_only_local(target))

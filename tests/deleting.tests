@@ -245,3 +245,70 @@ test "deletions in a circle wait until one is forgotten, and made again after an
   for order in [order_8, order_7] { send(edit book, order) }
   expect book.all().is_empty()
 }
+
+test "a deleted order goes when its creation is rejected" {
+  var book = empty()
+  order = book.create("order", plain())
+  book.add(line_of(order, 1), about(order))
+  if each(false, true) { send(edit book, order) }
+  book.delete([order, line_of(order, 1)])
+  maybe_restart(edit book)
+  book.reject(order)
+  expect book.all().is_empty()
+}
+
+test "a deletion waits for the edit that took a reference away, and is stranded with it" {
+  var book = loaded_order([])
+  book.load(shipment, about(order_7))
+  order = book.create("order", plain())
+  book.update(shipment, about(order))
+  maybe_restart(edit book)
+  book.delete([order_7])
+  expect lists(book) == ["order/?1", "shipment/3 -order/7", "", ""]
+  book.reject(order)
+  maybe_restart(edit book)
+  expect lists(book) == ["", "", "shipment/3 -order/7", "order/?1"]
+
+  book.retry(order)
+  send(edit book, order)
+  book.confirm(order, order_8)
+  maybe_restart(edit book)
+  expect lists(book) == ["shipment/3", "-order/7", "", ""]
+  send(edit book, shipment)
+  expect lists(book) == ["-order/7", "", "", ""]
+}
+
+test "a rejected deletion strands the deletions that wait for it, until it's retried" {
+  var book = loaded_order([line_1])
+  book.load(shipment, about(line_1))
+  book.delete([order_7, line_1, shipment])
+  book.reject(shipment)
+  book.delete([shipment])
+  maybe_restart(edit book)
+  expect lists(book) == ["", "", "-order/7 -line/7/1", "-shipment/3"]
+  book.retry(shipment)
+  expect lists(book) == ["-shipment/3", "-order/7 -line/7/1", "", ""]
+}
+
+test "a rejected deletion outlasts the mark of an earlier edit, but not its own" {
+  var book = loaded_order([])
+  book.update(order_7, plain())
+  change = listed(book, order_7)
+  book.delete([order_7])
+  deletion = listed(book, order_7)
+  book.reject(order_7)
+  book.mark_sent(change)
+  expect lists(book) == ["", "", "", "-order/7"]
+  book.mark_sent(deletion)
+  expect book.all().is_empty()
+}
+
+test "deleting a record whose edit was stranded frees it" {
+  var book = empty()
+  book.add(order_7, plain())
+  book.load(shipment, plain())
+  book.update(shipment, about(order_7))
+  book.reject(order_7)
+  book.delete([shipment])
+  expect lists(book) == ["-shipment/3", "", "", "order/7"]
+}
