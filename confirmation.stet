@@ -216,6 +216,7 @@ fn Records.make_permanent(edit self, placeholder: Placeholder, key: RecordKey) f
 
   // If the confirmed record is itself merged, the records under it are taken to be the same too.
   if not @shelf.records.has(key) { @check_apart(moving, change) }
+  @check_deletions_apart(moving, change)
 
   // A merge can be refused, so nothing is changed until all of them have been made.
   plan = @plan_confirmation(change)
@@ -280,6 +281,17 @@ fn Records.check_apart(self, moving: [RecordKey], change: Change) fails Refusal 
     if not key.holds(change.placeholder) { key.is_rewrite_of(key, change.permanent) }
   } by {
     keys.rewrite_leaves_alone(key, change.permanent)
+  }
+}
+
+// Refuses a change that would merge a deleted record with a live one, unless that already has the
+// key and has no changes to lose.
+fn Records.check_deletions_apart(self, moving: [RecordKey], change: Change) fails Refusal {
+  for source in moving {
+    resident = @shelf.records.get(source.rewritten(change.permanent)) else continue
+    if records.is_deletion_clash(@is_deleted(source), resident.is_deleted(), resident.has_changes) {
+      fail :clash(resident.key)
+    }
   }
 }
 
@@ -401,7 +413,7 @@ fn Records.merged(self, local: Record<T>, loaded: Record<T>, revision: Int) -> R
   claim if succeeds and loaded.is_sound(revision) { result.is_sound(revision) }
   claim if succeeds and @holds_only_pending(loaded) { @holds_only_pending(result) }
 
-  content = @admit_content(@merge(local, loaded))
+  content = if local.is_deleted() { copy loaded.content } else { @admit_merge(local, loaded) }
 
   // The server can't have been sent a provisional reference.
   is_new = content.references.any((_, target) => not target.is_permanent())
@@ -411,6 +423,10 @@ fn Records.merged(self, local: Record<T>, loaded: Record<T>, revision: Int) -> R
     creation: records.merged_creation(local.creation, loaded.creation),
     has_changes: local.has_changes or loaded.has_changes or is_new,
     revision,
+  }
+
+  if local.is_deleted() {
+    joined.deletion = Deletion { revision, is_rejected: loaded.is_rejected() }
   }
 
   joined.inherit(local)

@@ -264,7 +264,7 @@ pub fn Records.delete(edit self, unwanted: [RecordKey]) fails Refusal {
 }
 
 // Stores a record that came from the server. It's merged with a local one that has unsent changes,
-// and replaces one that has none.
+// and replaces one that has none. A deleted record takes the loaded content, and stays deleted.
 pub fn Records.load(edit self, key: RecordKey, take content: Content<T>) fails Refusal {
   spec place = (old self).resolve(key)
 
@@ -298,8 +298,12 @@ pub fn Records.load(edit self, key: RecordKey, take content: Content<T>) fails R
 
   loaded = @admit_loaded(key, content)
   if @shelf.records.get(loaded.key) is some(local) and local.has_changes {
-    kept = @admit_content(@merge(local, loaded))
-    @store(loaded.key, kept, :accepted, has_changes: true, merged_with: loaded)
+    if local.is_deleted() {
+      @store(loaded.key, loaded.content, :accepted, has_changes: true, deletion: local.deletion)
+    } else {
+      kept = @admit_merge(local, loaded)
+      @store(loaded.key, kept, :accepted, has_changes: true, merged_with: loaded)
+    }
   } else {
     @store(loaded.key, loaded.content, :accepted, has_changes: false)
   }
@@ -307,7 +311,8 @@ pub fn Records.load(edit self, key: RecordKey, take content: Content<T>) fails R
 
 // Gives a provisional key its permanent one, and rewrites every reference and compound key that
 // mentions it. Records that end up with the same key are merged. If the server lacks two of them,
-// that's refused as a clash, unless the confirmed record is itself merged. It's harmless to repeat
+// that's refused as a clash, unless the confirmed record is itself merged. So is merging a deleted
+// record with a live one, unless that has the permanent key and no changes. It's harmless to repeat
 // a confirmation, until the key is retired.
 pub fn Records.confirm(edit self, provisional: RecordKey, permanent: RecordKey) fails Refusal {
   claim if provisional.placeholder() is some(own) and (old @confirmed).get(own) is some(earlier) {
@@ -818,6 +823,17 @@ fn Records.admit_edit(self, take content: Content<T>) -> Content<T> fails Refusa
   admitted
 }
 
+// A merge may keep the server's reference to a deleted record. It mustn't bring in a deleted
+// record's provisional key, which a rejection would take away.
+fn Records.admit_merge(self, local: Record<T>, loaded: Record<T>) -> Content<T> fails Refusal {
+  admitted = @admit_content(@merge(local, loaded))
+  for _, target in admitted.references {
+    if not target.is_permanent() { @check_live(target) }
+  }
+
+  admitted
+}
+
 fn Records.admit_loaded(self, key: RecordKey, take content: Content<T>) -> Record<T> fails Refusal {
   claim succeeds
     == (@has_room()
@@ -875,6 +891,7 @@ fn Records.store(
   take content: Content<T>,
   creation: Creation,
   has_changes: Bool,
+  deletion: Deletion? = none,
   take merged_with: Record<T>? = none,
 ) {
   proved require @last_revision < Size.largest()
@@ -885,7 +902,7 @@ fn Records.store(
     or (creation == :accepted and key.is_permanent() and content.is_permanent())
 
   @last_revision += 1
-  var record = Record { key, content, creation, has_changes, revision: @last_revision }
+  var record = Record { key, content, creation, has_changes, revision: @last_revision, deletion }
   if take merged_with is some(loaded) { record.inherit(loaded) }
   if @shelf.remove(record.key) is some(earlier) { record.inherit(earlier) }
   @shelf.put(record)

@@ -240,3 +240,14 @@ internal table merged_creation(local: Creation, loaded: Creation) -> Creation {
   :unsent   | :unsent   => :unsent
   _         | _         => :rejected
 }
+
+// Whether merging a record that moves with the one in its place would delete what's still wanted.
+internal table is_deletion_clash(
+  mover_is_deleted: Bool,
+  resident_is_deleted: Bool,
+  resident_has_changes: Bool,
+) -> Bool {
+  false | true  | _    => true
+  true  | false | true => true
+  _     | _     | _    => false
+}

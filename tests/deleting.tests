@@ -312,3 +312,123 @@ test "deleting a record whose edit was stranded frees it" {
   book.delete([shipment])
   expect lists(book) == ["-shipment/3", "", "", "order/7"]
 }
+
+test "loading a record whose deletion was rejected leaves it rejected" {
+  var book = loaded_order([line_1])
+  book.delete([order_7, line_1])
+  book.reject(line_1)
+  maybe_restart(edit book)
+  expect lists(book) == ["", "", "-order/7", "-line/7/1"]
+  book.load(line_1, about(order_7))
+  maybe_restart(edit book)
+  expect lists(book) == ["", "", "-order/7", "-line/7/1"]
+  book.retry(line_1)
+  expect lists(book) == ["-line/7/1", "-order/7", "", ""]
+}
+
+test "a deleted record is loaded without a merge, and waits for a referrer that's loaded" {
+  var book = loaded_order([])
+  book.delete([order_7])
+  book.load(order_7, plain("new"))
+  maybe_restart(edit book)
+  expect book.get(order_7)?.content == plain("new") and lists(book) == ["-order/7", "", "", ""]
+  book.load(line_1, about(order_7))
+  maybe_restart(edit book)
+  expect lists(book) == ["", "-order/7", "", ""]
+  book.delete([line_1])
+  send(edit book, line_1)
+  expect lists(book) == ["-order/7", "", "", ""]
+}
+
+test "a load during the send of a deletion holds back what it names, until that's marked" {
+  var book = loaded_order([line_1])
+  book.load(order_8, plain())
+  book.delete([order_7, order_8, line_1])
+  deletion = listed(book, line_1)
+  book.load(line_1, about(order_8))
+  book.load(line_1, plain())
+  expect lists(book) == ["-line/7/1", "-order/7 -order/8", "", ""]
+  book.mark_sent(deletion)
+  expect lists(book) == ["-order/7 -order/8", "", "", ""]
+}
+
+test "a deleted order merges with its loaded copy, unless that's live and edited" {
+  var book = empty()
+  order = book.create("order", plain("mine"))
+  send(edit book, order)
+  book.delete([order])
+  book.load(order_7, plain("theirs"))
+  if each(false, true) {
+    book.update(order_7, plain("theirs"))
+    maybe_restart(edit book)
+    before = book.snapshot()
+    expect book.confirm(order, order_7) fails :clash(order_7)
+    expect book.snapshot() == before
+    book.delete([order_7])
+  }
+
+  maybe_restart(edit book)
+  book.confirm(order, order_7)
+  maybe_restart(edit book)
+  expect book.all().map(record => record.content) == [plain("theirs")]
+  expect lists(book) == ["-order/7", "", "", ""]
+}
+
+test "a new customer isn't confirmed as a deleted one, until that's removed" {
+  var book = empty()
+  customer_7 = RecordKey.number("customer", 7)
+  book.load(customer_7, plain())
+  book.delete([customer_7])
+  customer = book.create("customer", plain())
+  send(edit book, customer)
+  maybe_restart(edit book)
+  expect book.confirm(customer, customer_7) fails :clash(customer_7)
+  book.remove([customer_7])
+  maybe_restart(edit book)
+  book.confirm(customer, customer_7)
+  expect book.all().map(label) == ["customer/7"] and lists(book) == ["", "", "", ""]
+}
+
+test "a new line clashes with a deleted one, even if their orders would be merged" {
+  var book = loaded_order([line_1])
+  book.delete([line_1])
+  order = book.create("order", plain())
+  book.add(line_of(order, 1), about(order))
+  expect book.confirm(order, order_7) fails :clash(line_1)
+}
+
+test "two merged deletions are sent afresh, and hold back what either did" {
+  var book = loaded_order([])
+  book.load(order_8, plain())
+  book.load(shipment, about(order_8))
+  mine = book.create("shipment", about(order_7))
+  book.delete([order_7, order_8, shipment, mine])
+  earlier = listed(book, shipment)
+  book.reject(shipment)
+  book.confirm(mine, shipment)
+  book.mark_sent(earlier)
+  maybe_restart(edit book)
+  expect lists(book) == ["", "", "-order/7 -order/8", "-shipment/3"]
+  book.retry(mine)
+  send(edit book, shipment)
+  expect lists(book) == ["-order/7 -order/8", "", "", ""]
+}
+
+fn refer_to(_local: Record<Text>, _loaded: Record<Text>, target: RecordKey) -> Content<Text> {
+  about(target)
+}
+
+test "a merge may refer to a deleted record only once its key is permanent" {
+  order = RecordKey {
+    kind: "order",
+    parts: [:placeholder(Placeholder { kind: "order", serial: 1 })],
+  }
+
+  var book = Records<Text>.new(refer_to(_, _, order))
+  book.delete([book.create("order", plain())])
+  book.add(shipment, plain())
+  expect book.load(shipment, plain()) fails :deleted(order)
+  book.confirm(order, order_7)
+  book.load(shipment, plain())
+  expect lists(book) == ["shipment/3", "-order/7", "", ""]
+}
