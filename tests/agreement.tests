@@ -8,6 +8,7 @@ type Action =
   | create
   | add
   | update
+  | delete
   | load
   | confirm
   | retire
@@ -91,6 +92,14 @@ fn World.act(edit self, action: Action, value: Str, edit rng: random.Rng) {
     content.references[pick(edit rng, ["to", "from", "via"])] = @some_key(edit rng)
   }
 
+  // A record seldom goes without its referrers, so they're often given too.
+  var unwanted: List<RecordKey> = [pick(edit rng, [key, provisional])]
+  if rng.below(2) == 0 {
+    unwanted.append(@book.referrers(unwanted[0]).map(record => record.key))
+  }
+
+  if rng.below(4) == 0 { unwanted.push(other) }
+
   targets = targets_of(content)
   flight = if @in_flight.is_empty() { none } else { some(pick(edit rng, @in_flight)) }
   before = @book
@@ -105,6 +114,7 @@ fn World.act(edit self, action: Action, value: Str, edit rng: random.Rng) {
     }
     :add => @book.add(key, content)
     :update => @book.update(key, content)
+    :delete => @book.delete(unwanted)
     :load => @book.load(key, content)
     :confirm => @book.confirm(provisional, permanent)
     :retire => @book.retire(provisional)
@@ -124,6 +134,7 @@ fn World.act(edit self, action: Action, value: Str, edit rng: random.Rng) {
     :create => @model.create(key.kind, value, targets)
     :add => @model.add(words(key), value, targets)
     :update => @model.update(words(key), value, targets)
+    :delete => @model.delete(unwanted.map(words))
     :load => @model.load(words(key), value, targets)
     :confirm => @model.confirm(words(provisional), words(permanent))
     :retire => @model.retire(words(provisional))
@@ -139,6 +150,7 @@ fn World.act(edit self, action: Action, value: Str, edit rng: random.Rng) {
 }
 
 fn as_row(record: Record<Text>) -> Row {
+  present = record.content.references.values().filter(key => key.is_permanent())
   Row {
     key: words(record.key),
     value: record.content.value,
@@ -150,6 +162,9 @@ fn as_row(record: Record<Text>) -> Row {
     },
     is_dirty: record.has_changes,
     stamp: record.revision,
+    seen: Set.of((present + record.former_targets.keys()).map(words)),
+    deleted_at: record.deletion?.revision,
+    is_deletion_refused: record.deletion?.is_rejected == true,
   }
 }
 
@@ -158,11 +173,11 @@ fn World.compare(self) {
   stranded = @model.stranded()
   expect @book.all().map(as_row) == rows
   expect @book.ready().map(each => as_row(each.record)) == rows.filter(row => @model.is_ready(row))
-  expect @book.rejected().map(as_row) == rows.filter(row => row.state == :refused)
+  expect @book.rejected().map(as_row) == rows.filter(row => row.is_refused())
   expect @book.stranded().map(as_row) == stranded
   expect @book.waiting().map(as_row) == rows.filter(
     row => (row.is_dirty or row.awaits_key())
-      and row.state != :refused
+      and not row.is_refused()
       and not @model.is_ready(row)
       and not stranded.has(row)
   )
@@ -188,7 +203,23 @@ test "the collection agrees with a plain list" (seed: u32) {
   }
 }
 
-type Standing = absent | unsent | rejected | loaded | edited
+// Most deletions need records that the server has, which the runs above are short of.
+test "the collection agrees with a plain list about loaded records that are deleted" (seed: u32) {
+  set_time_limit(120s)
+  var rng = random.new(seed), world = World.new(merge_adds_reference: false)
+  for step in 0..8 {
+    world.act(pick(edit rng, [:load, :load, :create]), "s{step}", edit rng)
+  }
+
+  var favorites: List<Action> = [:delete, :delete, :update, :load, :list, :mark_sent, :reject]
+  favorites.extend(Action.all)
+  for step in 0..40 {
+    world.act(pick(edit rng, favorites), "v{step}", edit rng)
+    world.compare()
+  }
+}
+
+type Standing = absent | unsent | rejected | loaded | edited | deleted_unsent | deleted_loaded
 
 // The server can only have a record whose key is permanent.
 fn each_standing(key: RecordKey) -> Standing {
@@ -202,10 +233,10 @@ fn World.create(edit self, kind: Str) -> RecordKey {
 
 fn World.place(edit self, key: RecordKey, standing: Standing) {
   value = "{key}"
-  if standing is :unsent | :rejected {
+  if standing is :unsent | :rejected | :deleted_unsent {
     @book.add(key, Content(value))
     @model.add(words(key), value, Map())
-  } else if standing is :loaded | :edited {
+  } else if standing is :loaded | :edited | :deleted_loaded {
     @book.load(key, Content(value))
     @model.load(words(key), value, Map())
   }
@@ -216,7 +247,21 @@ fn World.place(edit self, key: RecordKey, standing: Standing) {
   } else if standing == :edited {
     @book.update(key, Content(value))
     @model.update(words(key), value, Map())
+  } else if standing is :deleted_unsent | :deleted_loaded {
+    @delete(key)
   }
+}
+
+fn World.delete(edit self, key: RecordKey) {
+  @book.delete([key])
+  @model.delete([words(key)])
+}
+
+fn World.confirm(edit self, provisional: RecordKey, permanent: RecordKey) {
+  before = @book
+  was_accepted = is_accepted(() => @book.confirm(provisional, permanent))
+  expect was_accepted == is_accepted(() => @model.confirm(words(provisional), words(permanent)))
+  if was_accepted { @compare() } else { expect @book == before }
 }
 
 // Random steps seldom bring two new records to one key, so this tries each way that up to four can
@@ -232,8 +277,14 @@ test "the collection and the plain list agree on which records may come to share
     world.place(key, each_standing(key))
   }
 
-  before = world
-  was_accepted = is_accepted(() => world.book.confirm(order, order_7))
-  expect was_accepted == is_accepted(() => world.model.confirm(words(order), words(order_7)))
-  if was_accepted { world.compare() } else { expect world.book == before.book }
+  world.confirm(order, order_7)
+}
+
+test "the collection and the plain list agree on what a deleted record may be confirmed as" {
+  var world = World.new(merge_adds_reference: false)
+  order = world.create("order")
+  order_7 = RecordKey.number("order", 7)
+  world.delete(order)
+  world.place(order_7, each_standing(order_7))
+  world.confirm(order, order_7)
 }
