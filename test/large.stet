@@ -99,6 +99,56 @@ fn rejected_chain() {
   insist(book.all().size == 1)
 }
 
+// The lines' deletions go in one round, and the orders' in the next.
+fn many_deletions() {
+  var book = Records<Int>.new(keep_local)
+  for number in 0..size {
+    order = RecordKey.number("order", number)
+    book.load(order, Content(number))
+    book.load(order.child("line", [:number(1)]), Content(number).with_reference("order", order))
+  }
+
+  book.delete(book.all().map(record => record.key))
+  for kind in ["line", "order"] {
+    batch = book.ready()
+    insist(batch.size == size and batch.all(sent => sent.record.key.kind == kind))
+    for sent in batch { book.mark_sent(sent) }
+  }
+
+  insist(book.all().is_empty())
+}
+
+// One unsent record has referred to every order in turn, so neither an edit nor a load can afford
+// to copy all that it remembers.
+fn one_long_history() {
+  var book = Records<Int>.new(keep_local)
+  bookmark = RecordKey.number("bookmark", 1)
+  for number in 0..size {
+    order = RecordKey.number("order", number)
+    book.load(order, Content(number))
+    book.load(bookmark, Content(0))
+    book.update(bookmark, Content(0).with_reference("order", order))
+    book.update(bookmark, Content(0))
+    book.delete([order])
+  }
+
+  insist(book.waiting().size == size)
+  book.mark_sent(book.ready()[0])
+  insist(book.ready().size == size)
+}
+
+fn stranded_deletions() {
+  var book = Records<Int>.new(keep_local)
+  steps = List.filled_by(size + 1, number => RecordKey.number("step", number))
+  for at in 1..=size {
+    book.load(steps[at], Content(at).with_reference("after", steps[at - 1]))
+  }
+
+  book.delete(steps[1..])
+  book.reject(steps[size])
+  insist(Records<Int>.restore(book.snapshot(), keep_local).stranded().size == size - 1)
+}
+
 fn timed<E>(name: Str, run: fn() fails E) {
   start = Clock.monotonic()
   run()
@@ -111,4 +161,7 @@ fn main() {
   timed("one late clash", one_late_clash)
   timed("one long manifest", one_long_manifest)
   timed("rejected chain", rejected_chain)
+  timed("many deletions", many_deletions)
+  timed("one long history", one_long_history)
+  timed("stranded deletions", stranded_deletions)
 }
