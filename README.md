@@ -33,7 +33,7 @@ fn main() {
 }
 ```
 
-demo/main.stet has a whole sync loop, with a rejection.
+demo/main.stet has a whole sync loop, with a rejection and a deletion.
 
 ## Keys and records
 A `RecordKey` is a kind, such as "order", and one or more parts, each a number or a text. Make one with `RecordKey.number`, `RecordKey.named` or `key.child(kind, more_parts)`. A provisional key stands for a whole permanent key, which may itself be compound. Use it only with the collection that issued it.
@@ -47,19 +47,20 @@ A record's `Content` is a value of your own type, which `mark_sent` compares wit
 | `create(kind, content)` | Adds a record that the server will name, and returns its provisional key |
 | `add(key, content)` | Adds a new record under a key that you choose or build |
 | `update(key, content)` | Replaces a record's content, which then has to be sent |
-| `load(key, content)` | Stores a record from the server, merging it with any unsent changes |
-| `remove(keys)` | Forgets records here, without telling the server. A new one has to go together with those that depend on it |
+| `delete(keys)` | Marks records as deleted, which then has to be sent (see Deletions) |
+| `load(key, content)` | Stores a record from the server, merging it with any unsent edits. A deleted one stays deleted |
+| `remove(keys)` | Forgets records here, and any deletions of them, without telling the server. A new one has to go together with those that depend on it |
 | `get(key)`, `resolve(key)` | The record, and the key as it is now |
 | `all()`, `referrers(key)` | Every record, and the others that refer to a key. While a key is provisional, that includes those that have it inside a compound key |
-| `ready()` | The records to send now, in any order |
-| `mark_sent(outgoing)` | Notes that the server accepted one. Edits made meanwhile still have to be sent |
+| `ready()` | The creations, edits and deletions to send now, in any order |
+| `mark_sent(outgoing)` | Notes that the server accepted one. Edits and deletions made meanwhile still have to be sent |
 | `confirm(provisional, permanent)` | Rewrites and merges, or refuses a clash. Keys can be confirmed in any order |
 | `retire(provisional)` | Forgets a confirmed key, so that it and the keys built from it find nothing |
-| `reject(key)`, `retry(key)` | Notes that the server won't create a record, and lets it be sent again |
+| `reject(key)`, `retry(key)` | Notes that the server won't create or delete a record, and lets it be sent again |
 | `waiting()`, `stranded()`, `rejected()` | With `ready()`, these list each record that has unsent changes or whose key isn't permanent, once |
 | `snapshot()`, `Records.restore(saved, merge)` | The collection as data that can be written as JSON or bytes, and back |
 
-A call that can't be done fails with a `Refusal`, and `restore` with `Damaged`. Read a snapshot's JSON with `json.decode_strict`, since `json.decode` skips a field whose name is damaged, which can drop a record's references.
+A call that can't be done fails with a `Refusal`, and `restore` with `Damaged`. Read a snapshot's JSON with `json.decode_strict`, since `json.decode` skips a field whose name is damaged, which can drop a record's references or its deletion.
 
 Call `mark_sent` before `confirm`, or the record may be sent once more, as an update. A record stays ready until it's marked, so finish one batch before you ask for the next. If a reply is lost, a creation is sent again, so have your server recognize repeats, as by the device's id and the provisional key. It has to store a repeat's content, which may have been edited since.
 
@@ -76,10 +77,11 @@ Save a snapshot before you send, since a collection restored from an older one d
 | `unknown_provisional` | The provisional key that was retired, removed or never issued |
 | `already_confirmed` | The permanent key that was confirmed first |
 | `still_needed` | That of a record that would stay, and needs one that would go |
-| `clash` | One that two new records would share |
+| `clash` | One that two new records would share, or a deleted record and a live one |
+| `deleted` | That of the deleted record, as it is now |
 
 ## Keys that come later
-A record that was sent under a provisional key is on `waiting` until it's confirmed, rejected or removed. It isn't sent again, and `has_changes` is false unless it was edited. After a restart, pick these records out and ask your server for their keys:
+A record that was sent under a provisional key is on `waiting` until it's confirmed, rejected or removed. It isn't sent again, and `has_changes` is false unless it was edited or deleted. After a restart, pick these records out and ask your server for their keys:
 
 ```stet
 fn awaits_key(record: Record<Text>) -> Bool {
@@ -96,12 +98,73 @@ fn ask_for_keys(edit book: Records<Text>, ask_server: fn(RecordKey) -> RecordKey
 
 If an edit has stranded such a record, it's on `stranded` alone, where the same test picks it out.
 
+## Deletions
+`delete(keys)` marks records as deleted. Each is still found, and still among `all` and `referrers`, so leave those that are `is_deleted()` off your screens. Its deletion replaces its edits, and it loses its references to keys that aren't permanent. A rejected creation goes at once, as does a record whose compound key still holds a provisional key.
+
+Delete a record together with its live referrers, or that's refused with `:still_needed`. From then on, updating it, adding a record under its key, and creating, adding or updating a referrer are refused with `:deleted`. Loads are accepted, and the record stays deleted.
+
+A deletion comes in the ready list, and the record goes once that's marked as sent:
+
+```stet
+// These stand for your requests. `save` returns the record's permanent key, or none if the server
+// won't create it, and `erase` returns false if the server won't delete it.
+fn sync(edit book: Records<Text>, save: fn(Record<Text>) -> RecordKey?, erase: fn(RecordKey) -> Bool) {
+  loop {
+    batch = book.ready()
+    if batch.is_empty() { break }
+    for outgoing in batch {
+      key = outgoing.record.key
+      if outgoing.record.is_deleted() {
+        if erase(key) { book.mark_sent(outgoing) } else { book.reject(key) }
+      } else if save(outgoing.record) is some(permanent) {
+        book.mark_sent(outgoing)
+        if key.is_provisional() { book.confirm(key, permanent) }
+      } else {
+        book.reject(key)
+      }
+    }
+  }
+}
+```
+
+**Your server must accept a repeated deletion,** since one is sent again if its reply is lost. Nothing is remembered of a record that has gone, so don't load a copy that you fetched before its deletion.
+
+A deletion waits while the server's copy of another record here may refer to it. That's so if the other refers to it now, or has unsent changes and has held or been loaded with such a reference since it last had none. A rejected creation doesn't count. So an order's deletion follows those of its lines, and the edit that moved its shipment elsewhere. A snapshot from before `delete` was added only knows its records' present references, so send its edits before you delete what they used to refer to.
+
+A rejected deletion is on `rejected`, still deleted, until you retry or remove it. A deletion that waits for it, or for a stranded record, is on `stranded`. To undo a deletion, `remove` the record and load it again.
+
+### Records that the server may not have
+A deletion also waits until the server is known to have the record under a permanent key, by a mark, a confirmation or a load. The collection can't tell whether a creation is on its way, and never lists a deleted record's creation again. So **`remove` a record that you know was never sent,** since its deletion would wait for good. For the others, ask your server, once no request is still on its way:
+
+```stet
+fn is_in_doubt(record: Record<Text>) -> Bool {
+  record.is_deleted() and (record.creation != :accepted or record.key.is_provisional())
+}
+
+// ask_server returns the record's permanent key and content, or none if it was never created.
+fn ask_about_deleted(edit book: Records<Text>, ask_server: fn(RecordKey) -> (RecordKey, Content<Text>)?) {
+  for record in book.all().filter(is_in_doubt) {
+    if ask_server(record.key) is some((permanent, content)) {
+      if record.key.is_provisional() { book.confirm(record.key, permanent) }
+      book.load(permanent, content)
+    } else {
+      book.reject(record.key)  // The record goes.
+    }
+  }
+}
+```
+
+### Circles
+**Deletions that wait for each other in a circle stay waiting.** To avoid that, update one of the records to take its reference out, and send that edit before you delete them. If they're already deleted, `remove` one, load it again, update it without its references to deleted records, send that, and delete it again. If your server can delete them all in one request, you can instead make that request yourself and `remove` them.
+
 ## Clashes
 A key can't say whether two records are really the same. So `confirm` is refused with `:clash(key)` if no record here has the permanent key that's being confirmed, and it would give one key to two records that the server lacks, whether unsent or rejected. The refusal holds the key that they'd share, or any one such key, and changes nothing.
 
 To get past it, `remove` one of the two, along with any records that depend on it. If you still want them, add them again, that one under another key. Then repeat the confirmation. `referrers(provisional)` includes each other record whose key it would change.
 
-**A clash is still merged** if the server has one of the two, or if the confirmed record is itself merged. So choose kinds that keep unrelated records apart, as above.
+Merging a deleted record with a live one is always a clash, unless the live one already has the permanent key and no unsent changes. Then, as when both are deleted, the result is deleted, and keeps the content of the one that had the key, without your merge function. To get past such a clash, delete the live one too, or `remove` the deleted one.
+
+**Two live records are still merged** if the server has one of the two, or if the confirmed record is itself merged. So choose kinds that keep unrelated records apart, as above.
 
 ## What's proved
 These are numbered as the rules in NOTES.md are. They hold for calls that return, and are proved for this package's own uses, with values of Text or Int. "Any later calls" includes a restart from an up-to-date snapshot. The laws about several calls are in proved.stet.

@@ -1,4 +1,5 @@
 // Takes two orders while offline, and then syncs. The server accepts one and rejects the other.
+// Then the first is cancelled, and a second sync deletes it.
 
 import provisional { Content, Outgoing, Record, RecordKey, Records }
 
@@ -31,6 +32,11 @@ fn send(record: Record<Text>) -> RecordKey? {
 
 fn deliver(edit book: Records<Text>, outgoing: Outgoing<Text>) {
   key = outgoing.record.key
+  if outgoing.record.is_deleted() {
+    Console.print("{key} was deleted")
+    return book.mark_sent(outgoing)
+  }
+
   permanent = send(outgoing.record) else {
     Console.print("{key} was rejected")
     return book.reject(key)
@@ -39,6 +45,15 @@ fn deliver(edit book: Records<Text>, outgoing: Outgoing<Text>) {
   Console.print("{key} was saved as {permanent}")
   book.mark_sent(outgoing)
   if key.is_provisional() { book.confirm(key, permanent) }
+}
+
+// Each round's answers make the next round's records ready.
+fn sync(edit book: Records<Text>) {
+  loop {
+    batch = book.ready()
+    if batch.is_empty() { break }
+    for outgoing in batch { deliver(edit book, outgoing) }
+  }
 }
 
 fn show(title: Str, records: [Record<Text>]) {
@@ -51,17 +66,13 @@ fn main() {
   second = take_order(edit book, "bo", ["jam"])
   show("waiting", book.waiting())
 
-  // Each round's answers make the next round's records ready.
-  loop {
-    batch = book.ready()
-    if batch.is_empty() { break }
-    for outgoing in batch { deliver(edit book, outgoing) }
-  }
-
+  sync(edit book)
   show("stranded", book.stranded())
   book.remove([second] + book.stranded().map(record => record.key))
   show("kept", book.all())
 
   if book.get(first) is some(order) { Console.print("{first} still finds {order.key}") }
+  book.delete([first] + book.referrers(first).map(record => record.key))
+  sync(edit book)
   book.retire(first)
 }

@@ -13,6 +13,9 @@ test "one order is saved with its lines, and the other strands its line" {
     "stranded: line/?2/1",
     "kept: order/1001, line/1001/1, line/1001/2",
     "order/?1 still finds order/1001",
+    "line/1001/1 was deleted",
+    "line/1001/2 was deleted",
+    "order/1001 was deleted",
   ]
 }
 
