@@ -108,7 +108,11 @@ A deletion comes in the ready list, and the record goes once that's marked as se
 ```stet
 // These stand for your requests. `save` returns the record's permanent key, or none if the server
 // won't create it, and `erase` returns false if the server won't delete it.
-fn sync(edit book: Records<Text>, save: fn(Record<Text>) -> RecordKey?, erase: fn(RecordKey) -> Bool) {
+fn sync(
+  edit book: Records<Text>,
+  save: fn(Record<Text>) -> RecordKey?,
+  erase: fn(RecordKey) -> Bool,
+) {
   loop {
     batch = book.ready()
     if batch.is_empty() { break }
@@ -142,7 +146,10 @@ fn is_in_doubt(record: Record<Text>) -> Bool {
 }
 
 // ask_server returns the record's permanent key and content, or none if it was never created.
-fn ask_about_deleted(edit book: Records<Text>, ask_server: fn(RecordKey) -> (RecordKey, Content<Text>)?) {
+fn ask_about_deleted(
+  edit book: Records<Text>,
+  ask_server: fn(RecordKey) -> (RecordKey, Content<Text>)?,
+) {
   for record in book.all().filter(is_in_doubt) {
     if ask_server(record.key) is some((permanent, content)) {
       if record.key.is_provisional() { book.confirm(record.key, permanent) }
