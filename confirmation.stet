@@ -231,8 +231,8 @@ fn Records.make_permanent(edit self, placeholder: Placeholder, key: RecordKey) f
   // These two steps keep the proof quick.
   prove every _, record in @shelf.records { record.revision <= plan.last_revision }
   prove every _, record in plan.replacements { record.revision <= plan.last_revision }
-  @shelf.exchange(moving, plan.replacements)
   @last_revision = plan.last_revision
+  @shelf.exchange(moving, plan.replacements)
   @confirmed[placeholder] = key
 
   prove every _, record in @shelf.records { (old self).can_store(record, change) }
@@ -379,39 +379,46 @@ fn Records.replacement(self, record: Record<T>, plan: Plan<T>, change: Change) -
 
   // The record that's already there may mention the placeholder too, and so may a merge's result.
   loaded = resident.rewritten(change.permanent)
-  joined = @merged(moved, loaded, plan.last_revision + 1)
   prove resident.key == moved.key and not moved.key.holds(change.placeholder)
-  prove joined.key == moved.key
-  after = joined.rewritten(change.permanent)
   prove moved.continues(record, change.permanent, moved.revision)
   prove loaded.is_redirect_of(resident, change.permanent)
+  spec first = moved
+  spec second = loaded
+  joined = @merged(moved, loaded, plan.last_revision + 1)
+  prove joined.key == resident.key
+  after = joined.rewritten(change.permanent)
   proof merge_is_witnessed(
-    self, after, record, resident, moved, loaded, joined.content, change.permanent,
+    self, after, record, resident, first, second, joined.content, change.permanent,
   )
   after
 }
 
 // The result needs a new revision, so that a send of either half isn't taken for a send of it.
-fn Records.merged(self, local: Record<T>, loaded: Record<T>, revision: Int) -> Record<T>
+fn Records.merged(self, take local: Record<T>, take loaded: Record<T>, revision: Int) -> Record<T>
     fails Refusal {
   claim if fails refusal { @faults_merge(refusal) }
-  claim if succeeds { result.key == loaded.key and result.revision == revision }
   claim if succeeds {
-    result.content.is_rewrite_of(@merge(local, loaded), @confirmed)
+    result.key == (old loaded).key and result.revision == revision
+  }
+
+  claim if succeeds {
+    result.content.is_rewrite_of(@merge((old local), (old loaded)), @confirmed)
   }
 
   claim if succeeds {
     result.has_changes
-      == (local.has_changes or loaded.has_changes or not result.content.is_permanent())
+      == ((old local).has_changes or (old loaded).has_changes or not result.content.is_permanent())
   }
 
   claim if succeeds {
-    (result.creation == :accepted) == (local.creation == :accepted or loaded.creation == :accepted)
-      and (result.creation == :unsent) == (local.creation == :unsent and loaded.creation == :unsent)
+    (result.creation == :accepted)
+        == ((old local).creation == :accepted or (old loaded).creation == :accepted)
+      and (result.creation == :unsent)
+        == ((old local).creation == :unsent and (old loaded).creation == :unsent)
   }
 
-  claim if succeeds and loaded.is_sound(revision) { result.is_sound(revision) }
-  claim if succeeds and @holds_only_pending(loaded) { @holds_only_pending(result) }
+  claim if succeeds and (old loaded).is_sound(revision) { result.is_sound(revision) }
+  claim if succeeds and @holds_only_pending((old loaded)) { @holds_only_pending(result) }
 
   content = if local.is_deleted() { copy loaded.content } else { @admit_merge(local, loaded) }
 

@@ -259,8 +259,8 @@ pub fn Records.delete(edit self, unwanted: [RecordKey]) fails Refusal {
   @check_unreferenced(going)
   in_order = going.keys()
   plan = @plan_deletion(in_order)
-  @shelf.exchange(in_order, plan.replacements)
   @last_revision = plan.last_revision
+  @shelf.exchange(in_order, plan.replacements)
 }
 
 // Stores a record that came from the server. It's merged with a local one that has unsent changes,
@@ -543,8 +543,7 @@ pub fn Records.mark_sent<T: Owned + Copy + Equal>(edit self, sent: Outgoing<T>) 
   // Revisions repeat after an older snapshot is restored, so the content has to match too.
   is_same = record.revision == sent.record.revision and record.content.matches(sent.record.content)
   has_changes = record.is_deleted() or (record.has_changes and not is_same)
-  former_targets = if has_changes { copy record.former_targets } else { Set<RecordKey>() }
-  @shelf.put(Record { ..record, creation: :accepted, has_changes, former_targets })
+  @shelf.accept(record.key, has_changes)
 }
 
 // Notes that the server won't create a record, or won't delete one that it has. The record is kept,

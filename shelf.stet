@@ -101,6 +101,14 @@ internal fn Shelf.put(edit self, take record: Record<T>) {
   @records[record.key] = record
 }
 
+// Notes that the server has a record. Its keys stay as they are, and so does the index.
+internal fn Shelf.accept(edit self, key: RecordKey, has_changes: Bool) {
+  edit record = @records[key]
+  record.creation = :accepted
+  record.has_changes = has_changes
+  if not has_changes { record.former_targets = Set() }
+}
+
 internal fn Shelf.remove(edit self, key: RecordKey) -> Record<T>? {
   claim not @records.has(key)
   claim identical(result, (old @records).get(key))
@@ -289,7 +297,9 @@ fn mentions_at(place: Place, take targets: List<RecordKey>) -> List<Mention> {
     result.has(each) == (each.place == place and (old targets).has(each.target))
   }
 
-  targets.map(target => Mention { target, place })
+  var found = List<Mention>()
+  for target in take targets { found.push(Mention { target, place }) }
+  found
 }
 
 fn link(edit index: Index, mentions: [Mention]) {
