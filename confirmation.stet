@@ -20,6 +20,7 @@ fn Plan.put(edit self, take record: Record<T>) {
 spec fn Records.can_store(self, record: Record<T>, change: Change) -> Bool {
   record.is_sound(record.revision)
     and @holds_only_pending(record)
+    and @avoids_deleted(record)
     and not record.holds(change.placeholder)
 }
 
@@ -29,6 +30,7 @@ spec fn Records.is_sound(self, plan: Plan<T>, change: Change) -> Bool {
     record.key == key
       and record.revision <= plan.last_revision
       and @can_store(record, change)
+      and (key.is_permanent() or not record.is_deleted())
       and if @shelf.records.get(key) is some(before) {
         record.continues(before, change.permanent, @last_revision)
       }
@@ -88,6 +90,21 @@ spec fn Records.clash_at(self, key: RecordKey, permanent: Map<Placeholder, Recor
   }
 }
 
+// Whether a deleted record and a live one would both come to have this key, and the live one would
+// either move or lose its changes.
+spec fn Records.deletion_clash_at(
+  self,
+  key: RecordKey,
+  permanent: Map<Placeholder, RecordKey>,
+) -> Bool {
+  opaque
+  @shelf.records.get(key) is some(resident) and any source, mover in @shelf.records {
+    key.is_rewrite_of(source, permanent)
+      and mover.is_deleted() != resident.is_deleted()
+      and (resident.is_deleted() or resident.has_changes)
+  }
+}
+
 spec fn Records.has_collision(self, placeholder: Placeholder, permanent: RecordKey) -> Bool {
   any key: RecordKey { @collide_at(key, Map.of_pairs([(placeholder, permanent)])) }
 }
@@ -117,7 +134,7 @@ spec fn Records.is_rewrite_of(self, earlier: Records<T>) -> Bool {
 }
 
 // Whether this is what the app's function makes of a record that moved and the one that was in its
-// place, when it's shown both with their keys rewritten.
+// place, when it's shown both with their keys rewritten. A deleted one takes the other's content.
 spec fn Records.is_merge_of(
   self,
   after: Record<T>,
@@ -126,19 +143,30 @@ spec fn Records.is_merge_of(
   permanent: Map<Placeholder, RecordKey>,
 ) -> Bool {
   opaque
-  any local: Record<T> {
-    any loaded: Record<T> {
-      local.continues(mover, permanent, local.revision)
-        and loaded.is_redirect_of(resident, permanent)
-        and (after.creation == :accepted)
-          == (local.creation == :accepted or loaded.creation == :accepted)
-        and (after.creation == :unsent)
-          == (local.creation == :unsent and loaded.creation == :unsent)
-        and any kept: Content<T> {
-          kept.is_rewrite_of(@merge(local, loaded), @confirmed)
-            and after.content.is_rewrite_of(kept, permanent)
-        }
+  after.is_deleted() == (mover.is_deleted() or resident.is_deleted())
+    and (if after.has_changes {
+      after.keeps_targets_of(mover) and after.keeps_targets_of(resident)
+    })
+    and any local: Record<T> {
+      any loaded: Record<T> {
+        local.continues(mover, permanent, local.revision)
+          and loaded.is_redirect_of(resident, permanent)
+          and (after.creation == :accepted)
+            == (local.creation == :accepted or loaded.creation == :accepted)
+          and (after.creation == :unsent)
+            == (local.creation == :unsent and loaded.creation == :unsent)
+          and any kept: Content<T> {
+            @is_kept_of(kept, local, loaded) and after.content.is_rewrite_of(kept, permanent)
+          }
+      }
     }
+}
+
+spec fn Records.is_kept_of(self, kept: Content<T>, local: Record<T>, loaded: Record<T>) -> Bool {
+  if local.is_deleted() {
+    identical(kept, loaded.content)
+  } else {
+    kept.is_rewrite_of(@merge(local, loaded), @confirmed)
   }
 }
 
@@ -188,13 +216,18 @@ fn Records.make_permanent(edit self, placeholder: Placeholder, key: RecordKey) f
   }
 
   claim if fails :clash(shared) {
-    not @shelf.records.has(key) and @clash_at(shared, Map.of_pairs([(placeholder, key)]))
+    @deletion_clash_at(shared, Map.of_pairs([(placeholder, key)]))
+      or (not @shelf.records.has(key) and @clash_at(shared, Map.of_pairs([(placeholder, key)])))
   } else if fails refusal {
     refusal == :exhausted or @faults_merge(refusal)
   }
 
   claim if succeeds and not (old @shelf.records).has(key) {
     every shared: RecordKey { not (old self).clash_at(shared, @confirmed) }
+  }
+
+  claim if succeeds {
+    every shared: RecordKey { not (old self).deletion_clash_at(shared, @confirmed) }
   }
 
   claim if succeeds { @is_rewrite_of(old self) }
@@ -287,6 +320,24 @@ fn Records.check_apart(self, moving: [RecordKey], change: Change) fails Refusal 
 // Refuses a change that would merge a deleted record with a live one, unless that already has the
 // key and has no changes to lose.
 fn Records.check_deletions_apart(self, moving: [RecordKey], change: Change) fails Refusal {
+  proved require every key: RecordKey {
+    moving.has(key) == (@shelf.records.has(key) and key.holds(change.placeholder))
+  }
+
+  claim if fails {
+    fails :clash(shared)
+      and @deletion_clash_at(shared, change.permanent)
+      and @collide_at(shared, change.permanent)
+  } else {
+    every key: RecordKey { not @deletion_clash_at(key, change.permanent) }
+  }
+
+  prove every key, _ in @shelf.records {
+    if not key.holds(change.placeholder) { key.is_rewrite_of(key, change.permanent) }
+  } by {
+    keys.rewrite_leaves_alone(key, change.permanent)
+  }
+
   for source in moving {
     resident = @shelf.records.get(source.rewritten(change.permanent)) else continue
     if records.is_deletion_clash(@is_deleted(source), resident.is_deleted(), resident.has_changes) {
@@ -296,6 +347,8 @@ fn Records.check_deletions_apart(self, moving: [RecordKey], change: Change) fail
 }
 
 fn Records.plan_confirmation(self, change: Change) -> Plan<T> fails Refusal {
+  proved require every key: RecordKey { not @deletion_clash_at(key, change.permanent) }
+
   claim if fails refusal { refusal == :exhausted or @faults_merge(refusal) }
   claim if succeeds { @is_sound(result, change) and @is_complete(result, change) }
   claim if succeeds { @has_merged(result.replacements, change.permanent) }
@@ -309,8 +362,15 @@ fn Records.plan_confirmation(self, change: Change) -> Plan<T> fails Refusal {
     @stores(affected[i]) and affected[i].key.holds(change.placeholder)
   }
 
+  // If the confirmed record is deleted, it's the only one that moves. Otherwise none is deleted.
+  spec is_deletion = @is_deleted(change.placeholder.key())
+  prove every i in 0..affected.size { affected[i].is_deleted() == is_deletion } by {
+    deleted_moves_alone(self, affected[i], change.placeholder)
+  }
+
   for at, record in affected {
     invariant @is_sound(plan, change)
+    invariant every _, each in plan.replacements { each.is_deleted() == is_deletion }
     invariant @has_merged(plan.replacements, change.permanent)
     invariant every i in 0..at { @is_carried(affected[i], plan, change) }
     invariant every key, _ in plan.replacements {
@@ -333,6 +393,13 @@ fn Records.replacement(self, record: Record<T>, plan: Plan<T>, change: Change) -
   proved require @is_sound(plan, change)
     and @stores(record)
     and record.key.holds(change.placeholder)
+  proved require every key: RecordKey { not @deletion_clash_at(key, change.permanent) }
+  proved require every _, each in plan.replacements { each.is_deleted() == record.is_deleted() }
+
+  claim if succeeds {
+    result.is_deleted() == record.is_deleted()
+      and (result.key.is_permanent() or not result.is_deleted())
+  }
 
   claim if fails refusal { refusal == :exhausted or @faults_merge(refusal) }
   claim if succeeds {
@@ -369,6 +436,7 @@ fn Records.replacement(self, record: Record<T>, plan: Plan<T>, change: Change) -
     }
   }
 
+  proof deleted_moves_alone(self, record, change.placeholder)
   var moved = record.rewritten(change.permanent)
   if record.key == change.placeholder.key() { moved.creation = :accepted }
 
@@ -376,6 +444,8 @@ fn Records.replacement(self, record: Record<T>, plan: Plan<T>, change: Change) -
   prove moved.key != record.key and moved.key.is_rewrite_of(moved.key, change.permanent)
   prove plan.replacements.has(moved.key) or @collide_at(moved.key, change.permanent)
   if plan.last_revision == Size.largest() { fail :exhausted }
+  prove not @deletion_clash_at(moved.key, change.permanent)
+  prove record.is_deleted() == resident.is_deleted() or not resident.has_changes
 
   // The record that's already there may mention the placeholder too, and so may a merge's result.
   loaded = resident.rewritten(change.permanent)
@@ -387,6 +457,11 @@ fn Records.replacement(self, record: Record<T>, plan: Plan<T>, change: Change) -
   joined = @merged(moved, loaded, plan.last_revision + 1)
   prove joined.key == resident.key
   after = joined.rewritten(change.permanent)
+  prove if after.has_changes {
+    after.keeps_targets_of(record) and after.keeps_targets_of(resident)
+  }
+
+  proof targets_carry_on(resident, after, change.permanent, @last_revision)
   proof merge_is_witnessed(
     self, after, record, resident, first, second, joined.content, change.permanent,
   )
@@ -396,14 +471,23 @@ fn Records.replacement(self, record: Record<T>, plan: Plan<T>, change: Change) -
 // The result needs a new revision, so that a send of either half isn't taken for a send of it.
 fn Records.merged(self, take local: Record<T>, take loaded: Record<T>, revision: Int) -> Record<T>
     fails Refusal {
+  proved require local.is_sound(revision) and loaded.is_sound(revision)
+  proved require if local.is_deleted() {
+    local.creation == :accepted and loaded.key.is_permanent() and loaded.content.is_permanent()
+  }
+
   claim if fails refusal { @faults_merge(refusal) }
+  claim if succeeds { result.is_deleted() == (old local).is_deleted() }
+  claim if succeeds and result.has_changes {
+    result.keeps_targets_of(old local) and result.keeps_targets_of(old loaded)
+  }
+
+  claim if succeeds and @avoids_deleted(old loaded) { @avoids_deleted(result) }
   claim if succeeds {
     result.key == (old loaded).key and result.revision == revision
   }
 
-  claim if succeeds {
-    result.content.is_rewrite_of(@merge((old local), (old loaded)), @confirmed)
-  }
+  claim if succeeds { @is_kept_of(result.content, old local, old loaded) }
 
   claim if succeeds {
     result.has_changes
@@ -417,8 +501,8 @@ fn Records.merged(self, take local: Record<T>, take loaded: Record<T>, revision:
         == ((old local).creation == :unsent and (old loaded).creation == :unsent)
   }
 
-  claim if succeeds and (old loaded).is_sound(revision) { result.is_sound(revision) }
-  claim if succeeds and @holds_only_pending((old loaded)) { @holds_only_pending(result) }
+  claim if succeeds { result.is_sound(revision) }
+  claim if succeeds and @holds_only_pending(old loaded) { @holds_only_pending(result) }
 
   content = if local.is_deleted() { copy loaded.content } else { @admit_merge(local, loaded) }
 

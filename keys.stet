@@ -135,6 +135,18 @@ internal proof fn rewrite_only_settles(
   }
 }
 
+internal proof fn rewrite_keeps_unconfirmed(
+  before: RecordKey,
+  after: RecordKey,
+  permanent: Map<Placeholder, RecordKey>,
+) {
+  require after.is_rewrite_of(before, permanent)
+
+  claim every own: Placeholder {
+    if before.holds(own) and not permanent.has(own) { after.holds(own) }
+  }
+}
+
 // A key that was rewritten earlier ends up just as the original does, once more keys are confirmed.
 internal proof fn rewrites_compose(
   key: RecordKey,

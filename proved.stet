@@ -7,6 +7,7 @@ pub type Call =
   | create(Text, Content<Text>)
   | add(RecordKey, Content<Text>)
   | update(RecordKey, Content<Text>)
+  | delete(List<RecordKey>)
   | load(RecordKey, Content<Text>)
   | confirm(RecordKey, RecordKey)
   | retire(RecordKey)
@@ -17,7 +18,7 @@ pub type Call =
   | restart
 
 // After its confirmation, a provisional key finds the record that has the permanent key, whatever
-// calls follow, so long as they don't retire it or remove that very record.
+// calls follow, so long as they don't retire it or let that very record go.
 pub fn confirm_then_call(
   edit book: Records<Text>,
   provisional: RecordKey,
@@ -34,7 +35,7 @@ pub fn confirm_then_call(
   for call in calls {
     invariant book.leads_to(provisional, permanent)
 
-    if removes(book, call, provisional) { continue }
+    if lets_go(book, call, provisional, batch) { continue }
     make(edit book, call, batch) catch _ { continue }
   }
 
@@ -43,7 +44,7 @@ pub fn confirm_then_call(
 
 // An edit still has to be sent, and is found by the key that it was made under, whatever calls
 // follow. Those may mark any record of an earlier batch as sent. They don't send a later batch,
-// remove that very record or retire a part of its key.
+// let that very record go or retire a part of its key.
 pub fn edit_then_call(
   edit book: Records<Text>,
   key: RecordKey,
@@ -63,11 +64,40 @@ pub fn edit_then_call(
   for call in calls {
     invariant book.has_changes_since(key, listed_at)
 
-    if removes(book, call, key) { continue }
+    if lets_go(book, call, key, batch) { continue }
     make(edit book, call, batch) catch _ { continue }
   }
 
   try book.get(key)
+}
+
+// Unless it goes at once, a deleted record stays deleted, and is found by the key that it was
+// deleted under, whatever calls follow. They don't let that very record go or retire a part of its
+// key.
+pub fn delete_then_call(
+  edit book: Records<Text>,
+  key: RecordKey,
+  unwanted: [RecordKey],
+  calls: [Call],
+  batch: [Outgoing<Text>],
+) -> Bool {
+  proved require unwanted.has(key)
+  proved require every call in calls {
+    if call is :retire(retired) { not key.is_built_from(retired) }
+  }
+
+  claim if succeeds { result }
+
+  book.delete(unwanted)
+  if book.get(key) is none { return true }
+  for call in calls {
+    invariant book.finds_deleted(key)
+
+    if lets_go(book, call, key, batch) { continue }
+    make(edit book, call, batch) catch _ { continue }
+  }
+
+  book.get(key) is some(record) and record.is_deleted()
 }
 
 // Two calls of `create` never return the same key, whatever calls come between them.
@@ -119,12 +149,35 @@ pub fn restarted(book: Records<Text>) -> Records<Text> {
 
 fn keep_local(local: Record<Text>, _loaded: Record<Text>) -> Content<Text> { local.content }
 
-fn removes(book: Records<Text>, call: Call, key: RecordKey) -> Bool {
-  claim result == (call is :remove(keys) and book.is_among(key, keys))
+// Whether a call removes the record that a key finds, or leaves it both deleted and known not to be
+// on the server.
+spec fn goes_by(book: Records<Text>, call: Call, key: RecordKey, batch: [Outgoing<Text>]) -> Bool {
+  match call {
+    :remove(unwanted) => book.is_among(key, unwanted)
+    :delete(unwanted) => book.goes_by_delete(key, unwanted)
+    :reject(rejected) => book.goes_by_reject(key, rejected)
+    :mark_sent(index) => batch.get(index) is some(sent) and book.goes_by_mark(key, sent)
+    else => false
+  }
+}
 
-  :remove(unwanted) = call else return false
+fn lets_go(book: Records<Text>, call: Call, key: RecordKey, batch: [Outgoing<Text>]) -> Bool {
+  claim result == goes_by(book, call, key, batch)
+
   current = book.resolve(key)
-  unwanted.any(each => book.resolve(each) == current)
+  if call is :remove(unwanted) { return unwanted.any(each => book.resolve(each) == current) }
+  record = book.get(key) else return false
+  match call {
+    :delete(unwanted) =>
+      not record.may_be_on_server() and unwanted.any(each => book.resolve(each) == current)
+    :reject(rejected) =>
+      book.resolve(rejected) == current and record.is_deleted() and not record.is_created()
+    :mark_sent(index) => batch.get(index) is some(sent)
+      and book.resolve(sent.record.key) == current
+      and record.deletion is some(deletion)
+      and sent.record.deletion?.revision == deletion.revision
+    else => false
+  }
 }
 
 fn make(edit book: Records<Text>, call: Call, batch: [Outgoing<Text>]) {
@@ -133,9 +186,17 @@ fn make(edit book: Records<Text>, call: Call, batch: [Outgoing<Text>]) {
       if (old book).has_changes_since(kept, since)
           and (every sent in batch { sent.record.revision <= since })
           and not (call is :retire(retired) and kept.is_built_from(retired))
-          and not (call is :remove(unwanted) and (old book).is_among(kept, unwanted)) {
+          and not goes_by(old book, call, kept, batch) {
         book.has_changes_since(kept, since)
       }
+    }
+  }
+
+  claim every kept: RecordKey {
+    if (old book).finds_deleted(kept)
+        and not (call is :retire(retired) and kept.is_built_from(retired))
+        and not goes_by(old book, call, kept, batch) {
+      book.finds_deleted(kept)
     }
   }
 
@@ -143,6 +204,7 @@ fn make(edit book: Records<Text>, call: Call, batch: [Outgoing<Text>]) {
     :create(kind, content) => _ = book.create(kind, content)
     :add(key, content) => book.add(key, content)
     :update(key, content) => book.update(key, content)
+    :delete(unwanted) => book.delete(unwanted)
     :load(key, content) => book.load(key, content)
     :confirm(provisional, permanent) => book.confirm(provisional, permanent)
     :retire(provisional) => book.retire(provisional)

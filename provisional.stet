@@ -5,7 +5,7 @@
 
 pub module
 
-part confirmation, deletion, sending, terms, proofs/confirmation, proofs/loading
+part confirmation, deletion, sending, terms, proofs/confirmation, proofs/deletion, proofs/loading
 
 import ./keys
 import ./record as records
@@ -73,6 +73,8 @@ pub type Records<T: Owned + Copy> {
   claim every _, record in @shelf.records { record.is_sound(@last_revision) }
   // No record is ever left with a key that was confirmed, or with one that nothing could confirm.
   claim every _, record in @shelf.records { @holds_only_pending(record) }
+  // A deleted record can always go, without taking away a provisional key that another mentions.
+  claim every _, record in @shelf.records { @avoids_deleted(record) }
   claim every placeholder, key in @confirmed {
     key.can_replace(placeholder) and placeholder.serial <= @last_serial
   }
@@ -88,28 +90,37 @@ pub type Records<T: Owned + Copy> {
   claim every pub method except [confirm] {
     every placeholder, _ in @confirmed { (old @confirmed).has(placeholder) }
   }
-  claim every pub method except [remove] {
+  // Each of these four says exactly which records it lets go.
+  claim every pub method except [delete, mark_sent, reject, remove] {
     every key, _ in old @shelf.records {
       if key.is_permanent() { @shelf.records.has(key) }
     }
   }
   // No record is dropped, and its content never changes without a new revision. `confirm` has
   // a claim of its own, which follows the records to their new keys.
-  claim every pub method except [confirm, remove] {
+  claim every pub method except [confirm, delete, mark_sent, reject, remove] {
     every key, before in old @shelf.records {
       @shelf.records.get(key) is some(after)
         and (after.revision > old @last_revision
           or (after.revision == before.revision and identical(after.content, before.content)))
     }
   }
-  // Whatever key found unsent changes still finds them.
-  claim every pub method except [mark_sent, remove, retire] {
+  // Whatever key found unsent changes, or a deleted record, still does.
+  claim every pub method except [delete, mark_sent, reject, remove, retire] {
     every each: RecordKey { @keeps_changes(old self, each) }
   }
   // Only `mark_sent` takes changes for sent.
   claim every pub method except [confirm, mark_sent] {
     every key, before in old @shelf.records {
       if before.has_changes and @shelf.records.get(key) is some(after) { after.has_changes }
+    }
+  }
+  // While a record has to be sent, it forgets no permanent key that it referred to.
+  claim every pub method except [confirm] {
+    every key, before in old @shelf.records {
+      if @shelf.records.get(key) is some(after) and after.has_changes {
+        after.keeps_targets_of(before)
+      }
     }
   }
 
@@ -185,15 +196,16 @@ pub fn Records.create(edit self, kind: Str, take content: Content<T>) -> RecordK
       and old @last_serial < own.serial <= @last_serial
   }
 
-  claim succeeds == ((old self).knows_all(old content) and (old self).has_room())
+  claim succeeds
+    == ((old self).knows_all(old content)
+      and (old self).is_all_live(old content)
+      and (old self).has_room())
   claim if succeeds {
     not (old @shelf.records).has(result)
-      and @has_stored(old self, result, old content, :unsent, has_changes: true)
+      and @has_stored(old self, result, old content, :unsent, has_changes: true, deletion: none)
   }
 
-  claim if fails refusal {
-    refusal == :exhausted or @faults_content(refusal, old content)
-  }
+  claim if fails refusal { refusal == :exhausted or @faults_edit(refusal, old content) }
 
   @check_room()
   admitted = @admit_edit(content)
@@ -209,21 +221,26 @@ pub fn Records.add(edit self, key: RecordKey, take content: Content<T>) fails Re
 
   claim succeeds
     == ((old self).knows(key)
+      and (old self).is_live(key)
       and (old self).knows_all(old content)
+      and (old self).is_all_live(old content)
       and (old self).has_room()
       and not (old @shelf.records).has(place))
   claim if succeeds {
-    @has_stored(old self, place, old content, :unsent, has_changes: true)
+    @has_stored(old self, place, old content, :unsent, has_changes: true, deletion: none)
   }
 
   claim if fails :already_exists(held) {
-    held == place and @shelf.records.has(held)
+    held == place and @shelf.records.has(held) and not @is_deleted(held)
+  } else if fails :deleted(held) {
+    @reaches_deleted(key, held) or @faults_edit(:deleted(held), old content)
   } else if fails refusal {
     refusal == :exhausted or @faults_key(refusal, key) or @faults_content(refusal, old content)
   }
 
   @check_room()
   current = @admit(key)
+  proof rewrite_reaches_the_same(self, key, current)
   @check_live(current)
   if @shelf.records.has(current) { fail :already_exists(current) }
   @store(current, @admit_edit(content), :unsent, has_changes: true)
@@ -232,15 +249,26 @@ pub fn Records.add(edit self, key: RecordKey, take content: Content<T>) fails Re
 // Replaces a record's content, which then has to be sent.
 pub fn Records.update(edit self, key: RecordKey, take content: Content<T>) fails Refusal {
   claim succeeds
-    == ((old self).get(key) is not none
+    == ((old self).get(key) is some(before)
+      and not before.is_deleted()
       and (old self).knows_all(old content)
+      and (old self).is_all_live(old content)
       and (old self).has_room())
   claim if succeeds and (old self).get(key) is some(before) {
-    @has_stored(old self, before.key, old content, before.creation, has_changes: true)
+    @has_stored(
+      old self,
+      before.key,
+      old content,
+      before.creation,
+      has_changes: true,
+      deletion: none,
+    )
   }
 
   claim if fails :not_found(held) {
     held == key and @get(key) is none
+  } else if fails :deleted(held) {
+    (held == @resolve(key) and @is_deleted(held)) or @faults_edit(:deleted(held), old content)
   } else if fails refusal {
     refusal == :exhausted or @faults_content(refusal, old content)
   }
@@ -254,13 +282,87 @@ pub fn Records.update(edit self, key: RecordKey, take content: Content<T>) fails
 // Marks records as deleted, which then has to be sent in place of any edits. One that the server
 // can't have goes at once. A record can only be deleted together with its live referrers.
 pub fn Records.delete(edit self, unwanted: [RecordKey]) fails Refusal {
+  claim if succeeds {
+    every key: RecordKey {
+      if not (old self).is_to_delete(key, unwanted) {
+        identical(@shelf.records.get(key), (old @shelf.records).get(key))
+      } else {
+        (old @shelf.records).get(key) is some(before)
+          and if before.creation == :rejected or not (key.is_permanent() or key.is_provisional()) {
+            not @shelf.records.has(key)
+          } else {
+            @shelf.records.get(key) is some(after)
+              and after.is_deletion_of(before)
+              and after.revision > old @last_revision
+          }
+      }
+    }
+  }
+
+  // No live record is left referring to one that this call deleted.
+  claim if succeeds {
+    every _, record in @shelf.records {
+      every key: RecordKey {
+        if (old self).is_to_delete(key, unwanted) and record.names(key) { record.is_deleted() }
+      }
+    }
+  }
+
+  claim if fails refusal {
+    match refusal {
+      :not_found(held) => unwanted.has(held) and @get(held) is none
+      :still_needed(held) => @shelf.records.get(held) is some(referrer)
+        and not referrer.is_deleted()
+        and not @is_to_delete(held, unwanted)
+        and any key: RecordKey { @is_to_delete(key, unwanted) and referrer.names(key) }
+      :exhausted => @last_revision + unwanted.size > 1 << 56
+      else => false
+    }
+  }
+
+  claim every key: RecordKey {
+    (old self).goes_by_delete(key, unwanted) or @keeps_changes(old self, key)
+  }
+
   var going = @find_keys(unwanted)
   going.retain(key => not @is_deleted(key))
   @check_unreferenced(going)
   in_order = going.keys()
   plan = @plan_deletion(in_order)
+  prove every key: RecordKey { in_order.has(key) == @is_to_delete(key, unwanted) }
+  prove every key, after in plan.replacements {
+    after.is_sound(plan.last_revision)
+      and after.key == key
+      and after.is_deleted()
+      and after.holds_only_itself()
+      and after.keeps_targets_of(@shelf.records[key])
+  } by {
+    deletion_is_sound(@shelf.records[key], after, plan.last_revision)
+  }
+
+  prove every key, record in @shelf.records {
+    every own: Placeholder {
+      if record.holds(own) and in_order.has(own.key()) { in_order.has(key) }
+    }
+  } by {
+    prove not @is_kept_by(own.key(), key, going)
+  }
+
   @last_revision = plan.last_revision
   @shelf.exchange(in_order, plan.replacements)
+  prove every referrer, record in @shelf.records {
+    every key: RecordKey {
+      if going.has(key) and record.names(key) { record.is_deleted() }
+    }
+  } by {
+    prove not (old self).is_kept_by(key, referrer, going)
+  }
+
+  prove every key: RecordKey {
+    (old self).goes_by_delete(key, unwanted) or @keeps_changes(old self, key)
+  } by {
+    changes_stay_in_place(old self, self, key)
+  }
 }
 
 // Stores a record that came from the server. It's merged with a local one that has unsent changes,
@@ -272,23 +374,49 @@ pub fn Records.load(edit self, key: RecordKey, take content: Content<T>) fails R
   claim if (old self).has_room()
       and (old self).is_settled(key)
       and (every _, target in (old content).references { (old self).is_settled(target) }) {
-    succeeds or ((old self).get(key) is some(local) and local.has_changes)
+    succeeds
+      or ((old self).get(key) is some(local) and local.has_changes and not local.is_deleted())
   } else {
     fails
   }
 
   // Unsent changes are only ever replaced by what the app's own function makes of them.
   claim if succeeds {
-    if (old self).get(key) is some(local) and local.has_changes {
+    if (old self).get(key) is some(local) and local.is_deleted() {
+      @has_stored(
+        old self,
+        place,
+        old content,
+        :accepted,
+        has_changes: true,
+        deletion: local.deletion,
+      )
+    } else if (old self).get(key) is some(local) and local.has_changes {
       any theirs: Record<T> {
         theirs.key == place
           and theirs.creation == :accepted
           and not theirs.has_changes
           and theirs.content.is_rewrite_of(old content, @confirmed)
-          and @has_stored(old self, place, @merge(local, theirs), :accepted, has_changes: true)
+          and @has_stored(
+            old self,
+            place,
+            @merge(local, theirs),
+            :accepted,
+            has_changes: true,
+            deletion: none,
+          )
       }
     } else {
-      @has_stored(old self, place, old content, :accepted, has_changes: false)
+      @has_stored(old self, place, old content, :accepted, has_changes: false, deletion: none)
+    }
+  }
+
+  // Whatever a merge leaves out, the record remembers what the server's copy refers to.
+  claim if succeeds {
+    @shelf.records.get(place) is some(after) and every _, given in (old content).references {
+      any target: RecordKey {
+        target.is_rewrite_of(given, @confirmed) and after.may_refer_to(target)
+      }
     }
   }
 
@@ -342,6 +470,11 @@ pub fn Records.confirm(edit self, provisional: RecordKey, permanent: RecordKey) 
     every shared: RecordKey { not (old self).clash_at(shared, @confirmed) }
   }
 
+  // So do a deleted record and a live one, unless that has the key already and has no changes.
+  claim if succeeds and not (old self).is_confirmed(provisional) {
+    every shared: RecordKey { not (old self).deletion_clash_at(shared, @confirmed) }
+  }
+
   claim if fails refusal {
     match refusal {
       :not_provisional(held) => held == provisional and not held.is_provisional()
@@ -349,9 +482,10 @@ pub fn Records.confirm(edit self, provisional: RecordKey, permanent: RecordKey) 
       :wrong_kind(held) => held == @resolve(permanent) and held.kind != provisional.kind
       :already_confirmed(held) => @is_confirmed(provisional) and held == @resolve(provisional)
       :rejected(held) => held == provisional and @shelf.records.get(held)?.creation == :rejected
-      :clash(held) => not @shelf.records.has(@resolve(permanent))
-        and provisional.placeholder() is some(own)
-        and @clash_at(held, Map.of_pairs([(own, @resolve(permanent))]))
+      :clash(held) => provisional.placeholder() is some(own)
+        and (@deletion_clash_at(held, Map.of_pairs([(own, @resolve(permanent))]))
+          or (not @shelf.records.has(@resolve(permanent))
+            and @clash_at(held, Map.of_pairs([(own, @resolve(permanent))]))))
       :exhausted => true
       else => @faults_key(refusal, provisional)
         or @faults_key(refusal, permanent)
@@ -438,6 +572,19 @@ pub fn Records.ready(self) -> List<Outgoing<T>> {
 
   claim result.all_distinct(outgoing => outgoing.record.key)
 
+  // A deletion is only sent if the server has the record, and no other may refer to it there.
+  claim every outgoing in result {
+    if outgoing.record.is_deleted() {
+      outgoing.record.creation == :accepted
+        and outgoing.record.key.is_permanent()
+        and every key, other in @shelf.records {
+          if other.may_refer_to(outgoing.record.key) {
+            key == outgoing.record.key or other.creation == :rejected
+          }
+        }
+    }
+  }
+
   // Nothing that's rejected or stranded is sent.
   claim every outgoing in result { not @is_blocked(outgoing.record.key) } by {
     ready_is_not_blocked(self, outgoing.record)
@@ -447,6 +594,7 @@ pub fn Records.ready(self) -> List<Outgoing<T>> {
   // the server.
   claim every key, record in @shelf.records {
     if record.has_changes
+        and not record.is_deleted()
         and record.creation != :rejected
         and (key.is_permanent() or (key.is_provisional() and record.creation == :unsent))
         and every _, target in record.content.references {
@@ -497,7 +645,8 @@ pub fn Records.mark_sent<T: Owned + Copy + Equal>(edit self, sent: Outgoing<T>) 
 
   // A later edit is never taken for sent.
   claim if (old self).get(sent.record.key) is some(before)
-      and before.revision != sent.record.revision {
+      and before.revision != sent.record.revision
+      and not before.shares_deletion(sent.record) {
     @get(sent.record.key) is some(after)
       and after.has_changes == before.has_changes
       and identical(after.content, before.content)
@@ -506,19 +655,31 @@ pub fn Records.mark_sent<T: Owned + Copy + Equal>(edit self, sent: Outgoing<T>) 
   claim succeeds
     == ((old self).get(sent.record.key) is some(before) and before.creation != :rejected)
   claim if succeeds and (old self).get(sent.record.key) is some(before) {
-    @differs_only_by(old self, Record {
-      ..before,
-      creation: :accepted,
-      has_changes: before.has_changes
-        and (before.revision != sent.record.revision
-          or not before.content.matches(sent.record.content)),
-    })
+    if before.shares_deletion(sent.record) {
+      @lacks_only(old self, before.key)
+    } else if sent.record.is_deleted() {
+      identical(self, old self)
+    } else {
+      @differs_only_at(old self, before.key)
+        and @shelf.records.get(before.key) is some(after)
+        and after.is_acceptance_of(
+          before,
+          has_changes: before.has_changes
+            and (before.is_deleted()
+              or before.revision != sent.record.revision
+              or not before.content.matches(sent.record.content)),
+        )
+    }
+  }
+
+  claim every key: RecordKey {
+    if (old self).finds_deleted(key) { @finds_deleted(key) or (old self).goes_by_mark(key, sent) }
   }
 
   claim every key: RecordKey {
     every since: Int {
       if sent.record.revision <= since and (old self).has_changes_since(key, since) {
-        @has_changes_since(key, since)
+        @has_changes_since(key, since) or (old self).goes_by_mark(key, sent)
       }
     }
   }
@@ -536,7 +697,7 @@ pub fn Records.mark_sent<T: Owned + Copy + Equal>(edit self, sent: Outgoing<T>) 
   if record.creation == :rejected { fail :rejected(record.key) }
 
   if sent.record.deletion is some(deletion) {
-    if record.deletion?.revision == deletion.revision { _ = @shelf.remove(sent.record.key) }
+    if record.deletion?.revision == deletion.revision { _ = @shelf.remove(record.key) }
     return
   }
 
@@ -551,9 +712,24 @@ pub fn Records.mark_sent<T: Owned + Copy + Equal>(edit self, sent: Outgoing<T>) 
 pub fn Records.reject(edit self, key: RecordKey) fails Refusal {
   claim succeeds
     == ((old self).get(key) is some(before)
-      and (before.creation != :accepted or before.key.is_provisional()))
+      and (before.creation != :accepted or before.key.is_provisional() or before.is_deleted()))
   claim if succeeds and (old self).get(key) is some(before) {
-    @differs_only_by(old self, Record { ..before, creation: :rejected, has_changes: true })
+    if before.deletion is some(deletion) {
+      if before.creation == :accepted and before.key.is_permanent() {
+        @differs_only_by(old self, Record {
+          ..before,
+          deletion: Deletion { ..deletion, is_rejected: true },
+        })
+      } else {
+        @lacks_only(old self, before.key)
+      }
+    } else {
+      @differs_only_by(old self, Record { ..before, creation: :rejected, has_changes: true })
+    }
+  }
+
+  claim every each: RecordKey {
+    (old self).goes_by_reject(each, key) or @keeps_changes(old self, each)
   }
 
   claim if fails refusal {
@@ -576,6 +752,13 @@ pub fn Records.retry(edit self, key: RecordKey) fails Refusal {
   claim if fails refusal { refusal == :not_found(key) }
   claim if (old self).get(key) is some(before) and before.creation == :rejected {
     @differs_only_by(old self, Record { ..before, creation: :unsent })
+  } else if (old self).get(key) is some(before)
+      and before.deletion is some(deletion)
+      and deletion.is_rejected {
+    @differs_only_by(old self, Record {
+      ..before,
+      deletion: Deletion { ..deletion, is_rejected: false },
+    })
   } else {
     identical(self, old self)
   }
@@ -589,7 +772,10 @@ pub fn Records.retry(edit self, key: RecordKey) fails Refusal {
 }
 
 pub fn Records.rejected(self) -> List<Record<T>> {
-  claim @lists(result, record => record.creation == :rejected)
+  claim @lists(
+    result,
+    record => record.creation == :rejected or record.deletion?.is_rejected == true,
+  )
 
   @select(record => record.is_rejected())
 }
@@ -598,7 +784,7 @@ pub fn Records.rejected(self) -> List<Record<T>> {
 // through other new records, and the deletions that wait for one of those or a rejected deletion.
 pub fn Records.stranded(self) -> List<Record<T>> {
   claim terminates
-  claim @lists(result, record => record.creation != :rejected and @is_blocked(record.key))
+  claim @lists(result, record => not record.is_rejected() and @is_blocked(record.key))
   claim every record in result { record.has_changes }
 
   blocked = @rejected_and_stranded()
@@ -717,6 +903,7 @@ fn Records.find(self, key: RecordKey) -> read Record<T> fails Refusal {
 }
 
 fn Records.find_keys(self, given: [RecordKey]) -> Set<RecordKey> fails Refusal {
+  claim if succeeds { result.size <= given.size }
   claim if succeeds {
     every key: RecordKey {
       result.has(key) == any each in given { key.is_rewrite_of(each, @confirmed) }
@@ -817,7 +1004,22 @@ fn Records.admit_content(self, take content: Content<T>) -> Content<T> fails Ref
 
 // The app's own content, unlike the server's, mustn't refer to a deleted record.
 fn Records.admit_edit(self, take content: Content<T>) -> Content<T> fails Refusal {
+  claim succeeds == (@knows_all(old content) and @is_all_live(old content))
+  claim if fails refusal { @faults_edit(refusal, old content) }
+  claim if succeeds { result.is_rewrite_of(old content, @confirmed) }
+  claim if succeeds {
+    every _, target in result.references { @is_admitted(target) and @has_live_parts(target) }
+  }
+
   admitted = @admit_content(content)
+  prove every name, target in admitted.references {
+    every deleted: RecordKey {
+      @reaches_deleted((old content).references[name], deleted) == @names_deleted(target, deleted)
+    }
+  } by {
+    rewrite_reaches_the_same(self, (old content).references[name], target)
+  }
+
   for _, target in admitted.references { @check_live(target) }
   admitted
 }
@@ -825,7 +1027,23 @@ fn Records.admit_edit(self, take content: Content<T>) -> Content<T> fails Refusa
 // A merge may keep the server's reference to a deleted record. It mustn't bring in a deleted
 // record's provisional key, which a rejection would take away.
 fn Records.admit_merge(self, local: Record<T>, loaded: Record<T>) -> Content<T> fails Refusal {
-  admitted = @admit_content(@merge(local, loaded))
+  claim if fails refusal { @faults_merge(refusal) }
+  claim if succeeds { result.is_rewrite_of(@merge(local, loaded), @confirmed) }
+  claim if succeeds {
+    every _, target in result.references { @is_admitted(target) and @has_live_parts(target) }
+  }
+
+  proposed = @merge(local, loaded)
+  spec given = proposed.references
+  admitted = @admit_content(proposed)
+  prove every name, target in admitted.references {
+    every deleted: RecordKey {
+      @reaches_deleted(given[name], deleted) == @names_deleted(target, deleted)
+    }
+  } by {
+    rewrite_reaches_the_same(self, given[name], target)
+  }
+
   for _, target in admitted.references {
     if not target.is_permanent() { @check_live(target) }
   }
@@ -843,6 +1061,7 @@ fn Records.admit_loaded(self, key: RecordKey, take content: Content<T>) -> Recor
       and result.content.is_rewrite_of(old content, @confirmed)
       and result.creation == :accepted
       and not result.has_changes
+      and result.former_targets.is_empty()
   }
 
   claim if succeeds { result.key.is_permanent() and result.content.is_permanent() }
@@ -896,13 +1115,41 @@ fn Records.store(
   proved require @last_revision < Size.largest()
   proved require @is_admitted(key)
     or (key.placeholder() is some(own) and own.serial <= @last_serial and not @confirmed.has(own))
-  proved require every _, target in content.references { @is_admitted(target) }
+  proved require every _, target in content.references {
+    @is_admitted(target) and @has_live_parts(target)
+  }
+
+  proved require @has_live_parts(key)
+  proved require if deletion is some(kept) {
+    kept.revision <= @last_revision
+      and has_changes
+      and creation == :accepted
+      and key.is_permanent()
+      and content.is_permanent()
+  }
+
+  proved require if merged_with is some(loaded) { loaded.former_targets.is_empty() }
   proved require has_changes
     or (creation == :accepted and key.is_permanent() and content.is_permanent())
 
+  claim @last_revision == old @last_revision + 1 and @differs_only_at(old self, old key)
+  claim @shelf.records.get(old key) is some(after)
+    and identical(after.content, old content)
+    and after.creation == creation
+    and after.has_changes == has_changes
+    and after.revision == @last_revision
+    and after.deletion == deletion
+  claim if has_changes and @shelf.records.get(old key) is some(after) {
+    (if (old @shelf.records).get(old key) is some(before) { after.keeps_targets_of(before) })
+      and if (old merged_with) is some(loaded) { after.keeps_targets_of(loaded) }
+  }
+
   @last_revision += 1
   var record = Record { key, content, creation, has_changes, revision: @last_revision, deletion }
+  prove record.is_sound(record.revision)
   if take merged_with is some(loaded) { record.inherit(loaded) }
+  prove record.is_sound(record.revision)
   if @shelf.remove(record.key) is some(earlier) { record.inherit(earlier) }
+  prove record.is_sound(record.revision)
   @shelf.put(record)
 }

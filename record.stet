@@ -65,26 +65,107 @@ internal fn Record.may_be_on_server(self) -> Bool {
   @creation != :rejected and (@key.is_permanent() or @key.is_provisional())
 }
 
+// Whether this is the earlier record, newly deleted, with just its permanent references.
+internal spec fn Record.is_deletion_of(self, before: Record<T>) -> Bool {
+  opaque
+
+  claim if result { @key == before.key and @has_changes and @is_deleted() }
+
+  @key == before.key
+    and @creation == before.creation
+    and @has_changes
+    and @deletion == Deletion { revision: @revision, is_rejected: false }
+    and identical(@former_targets, before.former_targets)
+    and identical(@content.value, before.content.value)
+    and (every name, target in @content.references {
+      target.is_permanent() and before.content.references.get(name) == target
+    })
+    and every name, target in before.content.references {
+      if target.is_permanent() { @content.references.get(name) == target }
+    }
+}
+
+// Whether this is the earlier record, now known to be on the server. It forgets its former targets
+// only if nothing is left to send.
+internal spec fn Record.is_acceptance_of(self, before: Record<T>, has_changes: Bool) -> Bool {
+  identical(self, Record {
+    ..before,
+    creation: :accepted,
+    has_changes,
+    former_targets: @former_targets,
+  })
+    and if has_changes {
+      identical(@former_targets, before.former_targets)
+    } else {
+      @former_targets.is_empty()
+    }
+}
+
+// Whether both hold the same deletion, though it may have been rejected in between.
+internal spec fn Record.shares_deletion(self, other: Record<T>) -> Bool {
+  @deletion is some(own) and other.deletion is some(theirs) and own.revision == theirs.revision
+}
+
 internal fn Record.deleted_at(take self, revision: Int) -> Record<T> {
+  claim result.is_deletion_of(old self) and result.revision == revision
+
   deletion = Deletion { revision, is_rejected: false }
   var record = Record { ..self, has_changes: true, revision, deletion }
   record.content.references.retain((_, target) => target.is_permanent())
   record
 }
 
+// Whether the record refers to a permanent key, or remembers that it did.
+internal spec fn Record.may_refer_to(self, key: RecordKey) -> Bool {
+  @former_targets.has(key)
+    or (key.is_permanent() and any _, target in @content.references { target == key })
+}
+
+internal spec fn Record.keeps_targets_of(self, before: Record<T>) -> Bool {
+  opaque
+  every key: RecordKey {
+    if before.may_refer_to(key) { @may_refer_to(key) }
+  }
+}
+
 // The permanent keys that the server's copy may refer to.
 internal fn Record.possible_targets(self) -> List<RecordKey> {
+  claim every key: RecordKey { result.has(key) == @may_refer_to(key) }
+
   @content.references.values().filter(target => target.is_permanent()) + @former_targets.keys()
 }
 
 // Takes over the targets of a record that this one replaces, for as long as it has to be sent.
 internal fn Record.inherit(edit self, take earlier: Record<T>) {
+  claim identical(self, Record { ..old self, former_targets: @former_targets })
+  claim every key: RecordKey {
+    @may_refer_to(key)
+      == ((old self).may_refer_to(key) or (@has_changes and (old earlier).may_refer_to(key)))
+  }
+
+  claim if (old self).is_sound(@revision)
+      and every key in (old earlier).former_targets { key.is_permanent() } {
+    @is_sound(@revision)
+  }
+
   if not @has_changes { return }
 
   // Many edits can make the earlier set large, so it's moved and not copied.
-  var targets = take earlier.former_targets
+  spec before = earlier
+  Record { content, former_targets, .. } = take earlier
+  var targets = former_targets
   targets.add_all(@former_targets)
-  for name, target in earlier.content.references {
+  spec inherited = targets
+  for name, target in content.references {
+    invariant every key in inherited { targets.has(key) }
+    invariant every key in targets { inherited.has(key) or before.may_refer_to(key) }
+    invariant every done, key in content.references {
+      _rest.has(done)
+        or not key.is_permanent()
+        or @content.references.get(done) == key
+        or targets.has(key)
+    }
+
     if target.is_permanent() and @content.references.get(name) != target { targets.add(target) }
   }
 
@@ -121,6 +202,13 @@ internal spec fn Record.is_sound(self, last_revision: Int) -> Bool {
 // Whether a placeholder is anywhere in the record's key or its references.
 internal spec fn Record.holds(self, placeholder: Placeholder) -> Bool {
   @key.holds(placeholder) or any _, target in @content.references { target.holds(placeholder) }
+}
+
+// Whether the only provisional key in the record is its own.
+internal spec fn Record.holds_only_itself(self) -> Bool {
+  every own: Placeholder {
+    if @holds(own) { @key == own.key() }
+  }
 }
 
 // Whether the record refers to a key, or holds it as a provisional key.
@@ -170,6 +258,8 @@ internal spec fn Record.differs_only_in_targets(self, before: Record<T>) -> Bool
     and @creation == before.creation
     and @has_changes == before.has_changes
     and @revision == before.revision
+    and @deletion == before.deletion
+    and identical(@former_targets, before.former_targets)
     and identical(@content.value, before.content.value)
     and every name: Text {
       @content.references.has(name) == before.content.references.has(name)
@@ -203,11 +293,16 @@ internal spec fn Record.continues(
     and if @revision > last_revision {
       (@has_changes or not before.has_changes)
         and (@creation == creation or @creation == :accepted or creation == :unsent)
+        and if before.has_changes {
+          @is_deleted() == before.is_deleted() and @keeps_targets_of(before)
+        }
     } else {
       @content.is_rewrite_of(before.content, permanent)
         and @has_changes == before.has_changes
         and @creation == creation
         and @revision == before.revision
+        and @deletion == before.deletion
+        and identical(@former_targets, before.former_targets)
     }
 }
 
@@ -217,6 +312,9 @@ internal fn Record.rewritten<T: Copy>(self, permanent: Map<Placeholder, RecordKe
   claim result.creation == @creation
     and result.has_changes == @has_changes
     and result.revision == @revision
+    and result.deletion == @deletion
+    and identical(result.former_targets, @former_targets)
+  claim result.keeps_targets_of(self)
   claim if every _, key in permanent { key.is_permanent() } {
     every placeholder: Placeholder {
       if result.holds(placeholder) { @holds(placeholder) and not permanent.has(placeholder) }

@@ -6,19 +6,35 @@ part of provisional
 spec fn Records.waits_for(self, key: RecordKey, cause: RecordKey) -> Bool {
   @shelf.records.get(key) is some(record)
     and record.has_changes
+    and not record.is_deleted()
     and record.names(cause)
     and @shelf.records.get(cause) is some(needed)
     and needed.creation != :accepted
 }
 
+// Whether the server's copy of the holder may refer to another record, which is deleted.
+spec fn Records.holds_back(self, holder: RecordKey, key: RecordKey) -> Bool {
+  @shelf.records.get(holder) is some(record)
+    and record.creation != :rejected
+    and record.may_refer_to(key)
+    and holder != key
+    and @is_deleted(key)
+}
+
+// Whether a record can't be sent for as long as another can't.
+spec fn Records.follows(self, key: RecordKey, cause: RecordKey) -> Bool {
+  opaque
+  @holds_back(cause, key) or (@waits_for(key, cause) and not @is_deleted(cause))
+}
+
 // Whether these keys include each rejected record, and each record that waits for one of them.
 spec fn Records.is_closed(self, stuck: [RecordKey]) -> Bool {
   (every key, record in @shelf.records {
-    if record.creation == :rejected { stuck.has(key) }
+    if record.is_rejected() { stuck.has(key) }
   })
     and every cause: RecordKey {
       every key: RecordKey {
-        if stuck.has(cause) and @waits_for(key, cause) { stuck.has(key) }
+        if stuck.has(cause) and @follows(key, cause) { stuck.has(key) }
       }
     }
 }
@@ -33,8 +49,12 @@ spec fn Records.is_blocked(self, key: RecordKey) -> Bool {
 
 spec fn Records.can_send(self, record: Record<T>) -> Bool {
   record.has_changes
-    and record.creation != :rejected
+    and not record.is_rejected()
     and record.can_travel()
+    and (if record.is_deleted() {
+      record.creation == :accepted
+        and every holder: RecordKey { not @holds_back(holder, record.key) }
+    })
     and (record.key.is_permanent() or record.creation == :unsent)
     and every cause: RecordKey { cause == record.key or not @waits_for(record.key, cause) }
 }
@@ -90,22 +110,29 @@ fn Records.rejected_and_stranded(self) -> Set<RecordKey> {
 
 spec fn Records.is_searching(self, found: Set<RecordKey>, unvisited: [RecordKey]) -> Bool {
   (every key, record in @shelf.records {
-    if record.creation == :rejected { found.has(key) }
+    if record.is_rejected() { found.has(key) }
   })
     and (every key in found {
       @is_blocked(key) and @shelf.records.get(key) is some(record) and record.has_changes
     })
-    and every key in unvisited { found.has(key) and @is_only_local(key) }
+    and every key in unvisited { found.has(key) }
 }
 
 spec fn Records.is_visited(self, cause: RecordKey, found: Set<RecordKey>) -> Bool {
   every key: RecordKey {
-    if @waits_for(key, cause) { found.has(key) }
+    if @follows(key, cause) { found.has(key) }
   }
 }
 
 // The keys of the records that can't be sent for as long as this one can't.
 fn Records.stranded_by(self, record: Record<T>) -> List<RecordKey> {
+  proved require @stores(record)
+
+  claim every key: RecordKey { result.has(key) == @follows(key, record.key) }
+  claim every key in result {
+    @shelf.records.get(key) is some(follower) and follower.has_changes
+  }
+
   deletions = @held_back_by(record)
 
   // If it's only the record's edit or deletion that's stuck, other records can still refer to it.
@@ -125,20 +152,45 @@ fn Records.dependents(self, key: RecordKey) -> List<RecordKey> {
 
 // The keys of the other, deleted records that the server's copy of this one may refer to.
 fn Records.held_back_by(self, record: Record<T>) -> List<RecordKey> {
+  proved require @stores(record)
+
+  claim every key: RecordKey { result.has(key) == @holds_back(record.key, key) }
+
   if record.creation == :rejected { return [] }
   record.possible_targets().filter(target => target != record.key and @is_deleted(target))
 }
 
 // The same, for all the records.
 fn Records.held_back(self) -> Set<RecordKey> {
+  claim @are_held_back(result)
+
   var found = Set<RecordKey>()
   if not @shelf.records.any((_, record) => record.is_deleted()) { return found }
-  for _, record in @shelf.records { found.extend(@held_back_by(record)) }
+  for _, record in @shelf.records {
+    invariant every key in found {
+      any holder: RecordKey { @holds_back(holder, key) }
+    }
+
+    invariant every holder: RecordKey {
+      every key: RecordKey {
+        if @holds_back(holder, key) { found.has(key) or _rest.has(holder) }
+      }
+    }
+
+    found.extend(@held_back_by(record))
+  }
+
   found
 }
 
+spec fn Records.are_held_back(self, held: Set<RecordKey>) -> Bool {
+  every key: RecordKey {
+    held.has(key) == any holder: RecordKey { @holds_back(holder, key) }
+  }
+}
+
 fn Records.is_ready(self, record: Record<T>, held_back: Set<RecordKey>) -> Bool {
-  claim if @stores(record) { result == @can_send(record) }
+  claim if @stores(record) and @are_held_back(held_back) { result == @can_send(record) }
 
   if record.is_rejected() { return false }
   if record.is_deleted() { return record.is_created() and not held_back.has(record.key) }

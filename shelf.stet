@@ -103,6 +103,13 @@ internal fn Shelf.put(edit self, take record: Record<T>) {
 
 // Notes that the server has a record. Its keys stay as they are, and so does the index.
 internal fn Shelf.accept(edit self, key: RecordKey, has_changes: Bool) {
+  claim (old @records).get(key) is some(before)
+    and @records.get(key) is some(after)
+    and after.is_acceptance_of(before, has_changes)
+  claim every other: RecordKey {
+    other == key or identical(@records.get(other), (old @records).get(other))
+  }
+
   edit record = @records[key]
   record.creation = :accepted
   record.has_changes = has_changes

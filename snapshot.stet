@@ -100,12 +100,26 @@ fn Snapshot.check_deleted_keys(self) fails Damaged {
   claim succeeds == @leaves_deleted_keys_unused()
 
   var deleted = Set<RecordKey>()
-  for record in @records {
+  for at, record in @records {
+    invariant every key: RecordKey {
+      deleted.has(key)
+        == (key.is_provisional()
+          and any done in @records[..at] { done.key == key and done.is_deleted() })
+    }
+
     if record.is_deleted() and record.key.is_provisional() { deleted.add(record.key) }
   }
 
+  prove every record in @records {
+    if record.is_deleted() and record.key.is_provisional() { deleted.has(record.key) }
+  }
+
   if deleted.is_empty() { return }
-  for record in @records {
+  for at, record in @records {
+    invariant every done in @records[..at] {
+      every key in deleted { key == done.key or not done.names(key) }
+    }
+
     if record.mentions().any(key => key != record.key and deleted.has(key)) {
       fail Damaged { key: record.key }
     }

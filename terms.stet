@@ -15,6 +15,13 @@ spec fn Records.holds_only_pending(self, record: Record<T>) -> Bool {
   }
 }
 
+// Whether a record mentions no other record's provisional key that's deleted.
+spec fn Records.avoids_deleted(self, record: Record<T>) -> Bool {
+  every own: Placeholder {
+    if record.holds(own) and @is_deleted(own.key()) { record.key == own.key() }
+  }
+}
+
 spec fn Records.stores(self, record: Record<T>) -> Bool {
   identical(@shelf.records.get(record.key), some(record))
 }
@@ -56,6 +63,25 @@ spec fn Records.knows_all(self, content: Content<T>) -> Bool {
   every _, target in content.references { @knows(target) }
 }
 
+// Whether a record that mentioned this key would be a referrer of the deleted one.
+spec fn Records.reaches_deleted(self, key: RecordKey, deleted: RecordKey) -> Bool {
+  @is_deleted(deleted) and (deleted.is_rewrite_of(key, @confirmed) or key.is_built_from(deleted))
+}
+
+spec fn Records.is_live(self, key: RecordKey) -> Bool {
+  every deleted: RecordKey { not @reaches_deleted(key, deleted) }
+}
+
+spec fn Records.is_all_live(self, content: Content<T>) -> Bool {
+  every _, target in content.references { @is_live(target) }
+}
+
+spec fn Records.has_live_parts(self, key: RecordKey) -> Bool {
+  every own: Placeholder {
+    if key.holds(own) { not @is_deleted(own.key()) }
+  }
+}
+
 // Whether a refusal says truly why a caller can't use this key, and holds the key at fault.
 spec fn Records.faults_key(self, refusal: Refusal, key: RecordKey) -> Bool {
   match refusal {
@@ -69,10 +95,19 @@ spec fn Records.faults_content(self, refusal: Refusal, content: Content<T>) -> B
   any _, target in content.references { @faults_key(refusal, target) }
 }
 
+// The same, for the app's own content, which mustn't refer to a deleted record.
+spec fn Records.faults_edit(self, refusal: Refusal, content: Content<T>) -> Bool {
+  if refusal is :deleted(held) {
+    any _, target in content.references { @reaches_deleted(target, held) }
+  } else {
+    @faults_content(refusal, content)
+  }
+}
+
 // The same, for something that the app's function can return.
 spec fn Records.faults_merge(self, refusal: Refusal) -> Bool {
-  any local: Record<T> {
-    any loaded: Record<T> { @faults_content(refusal, @merge(local, loaded)) }
+  (if refusal is :deleted(held) { held.is_provisional() }) and any local: Record<T> {
+    any loaded: Record<T> { @faults_edit(refusal, @merge(local, loaded)) }
   }
 }
 
@@ -109,17 +144,23 @@ spec fn Records.has_stored(
   content: Content<T>,
   creation: Creation,
   has_changes: Bool,
+  deletion: Deletion?,
 ) -> Bool {
   @shelf.records.get(key) is some(record)
     and record.content.is_rewrite_of(content, earlier.confirmed)
     and record.creation == creation
     and record.has_changes == has_changes
+    and record.deletion == deletion
     and record.revision > earlier.last_revision
     and @differs_only_at(earlier, key)
 }
 
 spec fn Records.differs_only_by(self, earlier: Records<T>, record: Record<T>) -> Bool {
   @stores(record) and @differs_only_at(earlier, record.key)
+}
+
+spec fn Records.lacks_only(self, earlier: Records<T>, key: RecordKey) -> Bool {
+  not @shelf.records.has(key) and @differs_only_at(earlier, key)
 }
 
 // Whether a list has exactly the wanted records, once each.
@@ -160,8 +201,15 @@ internal spec fn Records.has_changes_since(self, key: RecordKey, revision: Int) 
 
 internal spec fn Records.latest_revision(self) -> Int { @last_revision }
 
+internal spec fn Records.finds_deleted(self, key: RecordKey) -> Bool {
+  opaque
+  any _, record in @shelf.records {
+    record.key.is_rewrite_of(key, @confirmed) and record.is_deleted()
+  }
+}
+
 spec fn Records.keeps_changes(self, earlier: Records<T>, key: RecordKey) -> Bool {
-  every revision: Int {
+  (if earlier.finds_deleted(key) { @finds_deleted(key) }) and every revision: Int {
     if earlier.has_changes_since(key, revision) { @has_changes_since(key, revision) }
   }
 }
@@ -176,5 +224,38 @@ internal spec fn Records.is_among(self, key: RecordKey, others: [RecordKey]) -> 
     any current: RecordKey {
       current.is_rewrite_of(key, @confirmed) and current.is_rewrite_of(other, @confirmed)
     }
+  }
+}
+
+// Whether this is the present key of one of these records, which isn't deleted yet.
+spec fn Records.is_to_delete(self, key: RecordKey, unwanted: [RecordKey]) -> Bool {
+  not @is_deleted(key) and any each in unwanted { key.is_rewrite_of(each, @confirmed) }
+}
+
+// Whether this key finds one of these records, which the server can't have.
+internal spec fn Records.goes_by_delete(self, key: RecordKey, unwanted: [RecordKey]) -> Bool {
+  any current, record in @shelf.records {
+    current.is_rewrite_of(key, @confirmed)
+      and (record.creation == :rejected or not (current.is_permanent() or current.is_provisional()))
+      and any each in unwanted { current.is_rewrite_of(each, @confirmed) }
+  }
+}
+
+// Whether this key finds the rejected record, which is deleted and was still to be created.
+internal spec fn Records.goes_by_reject(self, key: RecordKey, rejected: RecordKey) -> Bool {
+  any current, record in @shelf.records {
+    current.is_rewrite_of(key, @confirmed)
+      and current.is_rewrite_of(rejected, @confirmed)
+      and record.is_deleted()
+      and (record.creation != :accepted or current.is_provisional())
+  }
+}
+
+// Whether this key finds a record whose very deletion is what was sent.
+internal spec fn Records.goes_by_mark(self, key: RecordKey, sent: Outgoing<T>) -> Bool {
+  any current, record in @shelf.records {
+    current.is_rewrite_of(key, @confirmed)
+      and current.is_rewrite_of(sent.record.key, @confirmed)
+      and record.shares_deletion(sent.record)
   }
 }

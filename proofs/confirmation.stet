@@ -123,7 +123,12 @@ proof fn merge_is_witnessed<T: Owned + Copy>(
   require (after.creation == :accepted)
     == (local.creation == :accepted or loaded.creation == :accepted)
   require (after.creation == :unsent) == (local.creation == :unsent and loaded.creation == :unsent)
-  require kept.is_rewrite_of(book.merge(local, loaded), book.confirmed)
+  require after.is_deleted() == (mover.is_deleted() or resident.is_deleted())
+  require if after.has_changes {
+    after.keeps_targets_of(mover) and after.keeps_targets_of(resident)
+  }
+
+  require book.is_kept_of(kept, local, loaded)
   require after.content.is_rewrite_of(kept, permanent)
 
   claim book.is_merge_of(after, mover, resident, permanent)
@@ -154,6 +159,9 @@ proof fn clashes_agree<T: Owned + Copy>(
   require every own: Placeholder { book.confirmed.has(own) or first.get(own) == second.get(own) }
 
   claim every key: RecordKey { book.clash_at(key, first) == book.clash_at(key, second) }
+  claim every key: RecordKey {
+    book.deletion_clash_at(key, first) == book.deletion_clash_at(key, second)
+  }
 
   prove every source, _ in book.shelf.records {
     every key: RecordKey {
