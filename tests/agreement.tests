@@ -231,22 +231,24 @@ fn World.create(edit self, kind: Str) -> RecordKey {
   @book.create(kind, Content<Text>(kind))
 }
 
+// Each record refers to a key of its own, which a merge may leave out.
 fn World.place(edit self, key: RecordKey, standing: Standing) {
   value = "{key}"
+  content = Content(value).with_reference("to", RecordKey.number("note", @model.clock))
   if standing is :unsent | :rejected | :deleted_unsent {
-    @book.add(key, Content(value))
-    @model.add(words(key), value, Map())
+    @book.add(key, content)
+    @model.add(words(key), value, targets_of(content))
   } else if standing is :loaded | :edited | :deleted_loaded {
-    @book.load(key, Content(value))
-    @model.load(words(key), value, Map())
+    @book.load(key, content)
+    @model.load(words(key), value, targets_of(content))
   }
 
   if standing == :rejected {
     @book.reject(key)
     @model.reject(words(key))
   } else if standing == :edited {
-    @book.update(key, Content(value))
-    @model.update(words(key), value, Map())
+    @book.update(key, content)
+    @model.update(words(key), value, targets_of(content))
   } else if standing is :deleted_unsent | :deleted_loaded {
     @delete(key)
   }

@@ -432,3 +432,14 @@ test "a merge may refer to a deleted record only once its key is permanent" {
   book.load(shipment, plain())
   expect lists(book) == ["shipment/3", "-order/7", "", ""]
 }
+
+test "an edit that waits for a deleted record's creation isn't stranded with its deletion" {
+  var book = Records<Text>.new(refer_to(_, _, order_7))
+  book.add(order_7, plain())
+  book.load(line_1, about(order_7))
+  book.delete([order_7, line_1])
+  book.reject(line_1)
+  book.add(shipment, plain())
+  book.load(shipment, plain())
+  expect lists(book) == ["", "shipment/3", "-order/7", "-line/7/1"]
+}

@@ -42,6 +42,13 @@ test "a snapshot that an earlier version saved is restored" {
   expect line.content == Content<Text>("line").with_reference("order", order)
 }
 
+test "a record that an earlier version saved is live, and can be deleted" {
+  var book = Records<Text>.restore(json.decode_strict<Snapshot<Text>>(saved_json), keep_local)
+  expect book.all().all(record => not record.is_deleted() and record.former_targets.is_empty())
+  book.delete(book.all().map(record => record.key))
+  expect book.all().size == 1 and book.ready()[0].record.key == order_7
+}
+
 const awaiting_json: [u8] = embed "samples/awaiting.json"
 
 // This is the README's test.
