@@ -13,7 +13,6 @@ proof fn rewrite_reaches_the_same<T: Owned + Copy>(
     book.reaches_deleted(given, deleted) == book.names_deleted(current, deleted)
   }
 
-  keys.rewrite_only_settles(given, current, book.confirmed)
   keys.rewrite_keeps_unconfirmed(given, current, book.confirmed)
 }
 
@@ -53,8 +52,6 @@ proof fn targets_carry_on<T: Copy>(
 
   prove every key: RecordKey {
     if key.is_permanent() { key.is_rewrite_of(key, permanent) }
-  } by {
-    keys.rewrite_leaves_alone(key, permanent)
   }
 }
 
