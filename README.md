@@ -195,7 +195,7 @@ These are numbered as the rules in NOTES.md are. They hold for calls that return
 11. **A deleted record stays deleted,** and the key that it was deleted under finds it, through any later calls, until it goes or a part of that key is retired. The lists hold records as they're stored, so it's only ever listed as deleted.
     - `delete` marks or lets go just the live records that it's given, as Deletions says, and leaves none of them a live referrer. `create`, `add` and `update` never give a deleted record one.
     - `mark_sent` of a deletion lets the record go if that's its present deletion, and otherwise changes nothing.
-    - A confirmation is refused if it would merge a deleted record with a live one that moves or has changes. When a deleted record is merged, the result is deleted, with the other's content.
+    - A confirmation is refused if it would merge a deleted record with a live one that moves or has changes. When a deleted record is merged, the result is deleted, with the content of the one that had the key.
 
 `referrers` is also proved to list exactly the records that the table says.
 
