@@ -49,7 +49,11 @@ fn Session.change(edit self, position: Int, value: Int, edit rng: random.Rng) {
   targets = @some_targets(position, edit rng)
   made = content(value, targets.map(target => copy @items[target].handle))
   @book.update(@items[position].handle, made)
+  dropped = @items[position].targets.filter(target => not targets.has(target))
   @items[position] = Item { ..@items[position], value, targets }
+
+  // The user often goes on to delete what the server's copy still refers to.
+  if rng.choice(dropped) is some(target) and rng.below(2) == 0 { @delete(target) }
 }
 
 // Deletes an item and all that lead to it. A copy that was loaded before its key was confirmed can
