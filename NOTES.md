@@ -1,7 +1,7 @@
 # Notes
 
 ## Open questions about the spec
-- A clash's message still reads "two new records would both have the key …", since the ticket doesn't change it and apps may show it. A clash can now be between a deleted record and a live one too. Should it be reworded?
+- Should `clear_synced` forget a record whose confirmed provisional key isn't retired yet? Its ticket only keeps a synced record for a deletion's sake, but forgetting this one would break rule 1, which is SPEC.md's. So it stays until the key is retired, and an app that never retires its keys never clears the records that it created.
 
 ## Rules that must always hold
 1. My provisional key keeps finding my record after it's confirmed, until I retire it.
@@ -15,6 +15,8 @@
 9. Every record that has unsent changes, or whose key isn't permanent, is on exactly one of the four lists, and no other is on any.
 10. A deletion is ready only if the server is known to have the record, and no other record here may still refer to it there.
 11. A deleted record is never listed as a creation or an edit. It stays deleted until the server is known to lack it, or I remove it.
+12. Clearing synced records leaves the ready, waiting, stranded and rejected lists as they were.
+13. The records whose keys a clearing returns are gone, and every other record is as it was.
 
 ## Other rules
 - A reference to a permanent key that isn't in the collection is taken to name a record on the server.
@@ -44,3 +46,6 @@
 - A rejected deletion stays rejected through a merge.
 - A rejected creation holds back deletions again, for all the references that it has held, once it's retried or merged with a record that the server has.
 - A merge function's result may refer to a deleted record by a permanent key. One that mentions a deleted record's unconfirmed key is refused as `deleted`, since a rejection would take that key away.
+- `clear_synced` keeps a record until every provisional key that was confirmed as its key is retired. A key that was only built from one, as a line's is, doesn't keep its record.
+- `clear_synced` keeps a record that refers to a deleted one even if that deletion is rejected or stranded, or waits for something else too.
+- A cleared record is like one that was never loaded: `add` accepts its key, marking it as sent once more is refused as `not_found`, and a confirmation has nothing to merge with it.
