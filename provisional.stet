@@ -55,7 +55,7 @@ pub Refusal is Shown {
       :already_created(key) => "the server already has {key}"
       :still_needed(key) => "{key} depends on a record that would be removed"
       :exhausted => "the collection has run out of keys or revisions"
-      :clash(key) => "two new records would both have the key {key}"
+      :clash(key) => "two records that can't be merged would both have the key {key}"
       :deleted(key) => "{key} is deleted"
     }
   }

@@ -1,6 +1,6 @@
 import bytes
 import json
-import provisional { Content, Outgoing, Placeholder, Record, RecordKey, Records, Snapshot }
+import provisional { Content, Outgoing, Placeholder, Record, RecordKey, Records, Refusal, Snapshot }
 
 const order_7 = RecordKey.number("order", 7)
 const order_8 = RecordKey.number("order", 8)
@@ -383,6 +383,8 @@ test "a new customer isn't confirmed as a deleted one, until that's removed" {
   send(edit book, customer)
   maybe_restart(edit book)
   expect book.confirm(customer, customer_7) fails :clash(customer_7)
+  expect "{Refusal.clash(customer_7)}"
+    == "two records that can't be merged would both have the key customer/7"
   book.remove([customer_7])
   maybe_restart(edit book)
   book.confirm(customer, customer_7)

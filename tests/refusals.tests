@@ -152,7 +152,8 @@ test "clash holds the key that two records would share, and not that of another 
   shared = line_of(order_7)
   for key in [order.child("box", []), line_of(order), shared] { book.add(key, plain()) }
   expect book.confirm(order, order_7) fails :clash(shared)
-  expect "{Refusal.clash(shared)}" == "two new records would both have the key line/7/1"
+  expect "{Refusal.clash(shared)}"
+    == "two records that can't be merged would both have the key line/7/1"
 }
 
 test "a clash is reported ahead of a merge that would be refused" {
