@@ -1,23 +1,15 @@
 import bytes
 import json
 import provisional { Content, Outgoing, Placeholder, Record, RecordKey, Records, Refusal, Snapshot }
+import ./helpers {
+  about, empty, keys_of, label, line_of, listed, lists, maybe_restart, never_merge, plain, send,
+}
 
 const order_7 = RecordKey.number("order", 7)
 const order_8 = RecordKey.number("order", 8)
 const line_1 = line_of(order_7, 1)
 const line_2 = line_of(order_7, 2)
 const shipment = RecordKey.number("shipment", 3)
-
-fn line_of(order: RecordKey, number: Int) -> RecordKey { order.child("line", [:number(number)]) }
-fn plain(value: Str = "plain") -> Content<Text> { Content { value } }
-fn about(target: RecordKey) -> Content<Text> { plain().with_reference("to", target) }
-fn keys_of(list: [Record<Text>]) -> Text { list.map(record => "{record.key}").join(" ") }
-
-fn never_merge(local: Record<Text>, _loaded: Record<Text>) -> Content<Text> {
-  panic("{local.key} was merged")
-}
-
-fn empty() -> Records<Text> { Records<Text>.new(never_merge) }
 
 // Has order/7 and these lines of it, all as the server does.
 fn loaded_order(lines: [RecordKey]) -> Records<Text> {
@@ -26,30 +18,6 @@ fn loaded_order(lines: [RecordKey]) -> Records<Text> {
   for line in lines { book.load(line, about(order_7)) }
   book
 }
-
-// The test runs both with a restart here and without one.
-fn maybe_restart(edit book: Records<Text>) {
-  if each(true, false) { return }
-  saved = json.decode_strict<Snapshot<Text>>(json.encode(book.snapshot()))
-  expect bytes.try_decode<Snapshot<Text>>(bytes.encode(saved)) == book.snapshot()
-  book = Records<Text>.restore(saved, never_merge)
-}
-
-// The keys of the ready, waiting, stranded and rejected records, with a minus before each deletion.
-fn lists(book: Records<Text>) -> List<Text> {
-  ready = book.ready().map(outgoing => outgoing.record)
-  [ready, book.waiting(), book.stranded(), book.rejected()].map(list => list.map(label).join(" "))
-}
-
-fn label(record: Record<Text>) -> Text {
-  if record.is_deleted() { "-{record.key}" } else { "{record.key}" }
-}
-
-fn listed(book: Records<Text>, key: RecordKey) -> Outgoing<Text> {
-  book.ready().first_where(outgoing => outgoing.record.key == key) else panic("{key} isn't ready")
-}
-
-fn send(edit book: Records<Text>, key: RecordKey) { book.mark_sent(listed(book, key)) }
 
 test "a deleted record is found as before, and moves last in the order given" {
   var book = loaded_order([line_1, line_2])
