@@ -882,6 +882,23 @@ fn Records.check_unneeded(self, key: RecordKey, going: Set<RecordKey>) fails Ref
   }
 }
 
+// Forgets the synced records of these kinds, without telling the server, and returns their keys in
+// the order of the other lists. A record stays if a deletion waits for it, or if a provisional key
+// that isn't retired was confirmed as its key.
+pub fn Records.clear_synced(edit self, kinds: [Text]) -> List<RecordKey> {
+  unwanted = Set.of(kinds)
+  unretired = Set.of(@confirmed.values())
+  var going = List<RecordKey>()
+  for key, record in @shelf.records {
+    if not unwanted.has(key.kind) or not record.is_synced() { continue }
+    if not unretired.has(key) and @held_back_by(record).is_empty() { going.push(key) }
+  }
+
+  going.sort_by_int(key => @shelf.records[key].revision)
+  @shelf.remove_all(Set.of(going))
+  going
+}
+
 // The records that have these keys, with the most recently changed last.
 fn Records.in_order(self, wanted: [RecordKey]) -> List<Record<T>> {
   proved require wanted.all_distinct(key => key)

@@ -128,6 +128,12 @@ internal fn Shelf.remove(edit self, key: RecordKey) -> Record<T>? {
   record
 }
 
+// Unlike `remove`, this visits every record, and leaves those that stay in the order they had.
+internal fn Shelf.remove_all(edit self, going: Set<RecordKey>) {
+  for key in going { unlink(edit @index, mentions_in(@records[key])) }
+  @records.retain((key, _) => not going.has(key))
+}
+
 // Removes some records, and then stores others.
 internal fn Shelf.exchange(edit self, stale: [RecordKey], fresh: Map<RecordKey, Record<T>>) {
   proved require every key, record in fresh { record.key == key }
