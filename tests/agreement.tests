@@ -17,6 +17,7 @@ type Action =
   | reject
   | retry
   | remove
+  | clear
   | restart
 
 // The known keys are all that have been used so far, including stale and retired ones.
@@ -100,6 +101,8 @@ fn World.act(edit self, action: Action, value: Str, edit rng: random.Rng) {
 
   if rng.below(4) == 0 { unwanted.push(other) }
 
+  kinds: List<Text> = [key.kind, other.kind]
+  var cleared = List<RecordKey>()
   targets = targets_of(content)
   flight = if @in_flight.is_empty() { none } else { some(pick(edit rng, @in_flight)) }
   before = @book
@@ -127,6 +130,7 @@ fn World.act(edit self, action: Action, value: Str, edit rng: random.Rng) {
     :reject => @book.reject(key)
     :retry => @book.retry(key)
     :remove => @book.remove([key, other])
+    :clear => cleared = @book.clear_synced(kinds)
     :restart => @book = Records<Text>.restore(@book.snapshot(), join(_, _, @added_by_merge))
   })
 
@@ -143,6 +147,7 @@ fn World.act(edit self, action: Action, value: Str, edit rng: random.Rng) {
     :reject => @model.reject(words(key))
     :retry => @model.retry(words(key))
     :remove => @model.remove([words(key), words(other)])
+    :clear => { expect cleared.map(words) == @model.clear(kinds) }
   })
 
   expect was_accepted or @book == before

@@ -243,6 +243,19 @@ pub fn Model.remove(edit self, keys: [Words]) {
   @rows = staying
 }
 
+pub fn Model.clear(edit self, kinds: [Text]) -> List<Words> {
+  going = @rows.filter(
+    row => kinds.has(row.key[0])
+      and is_final(row.key)
+      and not row.is_dirty
+      and not @rows.any(other => other.is_deleted() and row.delays(other))
+      and not @answers.any((word, _) => @current(owner_of(word)) == row.key)
+  )
+
+  @rows.retain(row => not going.has(row))
+  going.map(row => row.key)
+}
+
 pub fn Row.needs(self, other: Row) -> Bool {
   targets = @targets.values()
   words = @key + targets.flat_map(target => copy target)
