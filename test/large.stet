@@ -99,8 +99,7 @@ fn rejected_chain() {
   insist(book.all().size == 1)
 }
 
-// The lines' deletions go in one round, and the orders' in the next.
-fn many_deletions() {
+fn loaded_orders() -> Records<Int> {
   var book = Records<Int>.new(keep_local)
   for number in 0..size {
     order = RecordKey.number("order", number)
@@ -108,6 +107,12 @@ fn many_deletions() {
     book.load(order.child("line", [:number(1)]), Content(number).with_reference("order", order))
   }
 
+  book
+}
+
+// The lines' deletions go in one round, and the orders' in the next.
+fn many_deletions() {
+  var book = loaded_orders()
   book.delete(book.all().map(record => record.key))
   for kind in ["line", "order"] {
     batch = book.ready()
@@ -149,6 +154,33 @@ fn stranded_deletions() {
   insist(Records<Int>.restore(book.snapshot(), keep_local).stranded().size == size - 1)
 }
 
+fn many_cleared() {
+  var book = loaded_orders()
+  order = RecordKey.number("order", 1)
+  line = order.child("line", [:number(1)])
+  book.update(line, Content(0).with_reference("order", order))
+  insist(book.clear_synced(["order", "line"]).size == 2 * size - 1)
+  insist(book.all().size == 1 and book.ready().map(sent => sent.record.key) == [line])
+}
+
+// There are as many kinds, deletions and confirmed keys as orders, so clearing can't afford to
+// search any of them for each record.
+fn many_kept() {
+  var book = loaded_orders()
+  for number in 0..size {
+    order = RecordKey.number("order", number)
+    book.confirm(book.create("order", Content(number)), order)
+    product = RecordKey.number("product", number)
+    book.load(product, Content(number))
+    book.delete([product])
+    book.load(order.child("line", [:number(1)]), Content(number).with_reference("product", product))
+  }
+
+  for sent in book.ready() { book.mark_sent(sent) }
+  kinds = List.filled_by(size, number => "kind {number}") + ["order", "line"]
+  insist(book.clear_synced(kinds).is_empty() and book.waiting().size == size)
+}
+
 fn timed<E>(name: Str, run: fn() fails E) {
   start = Clock.monotonic()
   run()
@@ -164,4 +196,6 @@ fn main() {
   timed("many deletions", many_deletions)
   timed("one long history", one_long_history)
   timed("stranded deletions", stranded_deletions)
+  timed("many cleared", many_cleared)
+  timed("many kept", many_kept)
 }
