@@ -15,6 +15,7 @@ pub type Call =
   | reject(RecordKey)
   | retry(RecordKey)
   | remove(List<RecordKey>)
+  | clear_synced(List<Text>)
   | restart
 
 // After its confirmation, a provisional key finds the record that has the permanent key, whatever
@@ -140,6 +141,43 @@ fn shows(list: [Record<Text>], key: RecordKey) -> Int {
   if list.any(record => record.key == key) { 1 } else { 0 }
 }
 
+// Clearing puts no record on any of the four lists, and takes none off.
+pub fn lists_survive_clearing(edit book: Records<Text>, kinds: [Text]) -> (Lists, Lists) {
+  claim have_same_keys(result.0.ready, result.1.ready)
+  claim have_same_keys(result.0.waiting, result.1.waiting)
+  claim have_same_keys(result.0.stranded, result.1.stranded)
+  claim have_same_keys(result.0.rejected, result.1.rejected)
+
+  before = lists_of(book)
+  _ = book.clear_synced(kinds)
+  (before, lists_of(book))
+}
+
+pub data Lists {
+  ready: List<Record<Text>>,
+  waiting: List<Record<Text>>,
+  stranded: List<Record<Text>>,
+  rejected: List<Record<Text>>,
+}
+
+fn lists_of(book: Records<Text>) -> Lists {
+  Lists {
+    ready: book.ready().map(outgoing => outgoing.record),
+    waiting: book.waiting(),
+    stranded: book.stranded(),
+    rejected: book.rejected(),
+  }
+}
+
+spec fn have_same_keys(first: [Record<Text>], second: [Record<Text>]) -> Bool {
+  (every record in first {
+    any other in second { other.key == record.key }
+  })
+    and every record in second {
+      any other in first { other.key == record.key }
+    }
+}
+
 // A collection's own snapshot is never refused, and nothing is lost in it.
 pub fn restarted(book: Records<Text>) -> Records<Text> {
   claim succeeds and result.is_same_as(book)
@@ -212,6 +250,7 @@ fn make(edit book: Records<Text>, call: Call, batch: [Outgoing<Text>]) {
     :reject(key) => book.reject(key)
     :retry(key) => book.retry(key)
     :remove(unwanted) => book.remove(unwanted)
+    :clear_synced(kinds) => _ = book.clear_synced(kinds)
     :restart => book = restarted(book)
   }
 }

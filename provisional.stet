@@ -90,15 +90,15 @@ pub type Records<T: Owned + Copy> {
   claim every pub method except [confirm] {
     every placeholder, _ in @confirmed { (old @confirmed).has(placeholder) }
   }
-  // Each of these four says exactly which records it lets go.
-  claim every pub method except [delete, mark_sent, reject, remove] {
+  // Each of these five says exactly which records it lets go.
+  claim every pub method except [clear_synced, delete, mark_sent, reject, remove] {
     every key, _ in old @shelf.records {
       if key.is_permanent() { @shelf.records.has(key) }
     }
   }
   // No record is dropped, and its content never changes without a new revision. `confirm` has
   // a claim of its own, which follows the records to their new keys.
-  claim every pub method except [confirm, delete, mark_sent, reject, remove] {
+  claim every pub method except [clear_synced, confirm, delete, mark_sent, reject, remove] {
     every key, before in old @shelf.records {
       @shelf.records.get(key) is some(after)
         and (after.revision > old @last_revision
@@ -886,16 +886,42 @@ fn Records.check_unneeded(self, key: RecordKey, going: Set<RecordKey>) fails Ref
 // the order of the other lists. A record stays if a deletion waits for it, or if a provisional key
 // that isn't retired was confirmed as its key.
 pub fn Records.clear_synced(edit self, kinds: [Text]) -> List<RecordKey> {
+  claim every key: RecordKey { result.has(key) == (old self).is_to_clear(key, kinds) }
+  claim result.all_distinct(key => key)
+  claim @lacks_just(old self, result)
+
+  // What can be sent, and what a rejection holds up, stay the same.
+  claim every _, record in @shelf.records { @can_send(record) == (old self).can_send(record) }
+  claim every key: RecordKey { @is_blocked(key) == (old self).is_blocked(key) }
+
+  // No unsent work is lost, and every provisional key that found a record still finds it.
+  claim every _, record in old @shelf.records {
+    if record.has_changes or record.creation != :accepted or record.key.is_provisional() {
+      @stores(record)
+    }
+  }
+
+  claim every _, key in @confirmed { @shelf.records.has(key) == (old @shelf.records).has(key) }
+
   unwanted = Set.of(kinds)
   unretired = Set.of(@confirmed.values())
   var going = List<RecordKey>()
   for key, record in @shelf.records {
+    invariant every each: RecordKey {
+      going.has(each) == (@is_to_clear(each, kinds) and not _rest.has(each))
+    }
+
+    invariant going.all_distinct(each => each)
+
     if not unwanted.has(key.kind) or not record.is_synced() { continue }
     if not unretired.has(key) and @held_back_by(record).is_empty() { going.push(key) }
   }
 
   going.sort_by_int(key => @shelf.records[key].revision)
+  prove every key: RecordKey { going.has(key) == @is_to_clear(key, kinds) }
+  prove every own: Placeholder { not going.has(own.key()) }
   @shelf.remove_all(Set.of(going))
+  proof clearing_frees_nothing(old self, self, going)
   going
 }
 

@@ -73,6 +73,40 @@ proof fn ready_is_not_blocked<T: Owned + Copy>(book: Records<T>, record: Record<
   prove book.is_closed(others)
 }
 
+// No record waits for a synced one that holds back no deletion, so its going makes no difference.
+proof fn clearing_frees_nothing<T: Owned + Copy>(
+  earlier: Records<T>,
+  later: Records<T>,
+  gone: [RecordKey],
+) {
+  require later.lacks_just(earlier, gone)
+  require every key in gone {
+    earlier.shelf.records.get(key) is some(record)
+      and not record.has_changes
+      and every deleted: RecordKey { not earlier.holds_back(key, deleted) }
+  }
+
+  claim every _, record in later.shelf.records {
+    later.can_send(record) == earlier.can_send(record)
+  }
+
+  claim every key: RecordKey { later.is_blocked(key) == earlier.is_blocked(key) }
+
+  prove every key: RecordKey { later.is_deleted(key) == earlier.is_deleted(key) }
+  prove every key: RecordKey {
+    every other: RecordKey {
+      later.holds_back(key, other) == earlier.holds_back(key, other)
+        and later.waits_for(key, other) == earlier.waits_for(key, other)
+    }
+  }
+
+  prove every key: RecordKey {
+    every cause: RecordKey { later.follows(key, cause) == earlier.follows(key, cause) }
+  }
+
+  prove every stuck: List<RecordKey> { later.is_closed(stuck) == earlier.is_closed(stuck) }
+}
+
 fn Records.rejected_and_stranded(self) -> Set<RecordKey> {
   claim terminates
   claim every key: RecordKey { result.has(key) == @is_blocked(key) }

@@ -130,7 +130,26 @@ internal fn Shelf.remove(edit self, key: RecordKey) -> Record<T>? {
 
 // Unlike `remove`, this visits every record, and leaves those that stay in the order they had.
 internal fn Shelf.remove_all(edit self, going: Set<RecordKey>) {
-  for key in going { unlink(edit @index, mentions_in(@records[key])) }
+  claim every key: RecordKey {
+    if going.has(key) {
+      not @records.has(key)
+    } else {
+      identical(@records.get(key), (old @records).get(key))
+    }
+  }
+
+  for key in going {
+    invariant every target: RecordKey {
+      every place: Place {
+        lists(@index, target, place)
+          == (lists(old @index, target, place)
+            and (_rest.has(place.holder) or not going.has(place.holder)))
+      }
+    }
+
+    unlink(edit @index, mentions_in(@records[key]))
+  }
+
   @records.retain((key, _) => not going.has(key))
 }
 

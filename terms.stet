@@ -163,6 +163,16 @@ spec fn Records.lacks_only(self, earlier: Records<T>, key: RecordKey) -> Bool {
   not @shelf.records.has(key) and @differs_only_at(earlier, key)
 }
 
+spec fn Records.lacks_just(self, earlier: Records<T>, gone: [RecordKey]) -> Bool {
+  every key: RecordKey {
+    if gone.has(key) {
+      not @shelf.records.has(key)
+    } else {
+      identical(@shelf.records.get(key), earlier.shelf.records.get(key))
+    }
+  }
+}
+
 // Whether a list has exactly the wanted records, once each.
 spec fn Records.lists(self, list: [Record<T>], is_wanted: fn(Record<T>) -> Bool) -> Bool {
   (every record in list { @stores(record) and is_wanted(record) })
@@ -230,6 +240,17 @@ internal spec fn Records.is_among(self, key: RecordKey, others: [RecordKey]) -> 
 // Whether this is the present key of one of these records, which isn't deleted yet.
 spec fn Records.is_to_delete(self, key: RecordKey, unwanted: [RecordKey]) -> Bool {
   not @is_deleted(key) and any each in unwanted { key.is_rewrite_of(each, @confirmed) }
+}
+
+// Whether this is the key of a synced record of one of these kinds, which holds back no deletion,
+// and which no provisional key leads to.
+spec fn Records.is_to_clear(self, key: RecordKey, kinds: [Text]) -> Bool {
+  @shelf.records.get(key) is some(record)
+    and kinds.has(key.kind)
+    and key.is_permanent()
+    and not record.has_changes
+    and (every deleted: RecordKey { not @holds_back(key, deleted) })
+    and every _, permanent in @confirmed { permanent != key }
 }
 
 // Whether this key finds one of these records, which the server can't have.
