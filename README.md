@@ -50,6 +50,7 @@ A record's `Content` is a value of your own type, which `mark_sent` compares wit
 | `delete(keys)` | Marks records as deleted, which then has to be sent (see Deletions) |
 | `load(key, content)` | Stores a record from the server, merging it with any unsent edits. A deleted one stays deleted |
 | `remove(keys)` | Forgets records here, and any deletions of them, without telling the server. A new one has to go together with those that depend on it |
+| `clear_synced(kinds)` | Forgets the synced records of those kinds, without telling the server, and returns their keys (see Clearing out after a sync) |
 | `get(key)`, `resolve(key)` | The record, and the key as it is now |
 | `all()`, `referrers(key)` | Every record, and the others that refer to a key. While a key is provisional, that includes those that have it inside a compound key |
 | `ready()` | The creations, edits and deletions to send now, in any order |
@@ -66,7 +67,7 @@ Call `mark_sent` before `confirm`, or the record may be sent once more, as an up
 
 Save a snapshot before you send, since a collection restored from an older one doesn't know of the keys issued since, and issues them again. If you do go back to an older one, drop the answers to what was sent since, as their keys may now name other records.
 
-`confirm` visits only the references that it rewrites and the records that it moves or merges, and the lists of ready, waiting, stranded and rejected records read them all. Creating, merging, confirming and restoring 100,000 orders with a line each takes a second or two and 300 MB.
+`confirm` visits only the references that it rewrites and the records that it moves or merges, and the lists of ready, waiting, stranded and rejected records read them all. Creating, merging, confirming and restoring 100,000 orders with a line each takes a second or two and 300 MB. `clear_synced` reads every record too, and loading and clearing that many takes under a second.
 
 ## The key that a refusal holds
 | Refusal | Its key |
@@ -164,6 +165,38 @@ fn ask_about_deleted(
 ### Circles
 **Deletions that wait for each other in a circle stay waiting.** To avoid that, update one of the records to take its reference out, and send that edit before you delete them. If they're already deleted, `remove` one, load it again, update it without its references to deleted records, send that, and delete it again. If your server can delete them all in one request, you can instead make that request yourself and `remove` them.
 
+## Clearing out after a sync
+Every record that you've sent or loaded stays in memory and in each snapshot. `clear_synced(kinds)` forgets those of the given kinds that are *synced*, which means that the key is permanent and there are no unsent changes. It returns their keys, in the order of the other lists, and is never refused. Kinds match exactly.
+
+```stet
+// `sync` is the loop under Deletions, and `issued` holds the keys that `create` has returned.
+fn sync_and_clear(
+  edit book: Records<Text>,
+  edit issued: List<RecordKey>,
+  save: fn(Record<Text>) -> RecordKey?,
+  erase: fn(RecordKey) -> Bool,
+  take_off_screen: fn(RecordKey),
+) {
+  sync(edit book, save, erase)
+
+  // Retire the confirmed keys first, or their records stay.
+  for key in issued {
+    if book.resolve(key).is_permanent() { book.retire(key) }
+  }
+
+  issued.retain(key => book.get(key) is not none)
+
+  // Products and customers stay, for use offline.
+  for key in book.clear_synced(["order", "line"]) { take_off_screen(key) }
+}
+```
+
+A synced record stays in two cases:
+- **A provisional key was confirmed as its key, and you haven't retired it,** since that key has to keep finding it. This doesn't keep the records whose keys were built from that one, such as an order's lines. If you've lost track of such keys, `snapshot().confirmed` has the placeholder of each, whose key is `RecordKey { kind: placeholder.kind, parts: [:placeholder(placeholder)] }`.
+- **A deletion is waiting for it,** because it refers to the deleted record.
+
+Being referred to doesn't keep a record, and references to it stay as they are. To update or delete a forgotten record, load it again, which needs no merge. A deletion only waits for records that are here, so **load an order's lines again before you delete it.**
+
 ## Clashes
 A key can't say whether two records are really the same. So `confirm` is refused with `:clash(key)` if no record here has the permanent key that's being confirmed, and it would give one key to two records that the server lacks, whether unsent or rejected. The refusal holds the key that they'd share, or any one such key, and changes nothing.
 
@@ -174,7 +207,7 @@ Merging a deleted record with a live one is always a clash, unless the live one 
 **Two live records are still merged** if the server has one of the two, or if the confirmed record is itself merged. So choose kinds that keep unrelated records apart, as above.
 
 ## What's proved
-These are numbered as the rules in NOTES.md are. They hold for calls that return, and are proved for this package's own uses, with values of Text or Int. "Any later calls" includes a restart from an up-to-date snapshot. A record *goes* when it's removed, when its deletion is marked as sent, or when it's deleted and its creation is rejected or can't have been sent. The laws about several calls are in proved.stet.
+These are numbered as the rules in NOTES.md are. They hold for calls that return, and are proved for this package's own uses, with values of Text or Int. "Any later calls" includes a restart from an up-to-date snapshot. A record *goes* when it's removed, when its deletion is marked as sent, or when it's deleted and its creation is rejected or can't have been sent. `clear_synced` is among the later calls, and is no exception to any of them. The laws about several calls are in proved.stet.
 
 1. **A confirmed key keeps finding its record,** through any later calls but its own `retire` and one that lets that very record go. Once retired, it finds nothing.
 2. **A record is ready only if all its references are permanent,** and its own key is permanent or is the provisional key that it's to be created under. Unless it's deleted, such a record is ready exactly when it has changes, isn't rejected, and refers to no other record here that the server lacks. That goes for edits as well as new records.
@@ -196,6 +229,8 @@ These are numbered as the rules in NOTES.md are. They hold for calls that return
     - `delete` marks or lets go just the live records that it's given, as Deletions says, and leaves none of them a live referrer. `create`, `add` and `update` never give a deleted record one.
     - `mark_sent` of a deletion lets the record go if that's its present deletion, and otherwise changes nothing.
     - A confirmation is refused if it would merge a deleted record with a live one that moves or has changes. When a deleted record is merged, the result is deleted, with the content of the one that had the key.
+12. **The same records are on each of the four lists** just after `clear_synced` as just before it.
+13. **`clear_synced` forgets just the records whose keys it returns,** and every other is as it was. Those are exactly the synced records of the given kinds, once each, apart from any that refers to a deleted record or whose key an unretired provisional key was confirmed as.
 
 `referrers` is also proved to list exactly the records that the table says.
 
@@ -205,7 +240,8 @@ A refusal that holds a key is true of that key, and holds the one that its table
 - What a merged record holds if both halves' keys changed, or if three or more records came to have one key.
 - That a record remembers no more keys than Deletions says, that it keeps a synced half's where three or more records came to have one key, and that a rejected deletion stays rejected through a merge.
 - That a good `load` or `confirm` is accepted when it merges, and which `Refusal` a bad call gets where the proofs allow several.
-- The order of the lists, and writing a snapshot as JSON or bytes.
+- The order of the lists and of the keys that `clear_synced` returns, and that clearing keeps the lists in order.
+- Writing a snapshot as JSON or bytes.
 
 The tests compare the collection with a plain model on random steps, with up to three references given to a record and a merge function that may add another, and on each way that up to four records can come to one key. They also sync it with a strict fake server, amid edits, lost requests, keys that come later, rejections, loads, merges, retirements and restarts. A second such test adds deletions, and checks that the server is never left with a dangling reference.
 
