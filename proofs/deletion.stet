@@ -13,6 +13,7 @@ proof fn rewrite_reaches_the_same<T: Owned + Copy>(
     book.reaches_deleted(given, deleted) == book.names_deleted(current, deleted)
   }
 
+  // A provisional key that still has its record isn't confirmed, so a rewrite leaves it in.
   keys.rewrite_keeps_unconfirmed(given, current, book.confirmed)
 }
 
