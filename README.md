@@ -207,30 +207,43 @@ Merging a deleted record with a live one is always a clash, unless the live one 
 **Two live records are still merged** if the server has one of the two, or if the confirmed record is itself merged. So choose kinds that keep unrelated records apart, as above.
 
 ## What's proved
-These are numbered as the rules in NOTES.md are. They hold for calls that return, and are proved for this package's own uses, with values of Text or Int. "Any later calls" includes a restart from an up-to-date snapshot. A record *goes* when it's removed, when its deletion is marked as sent, or when it's deleted and its creation is rejected or can't have been sent. `clear_synced` is among the later calls, and is no exception to any of them. The laws about several calls are in proved.stet.
+These are numbered as the rules in NOTES.md are. They hold for calls that return, and are proved for values of Text or Int. The laws about several calls are in proved.stet.
 
-1. **A confirmed key keeps finding its record,** through any later calls but its own `retire` and one that lets that very record go. Once retired, it finds nothing.
+**The proofs are about the collection, and take your merge function's result as right.** They don't show that it keeps an edit, or that a record with nothing to send matches the server's copy. This page's samples aren't proved.
+
+"Any later calls" includes `clear_synced`, and a restart from an up-to-date snapshot. A record *goes* when it's removed, when its deletion is marked as sent, or when it's deleted and its creation is rejected or can't have been sent.
+
+1. **A confirmed key keeps finding its record,** through any later calls but its own `retire` and one that lets that very record go. Once retired, it finds nothing. This doesn't cover a key that's only built from it, such as a line's, whose record can be cleared.
 2. **A record is ready only if all its references are permanent,** and its own key is permanent or is the provisional key that it's to be created under. Unless it's deleted, such a record is ready exactly when it has changes, isn't rejected, and refers to no other record here that the server lacks. That goes for edits as well as new records.
-3. **Confirming a confirmed key as a different one is refused,** and every refused call changes nothing. `create`, `add`, `update`, `mark_sent`, `reject`, `retry` and the `retire` of a confirmed key accept every good call. So do a repeated `confirm`, and a `load` or a first `confirm` that has nothing to merge. The exception is a call that stores content once a counter has reached 2^56. `remove` is only refused if a record isn't there, or is new and needed by one that would stay. `delete` is only refused if a record isn't there or would keep a live referrer, or if fewer revisions are left than keys were given.
-4. **A confirmation puts the permanent key in the provisional key's place,** in every key and reference, and no later call brings the provisional key back. Every record is still there, with the other parts of its key in order, and none is made up. Records are merged only if they come to have the same key. When just one moves onto another, what's stored is what the merge function made of those two, unless they're deleted (see 11), and the server has it exactly if it had either. A record that isn't merged keeps its value, each of its references, its revision and its need to be sent, and is untouched if it didn't mention the key.
+3. **Confirming a confirmed key as a different one is refused,** and every refused call changes nothing. Unless a counter of keys or revisions runs out, at 2^56, good calls are accepted:
+   - That's proved for `create`, `add`, `update`, `mark_sent`, `reject`, `retry`, the `retire` of a confirmed key and a repeated `confirm`. For `load` and a first `confirm`, it's proved when there's nothing to merge.
+   - `remove` is only refused if a record isn't there, or is new and needed by one that would stay.
+   - `delete` is only refused if a record isn't there, or would keep a live referrer.
+4. **A confirmation puts the permanent key in the provisional key's place,** in every key and reference, and no later call brings the provisional key back.
+   - Every record is still there, with the other parts of its key in order, and none is made up.
+   - Records are merged only if they come to have the same key. When one record takes the key that another already has, and no third does, the result is what your merge function made of the two (for deleted ones, see 11). It counts as on the server exactly if either half did.
+   - A record that isn't merged keeps its value, each of its references, its revision and its need to be sent. It's untouched if it didn't mention the key.
 5. **Unsent work isn't dropped or taken for sent.**
    - `create`, `add` and `update` store what they're given, with a new revision, and touch no other record. So does `load`, which stores the merge function's result if there were unsent edits.
    - A merged record gets a new revision, and has to be sent if either half did, or if it refers to a key that isn't permanent.
    - After an `update`, its key finds a record that has to be sent, through any later calls, including `mark_sent` of a batch that was listed just before. That ends if a later batch is marked, the record goes or a part of that key is retired.
-   - `mark_sent` only takes a creation or an edit for sent if the record has the references and the value that were sent, even after going back to an older snapshot. That leaves out a value that holds a NaN.
+   - `mark_sent` only clears `has_changes` if the record has the references and the value that were sent, even after going back to an older snapshot. That leaves out a value that holds a NaN. An old mark can still make a different record with that key count as on the server, so drop the answers from before you went back.
    - `remove` takes just the records that it's given, and leaves nothing waiting for one of them.
    - A collection's own snapshot is always restored, with the same records and confirmed keys.
 6. **The stranded records are exactly those with changes that depend on a rejected one,** and aren't rejected themselves. A creation or an edit depends on the live records that it mentions and the server lacks, and a deletion on those that hold it back, each directly or through others. The search for them ends.
 7. **No provisional key is issued twice,** through any later calls.
 8. **A confirmation merges two records that the server lacks only if the confirmed record is itself merged.** Apart from 11, it's only refused as a clash if no record has its permanent key, and two that the server lacks would share the key that the refusal holds.
 9. **Each record that has changes, or whose key isn't permanent, is on exactly one** of the ready, waiting, stranded and rejected lists, and no other is on any.
-10. **A deletion is ready exactly when the server is known to have the record under a permanent key,** it isn't rejected, and no other record here refers to that key or remembers it, apart from rejected creations. While a record has to be sent, it forgets no permanent key that it has referred to or been loaded with. A merged one that has to be sent keeps those of each half that had changes, and of both halves if just one moved onto another.
+10. **A deletion is ready exactly when the server is known to have the record under a permanent key, the deletion isn't rejected, and no other record here refers to that key or remembers it.** Rejected creations don't count.
+    - While a record has to be sent, it remembers each permanent key that it has referred to or been loaded with.
+    - A merged record that has to be sent remembers those of each half that had changes. If one record took the key that the other already had, it remembers those of both.
+    - **This is less than rule 10 in NOTES.md asks.** A record with nothing to send remembers nothing. So if `confirm` merges two such records, and your merge function leaves out a reference that the server's copy has, its target's deletion doesn't wait.
 11. **A deleted record stays deleted,** and the key that it was deleted under finds it, through any later calls, until it goes or a part of that key is retired. The lists hold records as they're stored, so it's only ever listed as deleted.
     - `delete` marks or lets go just the live records that it's given, as Deletions says, and leaves none of them a live referrer. `create`, `add` and `update` never give a deleted record one.
     - `mark_sent` of a deletion lets the record go if that's its present deletion, and otherwise changes nothing.
     - A confirmation is refused if it would merge a deleted record with a live one that moves or has changes. When a deleted record is merged, the result is deleted, with the content of the one that had the key.
 12. **The same records are on each of the four lists** just after `clear_synced` as just before it.
-13. **`clear_synced` forgets just the records whose keys it returns,** and every other is as it was. Those are exactly the synced records of the given kinds, once each, apart from any that refers to a deleted record or whose key an unretired provisional key was confirmed as.
+13. **`clear_synced` forgets just the records whose keys it returns,** and every other is as it was. They're exactly the synced records of the given kinds, once each, apart from any that refers to a deleted record or is still found by a provisional key that you haven't retired.
 
 `referrers` is also proved to list exactly the records that the table says.
 
