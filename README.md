@@ -33,7 +33,7 @@ fn main() {
 }
 ```
 
-demo/main.stet has a whole sync loop, with a rejection and a deletion.
+demo/samples.stet has this `merge` and the samples below, and demo/main.stet syncs with them, with a rejection and a deletion.
 
 ## Keys and records
 A `RecordKey` is a kind, such as "order", and one or more parts, each a number or a text. Make one with `RecordKey.number`, `RecordKey.named` or `key.child(kind, more_parts)`. A provisional key stands for a whole permanent key, which may itself be compound. Use it only with the collection that issued it.
