@@ -1,4 +1,4 @@
-// What the tests of deleting and clearing share.
+// What several files of tests share.
 
 import bytes
 import json
@@ -19,11 +19,15 @@ pub fn never_merge(local: Record<Text>, _loaded: Record<Text>) -> Content<Text> 
 pub fn empty() -> Records<Text> { Records<Text>.new(never_merge) }
 
 // The test runs both with a restart here and without one.
-pub fn maybe_restart(edit book: Records<Text>) {
+pub fn maybe_restart(edit book: Records<Text>) { maybe_restart_with(edit book, never_merge) }
+
+pub type Merge = fn(Record<Text>, Record<Text>) -> Content<Text>
+
+pub fn maybe_restart_with(edit book: Records<Text>, take merge: Merge) {
   if each(true, false) { return }
   saved = json.decode_strict<Snapshot<Text>>(json.encode(book.snapshot()))
   expect bytes.try_decode<Snapshot<Text>>(bytes.encode(saved)) == book.snapshot()
-  book = Records<Text>.restore(saved, never_merge)
+  book = Records<Text>.restore(saved, merge)
 }
 
 // The keys of the ready, waiting, stranded and rejected records, with a minus before each deletion.

@@ -1,0 +1,85 @@
+// What has to be sent after a merge.
+
+import provisional { Content, Record, RecordKey, Records }
+import /demo/samples { merge }
+import ./helpers { lists, maybe_restart_with, plain, send }
+
+const order_7 = RecordKey.number("order", 7)
+const product_5 = RecordKey.number("product", 5)
+const product_6 = RecordKey.number("product", 6)
+
+fn order_of(value: Str, product: RecordKey) -> Content<Text> {
+  plain(value).with_reference("product", product)
+}
+
+fn keep_local(local: Record<Text>, _loaded: Record<Text>) -> Content<Text> { local.content }
+
+fn join(local: Record<Text>, loaded: Record<Text>) -> Content<Text> {
+  plain("{local.content.value}+{loaded.content.value}")
+}
+
+test "an edit that was sent outlasts a copy that was loaded before it" {
+  var book = Records<Text>.new(merge)
+  for product in [product_5, product_6] { book.load(product, plain()) }
+  order = book.create("order", order_of("tea", product_5))
+  book.load(order_7, order_of("tea", product_5))
+  maybe_restart_with(edit book, merge)
+  book.update(order, order_of("milk", product_6))
+  send(edit book, order)
+  maybe_restart_with(edit book, merge)
+  book.confirm(order, order_7)
+  maybe_restart_with(edit book, merge)
+  expect book.get(order_7)?.content == order_of("milk", product_6)
+  expect lists(book) == ["order/7", "", "", ""]
+
+  expect book.delete([product_6]) fails :still_needed(order_7)
+  book.delete([product_5])
+  maybe_restart_with(edit book, merge)
+  expect lists(book) == ["order/7", "-product/5", "", ""]
+  send(edit book, order_7)
+  expect lists(book) == ["-product/5", "", "", ""]
+}
+
+test "a reference that a merge left out holds back a deletion, until the result is sent" {
+  var book = Records<Text>.new(keep_local)
+  book.load(product_6, plain())
+  order = book.create("order", plain("tea"))
+  send(edit book, order)
+  book.load(order_7, order_of("tea", product_6))
+  maybe_restart_with(edit book, keep_local)
+  book.confirm(order, order_7)
+  maybe_restart_with(edit book, keep_local)
+  book.delete([product_6])
+  maybe_restart_with(edit book, keep_local)
+  expect lists(book) == ["order/7", "-product/6", "", ""]
+  expect book.get(order_7)?.content == plain("tea")
+  send(edit book, order_7)
+  expect lists(book) == ["-product/6", "", "", ""]
+}
+
+// Sends an order, "tea", then loads order/7, and confirms the one as the other.
+fn merged_with_tea(loaded: Str, take merge_them: helpers.Merge) -> Records<Text> {
+  var book = Records<Text>.new(merge_them)
+  order = book.create("order", plain("tea"))
+  send(edit book, order)
+  maybe_restart_with(edit book, merge_them)
+  book.load(order_7, plain(loaded))
+  maybe_restart_with(edit book, merge_them)
+  book.confirm(order, order_7)
+  maybe_restart_with(edit book, merge_them)
+  book
+}
+
+test "merging two sent halves leaves nothing to send if both are the same as the result" {
+  expect lists(merged_with_tea("tea", merge)) == ["", "", "", ""]
+}
+
+test "a result that differs from two sent halves has to be sent" {
+  book = merged_with_tea("tea", join)
+  expect lists(book) == ["order/7", "", "", ""] and book.get(order_7)?.content == plain("tea+tea")
+}
+
+test "a copy that was loaded after the order was set is kept, and has to be sent" {
+  book = merged_with_tea("tea, paid", merge)
+  expect lists(book) == ["order/7", "", "", ""] and book.get(order_7)?.content == plain("tea, paid")
+}
