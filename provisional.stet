@@ -442,7 +442,11 @@ pub fn Records.load(edit self, key: RecordKey, take content: Content<T>) fails R
 // that's refused as a clash, unless the confirmed record is itself merged. So is merging a deleted
 // record with a live one, unless that has the permanent key and no changes. It's harmless to repeat
 // a confirmation, until the key is retired.
-pub fn Records.confirm(edit self, provisional: RecordKey, permanent: RecordKey) fails Refusal {
+pub fn Records.confirm<T: Owned + Copy + Equal>(
+  edit self,
+  provisional: RecordKey,
+  permanent: RecordKey,
+) fails Refusal {
   claim if provisional.placeholder() is some(own) and (old @confirmed).get(own) is some(earlier) {
     identical(self, old self) and if (old self).resolve(permanent) != earlier { fails }
   }
@@ -462,6 +466,18 @@ pub fn Records.confirm(edit self, provisional: RecordKey, permanent: RecordKey) 
   }
 
   claim if succeeds and not (old self).is_confirmed(provisional) { @is_rewrite_of(old self) }
+
+  // The server may hold any of the records that came to have one key. So the result counts as sent
+  // only if each of them did and is the same as it, and it forgets none of their references.
+  claim if succeeds and not (old self).is_confirmed(provisional) {
+    every _, half in old @shelf.records {
+      every key, after in @shelf.records {
+        if key.is_rewrite_of(half.key, @confirmed) {
+          after.keeps_targets_of(half) and (after.has_changes or half.was_sent_as(after.content))
+        }
+      }
+    }
+  }
 
   // Two records that the server lacks stay apart, unless the confirmed record is itself merged.
   claim if succeeds

@@ -178,6 +178,15 @@ internal fn Record.is_created(self) -> Bool { @creation == :accepted and not @ke
 // Whether there's nothing left to send, and no key left to learn.
 internal fn Record.is_synced(self) -> Bool { not @has_changes and @key.is_permanent() }
 
+// Whether the record has nothing to send, and has this value and these references. As in marking,
+// any two values that hold a NaN count as the same.
+internal spec fn Record.was_sent_as<T: Equal>(self, content: Content<T>) -> Bool {
+  not @has_changes
+    and @content.references == content.references
+    and (@content.value == content.value
+      or (@content.value != @content.value and content.value != content.value))
+}
+
 // Whether a server could make sense of all the record's keys.
 internal spec fn Record.can_travel(self) -> Bool {
   (@key.is_permanent() or @key.is_provisional()) and @content.is_permanent()

@@ -7,3 +7,82 @@ test "README.md has each sample as it's tested here" {
     expect readme.contains(paragraph.replace("pub fn", "fn"))
   }
 }
+
+const order_7 = RecordKey.number("order", 7)
+
+port Server {
+  save(record: Record<Text>) -> RecordKey?
+  erase(key: RecordKey) -> Bool
+}
+
+// It recognizes a repeated creation, and checks its references as a database would.
+data FakeServer {
+  records: Map<RecordKey, Content<Text>> = Map(),
+  assigned: Map<RecordKey, RecordKey> = Map(),
+}
+
+FakeServer is Server {
+  fn save(edit self, record: Record<Text>) -> RecordKey? {
+    if record.key.is_provisional() and not @assigned.has(record.key) {
+      @assigned[record.key] = RecordKey.number("order", 7 + @assigned.size)
+    }
+
+    key = @assigned.get(record.key) else record.key
+    expect record.content.references.all((_, target) => @records.has(target))
+    @records[key] = record.content
+    key
+  }
+
+  fn erase(edit self, key: RecordKey) -> Bool {
+    @records.swap_remove(key)
+    expect @records.all((_, stored) => stored.references.all((_, target) => target != key))
+    true
+  }
+}
+
+with Server = FakeServer {}
+
+fn run_sync(edit book: Records<Text>) {
+  sync(edit book, record => Server.save(record), key => Server.erase(key))
+}
+
+// Returns the content of an order that refers to a new product, which the server has.
+fn new_version(edit book: Records<Text>, number: Int) -> Content<Text> {
+  product = RecordKey.number("product", number)
+  book.add(product, Content("product"))
+  sent = book.ready().last() else panic("the product isn't ready")
+  _ = Server.save(sent.record)
+  book.mark_sent(sent)
+  Content<Text>("version {number}").with_reference("product", product)
+}
+
+type Step = change | lose_replies | load | delete_products | sync
+
+test "whatever replies are lost, both sides end with what was set last" (steps: [Step; 10]) {
+  var book = Records<Text>.new(merge), latest = new_version(edit book, 0)
+  order = book.create("order", latest)
+  for at, step in steps {
+    match step {
+      :change => {
+        latest = new_version(edit book, at + 1)
+        book.update(order, latest)
+      }
+      :lose_replies => for outgoing in book.ready() {
+        if not outgoing.record.is_deleted() { _ = Server.save(outgoing.record) }
+      }
+      :load => if Server.records.get(order_7) is some(stored) {
+        book.load(order_7, stored)
+        if book.resolve(order) == order { latest = stored }
+      }
+      :delete_products => for record in book.all() {
+        if record.key.kind == "product" {
+          book.delete([record.key]) catch :still_needed(_) {}
+        }
+      }
+      :sync => run_sync(edit book)
+    }
+  }
+
+  run_sync(edit book)
+  expect Server.records.get(order_7) == latest and book.get(order)?.content == latest
+}
