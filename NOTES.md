@@ -2,6 +2,7 @@
 
 ## Open questions about the spec
 - Should `clear_synced` forget a record whose confirmed provisional key isn't retired yet? Its ticket only keeps a synced record for a deletion's sake, but forgetting this one would break rule 1, which is SPEC.md's. So it stays until the key is retired, and an app that never retires its keys never clears the records that it created.
+- Should a sync keep my edit if I made it *before* I loaded the stale copy? After a lost reply, I update my order to "milk", load order/7 as "tea", and sync. Both halves then have no changes, and the sample merge has to keep the one that was set later, so "tea" is sent and replaces "milk" on the server. README.md warns of this, and says to sync before loading.
 
 ## Rules that must always hold
 1. My provisional key keeps finding my record after it's confirmed, until I retire it.
@@ -17,6 +18,7 @@
 11. A deleted record is never listed as a creation or an edit. It stays deleted until the server is known to lack it, or I remove it.
 12. Clearing synced records leaves the ready, waiting, stranded and rejected lists as they were.
 13. The records whose keys a clearing returns are gone, and every other record is as it was.
+14. A record that a confirmation merges counts as sent only if its halves were both sent, and both the same as it.
 
 ## Other rules
 - A reference to a permanent key that isn't in the collection is taken to name a record on the server.
@@ -30,7 +32,8 @@
 - Two provisional keys may be confirmed as the same permanent key, and their records are merged.
 - Two records that the server lacks clash even if a third, which it has, would share their key, or if that key still waits for another confirmation. A clash is refused before any merge is tried.
 - The app's function decides a merged record's content, unless the record is deleted. In a merge by `confirm`, `local` is the record whose key changed, and `loaded` is the one that already had the key.
-- A merged record has to be sent if either half had to be, or if the merge gave it a reference to a key that wasn't yet permanent. Its creation is rejected if either half's was, unless the server has the other half.
+- A merge's result is compared with its halves once the key that's being confirmed is rewritten in it.
+- A merged record's creation is rejected if either half's was, unless the server has the other half.
 - `mark_sent` takes a creation or an edit for sent only if its revision, references and value are those that were listed. Any two values that hold a NaN count as the same.
 - A record that's edited after its creation was sent waits for its permanent key.
 - Stranding stops at a record that the server has: its edits are stranded, but other records can still refer to it.

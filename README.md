@@ -8,6 +8,11 @@ import local/provisional { Content, Record, RecordKey, Records }
 
 // Called when two records turn out to be the same one. Either or both may have unsent edits.
 fn merge(local: Record<Text>, loaded: Record<Text>) -> Content<Text> {
+  if not local.has_changes and not loaded.has_changes {
+    // Keep the one that was set later.
+    return if local.revision > loaded.revision { local.content } else { loaded.content }
+  }
+
   if not local.has_changes { return loaded.content }
   if not loaded.has_changes { return local.content }
   var both = Content { ..local.content, value: "{local.content.value}; {loaded.content.value}" }
@@ -40,7 +45,7 @@ A `RecordKey` is a kind, such as "order", and one or more parts, each a number o
 
 A compound key keeps its parent's parts, but not its kind. So give the children of different kinds of parent different kinds, or note 1 of order/7 and note 1 of invoice/7 are both note/7/1, and they clash or get merged (see Clashes). And give each child a reference to its parent, since a key alone only makes it wait for a parent whose key is provisional.
 
-A record's `Content` is a value of your own type, which `mark_sent` compares with `==`, and its references by name. **Put keys in the references,** since one that's inside the value isn't rewritten.
+A record's `Content` is a value of your own type, which `mark_sent` and `confirm` compare with `==`, and its references by name. **Put keys in the references,** since one that's inside the value isn't rewritten.
 
 | Call | What it does |
 |-|-|
@@ -197,6 +202,11 @@ A synced record stays in two cases:
 
 Being referred to doesn't keep a record, and references to it stay as they are. To update or delete a forgotten record, load it again, which needs no merge. A deletion only waits for records that are here, so **load an order's lines again before you delete it.**
 
+## Merges
+When `confirm` merges two live records, nothing can always tell which half the server holds. So **the result has to be sent,** unless neither half had changes, and both halves and the result have the same value and references. As in `mark_sent`, any two values that hold a NaN count as the same. Until it's sent, the result holds back the deletion of whatever either half referred to.
+
+**Sending the result can replace a newer copy on the server.** That may be another device's, or your own. Given two halves without changes, the sample `merge` keeps the one that was set later here, which has the higher `revision`. So if a creation's reply is lost, and you edit the record and only then load the server's copy, that copy wins over your edit. Where you can, finish a sync before you fetch and load.
+
 ## Clashes
 A key can't say whether two records are really the same. So `confirm` is refused with `:clash(key)` if no record here has the permanent key that's being confirmed, and it would give one key to two records that the server lacks, whether unsent or rejected. The refusal holds the key that they'd share, or any one such key, and changes nothing.
 
@@ -209,7 +219,7 @@ Merging a deleted record with a live one is always a clash, unless the live one 
 ## What's proved
 These are numbered as the rules in NOTES.md are. They hold for calls that return, and are proved for values of Text or Int. The laws about several calls are in proved.stet.
 
-**The proofs are about the collection, and take your merge function's result as right.** They don't show that it keeps an edit, or that a record with nothing to send matches the server's copy. This page's samples aren't proved.
+**The proofs are about the collection, and take your merge function's result as right.** They don't show that it keeps an edit. Nor do they show that a record with nothing to send matches the server's copy, since a load can be out of date. This page's samples aren't proved.
 
 "Any later calls" includes `clear_synced`, and a restart from an up-to-date snapshot. A record *goes* when it's removed, when its deletion is marked as sent, or when it's deleted and its creation is rejected or can't have been sent.
 
@@ -225,7 +235,7 @@ These are numbered as the rules in NOTES.md are. They hold for calls that return
    - A record that isn't merged keeps its value, each of its references, its revision and its need to be sent. It's untouched if it didn't mention the key.
 5. **Unsent work isn't dropped or taken for sent.**
    - `create`, `add` and `update` store what they're given, with a new revision, and touch no other record. So does `load`, which stores the merge function's result if there were unsent edits.
-   - A merged record gets a new revision, and has to be sent if either half did, or if it refers to a key that isn't permanent.
+   - A merged record gets a new revision, and has to be sent if either half did (see 14).
    - After an `update`, its key finds a record that has to be sent, through any later calls, including `mark_sent` of a batch that was listed just before. That ends if a later batch is marked, the record goes or a part of that key is retired.
    - `mark_sent` only clears `has_changes` if the record has the references and the value that were sent, even after going back to an older snapshot. That leaves out a value that holds a NaN. An old mark can still make a different record with that key count as on the server, so drop the answers from before you went back.
    - `remove` takes just the records that it's given, and leaves nothing waiting for one of them.
@@ -236,14 +246,14 @@ These are numbered as the rules in NOTES.md are. They hold for calls that return
 9. **Each record that has changes, or whose key isn't permanent, is on exactly one** of the ready, waiting, stranded and rejected lists, and no other is on any.
 10. **A deletion is ready exactly when the server is known to have the record under a permanent key, the deletion isn't rejected, and no other record here refers to that key or remembers it.** Rejected creations don't count.
     - While a record has to be sent, it remembers each permanent key that it has referred to or been loaded with.
-    - A merged record that has to be sent remembers those of each half that had changes. If one record took the key that the other already had, it remembers those of both.
-    - **This is less than rule 10 in NOTES.md asks.** A record with nothing to send remembers nothing. So if `confirm` merges two such records, and your merge function leaves out a reference that the server's copy has, its target's deletion doesn't wait.
+    - A merged record refers to or remembers each key that any of its halves did.
 11. **A deleted record stays deleted,** and the key that it was deleted under finds it, through any later calls, until it goes or a part of that key is retired. The lists hold records as they're stored, so it's only ever listed as deleted.
     - `delete` marks or lets go just the live records that it's given, as Deletions says, and leaves none of them a live referrer. `create`, `add` and `update` never give a deleted record one.
     - `mark_sent` of a deletion lets the record go if that's its present deletion, and otherwise changes nothing.
     - A confirmation is refused if it would merge a deleted record with a live one that moves or has changes. When a deleted record is merged, the result is deleted, with the content of the one that had the key.
 12. **The same records are on each of the four lists** just after `clear_synced` as just before it.
 13. **`clear_synced` forgets just the records whose keys it returns,** and every other is as it was. They're exactly the synced records of the given kinds, once each, apart from any that refers to a deleted record or is still found by a provisional key that you haven't retired.
+14. **A record that a confirmation merges counts as sent only if each half did, and has the same value and references as it.** When one record takes the key that another already has, and no third does, it counts as sent exactly then.
 
 `referrers` is also proved to list exactly the records that the table says.
 
@@ -251,7 +261,7 @@ A refusal that holds a key is true of that key, and holds the one that its table
 
 ## What's only tested
 - What a merged record holds if both halves' keys changed, or if three or more records came to have one key.
-- That a record remembers no more keys than Deletions says, that it keeps a synced half's where three or more records came to have one key, and that a rejected deletion stays rejected through a merge.
+- That a record remembers no more keys than Deletions says, and that a rejected deletion stays rejected through a merge.
 - That a good `load` or `confirm` is accepted when it merges, and which `Refusal` a bad call gets where the proofs allow several.
 - The order of the lists and of the keys that `clear_synced` returns, and that clearing keeps the lists in order.
 - Writing a snapshot as JSON or bytes.

@@ -25,7 +25,7 @@ spec fn Records.can_store(self, record: Record<T>, change: Change) -> Bool {
 }
 
 // Whether each replacement can be stored, and loses nothing of a record that it would overwrite.
-spec fn Records.is_sound(self, plan: Plan<T>, change: Change) -> Bool {
+spec fn Records.is_sound<T: Owned + Copy + Equal>(self, plan: Plan<T>, change: Change) -> Bool {
   plan.last_revision >= @last_revision and every key, record in plan.replacements {
     record.key == key
       and record.revision <= plan.last_revision
@@ -37,12 +37,17 @@ spec fn Records.is_sound(self, plan: Plan<T>, change: Change) -> Bool {
   }
 }
 
-spec fn Records.is_carried(self, before: Record<T>, plan: Plan<T>, change: Change) -> Bool {
+spec fn Records.is_carried<T: Owned + Copy + Equal>(
+  self,
+  before: Record<T>,
+  plan: Plan<T>,
+  change: Change,
+) -> Bool {
   any _, record in plan.replacements { record.continues(before, change.permanent, @last_revision) }
 }
 
 // Whether the plan has each record whose key changes, and adds or merges nothing else.
-spec fn Records.is_complete(self, plan: Plan<T>, change: Change) -> Bool {
+spec fn Records.is_complete<T: Owned + Copy + Equal>(self, plan: Plan<T>, change: Change) -> Bool {
   opaque
   (every _, before in @shelf.records {
     if before.key.holds(change.placeholder) { @is_carried(before, plan, change) }
@@ -110,7 +115,7 @@ spec fn Records.has_collision(self, placeholder: Placeholder, permanent: RecordK
 }
 
 // Whether the records are the earlier ones, with each confirmed key replaced by its permanent one.
-spec fn Records.is_rewrite_of(self, earlier: Records<T>) -> Bool {
+spec fn Records.is_rewrite_of<T: Owned + Copy + Equal>(self, earlier: Records<T>) -> Bool {
   opaque
   none_is_lost = every _, before in earlier.shelf.records {
     any _, after in @shelf.records { after.continues(before, @confirmed, earlier.last_revision) }
@@ -135,7 +140,7 @@ spec fn Records.is_rewrite_of(self, earlier: Records<T>) -> Bool {
 
 // Whether this is what the app's function makes of a record that moved and the one that was in its
 // place, when it's shown both with their keys rewritten. A deleted one takes the other's content.
-spec fn Records.is_merge_of(
+spec fn Records.is_merge_of<T: Owned + Copy + Equal>(
   self,
   after: Record<T>,
   mover: Record<T>,
@@ -144,9 +149,8 @@ spec fn Records.is_merge_of(
 ) -> Bool {
   opaque
   after.is_deleted() == (mover.is_deleted() or resident.is_deleted())
-    and (if after.has_changes {
-      after.keeps_targets_of(mover) and after.keeps_targets_of(resident)
-    })
+    and after.has_changes
+      != (mover.was_sent_as(after.content) and resident.was_sent_as(after.content))
     and any local: Record<T> {
       any loaded: Record<T> {
         local.continues(mover, permanent, local.revision)
@@ -183,7 +187,7 @@ spec fn Records.moves_alone(
 }
 
 // Whether these records have the right merge, wherever just one record moved onto another.
-spec fn Records.has_merged(
+spec fn Records.has_merged<T: Owned + Copy + Equal>(
   self,
   later: Map<RecordKey, Record<T>>,
   permanent: Map<Placeholder, RecordKey>,
@@ -199,7 +203,11 @@ spec fn Records.has_merged(
 }
 
 // The same, for the confirmation of one placeholder.
-spec fn Records.has_merged_for(self, later: Records<T>, placeholder: Placeholder) -> Bool {
+spec fn Records.has_merged_for<T: Owned + Copy + Equal>(
+  self,
+  later: Records<T>,
+  placeholder: Placeholder,
+) -> Bool {
   opaque
   any permanent: Map<Placeholder, RecordKey> {
     permanent.get(placeholder) == later.confirmed.get(placeholder)
@@ -208,7 +216,11 @@ spec fn Records.has_merged_for(self, later: Records<T>, placeholder: Placeholder
   }
 }
 
-fn Records.make_permanent(edit self, placeholder: Placeholder, key: RecordKey) fails Refusal {
+fn Records.make_permanent<T: Owned + Copy + Equal>(
+  edit self,
+  placeholder: Placeholder,
+  key: RecordKey,
+) fails Refusal {
   proved require @is_pending(placeholder) and key.can_replace(placeholder)
 
   claim if fails {
@@ -346,7 +358,8 @@ fn Records.check_deletions_apart(self, moving: [RecordKey], change: Change) fail
   }
 }
 
-fn Records.plan_confirmation(self, change: Change) -> Plan<T> fails Refusal {
+fn Records.plan_confirmation<T: Owned + Copy + Equal>(self, change: Change) -> Plan<T>
+    fails Refusal {
   proved require every key: RecordKey { not @deletion_clash_at(key, change.permanent) }
 
   claim if fails refusal { refusal == :exhausted or @faults_merge(refusal) }
@@ -388,8 +401,12 @@ fn Records.plan_confirmation(self, change: Change) -> Plan<T> fails Refusal {
 }
 
 // The record with its keys rewritten, and merged with any other that has its new key so far.
-fn Records.replacement(self, record: Record<T>, plan: Plan<T>, change: Change) -> Record<T>
-    fails Refusal {
+fn Records.replacement<T: Owned + Copy + Equal>(
+  self,
+  record: Record<T>,
+  plan: Plan<T>,
+  change: Change,
+) -> Record<T> fails Refusal {
   proved require @is_sound(plan, change)
     and @stores(record)
     and record.key.holds(change.placeholder)
@@ -456,12 +473,32 @@ fn Records.replacement(self, record: Record<T>, plan: Plan<T>, change: Change) -
   spec second = loaded
   joined = @merged(moved, loaded, plan.last_revision + 1)
   prove joined.key == resident.key
-  after = joined.rewritten(change.permanent)
-  prove if after.has_changes {
-    after.keeps_targets_of(record) and after.keeps_targets_of(resident)
+  var after = joined.rewritten(change.permanent)
+
+  // The server may hold either half, so there's nothing to send only if both are the same as this.
+  if record.is_sent_as(after.content) and resident.is_sent_as(after.content) {
+    after.has_changes = false
+    after.former_targets = Set()
+    proof same_content_keeps_targets(record, after)
+    proof same_content_keeps_targets(resident, after)
   }
 
+  prove after.keeps_targets_of(record) and after.keeps_targets_of(resident)
   proof targets_carry_on(resident, after, change.permanent, @last_revision)
+  prove after.has_changes
+    or (record.was_sent_as(after.content) and resident.was_sent_as(after.content))
+  prove if @shelf.records.get(after.key) is some(before) and not plan.replacements.has(after.key) {
+    identical(before, resident)
+  }
+
+  prove every _, before in @shelf.records {
+    if resident.continues(before, change.permanent, @last_revision) {
+      after.has_changes or before.was_sent_as(after.content)
+    }
+  } by {
+    sent_content_carries_on(before, resident, after, change.permanent, @last_revision)
+  }
+
   proof merge_is_witnessed(
     self, after, record, resident, first, second, joined.content, change.permanent,
   )
@@ -478,8 +515,10 @@ fn Records.merged(self, take local: Record<T>, take loaded: Record<T>, revision:
 
   claim if fails refusal { @faults_merge(refusal) }
   claim if succeeds { result.is_deleted() == (old local).is_deleted() }
-  claim if succeeds and result.has_changes {
-    result.keeps_targets_of(old local) and result.keeps_targets_of(old loaded)
+  claim if succeeds {
+    result.has_changes
+      and result.keeps_targets_of(old local)
+      and result.keeps_targets_of(old loaded)
   }
 
   claim if succeeds and @avoids_deleted(old loaded) { @avoids_deleted(result) }
@@ -488,11 +527,6 @@ fn Records.merged(self, take local: Record<T>, take loaded: Record<T>, revision:
   }
 
   claim if succeeds { @is_kept_of(result.content, old local, old loaded) }
-
-  claim if succeeds {
-    result.has_changes
-      == ((old local).has_changes or (old loaded).has_changes or not result.content.is_permanent())
-  }
 
   claim if succeeds {
     (result.creation == :accepted)
@@ -506,13 +540,11 @@ fn Records.merged(self, take local: Record<T>, take loaded: Record<T>, revision:
 
   content = if local.is_deleted() { copy loaded.content } else { @admit_merge(local, loaded) }
 
-  // The server can't have been sent a provisional reference.
-  is_new = content.references.any((_, target) => not target.is_permanent())
   var joined = Record {
     key: loaded.key,
     content,
     creation: records.merged_creation(local.creation, loaded.creation),
-    has_changes: local.has_changes or loaded.has_changes or is_new,
+    has_changes: true,
     revision,
   }
 

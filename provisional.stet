@@ -438,10 +438,12 @@ pub fn Records.load(edit self, key: RecordKey, take content: Content<T>) fails R
 }
 
 // Gives a provisional key its permanent one, and rewrites every reference and compound key that
-// mentions it. Records that end up with the same key are merged. If the server lacks two of them,
-// that's refused as a clash, unless the confirmed record is itself merged. So is merging a deleted
-// record with a live one, unless that has the permanent key and no changes. It's harmless to repeat
-// a confirmation, until the key is retired.
+// mentions it. It's harmless to repeat a confirmation, until the key is retired.
+//
+// Records that end up with the same key are merged, and the result has to be sent unless both were
+// sent and are the same as it. If the server lacks two of them, that's refused as a clash, unless
+// the confirmed record is itself merged. So is merging a deleted record with a live one, unless
+// that has the permanent key and no changes.
 pub fn Records.confirm<T: Owned + Copy + Equal>(
   edit self,
   provisional: RecordKey,
@@ -533,6 +535,8 @@ pub fn Records.confirm<T: Owned + Copy + Equal>(
   prove every each: RecordKey { @keeps_changes(old self, each) } by {
     changes_are_kept(old self, self, each)
   }
+
+  proof halves_are_kept(old self, self)
 }
 
 // Forgets a confirmed key, so that it no longer finds its record, and nor does a key built from it.

@@ -262,6 +262,16 @@ test "a value that isn't equal to itself can still be marked as sent" {
   expect book.ready().is_empty()
 }
 
+test "two sent halves that hold a NaN count as the same" {
+  var book = Records<F64>.new(keep_reading)
+  order = book.create("order", Content(0.0 / 0.0))
+  book.mark_sent(book.ready()[0])
+  loaded = each(0.0 / 0.0, 1.0)
+  book.load(order_7, Content(loaded))
+  book.confirm(order, order_7)
+  expect book.ready().is_empty() == loaded.is_nan()
+}
+
 test "a merge during a send still has to be sent" {
   var book = empty()
   book.add(order_7, plain("a"))
@@ -271,13 +281,13 @@ test "a merge during a send still has to be sent" {
   expect ready_values(book) == "b+a"
 }
 
-test "merging two records that the server has leaves nothing to send" {
+test "merging two different records that the server has leaves the result to send" {
   var book = empty()
   order = book.create("order", plain("a"))
   book.mark_sent(book.ready()[0])
   book.load(order_7, plain("b"))
   book.confirm(order, order_7)
-  expect values(book.all()) == "a+b" and ready_values(book) == ""
+  expect values(book.all()) == "a+b" and ready_values(book) == "a+b"
 }
 
 fn refer_to(local: Record<Text>, _loaded: Record<Text>, target: RecordKey) -> Content<Text> {
@@ -447,7 +457,8 @@ test "two customers that turn out to be one have their new addresses merged" {
   batch = book.ready()
   for sent in batch { book.mark_sent(sent) }
   for sent in batch { book.confirm(sent.record.key, customer_7) }
-  expect keys_of(book.all()) == "customer/7 address/7/1" and ready_values(book) == "b+a"
+  expect keys_of(book.all()) == "customer/7 address/7/1"
+  expect ready_values(book) == "customer+customer b+a"
 }
 
 test "a new line merges with a loaded one, though its order wasn't loaded" {

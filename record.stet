@@ -178,8 +178,12 @@ internal fn Record.is_created(self) -> Bool { @creation == :accepted and not @ke
 // Whether there's nothing left to send, and no key left to learn.
 internal fn Record.is_synced(self) -> Bool { not @has_changes and @key.is_permanent() }
 
-// Whether the record has nothing to send, and has this value and these references. As in marking,
-// any two values that hold a NaN count as the same.
+// Whether the record has nothing to send, and has this value and these references.
+internal fn Record.is_sent_as<T: Equal>(self, content: Content<T>) -> Bool {
+  not @has_changes and @content.matches(content)
+}
+
+// The same, for claims. As in marking, any two values that hold a NaN count as the same.
 internal spec fn Record.was_sent_as<T: Equal>(self, content: Content<T>) -> Bool {
   not @has_changes
     and @content.references == content.references
@@ -286,7 +290,7 @@ internal spec fn Record.is_redirect_of(
 
 // Whether this is what a confirmation should make of an earlier record. One with a revision after
 // last_revision is the result of a merge.
-internal spec fn Record.continues(
+internal spec fn Record.continues<T: Equal>(
   self,
   before: Record<T>,
   permanent: Map<Placeholder, RecordKey>,
@@ -300,11 +304,10 @@ internal spec fn Record.continues(
   creation: Creation = if is_confirmed { :accepted } else { before.creation }
   @key.is_rewrite_of(before.key, permanent)
     and if @revision > last_revision {
-      (@has_changes or not before.has_changes)
+      (@has_changes or before.was_sent_as(@content))
         and (@creation == creation or @creation == :accepted or creation == :unsent)
-        and if before.has_changes {
-          @is_deleted() == before.is_deleted() and @keeps_targets_of(before)
-        }
+        and @keeps_targets_of(before)
+        and if before.has_changes { @is_deleted() == before.is_deleted() }
     } else {
       @content.is_rewrite_of(before.content, permanent)
         and @has_changes == before.has_changes

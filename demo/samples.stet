@@ -4,6 +4,11 @@ import provisional { Content, Record, RecordKey, Records }
 
 // Called when two records turn out to be the same one. Either or both may have unsent edits.
 pub fn merge(local: Record<Text>, loaded: Record<Text>) -> Content<Text> {
+  if not local.has_changes and not loaded.has_changes {
+    // Keep the one that was set later.
+    return if local.revision > loaded.revision { local.content } else { loaded.content }
+  }
+
   if not local.has_changes { return loaded.content }
   if not loaded.has_changes { return local.content }
   var both = Content { ..local.content, value: "{local.content.value}; {loaded.content.value}" }

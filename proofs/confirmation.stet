@@ -2,7 +2,7 @@
 
 part of provisional
 
-proof fn key_is_planned<T: Owned + Copy>(book: Records<T>, plan: Plan<T>, change: Change) {
+proof fn key_is_planned<T: Owned + Copy + Equal>(book: Records<T>, plan: Plan<T>, change: Change) {
   require book.is_sound(plan, change),
     book.is_complete(plan, change),
     book.is_pending(change.placeholder)
@@ -35,7 +35,7 @@ proof fn redirect_can_be_stored<T: Owned + Copy>(
 
 // The plan only rewrites one placeholder. That's the same as rewriting all the confirmed ones,
 // since no record holds any of the others.
-proof fn plan_is_carried_out<T: Owned + Copy>(
+proof fn plan_is_carried_out<T: Owned + Copy + Equal>(
   earlier: Records<T>,
   later: Records<T>,
   plan: Plan<T>,
@@ -108,7 +108,7 @@ proof fn plan_is_carried_out<T: Owned + Copy>(
   }
 }
 
-proof fn merge_is_witnessed<T: Owned + Copy>(
+proof fn merge_is_witnessed<T: Owned + Copy + Equal>(
   book: Records<T>,
   after: Record<T>,
   mover: Record<T>,
@@ -124,17 +124,15 @@ proof fn merge_is_witnessed<T: Owned + Copy>(
     == (local.creation == :accepted or loaded.creation == :accepted)
   require (after.creation == :unsent) == (local.creation == :unsent and loaded.creation == :unsent)
   require after.is_deleted() == (mover.is_deleted() or resident.is_deleted())
-  require if after.has_changes {
-    after.keeps_targets_of(mover) and after.keeps_targets_of(resident)
-  }
-
+  require after.has_changes
+    != (mover.was_sent_as(after.content) and resident.was_sent_as(after.content))
   require book.is_kept_of(kept, local, loaded)
   require after.content.is_rewrite_of(kept, permanent)
 
   claim book.is_merge_of(after, mover, resident, permanent)
 }
 
-proof fn merges_are_stored<T: Owned + Copy>(
+proof fn merges_are_stored<T: Owned + Copy + Equal>(
   earlier: Records<T>,
   later: Map<RecordKey, Record<T>>,
   plan: Plan<T>,
@@ -172,7 +170,7 @@ proof fn clashes_agree<T: Owned + Copy>(
   }
 }
 
-proof fn continuations_agree<T: Copy>(
+proof fn continuations_agree<T: Copy + Equal>(
   before: Record<T>,
   first: Map<Placeholder, RecordKey>,
   second: Map<Placeholder, RecordKey>,
@@ -198,7 +196,11 @@ proof fn continuations_agree<T: Copy>(
   }
 }
 
-proof fn changes_are_kept<T: Owned + Copy>(earlier: Records<T>, later: Records<T>, key: RecordKey) {
+proof fn changes_are_kept<T: Owned + Copy + Equal>(
+  earlier: Records<T>,
+  later: Records<T>,
+  key: RecordKey,
+) {
   require later.is_rewrite_of(earlier)
   require every own, permanent in earlier.confirmed { later.confirmed.get(own) == permanent }
 
@@ -212,5 +214,73 @@ proof fn changes_are_kept<T: Owned + Copy>(earlier: Records<T>, later: Records<T
     }
   } by {
     keys.rewrites_compose(key, middle, earlier.confirmed, later.confirmed)
+  }
+}
+
+proof fn same_content_keeps_targets<T: Copy + Equal>(half: Record<T>, after: Record<T>) {
+  require half.is_sound(half.revision), half.was_sent_as(after.content)
+
+  claim after.content.is_permanent() and after.keeps_targets_of(half)
+
+  prove every name: Text {
+    half.content.references.get(name) == after.content.references.get(name)
+  }
+}
+
+// What has nothing to send after a confirmation is the same as each record that it continues.
+proof fn sent_content_is_continued<T: Copy + Equal>(
+  before: Record<T>,
+  after: Record<T>,
+  permanent: Map<Placeholder, RecordKey>,
+  last_revision: Int,
+) {
+  require before.is_sound(last_revision), after.continues(before, permanent, last_revision)
+
+  claim after.keeps_targets_of(before)
+  claim after.has_changes or before.was_sent_as(after.content)
+
+  prove every key: RecordKey {
+    if key.is_permanent() { key.is_rewrite_of(key, permanent) }
+  }
+
+  prove if not after.has_changes {
+    every name: Text {
+      before.content.references.get(name) == after.content.references.get(name)
+    }
+  }
+}
+
+proof fn sent_content_carries_on<T: Copy + Equal>(
+  before: Record<T>,
+  middle: Record<T>,
+  after: Record<T>,
+  permanent: Map<Placeholder, RecordKey>,
+  last_revision: Int,
+) {
+  require before.is_sound(last_revision), middle.continues(before, permanent, last_revision)
+  require after.has_changes or middle.was_sent_as(after.content)
+
+  claim after.has_changes or before.was_sent_as(after.content)
+
+  sent_content_is_continued(before, middle, permanent, last_revision)
+  prove if not after.has_changes {
+    every name: Text {
+      before.content.references.get(name) == after.content.references.get(name)
+    }
+  }
+}
+
+proof fn halves_are_kept<T: Owned + Copy + Equal>(earlier: Records<T>, later: Records<T>) {
+  require later.is_rewrite_of(earlier)
+
+  claim every _, half in earlier.shelf.records {
+    every key, after in later.shelf.records {
+      if key.is_rewrite_of(half.key, later.confirmed) {
+        after.keeps_targets_of(half) and (after.has_changes or half.was_sent_as(after.content))
+      }
+    }
+  } by {
+    prove after.continues(half, later.confirmed, earlier.last_revision)
+    sent_content_is_continued(half, after, later.confirmed, earlier.last_revision)
   }
 }

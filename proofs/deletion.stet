@@ -37,18 +37,16 @@ proof fn deletion_is_sound<T: Copy>(before: Record<T>, after: Record<T>, last_re
     and after.keeps_targets_of(before)
 }
 
-proof fn targets_carry_on<T: Copy>(
+proof fn targets_carry_on<T: Copy + Equal>(
   middle: Record<T>,
   after: Record<T>,
   permanent: Map<Placeholder, RecordKey>,
   last_revision: Int,
 ) {
-  require if middle.has_changes { after.keeps_targets_of(middle) }
+  require after.keeps_targets_of(middle)
 
   claim every before: Record<T> {
-    if middle.continues(before, permanent, last_revision) and before.has_changes {
-      after.keeps_targets_of(before)
-    }
+    if middle.continues(before, permanent, last_revision) { after.keeps_targets_of(before) }
   }
 
   prove every key: RecordKey {

@@ -1,6 +1,6 @@
 // What has to be sent after a merge.
 
-import provisional { Content, Record, RecordKey, Records }
+import provisional { Content, Placeholder, Record, RecordKey, Records }
 import /demo/samples { merge }
 import ./helpers { lists, maybe_restart_with, plain, send }
 
@@ -82,4 +82,39 @@ test "a result that differs from two sent halves has to be sent" {
 test "a copy that was loaded after the order was set is kept, and has to be sent" {
   book = merged_with_tea("tea, paid", merge)
   expect lists(book) == ["order/7", "", "", ""] and book.get(order_7)?.content == plain("tea, paid")
+}
+
+fn always(_local: Record<Text>, _loaded: Record<Text>, kept: Content<Text>) -> Content<Text> {
+  kept
+}
+
+fn each_content() -> Content<Text> {
+  each(plain("tea"), plain("milk"), order_of("tea", product_5), order_of("tea", product_6))
+}
+
+test "a merged record has to be sent unless both halves were sent and all three are the same" {
+  (local, loaded, kept) = (each_content(), each_content(), each_content())
+  (is_local_sent, is_loaded_sent) = (each(true, false), each(true, false))
+  var book = Records<Text>.new(always(_, _, kept))
+  order = book.create("order", local)
+  if is_local_sent { send(edit book, order) }
+  book.load(order_7, loaded)
+  if not is_loaded_sent { book.update(order_7, loaded) }
+  book.confirm(order, order_7)
+  is_sent = is_local_sent and is_loaded_sent and local == kept and loaded == kept
+  expect lists(book) == [if is_sent { "" } else { "order/7" }, "", "", ""]
+}
+
+test "a merge's result is compared once the confirmed key in it is rewritten" {
+  order = RecordKey {
+    kind: "order",
+    parts: [:placeholder(Placeholder { kind: "order", serial: 1 })],
+  }
+
+  var book = Records<Text>.new(always(_, _, order_of("tea", order)))
+  expect book.create("order", order_of("tea", order_7)) == order
+  send(edit book, order)
+  book.load(order_7, order_of("tea", order_7))
+  book.confirm(order, order_7)
+  expect lists(book) == ["", "", "", ""]
 }

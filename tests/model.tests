@@ -178,11 +178,13 @@ pub fn Model.confirm(edit self, key: Words, permanent: Words) {
       }
 
       @rows.retain(each => each.key != row.key)
-      targets = @merged(row.targets, other.targets)
-      is_dirty = row.is_dirty
-        or other.is_dirty
-        or targets.any((_, words) => not is_final(before.current(words)))
-      @write(moved, "{row.value}+{other.value}", targets, state, is_dirty)
+      value = "{row.value}+{other.value}"
+      var targets = @merged(row.targets, other.targets)
+      for _, edit words in targets { words = @current(words) }
+      is_dirty =
+        [row, other].any(half => half.is_dirty or half.value != value or half.targets != targets)
+
+      @write(moved, value, targets, state, is_dirty)
       if is_dirty { @newest().seen.add_all(row.seen) }
     } else {
       for edit each in @rows {
