@@ -1,3 +1,6 @@
+import provisional { Snapshot }
+import /tests/helpers { about, line_of, lists, maybe_restart_with, plain }
+
 const readme: [u8] = embed "../README.md"
 const source: [u8] = embed "samples.stet"
 
@@ -19,10 +22,23 @@ port Server {
 data FakeServer {
   records: Map<RecordKey, Content<Text>> = Map(),
   assigned: Map<RecordKey, RecordKey> = Map(),
+  // The keys of the requests that it was sent, with a minus before each deletion.
+  log: List<Text> = [],
+  // The app dies once the log is this long, so nothing that it does from then on has any effect.
+  crash_at: Int? = none,
+}
+
+fn FakeServer.has_crashed(self) -> Bool { @crash_at == @log.size }
+
+fn FakeServer.find(self, key: RecordKey) -> (RecordKey, Content<Text>)? {
+  permanent = @assigned.get(key) else key
+  (permanent, try @records.get(permanent))
 }
 
 FakeServer is Server {
   fn save(edit self, record: Record<Text>) -> RecordKey? {
+    if @has_crashed() { return none }
+    @log.push("{record.key}")
     if record.key.is_provisional() and not @assigned.has(record.key) {
       @assigned[record.key] = RecordKey.number("order", 7 + @assigned.size)
     }
@@ -34,6 +50,8 @@ FakeServer is Server {
   }
 
   fn erase(edit self, key: RecordKey) -> Bool {
+    if @has_crashed() { return false }
+    @log.push("-{key}")
     @records.swap_remove(key)
     expect @records.all((_, stored) => stored.references.all((_, target) => target != key))
     true
@@ -44,6 +62,13 @@ with Server = FakeServer {}
 
 fn run_sync(edit book: Records<Text>) {
   sync(edit book, record => Server.save(record), key => Server.erase(key))
+}
+
+// Syncs as README.md says to, until the app dies, and restores the last snapshot that it saved.
+fn sync_until_crash(edit book: Records<Text>) {
+  saved = book.snapshot()
+  run_sync(edit book) catch _ { expect Server.has_crashed() }
+  book = Records<Text>.restore(saved, merge)
 }
 
 // Returns the content of an order that refers to a new product, which the server has.
@@ -85,4 +110,29 @@ test "whatever replies are lost, both sides end with what was set last" (steps: 
 
   run_sync(edit book)
   expect Server.records.get(order_7) == latest and book.get(order)?.content == latest
+}
+
+test "a line that was stored just before a crash is deleted on the server" {
+  var book = Records<Text>.new(merge)
+  order = book.create("order", plain())
+  line = line_of(order, 1)
+  book.add(line, about(order))
+  Server.crash_at = 2
+  sync_until_crash(edit book)
+  Server.crash_at = none
+  expect Server.records.keys() == [order_7, line_of(order_7, 1)]
+
+  takes_order = each(false, true)
+  if takes_order { book.delete([order, line]) } else { book.delete([line]) }
+  maybe_restart_with(edit book, merge)
+  ask_about_deleted(edit book, key => Server.find(key))
+  maybe_restart_with(edit book, merge)
+  run_sync(edit book)
+  if takes_order {
+    expect Server.log[2..] == ["-line/7/1", "-order/7"] and Server.records.is_empty()
+  } else {
+    expect Server.log[2..] == ["-line/7/1"] and Server.records.keys() == [order_7]
+  }
+
+  expect lists(book) == ["", "", "", ""]
 }
