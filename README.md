@@ -4,7 +4,7 @@ A collection for an offline app, which creates an order and its lines before a s
 Add it to a Stet project with `stet add PATH/TO/THIS/FOLDER local/provisional`.
 
 ```stet
-import local/provisional { Content, Record, RecordKey, Records }
+import local/provisional { Content, Record, RecordKey, Records, Snapshot }
 
 // Called when two records turn out to be the same one. Either or both may have unsent edits.
 fn merge(local: Record<Text>, loaded: Record<Text>) -> Content<Text> {
@@ -26,7 +26,7 @@ fn main() {
   line = order.child("line", [:number(1)])
   book.add(line, Content<Text>("tea").with_reference("order", order))
 
-  // Only the order is ready. Send it, and pass on the server's answer.
+  // Only the order is ready. Save a snapshot, send the order, and pass on the server's answer.
   for outgoing in book.ready() {
     book.mark_sent(outgoing)
     book.confirm(outgoing.record.key, RecordKey.number("order", 1001))
@@ -70,7 +70,7 @@ A call that can't be done fails with a `Refusal`, and `restore` with `Damaged`. 
 
 Call `mark_sent` before `confirm`, or the record may be sent once more, as an update. A record stays ready until it's marked, so finish one batch before you ask for the next. If a reply is lost, a creation is sent again, so have your server recognize repeats, as by the device's id and the provisional key. It has to store a repeat's content, which may have been edited since.
 
-Save a snapshot before you send, since a collection restored from an older one doesn't know of the keys issued since, and issues them again. If you do go back to an older one, drop the answers to what was sent since, as their keys may now name other records.
+**Save a snapshot before each batch, and don't send the batch if saving fails,** as `sync` does under Deletions. Once for a whole sync isn't enough. In an older snapshot, a line that the server has stored may still be under its order's provisional key, and so count as never sent. If you then delete it, no deletion is sent, no list shows it, and the server keeps it. A collection restored from an older snapshot also doesn't know of the keys issued since, and issues them again. If you do go back to an older one, drop the answers to what was sent since, as their keys may now name other records.
 
 `confirm` visits only the references that it rewrites and the records that it moves or merges, and the lists of ready, waiting, stranded and rejected records read them all. Creating, merging, confirming and restoring 100,000 orders with a line each takes a second or two and 300 MB. `clear_synced` reads every record too, and loading and clearing that many takes under a second.
 
@@ -113,15 +113,18 @@ A deletion comes in the ready list, and the record goes once that's marked as se
 
 ```stet
 // These stand for your requests. `save` returns the record's permanent key, or none if the server
-// won't create it, and `erase` returns false if the server won't delete it.
-fn sync(
+// won't create it, and `erase` returns false if the server won't delete it. `keep_snapshot` has
+// to fail unless the snapshot is safely stored.
+fn sync<E>(
   edit book: Records<Text>,
   save: fn(Record<Text>) -> RecordKey?,
   erase: fn(RecordKey) -> Bool,
+  keep_snapshot: fn(Snapshot<Text>) fails E,
 ) {
   loop {
     batch = book.ready()
     if batch.is_empty() { break }
+    keep_snapshot(book.snapshot())  // If this fails, the batch isn't sent.
     for outgoing in batch {
       key = outgoing.record.key
       if outgoing.record.is_deleted() {
@@ -175,14 +178,15 @@ Every record that you've sent or loaded stays in memory and in each snapshot. `c
 
 ```stet
 // `sync` is the loop under Deletions, and `issued` holds the keys that `create` has returned.
-fn sync_and_clear(
+fn sync_and_clear<E>(
   edit book: Records<Text>,
   edit issued: List<RecordKey>,
   save: fn(Record<Text>) -> RecordKey?,
   erase: fn(RecordKey) -> Bool,
+  keep_snapshot: fn(Snapshot<Text>) fails E,
   take_off_screen: fn(RecordKey),
 ) {
-  sync(edit book, save, erase)
+  sync(edit book, save, erase, keep_snapshot)
 
   // Retire the confirmed keys first, or their records stay.
   for key in issued {

@@ -1,7 +1,7 @@
 // Takes two orders while offline, and then syncs. The server accepts one and rejects the other.
 // Then the first is cancelled, and a second sync deletes it.
 
-import provisional { Content, Record, RecordKey, Records }
+import provisional { Content, Record, RecordKey, Records, Snapshot }
 import ./samples { merge }
 
 // Returns the order's provisional key.
@@ -34,7 +34,12 @@ fn erase(key: RecordKey) -> Bool {
   true
 }
 
-fn sync(edit book: Records<Text>) { samples.sync(edit book, save, erase) }
+// Stands in for the app's storage.
+fn keep_snapshot(snapshot: Snapshot<Text>) {
+  Console.print("a snapshot of {snapshot.records.size.with_noun("record", "records")} was kept")
+}
+
+fn sync(edit book: Records<Text>) { samples.sync(edit book, save, erase, keep_snapshot) }
 
 fn show(title: Str, records: [Record<Text>]) {
   Console.print("{title}: {records.map(record => "{record.key}").join(", ")}")

@@ -1,6 +1,6 @@
 // The samples that apps copy from README.md. A test checks that it has each of them word for word.
 
-import provisional { Content, Record, RecordKey, Records }
+import provisional { Content, Record, RecordKey, Records, Snapshot }
 
 // Called when two records turn out to be the same one. Either or both may have unsent edits.
 pub fn merge(local: Record<Text>, loaded: Record<Text>) -> Content<Text> {
@@ -28,15 +28,18 @@ pub fn ask_for_keys(edit book: Records<Text>, ask_server: fn(RecordKey) -> Recor
 }
 
 // These stand for your requests. `save` returns the record's permanent key, or none if the server
-// won't create it, and `erase` returns false if the server won't delete it.
-pub fn sync(
+// won't create it, and `erase` returns false if the server won't delete it. `keep_snapshot` has
+// to fail unless the snapshot is safely stored.
+pub fn sync<E>(
   edit book: Records<Text>,
   save: fn(Record<Text>) -> RecordKey?,
   erase: fn(RecordKey) -> Bool,
+  keep_snapshot: fn(Snapshot<Text>) fails E,
 ) {
   loop {
     batch = book.ready()
     if batch.is_empty() { break }
+    keep_snapshot(book.snapshot())  // If this fails, the batch isn't sent.
     for outgoing in batch {
       key = outgoing.record.key
       if outgoing.record.is_deleted() {
@@ -71,14 +74,15 @@ pub fn ask_about_deleted(
 }
 
 // `sync` is the loop under Deletions, and `issued` holds the keys that `create` has returned.
-pub fn sync_and_clear(
+pub fn sync_and_clear<E>(
   edit book: Records<Text>,
   edit issued: List<RecordKey>,
   save: fn(Record<Text>) -> RecordKey?,
   erase: fn(RecordKey) -> Bool,
+  keep_snapshot: fn(Snapshot<Text>) fails E,
   take_off_screen: fn(RecordKey),
 ) {
-  sync(edit book, save, erase)
+  sync(edit book, save, erase, keep_snapshot)
 
   // Retire the confirmed keys first, or their records stay.
   for key in issued {

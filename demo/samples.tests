@@ -60,14 +60,23 @@ FakeServer is Server {
 
 with Server = FakeServer {}
 
+fn sync_keeping<E>(edit book: Records<Text>, keep_snapshot: fn(Snapshot<Text>) fails E) {
+  sync(edit book, record => Server.save(record), key => Server.erase(key), keep_snapshot)
+}
+
 fn run_sync(edit book: Records<Text>) {
-  sync(edit book, record => Server.save(record), key => Server.erase(key))
+  sync_keeping(edit book, _ => {})
 }
 
 // Syncs as README.md says to, until the app dies, and restores the last snapshot that it saved.
 fn sync_until_crash(edit book: Records<Text>) {
-  saved = book.snapshot()
-  run_sync(edit book) catch _ { expect Server.has_crashed() }
+  var saved = book.snapshot()
+  sync_keeping(edit book, snapshot => {
+    if not Server.has_crashed() { saved = snapshot }
+  }) catch _ {
+    expect Server.has_crashed()
+  }
+
   book = Records<Text>.restore(saved, merge)
 }
 
@@ -135,6 +144,22 @@ test "a line that was stored just before a crash is deleted on the server" {
   }
 
   expect lists(book) == ["", "", "", ""]
+}
+
+data DiskFull {}
+
+test "a batch isn't sent if its snapshot can't be saved" {
+  var book = Records<Text>.new(merge)
+  order = book.create("order", plain())
+  book.add(line_of(order, 1), about(order))
+  (room, sent, ready) = each((0, "", "order/?1"), (1, "order/?1", "line/7/1"))
+  var saves = 0
+  expect sync_keeping(edit book, _ => {
+    if saves == room { fail DiskFull {} }
+    saves += 1
+  }) fails DiskFull {}
+
+  expect Server.log.join(" ") == sent and lists(book)[0] == ready
 }
 
 // What the user has made. It names earlier items by position, so there are no circles.
