@@ -24,6 +24,8 @@ data FakeServer {
   assigned: Map<RecordKey, RecordKey> = Map(),
   // The keys of the requests that it was sent, with a minus before each deletion.
   log: List<Text> = [],
+  // It refuses each edit of these records.
+  locked: Set<RecordKey> = Set(),
   // The app dies once the log is this long, so nothing that it does from then on has any effect.
   crash_at: Int? = none,
 }
@@ -39,6 +41,7 @@ FakeServer is Server {
   fn save(edit self, record: Record<Text>) -> RecordKey? {
     if @has_crashed() { return none }
     @log.push("{record.key}")
+    if @locked.has(record.key) and @records.has(record.key) { return none }
     if record.key.is_provisional() and not @assigned.has(record.key) {
       @assigned[record.key] = RecordKey.number("order", 7 + @assigned.size)
     }
@@ -160,6 +163,30 @@ test "a batch isn't sent if its snapshot can't be saved" {
   }) fails DiskFull {}
 
   expect Server.log.join(" ") == sent and lists(book)[0] == ready
+}
+
+test "a refused edit is offered once in each sync, and holds up nothing else" {
+  var book = Records<Text>.new(merge)
+  (order_5, order_6) = (RecordKey.number("order", 5), RecordKey.number("order", 6))
+  for key in [order_5, order_6] {
+    Server.records[key] = plain()
+    book.load(key, plain())
+  }
+
+  for key in [order_5, order_6] { book.update(key, plain("edited")) }
+  order = book.create("order", plain())
+  book.add(line_of(order, 1), about(order))
+  Server.locked.add(order_5)
+  maybe_restart_with(edit book, merge)
+  run_sync(edit book)
+  expect Server.log == ["order/5", "order/6", "order/?1", "line/7/1"]
+  expect Server.records.keys() == [order_5, order_6, order_7, line_of(order_7, 1)]
+  expect Server.records[order_5] == plain() and Server.records[order_6] == plain("edited")
+
+  maybe_restart_with(edit book, merge)
+  expect lists(book) == ["order/5", "", "", ""] and book.get(order_5)?.content == plain("edited")
+  run_sync(edit book)
+  expect Server.log[4..] == ["order/5"]
 }
 
 // What the user has made. It names earlier items by position, so there are no circles.
