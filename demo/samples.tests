@@ -269,3 +269,26 @@ test "wherever a crash stops a sync, the server ends up with just what the user 
   run_sync(edit user.book)
   expect Server.records == user.kept() and lists(user.book) == ["", "", "", ""]
 }
+
+test "whichever edits are refused, a sync offers each once and leaves only those" (seed: u32) {
+  var rng = random.new(seed), user = User { book: Records<Text>.new(merge) }
+  for step in 0..40 {
+    user.act("v{step}", edit rng)
+    if rng.below(4) > 0 { continue }
+    Server.locked = Set.of(Server.records.keys().filter(_ => rng.below(2) == 0))
+    Server.log = []
+    ask_about_deleted(edit user.book, key => Server.find(key))
+    run_sync(edit user.book)
+    ready = user.book.ready().map(outgoing => outgoing.record)
+    expect Server.log.all(request => Server.log.count(each => each == request) == 1)
+    expect ready.all(record => Server.log.has("{record.key}") and Server.locked.has(record.key))
+    for key, content in user.kept() {
+      expect Server.records.get(key) == content or ready.any(record => record.key == key)
+    }
+  }
+
+  Server.locked = Set()
+  ask_about_deleted(edit user.book, key => Server.find(key))
+  run_sync(edit user.book)
+  expect Server.records == user.kept() and lists(user.book) == ["", "", "", ""]
+}
