@@ -37,7 +37,7 @@
 - `mark_sent` takes a creation or an edit for sent only if its revision, references and value are those that were listed. Any two values that hold a NaN count as the same.
 - A record that's edited after its creation was sent waits for its permanent key.
 - Stranding stops at a record that the server has: its edits are stranded, but other records can still refer to it.
-- Only a creation or a deletion can be rejected. An edit that the server refuses stays ready until its record is removed or deleted.
+- The sample `sync` offers nothing more under a refused edit's key until the next sync, even if a confirmation merges that record meanwhile. It returns the keys in the order in which they were refused.
 - Editing a rejected record doesn't retry it.
 - A loaded record can't mention a key that's still provisional.
 - Once a counter of keys or revisions reaches 2^56, which takes a damaged or hand-made snapshot, `create`, `add`, `update` and `load` are refused. So is a merge or a deletion that has no revision left.

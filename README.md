@@ -112,18 +112,20 @@ Delete a record together with its live referrers, or that's refused with `:still
 A deletion comes in the ready list, and the record goes once that's marked as sent:
 
 ```stet
-// These stand for your requests. `save` returns the record's permanent key, or none if the server
-// won't create it, and `erase` returns false if the server won't delete it. `keep_snapshot` has
-// to fail unless the snapshot is safely stored.
+// Sends all that it can, and returns the keys of the edits that the server refused.
+// `save` and `erase` stand for your requests. `save` returns the record's permanent key, or none if
+// the server won't create or change it, and `erase` returns false if the server won't delete it.
+// `keep_snapshot` has to fail unless the snapshot is safely stored.
 fn sync<E>(
   edit book: Records<Text>,
   save: fn(Record<Text>) -> RecordKey?,
   erase: fn(RecordKey) -> Bool,
   keep_snapshot: fn(Snapshot<Text>) fails E,
-) {
+) -> List<RecordKey> {
+  var refused = Set<RecordKey>()
   loop {
-    batch = book.ready()
-    if batch.is_empty() { break }
+    batch = book.ready().filter(outgoing => not refused.has(outgoing.record.key))
+    if batch.is_empty() { return refused.keys() }
     keep_snapshot(book.snapshot())  // If this fails, the batch isn't sent.
     for outgoing in batch {
       key = outgoing.record.key
@@ -133,7 +135,8 @@ fn sync<E>(
         book.mark_sent(outgoing)
         if key.is_provisional() { book.confirm(key, permanent) }
       } else {
-        book.reject(key)
+        // An edit can't be rejected. It stays ready, for the next sync.
+        book.reject(key) catch :already_created(_) { refused.add(key) }
       }
     }
   }
@@ -173,6 +176,11 @@ fn ask_about_deleted(
 ### Circles
 **Deletions that wait for each other in a circle stay waiting.** To avoid that, update one of the records to take its reference out, and send that edit before you delete them. If they're already deleted, `remove` one, load it again, update it without its references to deleted records, send that, and delete it again. If your server can delete them all in one request, you can instead make that request yourself and `remove` them.
 
+## Refused edits
+Only a creation or a deletion can be rejected. An edit that the server refuses stays ready, and still holds back the deletion of whatever its record referred to. The sample `sync` offers it once in each sync, sends everything else, and returns its key. Show those keys to the user, who has two ways on:
+- **To correct the edit,** `update` the record, and sync again.
+- **To give it up,** fetch the server's copy, and then `remove` the record and `load` that copy. A load alone would merge the copy with the edit. Don't sync between the two calls, since a deletion only waits for records that are here.
+
 ## Clearing out after a sync
 Every record that you've sent or loaded stays in memory and in each snapshot. `clear_synced(kinds)` forgets those of the given kinds that are *synced*, which means that the key is permanent and there are no unsent changes. It returns their keys, in the order of the other lists, and is never refused. Kinds match exactly.
 
@@ -185,8 +193,8 @@ fn sync_and_clear<E>(
   erase: fn(RecordKey) -> Bool,
   keep_snapshot: fn(Snapshot<Text>) fails E,
   take_off_screen: fn(RecordKey),
-) {
-  sync(edit book, save, erase, keep_snapshot)
+) -> List<RecordKey> {
+  refused = sync(edit book, save, erase, keep_snapshot)
 
   // Retire the confirmed keys first, or their records stay.
   for key in issued {
@@ -197,6 +205,7 @@ fn sync_and_clear<E>(
 
   // Products and customers stay, for use offline.
   for key in book.clear_synced(["order", "line"]) { take_off_screen(key) }
+  refused
 }
 ```
 

@@ -39,7 +39,10 @@ fn keep_snapshot(snapshot: Snapshot<Text>) {
   Console.print("a snapshot of {snapshot.records.size.with_noun("record", "records")} was kept")
 }
 
-fn sync(edit book: Records<Text>) { samples.sync(edit book, save, erase, keep_snapshot) }
+fn sync(edit book: Records<Text>) {
+  refused = samples.sync(edit book, save, erase, keep_snapshot)
+  for key in refused { Console.print("the edit of {key} was refused") }
+}
 
 fn show(title: Str, records: [Record<Text>]) {
   Console.print("{title}: {records.map(record => "{record.key}").join(", ")}")

@@ -27,18 +27,20 @@ pub fn ask_for_keys(edit book: Records<Text>, ask_server: fn(RecordKey) -> Recor
   }
 }
 
-// These stand for your requests. `save` returns the record's permanent key, or none if the server
-// won't create it, and `erase` returns false if the server won't delete it. `keep_snapshot` has
-// to fail unless the snapshot is safely stored.
+// Sends all that it can, and returns the keys of the edits that the server refused.
+// `save` and `erase` stand for your requests. `save` returns the record's permanent key, or none if
+// the server won't create or change it, and `erase` returns false if the server won't delete it.
+// `keep_snapshot` has to fail unless the snapshot is safely stored.
 pub fn sync<E>(
   edit book: Records<Text>,
   save: fn(Record<Text>) -> RecordKey?,
   erase: fn(RecordKey) -> Bool,
   keep_snapshot: fn(Snapshot<Text>) fails E,
-) {
+) -> List<RecordKey> {
+  var refused = Set<RecordKey>()
   loop {
-    batch = book.ready()
-    if batch.is_empty() { break }
+    batch = book.ready().filter(outgoing => not refused.has(outgoing.record.key))
+    if batch.is_empty() { return refused.keys() }
     keep_snapshot(book.snapshot())  // If this fails, the batch isn't sent.
     for outgoing in batch {
       key = outgoing.record.key
@@ -48,7 +50,8 @@ pub fn sync<E>(
         book.mark_sent(outgoing)
         if key.is_provisional() { book.confirm(key, permanent) }
       } else {
-        book.reject(key)
+        // An edit can't be rejected. It stays ready, for the next sync.
+        book.reject(key) catch :already_created(_) { refused.add(key) }
       }
     }
   }
@@ -81,8 +84,8 @@ pub fn sync_and_clear<E>(
   erase: fn(RecordKey) -> Bool,
   keep_snapshot: fn(Snapshot<Text>) fails E,
   take_off_screen: fn(RecordKey),
-) {
-  sync(edit book, save, erase, keep_snapshot)
+) -> List<RecordKey> {
+  refused = sync(edit book, save, erase, keep_snapshot)
 
   // Retire the confirmed keys first, or their records stay.
   for key in issued {
@@ -93,4 +96,5 @@ pub fn sync_and_clear<E>(
 
   // Products and customers stay, for use offline.
   for key in book.clear_synced(["order", "line"]) { take_off_screen(key) }
+  refused
 }

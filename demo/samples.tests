@@ -63,22 +63,23 @@ FakeServer is Server {
 
 with Server = FakeServer {}
 
-fn sync_keeping<E>(edit book: Records<Text>, keep_snapshot: fn(Snapshot<Text>) fails E) {
+fn sync_keeping<E>(
+  edit book: Records<Text>,
+  keep_snapshot: fn(Snapshot<Text>) fails E,
+) -> List<RecordKey> {
   sync(edit book, record => Server.save(record), key => Server.erase(key), keep_snapshot)
 }
 
-fn run_sync(edit book: Records<Text>) {
+fn run_sync(edit book: Records<Text>) -> List<RecordKey> {
   sync_keeping(edit book, _ => {})
 }
 
 // Syncs as README.md says to, until the app dies, and restores the last snapshot that it saved.
 fn sync_until_crash(edit book: Records<Text>) {
   var saved = book.snapshot()
-  sync_keeping(edit book, snapshot => {
+  _ = sync_keeping(edit book, snapshot => {
     if not Server.has_crashed() { saved = snapshot }
-  }) catch _ {
-    expect Server.has_crashed()
-  }
+  })
 
   book = Records<Text>.restore(saved, merge)
 }
@@ -116,11 +117,11 @@ test "whatever replies are lost, both sides end with what was set last" (steps: 
           book.delete([record.key]) catch :still_needed(_) {}
         }
       }
-      :sync => run_sync(edit book)
+      :sync => { expect run_sync(edit book) == [] }
     }
   }
 
-  run_sync(edit book)
+  expect run_sync(edit book) == []
   expect Server.records.get(order_7) == latest and book.get(order)?.content == latest
 }
 
@@ -139,7 +140,7 @@ test "a line that was stored just before a crash is deleted on the server" {
   maybe_restart_with(edit book, merge)
   ask_about_deleted(edit book, key => Server.find(key))
   maybe_restart_with(edit book, merge)
-  run_sync(edit book)
+  expect run_sync(edit book) == []
   if takes_order {
     expect Server.log[2..] == ["-line/7/1", "-order/7"] and Server.records.is_empty()
   } else {
@@ -178,15 +179,67 @@ test "a refused edit is offered once in each sync, and holds up nothing else" {
   book.add(line_of(order, 1), about(order))
   Server.locked.add(order_5)
   maybe_restart_with(edit book, merge)
-  run_sync(edit book)
+  expect run_sync(edit book) == [order_5]
   expect Server.log == ["order/5", "order/6", "order/?1", "line/7/1"]
   expect Server.records.keys() == [order_5, order_6, order_7, line_of(order_7, 1)]
   expect Server.records[order_5] == plain() and Server.records[order_6] == plain("edited")
 
   maybe_restart_with(edit book, merge)
   expect lists(book) == ["order/5", "", "", ""] and book.get(order_5)?.content == plain("edited")
-  run_sync(edit book)
-  expect Server.log[4..] == ["order/5"]
+  expect run_sync(edit book) == [order_5] and Server.log[4..] == ["order/5"]
+  expect book.reject(order_5) fails :already_created(order_5)
+}
+
+test "a refused edit can be corrected or given up" {
+  var book = Records<Text>.new(merge)
+  Server.records[order_7] = plain("tea")
+  book.load(order_7, plain("tea"))
+  book.update(order_7, plain("wrong"))
+  Server.locked.add(order_7)
+  expect run_sync(edit book) == [order_7]
+
+  kept = plain(each("milk", "tea"))
+  if kept == Server.records[order_7] {
+    book.remove([order_7])
+    book.load(order_7, kept)
+  } else {
+    Server.locked = Set()
+    book.update(order_7, kept)
+  }
+
+  expect run_sync(edit book) == [] and lists(book) == ["", "", "", ""]
+  expect Server.records[order_7] == kept and book.get(order_7)?.content == kept
+}
+
+test "a refused edit is offered once, even if a confirmation in its batch merges its record" {
+  var book = Records<Text>.new(merge)
+  order = book.create("order", plain("tea"))
+  _ = Server.save(book.ready()[0].record)
+  book.load(order_7, plain("tea"))
+  book.update(order_7, plain("wrong"))
+  if each(false, true) { book.update(order, plain("tea")) }
+  Server.locked.add(order_7)
+  expect run_sync(edit book) == [order_7] and Server.log.count(key => key == "order/7") == 1
+  expect lists(book) == ["order/7", "", "", ""] and book.get(order)?.content == plain("wrong")
+}
+
+test "clearing after a sync keeps a refused edit, and returns its key" {
+  var book = Records<Text>.new(merge), cleared = List<RecordKey>()
+  var issued = ["tea", "milk"].map(value => book.create("order", plain(value)))
+  expect run_sync(edit book) == []
+  book.update(order_7, plain("wrong"))
+  Server.locked.add(order_7)
+  refused = sync_and_clear(
+    edit book,
+    edit issued,
+    record => Server.save(record),
+    key => Server.erase(key),
+    _ => {},
+    key => cleared.push(key),
+  )
+
+  expect refused == [order_7] and cleared == [RecordKey.number("order", 8)] and issued == []
+  expect lists(book) == ["order/7", "", "", ""]
 }
 
 // What the user has made. It names earlier items by position, so there are no circles.
@@ -266,7 +319,7 @@ test "wherever a crash stops a sync, the server ends up with just what the user 
   }
 
   ask_about_deleted(edit user.book, key => Server.find(key))
-  run_sync(edit user.book)
+  expect run_sync(edit user.book) == []
   expect Server.records == user.kept() and lists(user.book) == ["", "", "", ""]
 }
 
@@ -278,17 +331,17 @@ test "whichever edits are refused, a sync offers each once and leaves only those
     Server.locked = Set.of(Server.records.keys().filter(_ => rng.below(2) == 0))
     Server.log = []
     ask_about_deleted(edit user.book, key => Server.find(key))
-    run_sync(edit user.book)
-    ready = user.book.ready().map(outgoing => outgoing.record)
+    refused = run_sync(edit user.book)
+    expect Set.of(refused) == Set.of(user.book.ready().map(outgoing => outgoing.record.key))
     expect Server.log.all(request => Server.log.count(each => each == request) == 1)
-    expect ready.all(record => Server.log.has("{record.key}") and Server.locked.has(record.key))
+    expect refused.all(key => Server.log.has("{key}") and Server.locked.has(key))
     for key, content in user.kept() {
-      expect Server.records.get(key) == content or ready.any(record => record.key == key)
+      expect Server.records.get(key) == content or refused.has(key)
     }
   }
 
   Server.locked = Set()
   ask_about_deleted(edit user.book, key => Server.find(key))
-  run_sync(edit user.book)
+  expect run_sync(edit user.book) == []
   expect Server.records == user.kept() and lists(user.book) == ["", "", "", ""]
 }
