@@ -1,0 +1,96 @@
+// A rejected creation isn't merged with the server's record until it's retried.
+
+import provisional { RecordKey, Records }
+import /demo/samples { merge }
+import ./helpers {
+  about, empty, keys_of, line_of, lists, maybe_restart, maybe_restart_with, plain, send,
+}
+
+const ann = RecordKey.named("customer", "ann")
+const order_7 = RecordKey.number("order", 7)
+
+test "a key whose creation is rejected can't be loaded until it's retried" {
+  var book = Records<Text>.new(merge)
+  book.add(ann, plain("mine"))
+  _ = book.create("order", about(ann))
+  book.reject(ann)
+  maybe_restart_with(edit book, merge)
+  expect book.load(ann, plain("theirs")) fails :rejected(ann)
+  maybe_restart_with(edit book, merge)
+  expect book.get(ann)?.content == plain("mine")
+  expect lists(book) == ["", "", "order/?1", "customer/ann"]
+
+  book.retry(ann)
+  maybe_restart_with(edit book, merge)
+  book.load(ann, plain("theirs"))
+  expect lists(book) == ["order/?1 customer/ann", "", "", ""]
+}
+
+test "someone else's record can be loaded once the rejected one is removed" {
+  var book = empty()
+  book.add(ann, plain("mine"))
+  order = book.create("order", about(ann))
+  book.reject(ann)
+  book.remove([ann, order])
+  book.load(ann, plain("theirs"))
+  expect book.get(ann)?.content == plain("theirs") and lists(book) == ["", "", "", ""]
+}
+
+test "a key can't be confirmed as a rejected one, until that's removed" {
+  var book = Records<Text>.new(merge)
+  book.add(order_7, plain("mine"))
+  book.reject(order_7)
+  order = book.create("order", plain())
+  send(edit book, order)
+  maybe_restart_with(edit book, merge)
+  expect book.confirm(order, order_7) fails :rejected(order_7)
+  maybe_restart_with(edit book, merge)
+  expect lists(book) == ["", "order/?1", "", "order/7"]
+
+  book.remove([order_7])
+  maybe_restart_with(edit book, merge)
+  book.confirm(order, order_7)
+  expect lists(book) == ["", "", "", ""]
+}
+
+test "a rejected line isn't merged with a loaded one, until it's retried" {
+  var book = Records<Text>.new(merge)
+  book.load(order_7, plain())
+  book.load(line_of(order_7, 1), about(order_7))
+  order = book.create("order", plain())
+  line = line_of(order, 1)
+  book.add(line, about(order))
+  book.reject(line)
+  maybe_restart_with(edit book, merge)
+  before = book.snapshot()
+  expect book.confirm(order, order_7) fails :rejected(line)
+  expect book.snapshot() == before
+
+  book.retry(line)
+  maybe_restart_with(edit book, merge)
+  book.confirm(order, order_7)
+  expect keys_of(book.all()) == "order/7 line/7/1"
+  expect lists(book) == ["order/7 line/7/1", "", "", ""]
+}
+
+test "a clash is refused as one, though a rejected creation would be merged too" {
+  var book = empty()
+  order = book.create("order", plain())
+  book.load(line_of(order_7, 1), plain())
+  for key in [line_of(order, 1), line_of(order, 2), line_of(order_7, 2)] { book.add(key, plain()) }
+  book.reject(line_of(order, 1))
+  shared = line_of(order_7, 2)
+  if each(false, true) { book.delete([shared]) }
+  maybe_restart(edit book)
+  expect book.confirm(order, order_7) fails :clash(shared)
+}
+
+test "a load is refused with the key that the rejected record has now" {
+  var book = empty()
+  order = book.create("order", plain())
+  book.add(line_of(order, 1), about(order))
+  book.reject(line_of(order, 1))
+  book.confirm(order, order_7)
+  current = line_of(order_7, 1)
+  expect book.load(line_of(order, 1), about(order_7)) fails :rejected(current)
+}
