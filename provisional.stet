@@ -115,6 +115,14 @@ pub type Records<T: Owned + Copy> {
       if before.has_changes and @shelf.records.get(key) is some(after) { after.has_changes }
     }
   }
+  // Only `retry` ends a creation's rejection. `confirm` claims the same of the records' new keys.
+  claim every pub method except [confirm, retry] {
+    every key, before in old @shelf.records {
+      if before.creation == :rejected and @shelf.records.get(key) is some(after) {
+        after.creation == :rejected
+      }
+    }
+  }
   // While a record has to be sent, it forgets no permanent key that it referred to.
   claim every pub method except [confirm] {
     every key, before in old @shelf.records {
@@ -476,6 +484,17 @@ pub fn Records.confirm<T: Owned + Copy + Equal>(
       every key, after in @shelf.records {
         if key.is_rewrite_of(half.key, @confirmed) {
           after.keeps_targets_of(half) and (after.has_changes or half.was_sent_as(after.content))
+        }
+      }
+    }
+  }
+
+  // A rejected creation stays rejected, whatever it's merged with.
+  claim if succeeds and not (old self).is_confirmed(provisional) {
+    every _, half in old @shelf.records {
+      every key, after in @shelf.records {
+        if key.is_rewrite_of(half.key, @confirmed) and half.creation == :rejected {
+          after.creation == :rejected
         }
       }
     }

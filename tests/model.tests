@@ -123,6 +123,7 @@ pub fn Model.delete(edit self, keys: [Words]) {
 
 pub fn Model.load(edit self, key: Words, value: Str, targets: Targets) {
   insist(is_final(@current(key)) and targets.all((_, words) => is_final(@current(words))))
+  insist(@row(key)?.state != :refused)
   if @row(key) is some(row) and row.is_deleted() {
     @write(row.key, value, targets, :on_server, true)
     @newest().deleted_at = row.deleted_at
@@ -148,6 +149,12 @@ pub fn Model.confirm(edit self, key: Words, permanent: Words) {
   if before.row(answer) is none {
     lacked = before.rows.filter(row => row.state != :on_server).map(row => @current(row.key))
     insist(lacked.all(shared => lacked.count(each => each == shared) == 1))
+  }
+
+  for refused in @rows.filter(row => row.state == :refused) {
+    insist(
+      not @rows.any(row => row.state == :on_server and @current(row.key) == @current(refused.key))
+    )
   }
 
   for index in 0..@rows.size {
