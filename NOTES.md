@@ -19,6 +19,7 @@
 12. Clearing synced records leaves the ready, waiting, stranded and rejected lists as they were.
 13. The records whose keys a clearing returns are gone, and every other record is as it was.
 14. A record that a confirmation merges counts as sent only if its halves were both sent, and both the same as it.
+15. A rejected creation is never ready, even as part of a merged record, until I retry it.
 
 ## Other rules
 - A reference to a permanent key that isn't in the collection is taken to name a record on the server.
@@ -26,14 +27,15 @@
 - A key that's built from a permanent key doesn't depend on that record. A lot whose key is built from line/7/1 neither waits for that line nor is stranded by it, unless it also refers to it.
 - A key with no parts is refused, and so is one that mentions a provisional key that was retired, removed or never issued.
 - A permanent key has to be of the same kind as the provisional key that it confirms.
-- A rejected creation has to be retried before it's confirmed.
+- A rejected creation has to be retried before it's confirmed, and that refusal comes ahead of any clash.
 - Repeating a confirmation does nothing until the key is retired, and is refused after that.
 - A key can't be retired before it's confirmed. Retiring an unknown key does nothing.
 - Two provisional keys may be confirmed as the same permanent key, and their records are merged.
 - Two records that the server lacks clash even if a third, which it has, would share their key, or if that key still waits for another confirmation. A clash is refused before any merge is tried.
 - The app's function decides a merged record's content, unless the record is deleted. In a merge by `confirm`, `local` is the record whose key changed, and `loaded` is the one that already had the key.
 - A merge's result is compared with its halves once the key that's being confirmed is rewritten in it.
-- A merged record's creation is rejected if either half's was, unless the server has the other half.
+- A merged record's creation is rejected if either half's was.
+- A load that mentions a key that isn't permanent is refused for that, even if its own key's creation is rejected.
 - `mark_sent` takes a creation or an edit for sent only if its revision, references and value are those that were listed. Any two values that hold a NaN count as the same.
 - A record that's edited after its creation was sent waits for its permanent key.
 - Stranding stops at a record that the server has: its edits are stranded, but other records can still refer to it.
@@ -47,7 +49,7 @@
 - A stranded deletion strands only other deletions.
 - Marking a deletion as sent lets its record go even if it was loaded or rejected since it was listed. It changes nothing if the record was merged since, or is a later one under the same key, deleted or not.
 - A rejected deletion stays rejected through a merge.
-- A rejected creation holds back deletions again, for all the references that it has held, once it's retried or merged with a record that the server has.
+- A rejected creation holds back deletions again, for all the references that it has held, once it's retried.
 - A merge function's result may refer to a deleted record by a permanent key. One that mentions a deleted record's unconfirmed key is refused as `deleted`, since a rejection would take that key away.
 - `clear_synced` keeps a record until every provisional key that was confirmed as its key is retired. A key that was only built from one, as a line's is, doesn't keep its record.
 - `clear_synced` keeps a record that refers to a deleted one even if that deletion is rejected or stranded, or waits for something else too.

@@ -53,14 +53,14 @@ A record's `Content` is a value of your own type, which `mark_sent` and `confirm
 | `add(key, content)` | Adds a new record under a key that you choose or build |
 | `update(key, content)` | Replaces a record's content, which then has to be sent |
 | `delete(keys)` | Marks records as deleted, which then has to be sent (see Deletions) |
-| `load(key, content)` | Stores a record from the server, merging it with any unsent edits. A deleted one stays deleted |
+| `load(key, content)` | Stores a record from the server, merging it with any unsent edits. A deleted one stays deleted, and a rejected creation gets the load refused |
 | `remove(keys)` | Forgets records here, and any deletions of them, without telling the server. A new one has to go together with those that depend on it |
 | `clear_synced(kinds)` | Forgets the synced records of those kinds, without telling the server, and returns their keys (see Clearing out after a sync) |
 | `get(key)`, `resolve(key)` | The record, and the key as it is now |
 | `all()`, `referrers(key)` | Every record, and the others that refer to a key. While a key is provisional, that includes those that have it inside a compound key |
 | `ready()` | The creations, edits and deletions to send now, in any order |
 | `mark_sent(outgoing)` | Notes that the server accepted one. Edits and deletions made meanwhile still have to be sent |
-| `confirm(provisional, permanent)` | Rewrites and merges, or refuses a clash. Keys can be confirmed in any order |
+| `confirm(provisional, permanent)` | Rewrites and merges, or refuses (see Merges and Clashes). Keys can be confirmed in any order |
 | `retire(provisional)` | Forgets a confirmed key, so that it and the keys built from it find nothing |
 | `reject(key)`, `retry(key)` | Notes that the server won't create or delete a record, and lets it be sent again |
 | `waiting()`, `stranded()`, `rejected()` | With `ready()`, these list each record that has unsent changes or whose key isn't permanent, once |
@@ -78,12 +78,13 @@ Call `mark_sent` before `confirm`, or the record may be sent once more, as an up
 | Refusal | Its key |
 |-|-|
 | `not_found`, `no_parts`, `not_provisional`, `not_confirmed` | The one at fault, as you gave it |
-| `already_exists`, `already_created`, `rejected`, `wrong_kind` | The one at fault, as it is now |
+| `already_exists`, `already_created`, `wrong_kind` | The one at fault, as it is now |
 | `not_permanent` | The same, or for a loaded record's own key, a provisional key in it |
 | `unknown_provisional` | The provisional key that was retired, removed or never issued |
 | `already_confirmed` | The permanent key that was confirmed first |
 | `still_needed` | That of a record that would stay, and needs one that would go |
 | `clash` | One that two new records would share, or a deleted record and a live one |
+| `rejected` | That of the rejected creation, as it is now, or of any one of several |
 | `deleted` | That of the deleted record, as it is now |
 
 ## Keys that come later
@@ -220,6 +221,13 @@ When `confirm` merges two live records, nothing can always tell which half the s
 
 **Sending the result can replace a newer copy on the server.** That may be another device's, or your own. Given two halves without changes, the sample `merge` keeps the one that was set later here, which has the higher `revision`. So if a creation's reply is lost, and you edit the record and only then load the server's copy, that copy wins over your edit. Where you can, finish a sync before you fetch and load.
 
+### Rejected creations
+A creation is often rejected because its key is taken, so the server's record may be someone else's. `load` is therefore refused with `:rejected(key)` if the key's creation is rejected. So is a `confirm` that would merge a rejected creation with a record that the server has, counting the one that's being confirmed, unless it's refused as a clash. There are two ways on:
+- **If it's the same record,** `retry` yours and repeat the call. The two are merged, and the result has to be sent.
+- **If it isn't,** `remove` yours, along with any records that depend on it, and repeat the call. If you still want them, add them again, yours under another key.
+
+The sample `sync` fails if one of its confirmations is refused, whether as rejected or as a clash. That record then awaits its key (see Keys that come later), and the next sync goes on without it.
+
 ## Clashes
 A key can't say whether two records are really the same. So `confirm` is refused with `:clash(key)` if no record here has the permanent key that's being confirmed, and it would give one key to two records that the server lacks, whether unsent or rejected. The refusal holds the key that they'd share, or any one such key, and changes nothing.
 
@@ -227,7 +235,7 @@ To get past it, `remove` one of the two, along with any records that depend on i
 
 Merging a deleted record with a live one is always a clash, unless the live one already has the permanent key and no unsent changes. Then, as when both are deleted, the result is deleted, and keeps the content of the one that had the key, without your merge function. To get past such a clash, delete the live one too, or `remove` the deleted one.
 
-**Two live records are still merged** if the server has one of the two, or if the confirmed record is itself merged. So choose kinds that keep unrelated records apart, as above.
+**Two live records are still merged** if the server has one of the two and the other isn't rejected, or if it has neither and the confirmed record is itself merged. So choose kinds that keep unrelated records apart, as above.
 
 ## What's proved
 These are numbered as the rules in NOTES.md are. They hold for calls that return, and are proved for values of Text or Int. The laws about several calls are in proved.stet.
@@ -267,6 +275,7 @@ These are numbered as the rules in NOTES.md are. They hold for calls that return
 12. **The same records are on each of the four lists** just after `clear_synced` as just before it.
 13. **`clear_synced` forgets just the records whose keys it returns,** and every other is as it was. They're exactly the synced records of the given kinds, once each, apart from any that refers to a deleted record or is still found by a provisional key that you haven't retired.
 14. **A record that a confirmation merges counts as sent only if each half did, and has the same value and references as it.** When one record takes the key that another already has, and no third does, it counts as sent exactly then.
+15. **Only `retry` ends a creation's rejection,** and nothing that's rejected is ready. After any other call, the record has gone or is still rejected, and so is whatever it was merged into. A `confirm` is only refused as rejected for its own record, or for one that would be merged with a record that the server has.
 
 `referrers` is also proved to list exactly the records that the table says.
 

@@ -110,6 +110,39 @@ spec fn Records.deletion_clash_at(
   }
 }
 
+// Whether a record with this creation would come to have this key.
+spec fn Records.brings(
+  self,
+  creation: Creation,
+  key: RecordKey,
+  permanent: Map<Placeholder, RecordKey>,
+) -> Bool {
+  any source, record in @shelf.records {
+    key.is_rewrite_of(source, permanent) and record.creation_after(permanent) == creation
+  }
+}
+
+// Whether the source is a rejected creation, and would share a key with a record that the server
+// has.
+spec fn Records.would_revive(
+  self,
+  source: RecordKey,
+  permanent: Map<Placeholder, RecordKey>,
+) -> Bool {
+  @shelf.records.get(source) is some(record)
+    and record.creation_after(permanent) == :rejected
+    and any key: RecordKey {
+      key.is_rewrite_of(source, permanent) and @brings(:accepted, key, permanent)
+    }
+}
+
+spec fn Records.revives_none(self, permanent: Map<Placeholder, RecordKey>) -> Bool {
+  opaque
+  every key: RecordKey {
+    not (@brings(:rejected, key, permanent) and @brings(:accepted, key, permanent))
+  }
+}
+
 spec fn Records.has_collision(self, placeholder: Placeholder, permanent: RecordKey) -> Bool {
   any key: RecordKey { @collide_at(key, Map.of_pairs([(placeholder, permanent)])) }
 }
@@ -222,6 +255,7 @@ fn Records.make_permanent<T: Owned + Copy + Equal>(
   key: RecordKey,
 ) fails Refusal {
   proved require @is_pending(placeholder) and key.can_replace(placeholder)
+  proved require @creation_of(placeholder.key()) != :rejected
 
   claim if fails {
     identical(self, old self) and @has_collision(placeholder, key)
@@ -230,6 +264,8 @@ fn Records.make_permanent<T: Owned + Copy + Equal>(
   claim if fails :clash(shared) {
     @deletion_clash_at(shared, Map.of_pairs([(placeholder, key)]))
       or (not @shelf.records.has(key) and @clash_at(shared, Map.of_pairs([(placeholder, key)])))
+  } else if fails :rejected(held) {
+    @would_revive(held, Map.of_pairs([(placeholder, key)]))
   } else if fails refusal {
     refusal == :exhausted or @faults_merge(refusal)
   }
@@ -262,6 +298,7 @@ fn Records.make_permanent<T: Owned + Copy + Equal>(
   // If the confirmed record is itself merged, the records under it are taken to be the same too.
   if not @shelf.records.has(key) { @check_apart(moving, change) }
   @check_deletions_apart(moving, change)
+  @check_rejections_apart(moving, change)
 
   // A merge can be refused, so nothing is changed until all of them have been made.
   plan = @plan_confirmation(change)
@@ -358,9 +395,80 @@ fn Records.check_deletions_apart(self, moving: [RecordKey], change: Change) fail
   }
 }
 
+// Refuses a change that would merge a rejected creation with a record that the server has, which
+// may be someone else's.
+fn Records.check_rejections_apart(self, moving: [RecordKey], change: Change) fails Refusal {
+  proved require @creation_of(change.placeholder.key()) != :rejected
+  proved require every key: RecordKey {
+    moving.has(key) == (@shelf.records.has(key) and key.holds(change.placeholder))
+  }
+
+  claim if fails {
+    fails :rejected(held)
+      and @would_revive(held, change.permanent)
+      and any key: RecordKey { @collide_at(key, change.permanent) }
+  } else {
+    @revives_none(change.permanent)
+  }
+
+  prove every key, _ in @shelf.records {
+    if not key.holds(change.placeholder) { key.is_rewrite_of(key, change.permanent) }
+  } by {
+    keys.rewrite_leaves_alone(key, change.permanent)
+  }
+
+  // These are the new keys of the moving records that the server has.
+  confirmed = change.placeholder.key()
+  var arriving = Set<RecordKey>()
+  for at, source in moving {
+    invariant every key: RecordKey {
+      arriving.has(key) == any i in 0..at {
+        key.is_rewrite_of(moving[i], change.permanent)
+          and @shelf.records[moving[i]].creation_after(change.permanent) == :accepted
+      }
+    }
+
+    invariant every key in arriving { @creation_of(key) != :rejected }
+
+    if source != confirmed and @creation_of(source) != :accepted { continue }
+    moved = source.rewritten(change.permanent)
+    prove moved != source and moved.is_rewrite_of(moved, change.permanent)
+    prove @shelf.records[source].creation_after(change.permanent) == :accepted
+    prove @brings(:accepted, moved, change.permanent)
+    prove not moved.holds(change.placeholder)
+    prove if @shelf.records.get(moved) is some(resident) {
+      resident.creation_after(change.permanent) == resident.creation
+    }
+
+    if @creation_of(moved) == :rejected { fail :rejected(moved) }
+    arriving.add(moved)
+  }
+
+  prove every key in arriving { @brings(:accepted, key, change.permanent) }
+  prove every key: RecordKey {
+    if @brings(:accepted, key, change.permanent) {
+      arriving.has(key) or @creation_of(key) == :accepted
+    }
+  }
+
+  for at, source in moving {
+    invariant every i in 0..at { not @would_revive(moving[i], change.permanent) }
+
+    if @creation_of(source) != :rejected { continue }
+    moved = source.rewritten(change.permanent)
+    prove moved != source and moved.is_rewrite_of(moved, change.permanent)
+    if arriving.has(moved) or @creation_of(moved) == :accepted { fail :rejected(source) }
+  }
+
+  prove every source, _ in @shelf.records { not @would_revive(source, change.permanent) } by {
+    cases source.holds(change.placeholder)
+  }
+}
+
 fn Records.plan_confirmation<T: Owned + Copy + Equal>(self, change: Change) -> Plan<T>
     fails Refusal {
   proved require every key: RecordKey { not @deletion_clash_at(key, change.permanent) }
+  proved require @revives_none(change.permanent)
 
   claim if fails refusal { refusal == :exhausted or @faults_merge(refusal) }
   claim if succeeds { @is_sound(result, change) and @is_complete(result, change) }
@@ -384,6 +492,7 @@ fn Records.plan_confirmation<T: Owned + Copy + Equal>(self, change: Change) -> P
   for at, record in affected {
     invariant @is_sound(plan, change)
     invariant every _, each in plan.replacements { each.is_deleted() == is_deletion }
+    invariant every key, each in plan.replacements { @brings(each.creation, key, change.permanent) }
     invariant @has_merged(plan.replacements, change.permanent)
     invariant every i in 0..at { @is_carried(affected[i], plan, change) }
     invariant every key, _ in plan.replacements {
@@ -411,8 +520,13 @@ fn Records.replacement<T: Owned + Copy + Equal>(
     and @stores(record)
     and record.key.holds(change.placeholder)
   proved require every key: RecordKey { not @deletion_clash_at(key, change.permanent) }
+  proved require @revives_none(change.permanent)
   proved require every _, each in plan.replacements { each.is_deleted() == record.is_deleted() }
+  proved require every key, each in plan.replacements {
+    @brings(each.creation, key, change.permanent)
+  }
 
+  claim if succeeds { @brings(result.creation, result.key, change.permanent) }
   claim if succeeds {
     result.is_deleted() == record.is_deleted()
       and (result.key.is_permanent() or not result.is_deleted())
@@ -456,6 +570,8 @@ fn Records.replacement<T: Owned + Copy + Equal>(
   proof deleted_moves_alone(self, record, change.placeholder)
   var moved = record.rewritten(change.permanent)
   if record.key == change.placeholder.key() { moved.creation = :accepted }
+  prove moved.creation == record.creation_after(change.permanent)
+  prove @brings(moved.creation, moved.key, change.permanent)
 
   resident = plan.replacements.get(moved.key) else @shelf.records.get(moved.key) else return moved
   prove moved.key != record.key and moved.key.is_rewrite_of(moved.key, change.permanent)
@@ -467,6 +583,11 @@ fn Records.replacement<T: Owned + Copy + Equal>(
   // The record that's already there may mention the placeholder too, and so may a merge's result.
   loaded = resident.rewritten(change.permanent)
   prove resident.key == moved.key and not moved.key.holds(change.placeholder)
+  prove resident.creation_after(change.permanent) == resident.creation
+  prove @brings(resident.creation, moved.key, change.permanent)
+  prove moved.creation == resident.creation
+    or moved.creation == :unsent
+    or resident.creation == :unsent
   prove moved.continues(record, change.permanent, moved.revision)
   prove loaded.is_redirect_of(resident, change.permanent)
   spec first = moved

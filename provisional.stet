@@ -374,11 +374,12 @@ pub fn Records.delete(edit self, unwanted: [RecordKey]) fails Refusal {
 }
 
 // Stores a record that came from the server. It's merged with a local one that has unsent changes,
-// and replaces one that has none. A deleted record takes the loaded content, and stays deleted.
+// and replaces one that has none. A deleted record takes the loaded content, and stays deleted. A
+// rejected creation may be another record than the server's, so it has to be retried or removed.
 pub fn Records.load(edit self, key: RecordKey, take content: Content<T>) fails Refusal {
   spec place = (old self).resolve(key)
 
-  // Only a merge can get a good record refused.
+  // Only a merge, or a rejected creation under its key, can get a good record refused.
   claim if (old self).has_room()
       and (old self).is_settled(key)
       and (every _, target in (old content).references { (old self).is_settled(target) }) {
@@ -428,11 +429,16 @@ pub fn Records.load(edit self, key: RecordKey, take content: Content<T>) fails R
     }
   }
 
-  claim if fails refusal {
-    refusal == :exhausted or @faults_loaded(refusal, key, old content) or @faults_merge(refusal)
+  claim if fails :rejected(held) {
+    held == place and @creation_of(held) == :rejected
+  } else if fails refusal {
+    refusal == :exhausted
+      or @faults_loaded(refusal, key, old content)
+      or (@faults_merge(refusal) and @creation_of(place) != :rejected)
   }
 
   loaded = @admit_loaded(key, content)
+  if @creation_of(loaded.key) == :rejected { fail :rejected(loaded.key) }
   if @shelf.records.get(loaded.key) is some(local) and local.has_changes {
     if local.is_deleted() {
       @store(loaded.key, loaded.content, :accepted, has_changes: true, deletion: local.deletion)
@@ -451,7 +457,8 @@ pub fn Records.load(edit self, key: RecordKey, take content: Content<T>) fails R
 // Records that end up with the same key are merged, and the result has to be sent unless both were
 // sent and are the same as it. If the server lacks two of them, that's refused as a clash, unless
 // the confirmed record is itself merged. So is merging a deleted record with a live one, unless
-// that has the permanent key and no changes.
+// that has the permanent key and no changes. Failing those, merging a rejected creation with a
+// record that the server has is refused as rejected.
 pub fn Records.confirm<T: Owned + Copy + Equal>(
   edit self,
   provisional: RecordKey,
@@ -518,7 +525,10 @@ pub fn Records.confirm<T: Owned + Copy + Equal>(
       :not_permanent(held) => held == @resolve(permanent) and not held.is_permanent()
       :wrong_kind(held) => held == @resolve(permanent) and held.kind != provisional.kind
       :already_confirmed(held) => @is_confirmed(provisional) and held == @resolve(provisional)
-      :rejected(held) => held == provisional and @shelf.records.get(held)?.creation == :rejected
+      :rejected(held) => @creation_of(held) == :rejected
+        and (held == provisional
+          or (provisional.placeholder() is some(own)
+            and @would_revive(held, Map.of_pairs([(own, @resolve(permanent))]))))
       :clash(held) => provisional.placeholder() is some(own)
         and (@deletion_clash_at(held, Map.of_pairs([(own, @resolve(permanent))]))
           or (not @shelf.records.has(@resolve(permanent))
@@ -556,6 +566,9 @@ pub fn Records.confirm<T: Owned + Copy + Equal>(
   }
 
   proof halves_are_kept(old self, self)
+  prove every _, half in old @shelf.records {
+    if half.creation == :rejected { half.creation_after(@confirmed) == :rejected }
+  }
 }
 
 // Forgets a confirmed key, so that it no longer finds its record, and nor does a key built from it.
@@ -983,6 +996,8 @@ fn Records.in_order(self, wanted: [RecordKey]) -> List<Record<T>> {
 fn Records.find(self, key: RecordKey) -> read Record<T> fails Refusal {
   @get(key) else fail :not_found(key)
 }
+
+fn Records.creation_of(self, key: RecordKey) -> Creation? { @shelf.records.get(key)?.creation }
 
 fn Records.find_keys(self, given: [RecordKey]) -> Set<RecordKey> fails Refusal {
   claim if succeeds { result.size <= given.size }

@@ -288,6 +288,11 @@ internal spec fn Record.is_redirect_of(
   @differs_only_in_targets(before) and @content.is_rewrite_of(before.content, permanent)
 }
 
+// The server has a record whose key is confirmed.
+internal spec fn Record.creation_after(self, permanent: Map<Placeholder, RecordKey>) -> Creation {
+  if @key.placeholder() is some(own) and permanent.has(own) { :accepted } else { @creation }
+}
+
 // Whether this is what a confirmation should make of an earlier record. One with a revision after
 // last_revision is the result of a merge.
 internal spec fn Record.continues<T: Equal>(
@@ -300,12 +305,11 @@ internal spec fn Record.continues<T: Equal>(
 
   claim if result { @key.is_rewrite_of(before.key, permanent) }
 
-  is_confirmed = before.key.placeholder() is some(own) and permanent.has(own)
-  creation: Creation = if is_confirmed { :accepted } else { before.creation }
+  creation = before.creation_after(permanent)
   @key.is_rewrite_of(before.key, permanent)
     and if @revision > last_revision {
       (@has_changes or before.was_sent_as(@content))
-        and (@creation == creation or @creation == :accepted or creation == :unsent)
+        and (@creation == creation or creation == :unsent)
         and @keeps_targets_of(before)
         and if before.has_changes { @is_deleted() == before.is_deleted() }
     } else {

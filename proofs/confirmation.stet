@@ -276,7 +276,9 @@ proof fn halves_are_kept<T: Owned + Copy + Equal>(earlier: Records<T>, later: Re
   claim every _, half in earlier.shelf.records {
     every key, after in later.shelf.records {
       if key.is_rewrite_of(half.key, later.confirmed) {
-        after.keeps_targets_of(half) and (after.has_changes or half.was_sent_as(after.content))
+        after.keeps_targets_of(half)
+          and (after.has_changes or half.was_sent_as(after.content))
+          and if half.creation_after(later.confirmed) == :rejected { after.creation == :rejected }
       }
     }
   } by {
