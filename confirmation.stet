@@ -129,6 +129,10 @@ spec fn Records.would_revive(
   source: RecordKey,
   permanent: Map<Placeholder, RecordKey>,
 ) -> Bool {
+  opaque
+
+  claim if result { @creation_of(source) == :rejected }
+
   @shelf.records.get(source) is some(record)
     and record.creation_after(permanent) == :rejected
     and any key: RecordKey {

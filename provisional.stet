@@ -443,6 +443,7 @@ pub fn Records.load(edit self, key: RecordKey, take content: Content<T>) fails R
     if local.is_deleted() {
       @store(loaded.key, loaded.content, :accepted, has_changes: true, deletion: local.deletion)
     } else {
+      prove identical((old self).get(key), some(local)) and loaded.key == place
       kept = @admit_merge(local, loaded)
       @store(loaded.key, kept, :accepted, has_changes: true, merged_with: loaded)
     }
@@ -560,15 +561,13 @@ pub fn Records.confirm<T: Owned + Copy + Equal>(
 
   record = @shelf.records.get(provisional) else fail :unknown_provisional(provisional)
   if record.creation == :rejected { fail :rejected(provisional) }
+  prove key == @resolve(permanent)
   @make_permanent(placeholder, key)
   prove every each: RecordKey { @keeps_changes(old self, each) } by {
     changes_are_kept(old self, self, each)
   }
 
-  proof halves_are_kept(old self, self)
-  prove every _, half in old @shelf.records {
-    if half.creation == :rejected { half.creation_after(@confirmed) == :rejected }
-  }
+  proof halves_are_kept(old self, self, placeholder)
 }
 
 // Forgets a confirmed key, so that it no longer finds its record, and nor does a key built from it.

@@ -106,6 +106,22 @@ proof fn plan_is_carried_out<T: Owned + Copy + Equal>(
   } by {
     keys.rewrites_agree(source, change.permanent, later.confirmed)
   }
+
+  prove every key, _ in plan.replacements {
+    any source, _ in earlier.shelf.records {
+      source.holds(change.placeholder) and key.is_rewrite_of(source, later.confirmed)
+    }
+  }
+
+  prove every key, after in later.shelf.records {
+    if after.revision > earlier.last_revision { earlier.collide_at(key, later.confirmed) }
+  }
+
+  prove every key, _ in plan.replacements {
+    if earlier.shelf.records.has(key) and not key.holds(change.placeholder) {
+      earlier.collide_at(key, later.confirmed)
+    }
+  }
 }
 
 proof fn merge_is_witnessed<T: Owned + Copy + Equal>(
@@ -270,19 +286,25 @@ proof fn sent_content_carries_on<T: Copy + Equal>(
   }
 }
 
-proof fn halves_are_kept<T: Owned + Copy + Equal>(earlier: Records<T>, later: Records<T>) {
-  require later.is_rewrite_of(earlier)
+proof fn halves_are_kept<T: Owned + Copy + Equal>(
+  earlier: Records<T>,
+  later: Records<T>,
+  own: Placeholder,
+) {
+  require later.is_rewrite_of(earlier), earlier.shelf.records.get(own.key())?.creation != :rejected
+  require every other, _ in later.confirmed { other == own or earlier.confirmed.has(other) }
 
   claim every _, half in earlier.shelf.records {
     every key, after in later.shelf.records {
       if key.is_rewrite_of(half.key, later.confirmed) {
         after.keeps_targets_of(half)
           and (after.has_changes or half.was_sent_as(after.content))
-          and if half.creation_after(later.confirmed) == :rejected { after.creation == :rejected }
+          and if half.creation == :rejected { after.creation == :rejected }
       }
     }
   } by {
     prove after.continues(half, later.confirmed, earlier.last_revision)
+    prove if half.creation == :rejected { half.creation_after(later.confirmed) == :rejected }
     sent_content_is_continued(half, after, later.confirmed, earlier.last_revision)
   }
 }
