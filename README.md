@@ -70,6 +70,8 @@ A call that can't be done fails with a `Refusal`, and `restore` with `Damaged`. 
 
 Call `mark_sent` before `confirm`, or the record may be sent once more, as an update. A record stays ready until it's marked, so finish one batch before you ask for the next. If a reply is lost, a creation is sent again, so have your server recognize repeats, as by the device's id and the provisional key. It has to store a repeat's content, which may have been edited since.
 
+**If a record was marked as sent after you began to fetch it, fetch it again,** and don't load that copy. A load can't know how old its copy is, and it replaces a record that has no changes. So the old copy would undo the edit that was sent, and leave nothing to send.
+
 **Save a snapshot before each batch, and don't send the batch if saving fails,** as `sync` does under Deletions. Once for a whole sync isn't enough. In an older snapshot, a line that the server has stored may still be under its order's provisional key, and so count as never sent. If you then delete it, no deletion is sent, no list shows it, and the server keeps it. A collection restored from an older snapshot also doesn't know of the keys issued since, and issues them again. If you do go back to an older one, drop the answers to what was sent since, as their keys may now name other records.
 
 `confirm` visits only the references that it rewrites and the records that it moves or merges, and the lists of ready, waiting, stranded and rejected records read them all. Creating, merging, confirming and restoring 100,000 orders with a line each takes a second or two and 300 MB. `clear_synced` reads every record too, and loading and clearing that many takes under a second.

@@ -1,4 +1,4 @@
-// What has to be sent after a merge.
+// What a merge or a load keeps, and what has to be sent after it.
 
 import provisional { Content, Placeholder, Record, RecordKey, Records }
 import /demo/samples { merge }
@@ -117,4 +117,15 @@ test "a merge's result is compared once the confirmed key in it is rewritten" {
   book.load(order_7, order_of("tea", order_7))
   book.confirm(order, order_7)
   expect lists(book) == ["", "", "", ""]
+}
+
+test "a slow load undoes an edit that was sent meanwhile, until the record is fetched again" {
+  var book = Records<Text>.new(merge)
+  book.load(order_7, plain("tea"))
+  book.update(order_7, plain("milk"))
+  send(edit book, order_7)
+  for fetched in ["tea", "milk"] {
+    book.load(order_7, plain(fetched))
+    expect book.get(order_7)?.content == plain(fetched) and lists(book) == ["", "", "", ""]
+  }
 }
