@@ -1,7 +1,6 @@
 # Notes
 
 ## Open questions about the spec
-- Should `clear_synced` forget a record whose confirmed provisional key isn't retired yet? Its ticket only keeps a synced record for a deletion's sake, but forgetting this one would break rule 1, which is SPEC.md's. So it stays until the key is retired, and an app that never retires its keys never clears the records that it created.
 - Should a sync keep my edit if I made it *before* I loaded the stale copy? After a lost reply, I update my order to "milk", load order/7 as "tea", and sync. Both halves then have no changes, and the sample merge has to keep the one that was set later, so "tea" is sent and replaces "milk" on the server. README.md warns of this, and says to sync before loading.
 
 ## Rules that must always hold
