@@ -62,6 +62,29 @@ fn one_late_clash() {
   insist(book.ready().size == 2 * size)
 }
 
+// Every line of a new order is rejected, and the server has only the last of them.
+fn one_late_rejection() {
+  var book = Records<Int>.new(keep_local)
+  order = book.create("order", Content(0))
+  permanent = RecordKey.number("order", 1)
+  for number in 1..=size {
+    line = order.child("line", [:number(number)])
+    book.add(line, Content(number))
+    book.reject(line)
+  }
+
+  last = order.child("line", [:number(size)])
+  book.load(permanent.child("line", [:number(size)]), Content(0))
+  book.confirm(order, permanent) catch refusal {
+    insist(refusal == :rejected(last))
+    book.retry(last)
+  }
+
+  insist(book.resolve(order) == order)
+  book.confirm(order, permanent)
+  insist(book.rejected().size == size - 1 and book.ready().size == 2)
+}
+
 // One record mentions every order, so a confirmation can't afford to read or copy all of it. Half
 // of its references are compound, its value is large, and all the orders have one customer.
 fn one_long_manifest() {
@@ -191,6 +214,7 @@ fn main() {
   timed("many orders", many_orders)
   timed("one long order", one_long_order)
   timed("one late clash", one_late_clash)
+  timed("one late rejection", one_late_rejection)
   timed("one long manifest", one_long_manifest)
   timed("rejected chain", rejected_chain)
   timed("many deletions", many_deletions)
