@@ -289,7 +289,8 @@ A refusal that holds a key is true of that key, and holds the one that its table
 - That a good `load` or `confirm` is accepted when it merges, and which `Refusal` a bad call gets where the proofs allow several.
 - The order of the lists and of the keys that `clear_synced` returns, and that clearing keeps the lists in order.
 - Writing a snapshot as JSON or bytes.
+- That the sample `sync` saves before each batch, offers a refused edit once, sends all else and ends, and that the sample `merge` keeps the half that was set later.
 
-The tests compare the collection with a plain model on random steps, with up to three references given to a record and a merge function that may add another, and on each way that up to four records can come to one key. They also sync it with a strict fake server, amid edits, lost requests, keys that come later, rejections, loads, merges, retirements and restarts. A second such test adds deletions, and checks that the server is never left with a dangling reference.
+The tests compare the collection with a plain model on random steps, with up to three references given to a record and a merge function that may add another, and on each way that up to four records can come to one key. They also sync it with a strict fake server, amid edits, lost requests, keys that come later, rejections, loads, merges, retirements and restarts. A second such test adds deletions, and checks that the server is never left with a dangling reference. This page's `merge` and `sync` are run as they're written, amid lost replies, crashes at any request and refused edits.
 
 At run time, `restore` checks each snapshot, and guards that only a bug could fail check the revision counter and lookups by stored keys. Going back to an older snapshot drops all that was done since, and rule 7 doesn't hold across it.
