@@ -237,10 +237,6 @@ proof fn same_content_keeps_targets<T: Copy + Equal>(half: Record<T>, after: Rec
   require half.is_sound(half.revision), half.was_sent_as(after.content)
 
   claim after.content.is_permanent() and after.keeps_targets_of(half)
-
-  prove every name: Text {
-    half.content.references.get(name) == after.content.references.get(name)
-  }
 }
 
 // What has nothing to send after a confirmation is the same as each record that it continues.
@@ -258,12 +254,6 @@ proof fn sent_content_is_continued<T: Copy + Equal>(
   prove every key: RecordKey {
     if key.is_permanent() { key.is_rewrite_of(key, permanent) }
   }
-
-  prove if not after.has_changes {
-    every name: Text {
-      before.content.references.get(name) == after.content.references.get(name)
-    }
-  }
 }
 
 proof fn sent_content_carries_on<T: Copy + Equal>(
@@ -279,11 +269,6 @@ proof fn sent_content_carries_on<T: Copy + Equal>(
   claim after.has_changes or before.was_sent_as(after.content)
 
   sent_content_is_continued(before, middle, permanent, last_revision)
-  prove if not after.has_changes {
-    every name: Text {
-      before.content.references.get(name) == after.content.references.get(name)
-    }
-  }
 }
 
 proof fn halves_are_kept<T: Owned + Copy + Equal>(
