@@ -226,7 +226,7 @@ When `confirm` merges two live records, nothing can always tell which half the s
 ### Rejected creations
 A creation is often rejected because its key is taken, so the server's record may be someone else's. `load` is therefore refused with `:rejected(key)` if the key's creation is rejected. So is a `confirm` that would merge a rejected creation with a record that the server has, counting the one that's being confirmed, unless it's refused as a clash. There are two ways on:
 - **If it's the same record,** `retry` yours and repeat the call. The two are merged, and the result has to be sent.
-- **If it isn't,** `remove` yours, along with any records that depend on it, and repeat the call. If you still want them, add them again, yours under another key.
+- **If it isn't,** `remove` yours, along with any records that depend on it, and repeat the call. If you still want them, add them again, yours under another key. To keep one that only refers to yours, first `update` it without that reference.
 
 The sample `sync` fails if one of its confirmations is refused, whether as rejected or as a clash. That record then awaits its key (see Keys that come later), and the next sync goes on without it.
 
