@@ -437,13 +437,7 @@ fn Records.check_rejections_apart(self, moving: [RecordKey], change: Change) fai
     if source != confirmed and @creation_of(source) != :accepted { continue }
     moved = source.rewritten(change.permanent)
     prove moved != source and moved.is_rewrite_of(moved, change.permanent)
-    prove @shelf.records[source].creation_after(change.permanent) == :accepted
     prove @brings(:accepted, moved, change.permanent)
-    prove not moved.holds(change.placeholder)
-    prove if @shelf.records.get(moved) is some(resident) {
-      resident.creation_after(change.permanent) == resident.creation
-    }
-
     if @creation_of(moved) == :rejected { fail :rejected(moved) }
     arriving.add(moved)
   }
@@ -587,7 +581,6 @@ fn Records.replacement<T: Owned + Copy + Equal>(
   // The record that's already there may mention the placeholder too, and so may a merge's result.
   loaded = resident.rewritten(change.permanent)
   prove resident.key == moved.key and not moved.key.holds(change.placeholder)
-  prove resident.creation_after(change.permanent) == resident.creation
   prove @brings(resident.creation, moved.key, change.permanent)
   prove moved.creation == resident.creation
     or moved.creation == :unsent
@@ -610,12 +603,6 @@ fn Records.replacement<T: Owned + Copy + Equal>(
 
   prove after.keeps_targets_of(record) and after.keeps_targets_of(resident)
   proof targets_carry_on(resident, after, change.permanent, @last_revision)
-  prove after.has_changes
-    or (record.was_sent_as(after.content) and resident.was_sent_as(after.content))
-  prove if @shelf.records.get(after.key) is some(before) and not plan.replacements.has(after.key) {
-    identical(before, resident)
-  }
-
   prove every _, before in @shelf.records {
     if resident.continues(before, change.permanent, @last_revision) {
       after.has_changes or before.was_sent_as(after.content)

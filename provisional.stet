@@ -443,9 +443,12 @@ pub fn Records.load(edit self, key: RecordKey, take content: Content<T>) fails R
     if local.is_deleted() {
       @store(loaded.key, loaded.content, :accepted, has_changes: true, deletion: local.deletion)
     } else {
-      prove identical((old self).get(key), some(local)) and loaded.key == place
+      spec proposed = @merge(local, loaded)
       kept = @admit_merge(local, loaded)
       @store(loaded.key, kept, :accepted, has_changes: true, merged_with: loaded)
+
+      // This step keeps the proof quick.
+      prove @has_stored(old self, place, proposed, :accepted, has_changes: true, deletion: none)
     }
   } else {
     @store(loaded.key, loaded.content, :accepted, has_changes: false)
@@ -563,11 +566,10 @@ pub fn Records.confirm<T: Owned + Copy + Equal>(
   if record.creation == :rejected { fail :rejected(provisional) }
   prove key == @resolve(permanent)
   @make_permanent(placeholder, key)
+  proof halves_are_kept(old self, self, placeholder)
   prove every each: RecordKey { @keeps_changes(old self, each) } by {
     changes_are_kept(old self, self, each)
   }
-
-  proof halves_are_kept(old self, self, placeholder)
 }
 
 // Forgets a confirmed key, so that it no longer finds its record, and nor does a key built from it.

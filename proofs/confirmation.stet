@@ -276,8 +276,10 @@ proof fn halves_are_kept<T: Owned + Copy + Equal>(
   later: Records<T>,
   own: Placeholder,
 ) {
-  require later.is_rewrite_of(earlier), earlier.shelf.records.get(own.key())?.creation != :rejected
-  require every other, _ in later.confirmed { other == own or earlier.confirmed.has(other) }
+  require later.is_rewrite_of(earlier), earlier.creation_of(own.key()) != :rejected
+  require every other: Placeholder {
+    other == own or later.confirmed.get(other) == earlier.confirmed.get(other)
+  }
 
   claim every _, half in earlier.shelf.records {
     every key, after in later.shelf.records {
