@@ -43,7 +43,7 @@ demo/samples.stet has this `merge` and the samples below, and demo/main.stet syn
 ## Keys and records
 A `RecordKey` is a kind, such as "order", and one or more parts, each a number or a text. Make one with `RecordKey.number`, `RecordKey.named` or `key.child(kind, more_parts)`. A provisional key stands for a whole permanent key, which may itself be compound. Use it only with the collection that issued it.
 
-A compound key keeps its parent's parts, but not its kind. So give the children of different kinds of parent different kinds, or note 1 of order/7 and note 1 of invoice/7 are both note/7/1, and they clash or get merged (see Clashes). And give each child a reference to its parent, since a key alone only makes it wait for a parent whose key is provisional.
+A compound key keeps its parent's parts, but not its kind. So give the children of different kinds of parent different kinds, or note 1 of order/7 and note 1 of invoice/7 are both note/7/1, and they clash or get merged (see Clashes). And give each child a reference to its parent, since a key alone only makes it wait for a parent whose key is provisional. Once that key is permanent, a child with no reference neither waits for its parent nor is stranded by it.
 
 A record's `Content` is a value of your own type, which `mark_sent` and `confirm` compare with `==`, and its references by name. **Put keys in the references,** since one that's inside the value isn't rewritten.
 
@@ -90,7 +90,7 @@ Call `mark_sent` before `confirm`, or the record may be sent once more, as an up
 | `deleted` | That of the deleted record, as it is now |
 
 ## Keys that come later
-A record that was sent under a provisional key is on `waiting` until it's confirmed, rejected or removed. It isn't sent again, and `has_changes` is false unless it was edited or deleted. After a restart, pick these records out and ask your server for their keys:
+A record that was sent under a provisional key is on `waiting` until it's confirmed, rejected or removed. It isn't sent again, and an edit to it waits for the permanent key. Its `has_changes` is false unless it was edited or deleted. After a restart, pick these records out and ask your server for their keys:
 
 ```stet
 fn awaits_key(record: Record<Text>) -> Bool {
@@ -235,7 +235,7 @@ A key can't say whether two records are really the same. So `confirm` is refused
 
 To get past it, `remove` one of the two, along with any records that depend on it. If you still want them, add them again, that one under another key. Then repeat the confirmation. `referrers(provisional)` includes each other record whose key it would change.
 
-Merging a deleted record with a live one is always a clash, unless the live one already has the permanent key and no unsent changes. Then, as when both are deleted, the result is deleted, and keeps the content of the one that had the key, without your merge function. To get past such a clash, delete the live one too, or `remove` the deleted one.
+Merging a deleted record with a live one is always a clash, unless the live one already has the permanent key and no unsent changes. Then, as when both are deleted, the result is deleted, and keeps the content of the one that had the key, without your merge function. If that one's deletion was rejected, it stays rejected. To get past such a clash, delete the live one too, or `remove` the deleted one.
 
 **Two live records are still merged** if the server has one of the two and the other isn't rejected, or if it has neither and the confirmed record is itself merged. So choose kinds that keep unrelated records apart, as above.
 
@@ -258,7 +258,7 @@ These are numbered as the rules in NOTES.md are. They hold for calls that return
    - A record that isn't merged keeps its value, each of its references, its revision and its need to be sent. It's untouched if it didn't mention the key.
 5. **Unsent work isn't dropped or taken for sent.**
    - `create`, `add` and `update` store what they're given, with a new revision, and touch no other record. So does `load`, which stores the merge function's result if there were unsent edits.
-   - A merged record gets a new revision, and has to be sent if either half did (see 14).
+   - A merged record gets a new revision, and has to be sent if either half did. One that a confirmation merges counts as sent only if each half did, and has the same value and references as it. When one record takes the key that another already has, and no third does, it counts as sent exactly then.
    - After an `update`, its key finds a record that has to be sent, through any later calls, including `mark_sent` of a batch that was listed just before. That ends if a later batch is marked, the record goes or a part of that key is retired.
    - `mark_sent` only clears `has_changes` if the record has the references and the value that were sent, even after going back to an older snapshot. That leaves out a value that holds a NaN. An old mark can still make a different record with that key count as on the server, so drop the answers from before you went back.
    - `remove` takes just the records that it's given, and leaves nothing waiting for one of them.
@@ -274,10 +274,8 @@ These are numbered as the rules in NOTES.md are. They hold for calls that return
     - `delete` marks or lets go just the live records that it's given, as Deletions says, and leaves none of them a live referrer. `create`, `add` and `update` never give a deleted record one.
     - `mark_sent` of a deletion lets the record go if that's its present deletion, and otherwise changes nothing.
     - A confirmation is refused if it would merge a deleted record with a live one that moves or has changes. When a deleted record is merged, the result is deleted, with the content of the one that had the key.
-12. **The same records are on each of the four lists** just after `clear_synced` as just before it.
-13. **`clear_synced` forgets just the records whose keys it returns,** and every other is as it was. They're exactly the synced records of the given kinds, once each, apart from any that refers to a deleted record or is still found by a provisional key that you haven't retired.
-14. **A record that a confirmation merges counts as sent only if each half did, and has the same value and references as it.** When one record takes the key that another already has, and no third does, it counts as sent exactly then.
-15. **Only `retry` ends a creation's rejection,** and nothing that's rejected is ready. After any other call, the record has gone or is still rejected, and so is whatever it was merged into. A `confirm` is only refused as rejected for its own record, or for one that would be merged with a record that the server has.
+12. **`clear_synced` forgets just the records whose keys it returns.** Every other is as it was, and the same records are on each of the four lists just after it as just before it. They're exactly the synced records of the given kinds, once each, apart from any that refers to a deleted record or is still found by a provisional key that you haven't retired.
+13. **Only `retry` ends a creation's rejection,** and nothing that's rejected is ready. After any other call, the record has gone or is still rejected, and so is whatever it was merged into. A `confirm` is only refused as rejected for its own record, or for one that would be merged with a record that the server has.
 
 `referrers` is also proved to list exactly the records that the table says.
 
