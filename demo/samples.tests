@@ -1,5 +1,5 @@
 import random
-import /tests/helpers { about, line_of, lists, maybe_restart_with, plain }
+import /tests/helpers { about, line_of, lists, maybe_restart_with, plain, send }
 
 const readme: [u8] = embed "../README.md"
 const source: [u8] = embed "samples.stet"
@@ -26,6 +26,8 @@ data FakeServer {
   log: List<Text> = [],
   // It refuses each edit of these records.
   locked: Set<RecordKey> = Set(),
+  // It refuses to delete these.
+  undeletable: Set<RecordKey> = Set(),
   // The app dies once the log is this long, so nothing that it does from then on has any effect.
   crash_at: Int? = none,
 }
@@ -55,6 +57,7 @@ FakeServer is Server {
   fn erase(edit self, key: RecordKey) -> Bool {
     if @has_crashed() { return false }
     @log.push("-{key}")
+    if @undeletable.has(key) { return false }
     @records.swap_remove(key)
     expect @records.all((_, stored) => stored.references.all((_, target) => target != key))
     true
@@ -240,6 +243,41 @@ test "clearing after a sync keeps a refused edit, and returns its key" {
 
   expect refused == [order_7] and cleared == [RecordKey.number("order", 8)] and issued == []
   expect lists(book) == ["order/7", "", "", ""]
+}
+
+test "asking for keys goes on past a record that has no number yet" {
+  var book = Records<Text>.new(merge)
+  first = book.create("order", plain())
+  second = book.create("order", plain())
+  for order in [first, second] { send(edit book, order) }
+  book = Records<Text>.restore(book.snapshot(), merge)
+  order_8 = RecordKey.number("order", 8)
+  ask_for_keys(edit book, key => if key == second { some(order_8) } else { none })
+  expect book.get(second)?.key == order_8 and book.get(second)?.has_changes == false
+  expect lists(book) == ["", "order/?1", "", ""]
+}
+
+test "a sync stops at a confirmation that's refused, and the next one goes on without it" {
+  var book = Records<Text>.new(merge)
+  book.add(order_7, plain())
+  book.reject(order_7)
+  _ = book.create("order", plain())
+  book.add(RecordKey.named("customer", "ann"), plain())
+  expect run_sync(edit book) fails :rejected(order_7)
+  expect Server.log == ["order/?1"]
+  expect run_sync(edit book) == [] and Server.log[1..] == ["customer/ann"]
+  expect lists(book) == ["", "order/?1", "", "order/7"]
+}
+
+test "a refused deletion strands its order's, and holds up nothing else" {
+  var book = Records<Text>.new(merge)
+  (line, product) = (line_of(order_7, 1), RecordKey.number("product", 5))
+  Server.records = Map.of_pairs([(order_7, plain()), (line, about(order_7)), (product, plain())])
+  for key, content in Server.records { book.load(key, content) }
+  book.delete([order_7, line, product])
+  Server.undeletable.add(line)
+  expect run_sync(edit book) == [] and Server.log == ["-line/7/1", "-product/5"]
+  expect book.get(product) is none and lists(book) == ["", "", "-order/7", "-line/7/1"]
 }
 
 // What the user has made. It names earlier items by position, so there are no circles.

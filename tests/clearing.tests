@@ -137,3 +137,16 @@ test "the lists keep their order even if a hand-made snapshot gave its records o
   book = Records<Text>.restore(saved, never_merge)
   expect clear(edit book, ["order"]) == [order_7]
 }
+
+test "a record stays until no deletion waits for it" {
+  var book = empty()
+  products = [5, 6].map(number => RecordKey.number("product", number))
+  for product in products { book.load(product, plain()) }
+  book.delete(products)
+  book.load(order_7, about(products[0]).with_reference("also", products[1]))
+  expect clear(edit book, ["order"]) == [] and lists(book) == ["", "-product/5 -product/6", "", ""]
+  book.remove([products[0]])
+  expect clear(edit book, ["order"]) == []
+  book.remove([products[1]])
+  expect clear(edit book, ["order"]) == [order_7]
+}

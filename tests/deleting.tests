@@ -413,3 +413,17 @@ test "an edit that waits for a deleted record's creation isn't stranded with its
   book.load(shipment, plain())
   expect lists(book) == ["", "shipment/3", "-order/7", "-line/7/1"]
 }
+
+test "a clash doesn't hold its deletion back, and is over once that's sent" {
+  var book = empty()
+  customer_7 = RecordKey.number("customer", 7)
+  book.load(customer_7, plain())
+  book.delete([customer_7])
+  customer = book.create("customer", plain())
+  send(edit book, customer)
+  expect book.confirm(customer, customer_7) fails :clash(customer_7)
+  expect lists(book) == ["-customer/7", "customer/?1", "", ""]
+  send(edit book, customer_7)
+  book.confirm(customer, customer_7)
+  expect book.all().map(label) == ["customer/7"] and lists(book) == ["", "", "", ""]
+}

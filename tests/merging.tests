@@ -2,7 +2,7 @@
 
 import provisional { Content, Placeholder, Record, RecordKey, Records }
 import /demo/samples { merge }
-import ./helpers { lists, maybe_restart_with, plain, send }
+import ./helpers { keys_of, lists, maybe_restart_with, plain, send }
 
 const order_7 = RecordKey.number("order", 7)
 const product_5 = RecordKey.number("product", 5)
@@ -127,5 +127,36 @@ test "a slow load undoes an edit that was sent meanwhile, until the record is fe
   for fetched in ["tea", "milk"] {
     book.load(order_7, plain(fetched))
     expect book.get(order_7)?.content == plain(fetched) and lists(book) == ["", "", "", ""]
+  }
+}
+
+test "a stale copy that was loaded after an edit is kept, and has to be sent" {
+  var book = Records<Text>.new(merge)
+  order = book.create("order", plain("tea"))
+  book.update(order, plain("milk"))
+  book.load(order_7, plain("tea"))
+  send(edit book, order)
+  book.confirm(order, order_7)
+  expect book.get(order_7)?.content == plain("tea") and lists(book) == ["order/7", "", "", ""]
+}
+
+test "the order of two confirmations can decide between a merge and a clash" {
+  var book = Records<Text>.new(merge)
+  link = order_7.child("link", product_5.parts)
+  book.load(order_7, plain())
+  book.add(link, plain("old"))
+  order = book.create("order", plain())
+  product = book.create("product", plain())
+  book.add(order.child("link", product.parts), plain("new"))
+  if each(true, false) {
+    book.confirm(product, product_5)
+    book.confirm(order, order_7)
+    expect keys_of(book.all().filter(record => record.key.kind == "link")) == "link/7/5"
+    expect book.get(link)?.content == plain("new; old")
+  } else {
+    book.confirm(order, order_7)
+    before = book
+    expect book.confirm(product, product_5) fails :clash(link)
+    expect book == before
   }
 }

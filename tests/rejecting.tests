@@ -94,3 +94,12 @@ test "a load is refused with the key that the rejected record has now" {
   current = line_of(order_7, 1)
   expect book.load(line_of(order, 1), about(order_7)) fails :rejected(current)
 }
+
+test "a load is refused for a key that isn't permanent, ahead of its rejected creation" {
+  var book = empty()
+  book.add(ann, plain())
+  book.reject(ann)
+  order = book.create("order", plain())
+  expect book.load(ann, about(order)) fails :not_permanent(order)
+  expect book.load(ann, plain()) fails :rejected(ann)
+}
