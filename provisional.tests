@@ -1,23 +1,10 @@
+import ./tests/helpers {
+  about, empty, first_key, join, keep_local, keys_of, line_of, lists, merge_as, never_merge, plain,
+  ready_values, target_of, values,
+}
+
 const order_7 = RecordKey.number("order", 7)
 const ann = RecordKey.named("customer", "ann")
-
-// Shows which record was which, and prefers the local one's references.
-fn join(local: Record<Text>, loaded: Record<Text>) -> Content<Text> {
-  var content = Content<Text>("{local.content.value}+{loaded.content.value}")
-  for name, target in loaded.content.references { content.references[name] = target }
-  for name, target in local.content.references { content.references[name] = target }
-  content
-}
-
-fn empty() -> Records<Text> { Records<Text>.new(join) }
-fn plain(value: Str) -> Content<Text> { Content { value } }
-
-fn about(value: Str, target: RecordKey) -> Content<Text> {
-  plain(value).with_reference("to", target)
-}
-
-fn line_of(order: RecordKey, number: Int) -> RecordKey { order.child("line", [:number(number)]) }
-fn values(list: [Record<Text>]) -> Text { list.map(record => record.content.value).join(" ") }
 
 test "each new record gets a provisional key of its own" {
   var book = empty()
@@ -40,13 +27,13 @@ test "a key that could never become permanent is refused" {
   var book = empty(), other = empty()
   foreign = other.create("order", plain("a"))
   expect book.add(line_of(foreign, 1), plain("b")) fails :unknown_provisional(_)
-  expect book.create("note", about("c", line_of(foreign, 1))) fails :unknown_provisional(_)
+  expect book.create("note", about(line_of(foreign, 1), "c")) fails :unknown_provisional(_)
   expect book.add(RecordKey { kind: "order", parts: [] }, plain("d")) fails :no_parts(_)
   expect book == empty()
 }
 
 test "loading replaces an unchanged record, and merges with a changed one" {
-  var book = empty()
+  var book = Records<Text>.new(join)
   book.load(order_7, plain("a"))
   book.load(order_7, plain("b"))
   expect values(book.all()) == "b" and book.get(order_7)?.has_changes == false
@@ -60,22 +47,16 @@ test "a loaded record can't mention a key that's still provisional" {
   order = book.create("order", plain("a"))
   expect book.load(order, plain("b")) fails :not_permanent(_)
   expect book.load(line_of(order, 1), plain("b")) fails :not_permanent(_)
-  expect book.load(ann, about("b", order)) fails :not_permanent(_)
-}
-
-fn keys_of(list: [Record<Text>]) -> Text { list.map(record => "{record.key}").join(" ") }
-
-fn target_of(book: Records<Text>, key: RecordKey) -> RecordKey? {
-  try (try book.get(key)).content.references.get("to")
+  expect book.load(ann, about(order, "b")) fails :not_permanent(_)
 }
 
 test "confirming a key rewrites references and compound keys, however deep" {
   var book = empty()
   order = book.create("order", plain("order"))
   line = line_of(order, 1)
-  book.add(line, about("line", order))
+  book.add(line, about(order, "line"))
   book.add(line.child("lot", [:text("x")]), plain("lot"))
-  note = book.create("note", about("note", line))
+  note = book.create("note", about(line, "note"))
   expect values(book.referrers(order)) == "line lot note"
 
   book.confirm(order, order_7)
@@ -93,7 +74,7 @@ test "confirming a key keeps each of a record's references, under its name" {
 }
 
 fn mixed_note(order: RecordKey, other: RecordKey) -> Content<Text> {
-  about("note", ann)
+  about(ann, "note")
     .with_reference("order", order)
     .with_reference("other", other)
     .with_reference("pair", other.child("pair", order.parts))
@@ -104,7 +85,7 @@ test "keys can be confirmed in any order" {
   var book = empty()
   order = book.create("order", plain("order"))
   product = book.create("product", plain("tea"))
-  book.add(order.child("line", product.parts), about("line", product))
+  book.add(order.child("line", product.parts), about(product, "line"))
   var answers = [(order, order_7), (product, RecordKey.named("product", "tea"))]
   if each(false, true) { answers.reverse() }
   for (provisional, permanent) in answers { book.confirm(provisional, permanent) }
@@ -114,7 +95,7 @@ test "keys can be confirmed in any order" {
 test "a permanent key can be compound" {
   var book = empty()
   order = book.create("order", plain("order"))
-  line = book.create("line", about("line", order))
+  line = book.create("line", about(order, "line"))
   book.add(line.child("lot", [:number(1)]), plain("lot"))
   book.confirm(line, line_of(order_7, 3))
   expect keys_of(book.all()) == "order/?1 line/7/3 lot/7/3/1"
@@ -126,13 +107,13 @@ test "a provisional key finds its record until it's retired, and isn't issued ag
   expect book.retire(order) fails :not_confirmed(_)
   book.confirm(order, order_7)
   book.update(order, plain("edited"))
-  book.add(line_of(order, 1), about("line", order))
+  book.add(line_of(order, 1), about(order, "line"))
   expect book.get(order)?.key == order_7 and target_of(book, line_of(order, 1)) == order_7
 
   book.retire(order)
   expect book.get(order) is none and book.get(line_of(order, 1)) is none
   expect values(book.all()) == "edited line" and keys_of(book.all()) == "order/7 line/7/1"
-  expect book.create("note", about("note", order)) fails :unknown_provisional(_)
+  expect book.create("note", about(order, "note")) fails :unknown_provisional(_)
   expect book.confirm(order, RecordKey.number("order", 8)) fails :unknown_provisional(_)
   expect book.create("order", plain("next")) != order
 }
@@ -160,11 +141,11 @@ test "only a provisional key can be confirmed, and only as a permanent key of it
 }
 
 test "an order and its lines merge with those that were already loaded" {
-  var book = empty()
+  var book = Records<Text>.new(join)
   order = book.create("order", plain("order"))
   book.add(line_of(order, 1), plain("one"))
   book.add(line_of(order, 2), plain("two"))
-  book.load(order_7, about("ORDER", ann))
+  book.load(order_7, about(ann, "ORDER"))
   book.load(line_of(order_7, 1), plain("ONE"))
   book.confirm(order, order_7)
   expect values(book.all()) == "two order+ORDER one+ONE" and target_of(book, order) == ann
@@ -172,16 +153,16 @@ test "an order and its lines merge with those that were already loaded" {
 }
 
 test "the record that's merged into has its own references rewritten too" {
-  var book = empty()
+  var book = Records<Text>.new(join)
   order = book.create("order", plain("local"))
   book.load(order_7, plain("loaded"))
-  book.update(order_7, about("edited", order))
+  book.update(order_7, about(order, "edited"))
   book.confirm(order, order_7)
   expect values(book.all()) == "local+edited" and target_of(book, order) == order_7
 }
 
 test "two rewritten keys can collide with each other, and merge only if their order does" {
-  var book = empty()
+  var book = Records<Text>.new(join)
   order = book.create("order", plain("order"))
   book.add(order.child("pair", order_7.parts), plain("a"))
   book.add(order_7.child("pair", order.parts), plain("b"))
@@ -193,7 +174,7 @@ test "two rewritten keys can collide with each other, and merge only if their or
 }
 
 test "two provisional keys can turn out to be the same record" {
-  var book = empty()
+  var book = Records<Text>.new(join)
   first = book.create("order", plain("a"))
   second = book.create("order", plain("b"))
   book.confirm(first, order_7)
@@ -203,7 +184,7 @@ test "two provisional keys can turn out to be the same record" {
 
 fn spoil_lines(local: Record<Text>, _loaded: Record<Text>) -> Content<Text> {
   if local.key.kind != "line" { return local.content }
-  about("bad", Placeholder { kind: "order", serial: 99 }.key())
+  about(Placeholder { kind: "order", serial: 99 }.key(), "bad")
 }
 
 test "a merge that returns an unknown key is refused, and undoes the merges before it" {
@@ -217,13 +198,11 @@ test "a merge that returns an unknown key is refused, and undoes the merges befo
   expect book == before
 }
 
-fn ready_values(book: Records<Text>) -> Text { values(book.ready().map(each => each.record)) }
-
 test "an order is ready, then its line, and then a note on the line" {
   var book = empty()
-  order = book.create("order", about("order", ann))
+  order = book.create("order", about(ann, "order"))
   book.add(line_of(order, 1), plain("line"))
-  _ = book.create("note", about("note", line_of(order, 1)))
+  _ = book.create("note", about(line_of(order, 1), "note"))
   expect ready_values(book) == "order" and values(book.waiting()) == "line note"
   book.mark_sent(book.ready()[0])
   expect ready_values(book) == ""
@@ -253,17 +232,15 @@ test "an edit during a send is kept, and doesn't create the record twice" {
   expect ready_values(book) == "second"
 }
 
-fn keep_reading(local: Record<F64>, _loaded: Record<F64>) -> Content<F64> { local.content }
-
 test "a value that isn't equal to itself can still be marked as sent" {
-  var book = Records<F64>.new(keep_reading)
+  var book = Records<F64>.new(keep_local)
   book.add(order_7, Content(0.0 / 0.0))
   book.mark_sent(book.ready()[0])
   expect book.ready().is_empty()
 }
 
 test "two sent halves that hold a NaN count as the same" {
-  var book = Records<F64>.new(keep_reading)
+  var book = Records<F64>.new(keep_local)
   order = book.create("order", Content(0.0 / 0.0))
   book.mark_sent(book.ready()[0])
   loaded = each(0.0 / 0.0, 1.0)
@@ -273,7 +250,7 @@ test "two sent halves that hold a NaN count as the same" {
 }
 
 test "a merge during a send still has to be sent" {
-  var book = empty()
+  var book = Records<Text>.new(join)
   book.add(order_7, plain("a"))
   sent = book.ready()[0]
   book.confirm(book.create("order", plain("b")), order_7)
@@ -282,7 +259,7 @@ test "a merge during a send still has to be sent" {
 }
 
 test "merging two different records that the server has leaves the result to send" {
-  var book = empty()
+  var book = Records<Text>.new(join)
   order = book.create("order", plain("a"))
   book.mark_sent(book.ready()[0])
   book.load(order_7, plain("b"))
@@ -290,13 +267,9 @@ test "merging two different records that the server has leaves the result to sen
   expect values(book.all()) == "a+b" and ready_values(book) == "a+b"
 }
 
-fn refer_to(local: Record<Text>, _loaded: Record<Text>, target: RecordKey) -> Content<Text> {
-  about(local.content.value, target)
-}
-
 test "a merge that adds a reference to a new record has to be sent, though neither half had to" {
-  report = Placeholder { kind: "report", serial: 1 }.key()
-  var book = Records<Text>.new(refer_to(_, _, each(report, line_of(report, 1))))
+  report = first_key("report")
+  var book = Records<Text>.new(merge_as(_, _, about(each(report, line_of(report, 1)), "order")))
   expect book.create("report", plain("report")) == report
   order = book.create("order", plain("order"))
   book.mark_sent(book.ready()[1])
@@ -313,8 +286,8 @@ test "a merge that adds a reference to a new record has to be sent, though neith
 test "records in a circle wait until a reference is taken out" {
   var book = empty()
   first = book.create("person", plain("a"))
-  second = book.create("person", about("b", first))
-  book.update(first, about("a", each(first, second)))
+  second = book.create("person", about(first, "b"))
+  book.update(first, about(each(first, second), "a"))
   expect ready_values(book) == "" and values(book.waiting()) == "b a"
   book.update(first, plain("a"))
   expect ready_values(book) == "a"
@@ -322,7 +295,7 @@ test "records in a circle wait until a reference is taken out" {
 
 test "a record with a permanent key may refer to itself" {
   var book = empty()
-  book.add(ann, about("ann", ann))
+  book.add(ann, about(ann, "ann"))
   expect ready_values(book) == "ann"
 }
 
@@ -330,8 +303,8 @@ test "a rejection strands all that depends on the record, until it's retried" {
   var book = empty()
   order = book.create("order", plain("order"))
   book.add(line_of(order, 1), plain("line"))
-  invoice = book.create("invoice", about("invoice", order))
-  _ = book.create("payment", about("payment", invoice))
+  invoice = book.create("invoice", about(order, "invoice"))
+  _ = book.create("payment", about(invoice, "payment"))
   _ = book.create("order", plain("other"))
   if each(false, true) { book.mark_sent(book.ready()[0]) }
   book.reject(order)
@@ -346,7 +319,7 @@ test "a rejection strands all that depends on the record, until it's retried" {
 test "a rejected line strands a note on it, though its key is permanent" {
   var book = empty()
   book.add(line_of(order_7, 1), plain("line"))
-  _ = book.create("note", about("note", line_of(order_7, 1)))
+  _ = book.create("note", about(line_of(order_7, 1), "note"))
   sent = book.ready()[0]
   book.reject(sent.record.key)
   expect values(book.stranded()) == "note" and ready_values(book) == ""
@@ -357,8 +330,8 @@ test "stranding stops at a record that the server has" {
   var book = empty()
   order = book.create("order", plain("order"))
   book.load(ann, plain("ann"))
-  book.update(ann, about("ann", order))
-  _ = book.create("note", about("note", ann))
+  book.update(ann, about(order, "ann"))
+  _ = book.create("note", about(ann, "note"))
   book.reject(order)
   expect values(book.stranded()) == "ann" and ready_values(book) == "note"
   book.update(ann, plain("ann"))
@@ -386,13 +359,13 @@ test "a new record can only be removed with all that depends on it" {
 test "a record that the server has can be removed while others refer to it" {
   var book = empty()
   book.load(ann, plain("ann"))
-  _ = book.create("order", about("order", ann))
+  _ = book.create("order", about(ann, "order"))
   book.remove([ann])
   expect ready_values(book) == "order" and book.get(ann) is none
 }
 
 test "a line that's merged with a rejected one is rejected too" {
-  var book = empty()
+  var book = Records<Text>.new(join)
   order = book.create("order", plain("order"))
   book.add(line_of(order, 1), plain("a"))
   book.add(line_of(order_7, 1), plain("b"))
@@ -412,8 +385,8 @@ fn note_of(parent: RecordKey, number: Int) -> RecordKey { parent.child("note", [
 fn add_rival_notes(edit book: Records<Text>) -> RecordKey {
   order = book.create("order", plain("order"))
   invoice = book.create("invoice", plain("invoice"))
-  book.add(note_of(order, 1), about("back door", order))
-  book.add(note_of(invoice, 1), about("pay by March", invoice))
+  book.add(note_of(order, 1), about(order, "back door"))
+  book.add(note_of(invoice, 1), about(invoice, "pay by March"))
   for sent in book.ready() { book.mark_sent(sent) }
   book.confirm(order, order_7)
   invoice
@@ -437,21 +410,21 @@ test "a confirmation that clashed is accepted once one of the two has another ke
   invoice = add_rival_notes(edit book)
   expect book.confirm(invoice, invoice_7) fails :clash(_)
   book.remove([note_of(invoice, 1)])
-  book.add(note_of(invoice, 2), about("pay by March", invoice))
+  book.add(note_of(invoice, 2), about(invoice, "pay by March"))
   book.confirm(invoice, invoice_7)
 
   ready = book.ready().map(sent => sent.record)
   expect keys_of(ready) == "note/7/1 note/7/2" and book.waiting().is_empty()
-  expect ready[0].content == about("back door", order_7)
-  expect ready[1].content == about("pay by March", invoice_7)
+  expect ready[0].content == about(order_7, "back door")
+  expect ready[1].content == about(invoice_7, "pay by March")
 }
 
 test "two customers that turn out to be one have their new addresses merged" {
-  var book = empty()
+  var book = Records<Text>.new(join)
   customer_7 = RecordKey.number("customer", 7)
   for name in ["a", "b"] {
     customer = book.create("customer", plain("customer"))
-    book.add(customer.child("address", [:number(1)]), about(name, customer))
+    book.add(customer.child("address", [:number(1)]), about(customer, name))
   }
 
   batch = book.ready()
@@ -462,7 +435,7 @@ test "two customers that turn out to be one have their new addresses merged" {
 }
 
 test "a new line merges with a loaded one, though its order wasn't loaded" {
-  var book = empty()
+  var book = Records<Text>.new(join)
   book.load(line_of(order_7, 1), plain("LINE"))
   order = book.create("order", plain("order"))
   book.add(line_of(order, 1), plain("line"))
@@ -471,31 +444,27 @@ test "a new line merges with a loaded one, though its order wasn't loaded" {
   expect keys_of(book.all()) == "order/7 line/7/1" and ready_values(book) == "line+LINE"
 }
 
-// The values of the ready, waiting, stranded and rejected records.
-fn four_lists(book: Records<Text>) -> List<Text> {
-  [ready_values(book), values(book.waiting()), values(book.stranded()), values(book.rejected())]
-}
-
 test "an order that was sent waits for its key, even after a restart" {
   var book = empty()
   order = book.create("order", plain("order"))
   book.mark_sent(book.ready()[0])
-  if each(false, true) { book = Records<Text>.restore(book.snapshot(), join) }
-  expect four_lists(book) == ["", "order", "", ""] and not book.waiting()[0].has_changes
+  if each(false, true) { book = Records<Text>.restore(book.snapshot(), never_merge) }
+  expect lists(book) == ["", "order/?1", "", ""] and not book.waiting()[0].has_changes
+  expect values(book.all()) == "order"
   if each(true, false) { book.confirm(order, order_7) } else { book.remove([order]) }
-  expect four_lists(book) == ["", "", "", ""]
+  expect lists(book) == ["", "", "", ""]
 }
 
 test "an order that was sent waits ahead of its line, until it's rejected" {
   var book = empty()
   order = book.create("order", plain("order"))
-  book.add(line_of(order, 1), about("line", order))
+  book.add(line_of(order, 1), about(order, "line"))
   book.mark_sent(book.ready()[0])
-  expect four_lists(book) == ["", "order line", "", ""]
+  expect lists(book) == ["", "order/?1 line/?1/1", "", ""] and values(book.all()) == "order line"
   book.reject(order)
-  expect four_lists(book) == ["", "", "line", "order"]
+  expect lists(book) == ["", "", "line/?1/1", "order/?1"] and values(book.all()) == "order line"
   book.retry(order)
-  expect four_lists(book) == ["order", "line", "", ""]
+  expect lists(book) == ["order/?1", "line/?1/1", "", ""] and values(book.all()) == "order line"
 }
 
 test "an order that was sent is only listed as stranded, once an edit has stranded it" {
@@ -503,17 +472,18 @@ test "an order that was sent is only listed as stranded, once an edit has strand
   order = book.create("order", plain("order"))
   book.mark_sent(book.ready()[0])
   customer = book.create("customer", plain("customer"))
-  book.update(order, about("order", customer))
+  book.update(order, about(customer, "order"))
   book.reject(customer)
-  expect four_lists(book) == ["", "", "order", "customer"]
+  expect lists(book) == ["", "", "order/?1", "customer/?2"]
+  expect values(book.all()) == "customer order"
 }
 
 test "a record remembers the permanent keys that it stopped referring to, until it's sent" {
   var book = empty()
-  book.load(ann, about("ann", order_7))
-  book.update(ann, about("ann", invoice_7))
+  book.load(ann, about(order_7, "ann"))
+  book.update(ann, about(invoice_7, "ann"))
   earlier = book.ready()[0]
-  book.update(ann, about("ann", book.create("order", plain("order"))))
+  book.update(ann, about(book.create("order", plain("order")), "ann"))
   book.update(ann, plain("ann"))
   book.mark_sent(earlier)
   expect book.get(ann)?.former_targets == Set.of([order_7, invoice_7])
@@ -522,11 +492,11 @@ test "a record remembers the permanent keys that it stopped referring to, until 
 }
 
 test "a merged record remembers what either half referred to" {
-  var book = empty()
-  order = book.create("order", about("order", line_of(ann, 1)))
-  book.update(order, about("order", ann))
-  book.add(order_7, about("added", line_of(ann, 2)))
-  book.load(order_7, about("loaded", line_of(ann, 3)))
+  var book = Records<Text>.new(join)
+  order = book.create("order", about(line_of(ann, 1), "order"))
+  book.update(order, about(ann, "order"))
+  book.add(order_7, about(line_of(ann, 2), "added"))
+  book.load(order_7, about(line_of(ann, 3), "loaded"))
   book.confirm(order, order_7)
   expect target_of(book, order) == ann
   expect book.get(order)?.former_targets == Set.of([1, 2, 3].map(number => line_of(ann, number)))

@@ -16,7 +16,7 @@ pub fn merge(local: Record<Text>, loaded: Record<Text>) -> Content<Text> {
   both
 }
 
-fn awaits_key(record: Record<Text>) -> Bool {
+pub fn awaits_key(record: Record<Text>) -> Bool {
   record.key.is_provisional() and record.creation == :accepted
 }
 

@@ -1,7 +1,8 @@
 // Runs the same steps on the collection and on the model, and compares all that a user can see.
 
-import provisional { Content, Outgoing, Placeholder, Record, RecordKey, Records }
+import provisional { Content, Outgoing, Record, RecordKey, Records }
 import random
+import ./helpers { first_key, join }
 import ./model { Model, Row, Targets, Words }
 
 type Action =
@@ -30,9 +31,8 @@ data World {
   in_flight: List<(Outgoing<Text>, Row)> = [],
 }
 
-fn join(local: Record<Text>, loaded: Record<Text>, added: RecordKey?) -> Content<Text> {
-  var content = Content { ..loaded.content, value: "{local.content.value}+{loaded.content.value}" }
-  for name, target in local.content.references { content.references[name] = target }
+fn join_and_add(local: Record<Text>, loaded: Record<Text>, added: RecordKey?) -> Content<Text> {
+  var content = join(local, loaded)
   if added is some(target) { content.references["added"] = target }
   content
 }
@@ -52,11 +52,9 @@ fn targets_of(content: Content<Text>) -> Targets {
 fn pick<T: Copy>(edit rng: random.Rng, choices: [T]) -> T { choices[rng.below(choices.size)] }
 
 fn World.new(merge_adds_reference: Bool) -> World {
-  // This is the first key that a collection issues, if it's asked for one of this kind.
-  first = RecordKey { kind: "a", parts: [:placeholder(Placeholder { kind: "a", serial: 1 })] }
-  added_by_merge = if merge_adds_reference { some(first) } else { none }
+  added_by_merge = if merge_adds_reference { some(first_key("a")) } else { none }
   World {
-    book: Records<Text>.new(join(_, _, added_by_merge)),
+    book: Records<Text>.new(join_and_add(_, _, added_by_merge)),
     model: Model { added_by_merge: added_by_merge.map(key => words(key)) },
     added_by_merge,
   }
@@ -131,7 +129,7 @@ fn World.act(edit self, action: Action, value: Str, edit rng: random.Rng) {
     :retry => @book.retry(key)
     :remove => @book.remove([key, other])
     :clear => cleared = @book.clear_synced(kinds)
-    :restart => @book = Records<Text>.restore(@book.snapshot(), join(_, _, @added_by_merge))
+    :restart => @book = Records<Text>.restore(@book.snapshot(), join_and_add(_, _, @added_by_merge))
   })
 
   expect was_accepted == is_accepted(() => match action {

@@ -1,8 +1,7 @@
-import bytes
-import json
-import provisional { Content, Outgoing, Placeholder, Record, RecordKey, Records, Refusal, Snapshot }
+import provisional { RecordKey, Records, Refusal }
 import ./helpers {
-  about, empty, keys_of, label, line_of, listed, lists, maybe_restart, never_merge, plain, send,
+  about, empty, first_key, keys_of, label, line_of, listed, lists, maybe_restart, merge_as,
+  never_merge, plain, send,
 }
 
 const order_7 = RecordKey.number("order", 7)
@@ -384,17 +383,9 @@ test "two merged deletions are sent afresh, and hold back what either did" {
   expect lists(book) == ["-order/7 -order/8", "", "", ""]
 }
 
-fn refer_to(_local: Record<Text>, _loaded: Record<Text>, target: RecordKey) -> Content<Text> {
-  about(target)
-}
-
 test "a merge may refer to a deleted record only once its key is permanent" {
-  order = RecordKey {
-    kind: "order",
-    parts: [:placeholder(Placeholder { kind: "order", serial: 1 })],
-  }
-
-  var book = Records<Text>.new(refer_to(_, _, order))
+  order = first_key("order")
+  var book = Records<Text>.new(merge_as(_, _, about(order)))
   book.delete([book.create("order", plain())])
   book.add(shipment, plain())
   expect book.load(shipment, plain()) fails :deleted(order)
@@ -404,7 +395,7 @@ test "a merge may refer to a deleted record only once its key is permanent" {
 }
 
 test "an edit that waits for a deleted record's creation isn't stranded with its deletion" {
-  var book = Records<Text>.new(refer_to(_, _, order_7))
+  var book = Records<Text>.new(merge_as(_, _, about(order_7)))
   book.add(order_7, plain())
   book.load(line_1, about(order_7))
   book.delete([order_7, line_1])

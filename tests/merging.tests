@@ -1,8 +1,10 @@
 // What a merge or a load keeps, and what has to be sent after it.
 
-import provisional { Content, Placeholder, Record, RecordKey, Records }
+import provisional { Content, RecordKey, Records }
 import /demo/samples { merge }
-import ./helpers { keys_of, lists, maybe_restart_with, plain, send }
+import ./helpers {
+  Merge, first_key, join, keep_local, keys_of, lists, maybe_restart_with, merge_as, plain, send,
+}
 
 const order_7 = RecordKey.number("order", 7)
 const product_5 = RecordKey.number("product", 5)
@@ -10,12 +12,6 @@ const product_6 = RecordKey.number("product", 6)
 
 fn order_of(value: Str, product: RecordKey) -> Content<Text> {
   plain(value).with_reference("product", product)
-}
-
-fn keep_local(local: Record<Text>, _loaded: Record<Text>) -> Content<Text> { local.content }
-
-fn join(local: Record<Text>, loaded: Record<Text>) -> Content<Text> {
-  plain("{local.content.value}+{loaded.content.value}")
 }
 
 test "an edit that was sent outlasts a copy that was loaded before it" {
@@ -58,7 +54,7 @@ test "a reference that a merge left out holds back a deletion, until the result 
 }
 
 // Sends an order, "tea", then loads order/7, and confirms the one as the other.
-fn merged_with_tea(loaded: Str, take merge_them: helpers.Merge) -> Records<Text> {
+fn merged_with_tea(loaded: Str, take merge_them: Merge) -> Records<Text> {
   var book = Records<Text>.new(merge_them)
   order = book.create("order", plain("tea"))
   send(edit book, order)
@@ -84,10 +80,6 @@ test "a copy that was loaded after the order was set is kept, and has to be sent
   expect lists(book) == ["order/7", "", "", ""] and book.get(order_7)?.content == plain("tea, paid")
 }
 
-fn always(_local: Record<Text>, _loaded: Record<Text>, kept: Content<Text>) -> Content<Text> {
-  kept
-}
-
 fn each_content() -> Content<Text> {
   each(plain("tea"), plain("milk"), order_of("tea", product_5), order_of("tea", product_6))
 }
@@ -95,7 +87,7 @@ fn each_content() -> Content<Text> {
 test "a merged record has to be sent unless both halves were sent and all three are the same" {
   (local, loaded, kept) = (each_content(), each_content(), each_content())
   (is_local_sent, is_loaded_sent) = (each(true, false), each(true, false))
-  var book = Records<Text>.new(always(_, _, kept))
+  var book = Records<Text>.new(merge_as(_, _, kept))
   order = book.create("order", local)
   if is_local_sent { send(edit book, order) }
   book.load(order_7, loaded)
@@ -106,12 +98,8 @@ test "a merged record has to be sent unless both halves were sent and all three 
 }
 
 test "a merge's result is compared once the confirmed key in it is rewritten" {
-  order = RecordKey {
-    kind: "order",
-    parts: [:placeholder(Placeholder { kind: "order", serial: 1 })],
-  }
-
-  var book = Records<Text>.new(always(_, _, order_of("tea", order)))
+  order = first_key("order")
+  var book = Records<Text>.new(merge_as(_, _, order_of("tea", order)))
   expect book.create("order", order_of("tea", order_7)) == order
   send(edit book, order)
   book.load(order_7, order_of("tea", order_7))

@@ -1,10 +1,10 @@
 import bytes
 import json
 import provisional { Content, Damaged, Deletion, Placeholder, Record, RecordKey, Records, Snapshot }
+import /demo/samples { awaits_key }
+import ./helpers { first_key, keep_local }
 
 const order_7 = RecordKey.number("order", 7)
-
-fn keep_local(local: Record<Text>, _loaded: Record<Text>) -> Content<Text> { local.content }
 
 // Has a confirmed order, a pending one, and a line of the pending one.
 fn sample() -> Snapshot<Text> {
@@ -30,11 +30,7 @@ test "a snapshot that an earlier version saved is restored" {
   expect bytes.try_decode<Snapshot<Text>>(saved_bytes) == saved
 
   book = Records<Text>.restore(saved, keep_local)
-  first = RecordKey {
-    kind: "order",
-    parts: [:placeholder(Placeholder { kind: "order", serial: 1 })],
-  }
-
+  first = first_key("order")
   expect book.get(first)?.key == order_7 and book.ready().is_empty()
   order = book.rejected()[0].key
   line = book.stranded()[0]
@@ -50,11 +46,6 @@ test "a record that an earlier version saved is live, and can be deleted" {
 }
 
 const awaiting_json: [u8] = embed "samples/awaiting.json"
-
-// This is the README's test.
-fn awaits_key(record: Record<Text>) -> Bool {
-  record.key.is_provisional() and record.creation == :accepted
-}
 
 test "an order that an earlier version saved as sent can be picked out and confirmed" {
   var book = Records<Text>.restore(json.decode_strict<Snapshot<Text>>(awaiting_json), keep_local)

@@ -6,6 +6,7 @@
 import json
 import provisional { Content, Outgoing, Record, RecordKey, Records, Snapshot }
 import random
+import ./helpers { keep_local }
 
 // What the user has made. Items name each other by position, so that the test can say what the
 // server should hold without asking the collection.
@@ -33,8 +34,6 @@ data Session {
   assigned: Map<RecordKey, RecordKey> = Map(),
   answers: List<Answer> = [],
 }
-
-fn keep_local(local: Record<Int>, _loaded: Record<Int>) -> Content<Int> { local.content }
 
 fn content(value: Int, targets: [RecordKey]) -> Content<Int> {
   var made = Content(value)

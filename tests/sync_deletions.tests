@@ -4,6 +4,7 @@
 
 import provisional { Content, Outgoing, Record, RecordKey, Records }
 import random
+import ./helpers { keep_local }
 
 // What the user has made. It names earlier items by position, so there are no circles.
 data Item { handle: RecordKey, value: Int, targets: List<Int>, is_deleted: Bool = false }
@@ -19,8 +20,6 @@ data Session {
   // Each request, and whether the server accepted it.
   answers: List<(Outgoing<Int>, Bool)> = [],
 }
-
-fn keep_local(local: Record<Int>, _loaded: Record<Int>) -> Content<Int> { local.content }
 
 fn content(value: Int, targets: [RecordKey]) -> Content<Int> {
   var made = Content(value)
