@@ -1,9 +1,12 @@
+// Adding, confirming, sending and removing. Each other topic has a file in tests/.
+
 import ./tests/helpers {
-  about, empty, first_key, join, keep_local, keys_of, line_of, lists, merge_as, never_merge, plain,
-  ready_values, target_of, values,
+  about, empty, keep_local, keys_of, line_of, lists, never_merge, plain, ready_values, target_of,
+  values,
 }
 
 const order_7 = RecordKey.number("order", 7)
+const invoice_7 = RecordKey.number("invoice", 7)
 const ann = RecordKey.named("customer", "ann")
 
 test "each new record gets a provisional key of its own" {
@@ -30,16 +33,6 @@ test "a key that could never become permanent is refused" {
   expect book.create("note", about(line_of(foreign, 1), "c")) fails :unknown_provisional(_)
   expect book.add(RecordKey { kind: "order", parts: [] }, plain("d")) fails :no_parts(_)
   expect book == empty()
-}
-
-test "loading replaces an unchanged record, and merges with a changed one" {
-  var book = Records<Text>.new(join)
-  book.load(order_7, plain("a"))
-  book.load(order_7, plain("b"))
-  expect values(book.all()) == "b" and book.get(order_7)?.has_changes == false
-  book.update(order_7, plain("mine"))
-  book.load(order_7, plain("c"))
-  expect values(book.all()) == "mine+c" and book.get(order_7)?.has_changes == true
 }
 
 test "a loaded record can't mention a key that's still provisional" {
@@ -140,64 +133,6 @@ test "only a provisional key can be confirmed, and only as a permanent key of it
   expect book == before
 }
 
-test "an order and its lines merge with those that were already loaded" {
-  var book = Records<Text>.new(join)
-  order = book.create("order", plain("order"))
-  book.add(line_of(order, 1), plain("one"))
-  book.add(line_of(order, 2), plain("two"))
-  book.load(order_7, about(ann, "ORDER"))
-  book.load(line_of(order_7, 1), plain("ONE"))
-  book.confirm(order, order_7)
-  expect values(book.all()) == "two order+ORDER one+ONE" and target_of(book, order) == ann
-  expect book.all().all(record => record.has_changes)
-}
-
-test "the record that's merged into has its own references rewritten too" {
-  var book = Records<Text>.new(join)
-  order = book.create("order", plain("local"))
-  book.load(order_7, plain("loaded"))
-  book.update(order_7, about(order, "edited"))
-  book.confirm(order, order_7)
-  expect values(book.all()) == "local+edited" and target_of(book, order) == order_7
-}
-
-test "two rewritten keys can collide with each other, and merge only if their order does" {
-  var book = Records<Text>.new(join)
-  order = book.create("order", plain("order"))
-  book.add(order.child("pair", order_7.parts), plain("a"))
-  book.add(order_7.child("pair", order.parts), plain("b"))
-  shared = order_7.child("pair", order_7.parts)
-  expect book.confirm(order, order_7) fails :clash(shared)
-  book.load(order_7, plain("ORDER"))
-  book.confirm(order, order_7)
-  expect values(book.all()) == "order+ORDER b+a"
-}
-
-test "two provisional keys can turn out to be the same record" {
-  var book = Records<Text>.new(join)
-  first = book.create("order", plain("a"))
-  second = book.create("order", plain("b"))
-  book.confirm(first, order_7)
-  book.confirm(second, order_7)
-  expect values(book.all()) == "b+a" and book.get(first) == book.get(second)
-}
-
-fn spoil_lines(local: Record<Text>, _loaded: Record<Text>) -> Content<Text> {
-  if local.key.kind != "line" { return local.content }
-  about(Placeholder { kind: "order", serial: 99 }.key(), "bad")
-}
-
-test "a merge that returns an unknown key is refused, and undoes the merges before it" {
-  var book = Records<Text>.new(spoil_lines)
-  order = book.create("order", plain("order"))
-  book.add(line_of(order, 1), plain("line"))
-  book.load(order_7, plain("ORDER"))
-  book.load(line_of(order_7, 1), plain("LINE"))
-  before = book
-  expect book.confirm(order, order_7) fails :unknown_provisional(_)
-  expect book == before
-}
-
 test "an order is ready, then its line, and then a note on the line" {
   var book = empty()
   order = book.create("order", about(ann, "order"))
@@ -239,50 +174,6 @@ test "a value that isn't equal to itself can still be marked as sent" {
   expect book.ready().is_empty()
 }
 
-test "two sent halves that hold a NaN count as the same" {
-  var book = Records<F64>.new(keep_local)
-  order = book.create("order", Content(0.0 / 0.0))
-  book.mark_sent(book.ready()[0])
-  loaded = each(0.0 / 0.0, 1.0)
-  book.load(order_7, Content(loaded))
-  book.confirm(order, order_7)
-  expect book.ready().is_empty() == loaded.is_nan()
-}
-
-test "a merge during a send still has to be sent" {
-  var book = Records<Text>.new(join)
-  book.add(order_7, plain("a"))
-  sent = book.ready()[0]
-  book.confirm(book.create("order", plain("b")), order_7)
-  book.mark_sent(sent)
-  expect ready_values(book) == "b+a"
-}
-
-test "merging two different records that the server has leaves the result to send" {
-  var book = Records<Text>.new(join)
-  order = book.create("order", plain("a"))
-  book.mark_sent(book.ready()[0])
-  book.load(order_7, plain("b"))
-  book.confirm(order, order_7)
-  expect values(book.all()) == "a+b" and ready_values(book) == "a+b"
-}
-
-test "a merge that adds a reference to a new record has to be sent, though neither half had to" {
-  report = first_key("report")
-  var book = Records<Text>.new(merge_as(_, _, about(each(report, line_of(report, 1)), "order")))
-  expect book.create("report", plain("report")) == report
-  order = book.create("order", plain("order"))
-  book.mark_sent(book.ready()[1])
-  book.load(order_7, plain("ORDER"))
-  book.confirm(order, order_7)
-  expect values(book.waiting()) == "order"
-  expect book.remove([report]) fails :still_needed(_)
-  expect Records<Text>.restore(book.snapshot(), join) succeeds
-
-  book.confirm(report, RecordKey.number("report", 1))
-  expect ready_values(book) == "report order"
-}
-
 test "records in a circle wait until a reference is taken out" {
   var book = empty()
   first = book.create("person", plain("a"))
@@ -297,52 +188,6 @@ test "a record with a permanent key may refer to itself" {
   var book = empty()
   book.add(ann, about(ann, "ann"))
   expect ready_values(book) == "ann"
-}
-
-test "a rejection strands all that depends on the record, until it's retried" {
-  var book = empty()
-  order = book.create("order", plain("order"))
-  book.add(line_of(order, 1), plain("line"))
-  invoice = book.create("invoice", about(order, "invoice"))
-  _ = book.create("payment", about(invoice, "payment"))
-  _ = book.create("order", plain("other"))
-  if each(false, true) { book.mark_sent(book.ready()[0]) }
-  book.reject(order)
-  expect values(book.rejected()) == "order" and values(book.stranded()) == "line invoice payment"
-  expect ready_values(book) == "other" and book.waiting().is_empty()
-  expect book.confirm(order, order_7) fails :rejected(_)
-
-  book.retry(order)
-  expect ready_values(book) == "order other" and book.stranded().is_empty()
-}
-
-test "a rejected line strands a note on it, though its key is permanent" {
-  var book = empty()
-  book.add(line_of(order_7, 1), plain("line"))
-  _ = book.create("note", about(line_of(order_7, 1), "note"))
-  sent = book.ready()[0]
-  book.reject(sent.record.key)
-  expect values(book.stranded()) == "note" and ready_values(book) == ""
-  expect book.mark_sent(sent) fails :rejected(_)
-}
-
-test "stranding stops at a record that the server has" {
-  var book = empty()
-  order = book.create("order", plain("order"))
-  book.load(ann, plain("ann"))
-  book.update(ann, about(order, "ann"))
-  _ = book.create("note", about(ann, "note"))
-  book.reject(order)
-  expect values(book.stranded()) == "ann" and ready_values(book) == "note"
-  book.update(ann, plain("ann"))
-  expect book.stranded().is_empty() and ready_values(book) == "note ann"
-}
-
-test "a record that was created can't be rejected" {
-  var book = empty()
-  order = book.create("order", plain("order"))
-  book.confirm(order, order_7)
-  expect book.reject(order) fails :already_created(_)
 }
 
 test "a new record can only be removed with all that depends on it" {
@@ -364,86 +209,6 @@ test "a record that the server has can be removed while others refer to it" {
   expect ready_values(book) == "order" and book.get(ann) is none
 }
 
-test "a line that's merged with a rejected one is rejected too" {
-  var book = Records<Text>.new(join)
-  order = book.create("order", plain("order"))
-  book.add(line_of(order, 1), plain("a"))
-  book.add(line_of(order_7, 1), plain("b"))
-  book.reject(line_of(each(order, order_7), 1))
-  expect book.confirm(order, order_7) fails :clash(_)
-  book.load(order_7, plain("ORDER"))
-  book.confirm(order, order_7)
-  expect values(book.rejected()) == "a+b"
-}
-
-const invoice_7 = RecordKey.number("invoice", 7)
-
-fn note_of(parent: RecordKey, number: Int) -> RecordKey { parent.child("note", [:number(number)]) }
-
-// An order and an invoice each have a note 1. Both were sent, and the order is confirmed as
-// order/7. Returns the invoice's key.
-fn add_rival_notes(edit book: Records<Text>) -> RecordKey {
-  order = book.create("order", plain("order"))
-  invoice = book.create("invoice", plain("invoice"))
-  book.add(note_of(order, 1), about(order, "back door"))
-  book.add(note_of(invoice, 1), about(invoice, "pay by March"))
-  for sent in book.ready() { book.mark_sent(sent) }
-  book.confirm(order, order_7)
-  invoice
-}
-
-test "the notes of an order and an invoice stay apart when both parents get one number" {
-  var book = empty()
-  invoice = add_rival_notes(edit book)
-  expect book.ready().map(sent => sent.record.key) == [note_of(order_7, 1)]
-  expect ready_values(book) == "back door"
-  if each(false, true) { book.reject(note_of(order_7, 1)) }
-
-  before = book.snapshot()
-  shared = note_of(order_7, 1)
-  expect book.confirm(invoice, invoice_7) fails :clash(shared)
-  expect book.snapshot() == before and values(book.waiting()) == "invoice pay by March"
-}
-
-test "a confirmation that clashed is accepted once one of the two has another key" {
-  var book = empty()
-  invoice = add_rival_notes(edit book)
-  expect book.confirm(invoice, invoice_7) fails :clash(_)
-  book.remove([note_of(invoice, 1)])
-  book.add(note_of(invoice, 2), about(invoice, "pay by March"))
-  book.confirm(invoice, invoice_7)
-
-  ready = book.ready().map(sent => sent.record)
-  expect keys_of(ready) == "note/7/1 note/7/2" and book.waiting().is_empty()
-  expect ready[0].content == about(order_7, "back door")
-  expect ready[1].content == about(invoice_7, "pay by March")
-}
-
-test "two customers that turn out to be one have their new addresses merged" {
-  var book = Records<Text>.new(join)
-  customer_7 = RecordKey.number("customer", 7)
-  for name in ["a", "b"] {
-    customer = book.create("customer", plain("customer"))
-    book.add(customer.child("address", [:number(1)]), about(customer, name))
-  }
-
-  batch = book.ready()
-  for sent in batch { book.mark_sent(sent) }
-  for sent in batch { book.confirm(sent.record.key, customer_7) }
-  expect keys_of(book.all()) == "customer/7 address/7/1"
-  expect ready_values(book) == "customer+customer b+a"
-}
-
-test "a new line merges with a loaded one, though its order wasn't loaded" {
-  var book = Records<Text>.new(join)
-  book.load(line_of(order_7, 1), plain("LINE"))
-  order = book.create("order", plain("order"))
-  book.add(line_of(order, 1), plain("line"))
-  book.mark_sent(book.ready()[0])
-  book.confirm(order, order_7)
-  expect keys_of(book.all()) == "order/7 line/7/1" and ready_values(book) == "line+LINE"
-}
-
 test "an order that was sent waits for its key, even after a restart" {
   var book = empty()
   order = book.create("order", plain("order"))
@@ -453,29 +218,6 @@ test "an order that was sent waits for its key, even after a restart" {
   expect values(book.all()) == "order"
   if each(true, false) { book.confirm(order, order_7) } else { book.remove([order]) }
   expect lists(book) == ["", "", "", ""]
-}
-
-test "an order that was sent waits ahead of its line, until it's rejected" {
-  var book = empty()
-  order = book.create("order", plain("order"))
-  book.add(line_of(order, 1), about(order, "line"))
-  book.mark_sent(book.ready()[0])
-  expect lists(book) == ["", "order/?1 line/?1/1", "", ""] and values(book.all()) == "order line"
-  book.reject(order)
-  expect lists(book) == ["", "", "line/?1/1", "order/?1"] and values(book.all()) == "order line"
-  book.retry(order)
-  expect lists(book) == ["order/?1", "line/?1/1", "", ""] and values(book.all()) == "order line"
-}
-
-test "an order that was sent is only listed as stranded, once an edit has stranded it" {
-  var book = empty()
-  order = book.create("order", plain("order"))
-  book.mark_sent(book.ready()[0])
-  customer = book.create("customer", plain("customer"))
-  book.update(order, about(customer, "order"))
-  book.reject(customer)
-  expect lists(book) == ["", "", "order/?1", "customer/?2"]
-  expect values(book.all()) == "customer order"
 }
 
 test "a record remembers the permanent keys that it stopped referring to, until it's sent" {
@@ -489,17 +231,6 @@ test "a record remembers the permanent keys that it stopped referring to, until 
   expect book.get(ann)?.former_targets == Set.of([order_7, invoice_7])
   book.mark_sent(book.ready()[1])
   expect book.get(ann)?.former_targets == Set<RecordKey>()
-}
-
-test "a merged record remembers what either half referred to" {
-  var book = Records<Text>.new(join)
-  order = book.create("order", about(line_of(ann, 1), "order"))
-  book.update(order, about(ann, "order"))
-  book.add(order_7, about(line_of(ann, 2), "added"))
-  book.load(order_7, about(line_of(ann, 3), "loaded"))
-  book.confirm(order, order_7)
-  expect target_of(book, order) == ann
-  expect book.get(order)?.former_targets == Set.of([1, 2, 3].map(number => line_of(ann, number)))
 }
 
 expect "{Refusal.already_confirmed(order_7)}" == "the key was already confirmed as order/7"

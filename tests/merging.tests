@@ -1,17 +1,131 @@
 // What a merge or a load keeps, and what has to be sent after it.
 
-import provisional { Content, RecordKey, Records }
+import provisional { Content, Placeholder, Record, RecordKey, Records }
 import /demo/samples { merge }
 import ./helpers {
-  Merge, first_key, join, keep_local, keys_of, lists, maybe_restart_with, merge_as, plain, send,
+  Merge, about, first_key, join, keep_local, line_of, lists, maybe_restart_with, merge_as, plain,
+  ready_values, send, target_of, values,
 }
 
+const ann = RecordKey.named("customer", "ann")
 const order_7 = RecordKey.number("order", 7)
 const product_5 = RecordKey.number("product", 5)
 const product_6 = RecordKey.number("product", 6)
 
 fn order_of(value: Str, product: RecordKey) -> Content<Text> {
   plain(value).with_reference("product", product)
+}
+
+test "loading replaces an unchanged record, and merges with a changed one" {
+  var book = Records<Text>.new(join)
+  book.load(order_7, plain("a"))
+  book.load(order_7, plain("b"))
+  expect values(book.all()) == "b" and book.get(order_7)?.has_changes == false
+  book.update(order_7, plain("mine"))
+  book.load(order_7, plain("c"))
+  expect values(book.all()) == "mine+c" and book.get(order_7)?.has_changes == true
+}
+
+test "an order and its lines merge with those that were already loaded" {
+  var book = Records<Text>.new(join)
+  order = book.create("order", plain("order"))
+  book.add(line_of(order, 1), plain("one"))
+  book.add(line_of(order, 2), plain("two"))
+  book.load(order_7, about(ann, "ORDER"))
+  book.load(line_of(order_7, 1), plain("ONE"))
+  book.confirm(order, order_7)
+  expect values(book.all()) == "two order+ORDER one+ONE" and target_of(book, order) == ann
+  expect book.all().all(record => record.has_changes)
+}
+
+test "the record that's merged into has its own references rewritten too" {
+  var book = Records<Text>.new(join)
+  order = book.create("order", plain("local"))
+  book.load(order_7, plain("loaded"))
+  book.update(order_7, about(order, "edited"))
+  book.confirm(order, order_7)
+  expect values(book.all()) == "local+edited" and target_of(book, order) == order_7
+}
+
+test "two provisional keys can turn out to be the same record" {
+  var book = Records<Text>.new(join)
+  first = book.create("order", plain("a"))
+  second = book.create("order", plain("b"))
+  book.confirm(first, order_7)
+  book.confirm(second, order_7)
+  expect values(book.all()) == "b+a" and book.get(first) == book.get(second)
+}
+
+fn spoil_lines(local: Record<Text>, _loaded: Record<Text>) -> Content<Text> {
+  if local.key.kind != "line" { return local.content }
+  never_issued = Placeholder { kind: "order", serial: 99 }
+  about(RecordKey { kind: "order", parts: [:placeholder(never_issued)] }, "bad")
+}
+
+test "a merge that returns an unknown key is refused, and undoes the merges before it" {
+  var book = Records<Text>.new(spoil_lines)
+  order = book.create("order", plain("order"))
+  book.add(line_of(order, 1), plain("line"))
+  book.load(order_7, plain("ORDER"))
+  book.load(line_of(order_7, 1), plain("LINE"))
+  before = book
+  expect book.confirm(order, order_7) fails :unknown_provisional(_)
+  expect book == before
+}
+
+test "a merge during a send still has to be sent" {
+  var book = Records<Text>.new(join)
+  book.add(order_7, plain("a"))
+  sent = book.ready()[0]
+  book.confirm(book.create("order", plain("b")), order_7)
+  book.mark_sent(sent)
+  expect ready_values(book) == "b+a"
+}
+
+test "merging two different records that the server has leaves the result to send" {
+  var book = Records<Text>.new(join)
+  order = book.create("order", plain("a"))
+  book.mark_sent(book.ready()[0])
+  book.load(order_7, plain("b"))
+  book.confirm(order, order_7)
+  expect values(book.all()) == "a+b" and ready_values(book) == "a+b"
+}
+
+test "two sent halves that hold a NaN count as the same" {
+  var book = Records<F64>.new(keep_local)
+  order = book.create("order", Content(0.0 / 0.0))
+  book.mark_sent(book.ready()[0])
+  loaded = each(0.0 / 0.0, 1.0)
+  book.load(order_7, Content(loaded))
+  book.confirm(order, order_7)
+  expect book.ready().is_empty() == loaded.is_nan()
+}
+
+test "a merge that adds a reference to a new record has to be sent, though neither half had to" {
+  report = first_key("report")
+  var book = Records<Text>.new(merge_as(_, _, about(each(report, line_of(report, 1)), "order")))
+  expect book.create("report", plain("report")) == report
+  order = book.create("order", plain("order"))
+  book.mark_sent(book.ready()[1])
+  book.load(order_7, plain("ORDER"))
+  book.confirm(order, order_7)
+  expect values(book.waiting()) == "order"
+  expect book.remove([report]) fails :still_needed(_)
+  expect Records<Text>.restore(book.snapshot(), join) succeeds
+
+  book.confirm(report, RecordKey.number("report", 1))
+  expect ready_values(book) == "report order"
+}
+
+test "a merged record remembers what either half referred to" {
+  var book = Records<Text>.new(join)
+  order = book.create("order", about(line_of(ann, 1), "order"))
+  book.update(order, about(ann, "order"))
+  book.add(order_7, about(line_of(ann, 2), "added"))
+  book.load(order_7, about(line_of(ann, 3), "loaded"))
+  book.confirm(order, order_7)
+  expect target_of(book, order) == ann
+  expect book.get(order)?.former_targets == Set.of([1, 2, 3].map(number => line_of(ann, number)))
 }
 
 test "an edit that was sent outlasts a copy that was loaded before it" {
@@ -126,25 +240,4 @@ test "a stale copy that was loaded after an edit is kept, and has to be sent" {
   send(edit book, order)
   book.confirm(order, order_7)
   expect book.get(order_7)?.content == plain("tea") and lists(book) == ["order/7", "", "", ""]
-}
-
-test "the order of two confirmations can decide between a merge and a clash" {
-  var book = Records<Text>.new(merge)
-  link = order_7.child("link", product_5.parts)
-  book.load(order_7, plain())
-  book.add(link, plain("old"))
-  order = book.create("order", plain())
-  product = book.create("product", plain())
-  book.add(order.child("link", product.parts), plain("new"))
-  if each(true, false) {
-    book.confirm(product, product_5)
-    book.confirm(order, order_7)
-    expect keys_of(book.all().filter(record => record.key.kind == "link")) == "link/7/5"
-    expect book.get(link)?.content == plain("new; old")
-  } else {
-    book.confirm(order, order_7)
-    before = book
-    expect book.confirm(product, product_5) fails :clash(link)
-    expect book == before
-  }
 }

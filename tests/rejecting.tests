@@ -1,13 +1,95 @@
-// A rejected creation isn't merged with the server's record until it's retried.
+// What a rejected creation strands, and what it may be merged with before it's retried.
 
 import provisional { RecordKey, Records }
 import /demo/samples { merge }
 import ./helpers {
-  about, empty, keys_of, line_of, lists, maybe_restart, maybe_restart_with, plain, send,
+  about, empty, join, keys_of, line_of, lists, maybe_restart, maybe_restart_with, plain,
+  ready_values, send, values,
 }
 
 const ann = RecordKey.named("customer", "ann")
 const order_7 = RecordKey.number("order", 7)
+
+test "a rejection strands all that depends on the record, until it's retried" {
+  var book = empty()
+  order = book.create("order", plain("order"))
+  book.add(line_of(order, 1), plain("line"))
+  invoice = book.create("invoice", about(order, "invoice"))
+  _ = book.create("payment", about(invoice, "payment"))
+  _ = book.create("order", plain("other"))
+  if each(false, true) { book.mark_sent(book.ready()[0]) }
+  book.reject(order)
+  expect values(book.rejected()) == "order" and values(book.stranded()) == "line invoice payment"
+  expect ready_values(book) == "other" and book.waiting().is_empty()
+  expect book.confirm(order, order_7) fails :rejected(_)
+
+  book.retry(order)
+  expect ready_values(book) == "order other" and book.stranded().is_empty()
+}
+
+test "a rejected line strands a note on it, though its key is permanent" {
+  var book = empty()
+  book.add(line_of(order_7, 1), plain("line"))
+  _ = book.create("note", about(line_of(order_7, 1), "note"))
+  sent = book.ready()[0]
+  book.reject(sent.record.key)
+  expect values(book.stranded()) == "note" and ready_values(book) == ""
+  expect book.mark_sent(sent) fails :rejected(_)
+}
+
+test "stranding stops at a record that the server has" {
+  var book = empty()
+  order = book.create("order", plain("order"))
+  book.load(ann, plain("ann"))
+  book.update(ann, about(order, "ann"))
+  _ = book.create("note", about(ann, "note"))
+  book.reject(order)
+  expect values(book.stranded()) == "ann" and ready_values(book) == "note"
+  book.update(ann, plain("ann"))
+  expect book.stranded().is_empty() and ready_values(book) == "note ann"
+}
+
+test "a record that was created can't be rejected" {
+  var book = empty()
+  order = book.create("order", plain("order"))
+  book.confirm(order, order_7)
+  expect book.reject(order) fails :already_created(_)
+}
+
+test "an order that was sent waits ahead of its line, until it's rejected" {
+  var book = empty()
+  order = book.create("order", plain("order"))
+  book.add(line_of(order, 1), about(order, "line"))
+  book.mark_sent(book.ready()[0])
+  expect lists(book) == ["", "order/?1 line/?1/1", "", ""] and values(book.all()) == "order line"
+  book.reject(order)
+  expect lists(book) == ["", "", "line/?1/1", "order/?1"] and values(book.all()) == "order line"
+  book.retry(order)
+  expect lists(book) == ["order/?1", "line/?1/1", "", ""] and values(book.all()) == "order line"
+}
+
+test "an order that was sent is only listed as stranded, once an edit has stranded it" {
+  var book = empty()
+  order = book.create("order", plain("order"))
+  book.mark_sent(book.ready()[0])
+  customer = book.create("customer", plain("customer"))
+  book.update(order, about(customer, "order"))
+  book.reject(customer)
+  expect lists(book) == ["", "", "order/?1", "customer/?2"]
+  expect values(book.all()) == "customer order"
+}
+
+test "a line that's merged with a rejected one is rejected too" {
+  var book = Records<Text>.new(join)
+  order = book.create("order", plain("order"))
+  book.add(line_of(order, 1), plain("a"))
+  book.add(line_of(order_7, 1), plain("b"))
+  book.reject(line_of(each(order, order_7), 1))
+  expect book.confirm(order, order_7) fails :clash(_)
+  book.load(order_7, plain("ORDER"))
+  book.confirm(order, order_7)
+  expect values(book.rejected()) == "a+b"
+}
 
 test "a key whose creation is rejected can't be loaded until it's retried" {
   var book = Records<Text>.new(merge)
