@@ -1,5 +1,6 @@
 import random
 import /tests/helpers { about, line_of, lists, maybe_restart_with, plain, send }
+import /tests/user { User }
 
 const readme: [u8] = embed "../README.md"
 const source: [u8] = embed "samples.stet"
@@ -280,75 +281,27 @@ test "a refused deletion strands its order's, and holds up nothing else" {
   expect book.get(product) is none and lists(book) == ["", "", "-order/7", "-line/7/1"]
 }
 
-// What the user has made. It names earlier items by position, so there are no circles.
-data Item { handle: RecordKey, value: Text, targets: List<Int>, is_deleted: Bool = false }
-
-data User { book: Records<Text>, items: List<Item> = [] }
-
-fn User.content(self, value: Str, targets: [Int]) -> Content<Text> {
-  var content = plain(value)
-  for at, target in targets {
-    content.references["{at}"] = @book.resolve(@items[target].handle)
-  }
-
-  content
+// Most of this user's records are lines, so that a sync takes several batches.
+fn new_user() -> User {
+  User { book: Records<Text>.new(merge), shapes: [:order, :line, :line] }
 }
 
-// Makes an order, or a line of a live item.
-fn User.insert(edit self, value: Str, edit rng: random.Rng) {
-  parent = rng.below(@items.size + 1)
-  if @items.get(parent) is some(item) and not item.is_deleted {
-    handle = line_of(item.handle, @items.size)
-    @book.add(handle, @content(value, [parent]))
-    @items.push(Item { handle, value, targets: [parent] })
-  } else {
-    @items.push(Item { handle: @book.create("order", plain(value)), value, targets: [] })
-  }
-}
-
-// A line keeps its first reference, which is to its parent, and any other is replaced.
-fn User.change(edit self, position: Int, value: Str, edit rng: random.Rng) {
-  var item = @items[position]
-  if item.is_deleted { return }
-  item.value = value
-  item.targets.truncate(if item.handle.is_provisional() { 0 } else { 1 })
-  other = rng.below(position + 1)
-  if other < position and not @items[other].is_deleted { item.targets.push(other) }
-  @book.update(item.handle, @content(value, item.targets))
-  @items[position] = item
-}
-
-// Deletes an item and all that lead to it.
-fn User.delete(edit self, first: Int) {
-  var going: List<Int> = [first]
-  for position, item in @items {
-    if item.targets.any(target => going.has(target)) { going.push(position) }
-  }
-
-  going.retain(position => not @items[position].is_deleted)
-  @book.delete(going.map(position => copy @items[position].handle))
-  for position in going { @items[position].is_deleted = true }
-}
-
-fn User.act(edit self, value: Str, edit rng: random.Rng) {
-  if @items.is_empty() { return @insert(value, edit rng) }
+fn act(edit user: User, value: Str, edit rng: random.Rng) {
+  if user.items.is_empty() { return user.insert(value, edit rng) }
   match rng.below(6) {
-    0 => @delete(rng.below(@items.size))
-    1 | 2 => @change(rng.below(@items.size), value, edit rng)
-    else => @insert(value, edit rng)
+    0 => user.delete(rng.below(user.items.size))
+    1 | 2 => _ = user.change(rng.below(user.items.size), value, edit rng)
+    else => user.insert(value, edit rng)
   }
 }
 
 // What the server should have, once all the keys are confirmed.
-fn User.kept(self) -> Map<RecordKey, Content<Text>> {
-  live = @items.filter(item => not item.is_deleted)
-  Map.of(live, item => (@book.resolve(item.handle), @content(item.value, item.targets)))
-}
+fn kept_by(user: User) -> Map<RecordKey, Content<Text>> { user.kept(key => user.book.resolve(key)) }
 
 test "wherever a crash stops a sync, the server ends up with just what the user kept" (seed: u32) {
-  var rng = random.new(seed), user = User { book: Records<Text>.new(merge) }
+  var rng = random.new(seed), user = new_user()
   for step in 0..40 {
-    user.act("v{step}", edit rng)
+    act(edit user, "v{step}", edit rng)
     if rng.below(4) > 0 { continue }
     if rng.below(2) == 0 { ask_about_deleted(edit user.book, key => Server.find(key)) }
     Server.crash_at = Server.log.size + rng.below(8)
@@ -358,13 +311,13 @@ test "wherever a crash stops a sync, the server ends up with just what the user 
 
   ask_about_deleted(edit user.book, key => Server.find(key))
   expect run_sync(edit user.book) == []
-  expect Server.records == user.kept() and lists(user.book) == ["", "", "", ""]
+  expect Server.records == kept_by(user) and lists(user.book) == ["", "", "", ""]
 }
 
 test "whichever edits are refused, a sync offers each once and leaves only those" (seed: u32) {
-  var rng = random.new(seed), user = User { book: Records<Text>.new(merge) }
+  var rng = random.new(seed), user = new_user()
   for step in 0..40 {
-    user.act("v{step}", edit rng)
+    act(edit user, "v{step}", edit rng)
     if rng.below(4) > 0 { continue }
     Server.locked = Set.of(Server.records.keys().filter(_ => rng.below(2) == 0))
     Server.log = []
@@ -373,7 +326,7 @@ test "whichever edits are refused, a sync offers each once and leaves only those
     expect Set.of(refused) == Set.of(user.book.ready().map(outgoing => outgoing.record.key))
     expect Server.log.all(request => Server.log.count(each => each == request) == 1)
     expect refused.all(key => Server.log.has("{key}") and Server.locked.has(key))
-    for key, content in user.kept() {
+    for key, content in kept_by(user) {
       expect Server.records.get(key) == content or refused.has(key)
     }
   }
@@ -381,5 +334,5 @@ test "whichever edits are refused, a sync offers each once and leaves only those
   Server.locked = Set()
   ask_about_deleted(edit user.book, key => Server.find(key))
   expect run_sync(edit user.book) == []
-  expect Server.records == user.kept() and lists(user.book) == ["", "", "", ""]
+  expect Server.records == kept_by(user) and lists(user.book) == ["", "", "", ""]
 }

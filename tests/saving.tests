@@ -21,6 +21,13 @@ test "a snapshot comes back the same through JSON and through bytes" {
   expect bytes.try_decode<Snapshot<Text>>(bytes.encode(sample())) == sample()
 }
 
+test "a snapshot of another type of value comes back the same through JSON" {
+  var book = Records<Int>.new(keep_local)
+  book.add(order_7, Content(-1).with_reference("next", book.create("order", Content(2))))
+  saved = json.decode<Snapshot<Int>>(json.encode(book.snapshot()))
+  expect Records<Int>.restore(saved, keep_local).snapshot() == book.snapshot()
+}
+
 const saved_json: [u8] = embed "samples/snapshot.json"
 const saved_bytes: [u8] = embed "samples/snapshot.bin"
 
