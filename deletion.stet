@@ -6,19 +6,6 @@ fn Records.is_deleted(self, key: RecordKey) -> Bool {
   @shelf.records.get(key) is some(record) and record.is_deleted()
 }
 
-// Whether a live record that isn't going mentions this key.
-spec fn Records.is_kept_by(
-  self,
-  key: RecordKey,
-  referrer: RecordKey,
-  going: Set<RecordKey>,
-) -> Bool {
-  @shelf.records.get(referrer) is some(record)
-    and record.names(key)
-    and not record.is_deleted()
-    and not going.has(referrer)
-}
-
 // Refuses to delete a record that would be left with a live referrer.
 fn Records.check_unreferenced(self, going: Set<RecordKey>) fails Refusal {
   claim if fails {
@@ -40,21 +27,6 @@ fn Records.check_unreferenced(self, going: Set<RecordKey>) fails Refusal {
   }
 }
 
-// Whether the plan marks just those of the records that the server may have.
-spec fn Records.plans_deletion(self, plan: Plan<T>, going: [RecordKey]) -> Bool {
-  plan.last_revision >= @last_revision
-    and (every key in going {
-      @shelf.records.get(key) is some(before)
-        and plan.replacements.has(key) == before.may_be_on_server()
-    })
-    and every key, after in plan.replacements {
-      going.has(key)
-        and @last_revision < after.revision <= plan.last_revision
-        and @shelf.records.get(key) is some(before)
-        and after.is_deletion_of(before)
-    }
-}
-
 // Marks those of the records that the server may have, in order. The others aren't to be replaced.
 fn Records.plan_deletion(self, going: [RecordKey]) -> Plan<T> fails Refusal {
   claim if fails {
@@ -74,10 +46,6 @@ fn Records.plan_deletion(self, going: [RecordKey]) -> Plan<T> fails Refusal {
   }
 
   plan
-}
-
-spec fn Records.names_deleted(self, key: RecordKey, deleted: RecordKey) -> Bool {
-  @is_deleted(deleted) and (key == deleted or key.is_built_from(deleted))
 }
 
 // Refuses a key that names a deleted record, or is built from the provisional key of one.

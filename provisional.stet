@@ -5,7 +5,12 @@
 
 pub module
 
-part confirmation, deletion, sending, terms, proofs/confirmation, proofs/deletion, proofs/loading
+part confirmation, deletion, sending
+
+// The words that claims use are in terms/, and lemmas are in proofs/. Neither is built into a
+// program.
+part terms/admission, terms/collection, terms/confirmation, terms/deletion, terms/sending
+part proofs/admission, proofs/confirmation, proofs/deletion, proofs/sending
 
 import ./keys
 import ./record as records
@@ -905,22 +910,6 @@ pub fn Records.remove(edit self, unwanted: [RecordKey]) fails Refusal {
   }
 
   @shelf.exchange(going.keys(), Map())
-}
-
-spec fn Records.can_go(self, key: RecordKey, going: Set<RecordKey>) -> Bool {
-  (@shelf.records.get(key) is some(gone) and gone.is_created())
-    or every other, record in @shelf.records {
-      if record.has_changes and record.names(key) { going.has(other) }
-    }
-}
-
-// Whether one record's changes mention another, which is new or still lacks its permanent key.
-spec fn Records.needs(self, dependent: RecordKey, key: RecordKey) -> Bool {
-  @shelf.records.get(dependent) is some(record)
-    and record.has_changes
-    and record.names(key)
-    and @shelf.records.get(key) is some(needed)
-    and (needed.creation != :accepted or key.is_provisional())
 }
 
 fn Records.check_unneeded(self, key: RecordKey, going: Set<RecordKey>) fails Refusal {

@@ -2,111 +2,6 @@
 
 part of provisional
 
-// Whether a record's changes need a record that the server doesn't have.
-spec fn Records.waits_for(self, key: RecordKey, cause: RecordKey) -> Bool {
-  @shelf.records.get(key) is some(record)
-    and record.has_changes
-    and not record.is_deleted()
-    and record.names(cause)
-    and @shelf.records.get(cause) is some(needed)
-    and needed.creation != :accepted
-}
-
-// Whether the server's copy of the holder may refer to another record, which is deleted.
-spec fn Records.holds_back(self, holder: RecordKey, key: RecordKey) -> Bool {
-  @shelf.records.get(holder) is some(record)
-    and record.creation != :rejected
-    and record.may_refer_to(key)
-    and holder != key
-    and @is_deleted(key)
-}
-
-// Whether a record can't be sent for as long as another can't.
-spec fn Records.follows(self, key: RecordKey, cause: RecordKey) -> Bool {
-  opaque
-  @holds_back(cause, key) or (@waits_for(key, cause) and not @is_deleted(cause))
-}
-
-// Whether these keys include each rejected record, and each record that waits for one of them.
-spec fn Records.is_closed(self, stuck: [RecordKey]) -> Bool {
-  (every key, record in @shelf.records {
-    if record.is_rejected() { stuck.has(key) }
-  })
-    and every cause: RecordKey {
-      every key: RecordKey {
-        if stuck.has(cause) and @follows(key, cause) { stuck.has(key) }
-      }
-    }
-}
-
-// Whether a record is rejected, or a chain of waits leads from it to one that is. No closed list
-// can leave out such a record, and one can leave out all the others.
-spec fn Records.is_blocked(self, key: RecordKey) -> Bool {
-  every stuck: List<RecordKey> {
-    if @is_closed(stuck) { stuck.has(key) }
-  }
-}
-
-spec fn Records.can_send(self, record: Record<T>) -> Bool {
-  record.has_changes
-    and not record.is_rejected()
-    and record.can_travel()
-    and (if record.is_deleted() {
-      record.creation == :accepted
-        and every holder: RecordKey { not @holds_back(holder, record.key) }
-    })
-    and (record.key.is_permanent() or record.creation == :unsent)
-    and every cause: RecordKey { cause == record.key or not @waits_for(record.key, cause) }
-}
-
-proof fn ready_is_not_blocked<T: Owned + Copy>(book: Records<T>, record: Record<T>) {
-  require book.stores(record), book.can_send(record)
-
-  claim not book.is_blocked(record.key)
-
-  others = book.shelf.records.keys().filter(key => key != record.key)
-  prove every key: RecordKey {
-    others.has(key) == (book.shelf.records.has(key) and key != record.key)
-  }
-
-  // The record waits for none of the others, so a closed list can leave it out.
-  prove book.is_closed(others)
-}
-
-// No record waits for a synced one that holds back no deletion, so its going makes no difference.
-proof fn clearing_frees_nothing<T: Owned + Copy>(
-  earlier: Records<T>,
-  later: Records<T>,
-  gone: [RecordKey],
-) {
-  require later.lacks_just(earlier, gone)
-  require every key in gone {
-    earlier.shelf.records.get(key) is some(record)
-      and not record.has_changes
-      and every deleted: RecordKey { not earlier.holds_back(key, deleted) }
-  }
-
-  claim every _, record in later.shelf.records {
-    later.can_send(record) == earlier.can_send(record)
-  }
-
-  claim every key: RecordKey { later.is_blocked(key) == earlier.is_blocked(key) }
-
-  prove every key: RecordKey { later.is_deleted(key) == earlier.is_deleted(key) }
-  prove every key: RecordKey {
-    every other: RecordKey {
-      later.holds_back(key, other) == earlier.holds_back(key, other)
-        and later.waits_for(key, other) == earlier.waits_for(key, other)
-    }
-  }
-
-  prove every key: RecordKey {
-    every cause: RecordKey { later.follows(key, cause) == earlier.follows(key, cause) }
-  }
-
-  prove every stuck: List<RecordKey> { later.is_closed(stuck) == earlier.is_closed(stuck) }
-}
-
 fn Records.rejected_and_stranded(self) -> Set<RecordKey> {
   claim terminates
   claim every key: RecordKey { result.has(key) == @is_blocked(key) }
@@ -140,22 +35,6 @@ fn Records.rejected_and_stranded(self) -> Set<RecordKey> {
 
   prove @is_closed(found.keys())
   found
-}
-
-spec fn Records.is_searching(self, found: Set<RecordKey>, unvisited: [RecordKey]) -> Bool {
-  (every key, record in @shelf.records {
-    if record.is_rejected() { found.has(key) }
-  })
-    and (every key in found {
-      @is_blocked(key) and @shelf.records.get(key) is some(record) and record.has_changes
-    })
-    and every key in unvisited { found.has(key) }
-}
-
-spec fn Records.is_visited(self, cause: RecordKey, found: Set<RecordKey>) -> Bool {
-  every key: RecordKey {
-    if @follows(key, cause) { found.has(key) }
-  }
 }
 
 // The keys of the records that can't be sent for as long as this one can't.
@@ -215,12 +94,6 @@ fn Records.held_back(self) -> Set<RecordKey> {
   }
 
   found
-}
-
-spec fn Records.are_held_back(self, held: Set<RecordKey>) -> Bool {
-  every key: RecordKey {
-    held.has(key) == any holder: RecordKey { @holds_back(holder, key) }
-  }
 }
 
 fn Records.is_ready(self, record: Record<T>, held_back: Set<RecordKey>) -> Bool {

@@ -295,3 +295,31 @@ proof fn halves_are_kept<T: Owned + Copy + Equal>(
     sent_content_is_continued(half, after, later.confirmed, earlier.last_revision)
   }
 }
+
+proof fn targets_carry_on<T: Copy + Equal>(
+  middle: Record<T>,
+  after: Record<T>,
+  permanent: Map<Placeholder, RecordKey>,
+  last_revision: Int,
+) {
+  require after.keeps_targets_of(middle)
+
+  claim every before: Record<T> {
+    if middle.continues(before, permanent, last_revision) { after.keeps_targets_of(before) }
+  }
+
+  prove every key: RecordKey {
+    if key.is_permanent() { key.is_rewrite_of(key, permanent) }
+  }
+}
+
+proof fn deleted_moves_alone<T: Owned + Copy>(
+  book: Records<T>,
+  record: Record<T>,
+  own: Placeholder,
+) {
+  require book.stores(record), record.key.holds(own)
+
+  claim record.is_deleted() == book.is_deleted(own.key())
+  claim if record.is_deleted() { record.key == own.key() }
+}

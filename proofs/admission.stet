@@ -1,6 +1,21 @@
-// A lemma that leads from a loaded record's keys back to those that `load` was given.
+// Lemmas that lead from admitted keys back to those that a call was given.
 
 part of provisional
+
+proof fn rewrite_reaches_the_same<T: Owned + Copy>(
+  book: Records<T>,
+  given: RecordKey,
+  current: RecordKey,
+) {
+  require current.is_rewrite_of(given, book.confirmed)
+
+  claim every deleted: RecordKey {
+    book.reaches_deleted(given, deleted) == book.names_deleted(current, deleted)
+  }
+
+  // A provisional key that still has its record isn't confirmed, so a rewrite leaves it in.
+  keys.rewrite_keeps_unconfirmed(given, current, book.confirmed)
+}
 
 proof fn mention_is_at_fault<T: Owned + Copy>(
   book: Records<T>,
