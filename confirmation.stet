@@ -2,20 +2,10 @@
 
 part of provisional
 
-// The records that are to replace those whose own keys hold a placeholder.
-type Plan<T: Owned + Copy> { replacements: Map<RecordKey, Record<T>>, last_revision: Size }
-
 // The placeholder that's being confirmed, with its permanent key as the one entry of a map.
 type Change { placeholder: Placeholder, permanent: Map<Placeholder, RecordKey> }
   claim @permanent.has(@placeholder)
   claim every own, key in @permanent { own == @placeholder and key.can_replace(own) }
-
-fn Plan.put(edit self, take record: Record<T>) {
-  proved require record.revision <= Size.largest()
-
-  @last_revision = max(@last_revision, record.revision)
-  @replacements[record.key] = record
-}
 
 fn Records.make_permanent<T: Owned + Copy + Equal>(
   edit self,

@@ -1,10 +1,6 @@
-// Decides which records can be deleted, and keeps new references away from those that are.
+// Decides which records can be deleted or removed, and plans their deletion.
 
 part of provisional
-
-fn Records.is_deleted(self, key: RecordKey) -> Bool {
-  @shelf.records.get(key) is some(record) and record.is_deleted()
-}
 
 // Refuses to delete a record that would be left with a live referrer.
 fn Records.check_unreferenced(self, going: Set<RecordKey>) fails Refusal {
@@ -48,16 +44,15 @@ fn Records.plan_deletion(self, going: [RecordKey]) -> Plan<T> fails Refusal {
   plan
 }
 
-// Refuses a key that names a deleted record, or is built from the provisional key of one.
-fn Records.check_live(self, key: RecordKey) fails Refusal {
-  claim if fails {
-    fails :deleted(held) and @names_deleted(key, held)
-  } else {
-    @has_live_parts(key) and every deleted: RecordKey { not @names_deleted(key, deleted) }
+// Refuses to remove a record that isn't created yet, if one that depends on it would stay.
+fn Records.check_unneeded(self, key: RecordKey, going: Set<RecordKey>) fails Refusal {
+  claim succeeds == @can_go(key, going)
+  claim if fails refusal {
+    refusal is :still_needed(held) and @needs(held, key) and not going.has(held)
   }
 
-  if @is_deleted(key) { fail :deleted(key) }
-  for provisional in key.provisional_keys() {
-    if @is_deleted(provisional) { fail :deleted(provisional) }
+  if @shelf.records[key].is_created() { return }
+  for dependent in @dependents(key) {
+    if not going.has(dependent) { fail :still_needed(dependent) }
   }
 }

@@ -5,7 +5,8 @@
 
 pub module
 
-part confirmation, deletion, sending
+// This file has the public calls, and these have the helpers that do their work.
+part admission, confirmation, deletion, lookup, sending, storing
 
 // The words that claims use are in terms/, and lemmas are in proofs/. Neither is built into a
 // program.
@@ -912,18 +913,6 @@ pub fn Records.remove(edit self, unwanted: [RecordKey]) fails Refusal {
   @shelf.exchange(going.keys(), Map())
 }
 
-fn Records.check_unneeded(self, key: RecordKey, going: Set<RecordKey>) fails Refusal {
-  claim succeeds == @can_go(key, going)
-  claim if fails refusal {
-    refusal is :still_needed(held) and @needs(held, key) and not going.has(held)
-  }
-
-  if @shelf.records[key].is_created() { return }
-  for dependent in @dependents(key) {
-    if not going.has(dependent) { fail :still_needed(dependent) }
-  }
-}
-
 // Forgets the synced records of these kinds, without telling the server, and returns their keys in
 // the order of the other lists. A record stays if a deletion waits for it, or if a provisional key
 // that isn't retired was confirmed as its key.
@@ -965,278 +954,4 @@ pub fn Records.clear_synced(edit self, kinds: [Text]) -> List<RecordKey> {
   @shelf.remove_all(Set.of(going))
   proof clearing_frees_nothing(old self, self, going)
   going
-}
-
-// The records that have these keys, with the most recently changed last.
-fn Records.in_order(self, wanted: [RecordKey]) -> List<Record<T>> {
-  proved require wanted.all_distinct(key => key)
-  proved require every key in wanted { @shelf.records.has(key) }
-
-  claim every record in result { @stores(record) and wanted.has(record.key) }
-  claim result.all_distinct(record => record.key)
-  claim every each in wanted {
-    any record in result { record.key == each }
-  }
-
-  var found = wanted.map(each => copy @shelf.records[each])
-  found.sort_by_int(record => record.revision)
-  found
-}
-
-fn Records.find(self, key: RecordKey) -> read Record<T> fails Refusal {
-  @get(key) else fail :not_found(key)
-}
-
-fn Records.creation_of(self, key: RecordKey) -> Creation? { @shelf.records.get(key)?.creation }
-
-fn Records.find_keys(self, given: [RecordKey]) -> Set<RecordKey> fails Refusal {
-  claim if succeeds { result.size <= given.size }
-  claim if succeeds {
-    every key: RecordKey {
-      result.has(key) == any each in given { key.is_rewrite_of(each, @confirmed) }
-    }
-  }
-
-  claim if fails {
-    any each in given {
-      every key, _ in @shelf.records { not key.is_rewrite_of(each, @confirmed) }
-    }
-  }
-
-  claim if fails refusal {
-    refusal is :not_found(held) and given.has(held) and @get(held) is none
-  }
-
-  var found = Set<RecordKey>()
-  for at, next in given {
-    invariant every key: RecordKey {
-      found.has(key) == any each in given[..at] { key.is_rewrite_of(each, @confirmed) }
-    }
-
-    found.add(@find(next).key)
-  }
-
-  found
-}
-
-fn Records.select(self, is_wanted: fn(Record<T>) -> Bool) -> List<Record<T>> {
-  claim @lists(result, is_wanted)
-
-  var found = List<Record<T>>()
-  for _, record in @shelf.records {
-    invariant every each in found {
-      is_wanted(each) and @stores(each) and not _rest.has(each.key)
-    }
-
-    invariant found.all_distinct(each => each.key)
-
-    if is_wanted(record) { found.push(record) }
-  }
-
-  found.sort_by_int(record => record.revision)
-  found
-}
-
-// No app makes this many edits, but a snapshot can start the counters anywhere.
-fn Records.check_room(self) fails Refusal {
-  if max(@last_serial, @last_revision) == Size.largest() { fail :exhausted }
-}
-
-// Returns a key as it's to be stored. A provisional key that has no record is refused, since
-// nothing could ever confirm it.
-fn Records.admit(self, key: RecordKey) -> RecordKey fails Refusal {
-  claim succeeds == @knows(key)
-  claim if fails refusal { @faults_key(refusal, key) }
-  claim if succeeds { result == @resolve(key) and @is_admitted(result) }
-  claim if succeeds { result.is_rewrite_of(key, @confirmed) }
-  claim if succeeds and key.is_permanent() { result == key }
-
-  if key.parts.is_empty() { fail :no_parts(key) }
-  current = @resolve(key)
-  for provisional in current.provisional_keys() {
-    if not @shelf.records.has(provisional) { fail :unknown_provisional(provisional) }
-  }
-
-  prove every own: Placeholder {
-    if current.holds(own) {
-      @shelf.records.get(own.key()) is some(record) and record.holds(own)
-    }
-  }
-
-  current
-}
-
-fn Records.admit_content(self, take content: Content<T>) -> Content<T> fails Refusal {
-  claim succeeds == @knows_all(old content)
-  claim if fails refusal { @faults_content(refusal, old content) }
-  claim if succeeds { result.is_rewrite_of(old content, @confirmed) }
-  claim if succeeds {
-    every _, target in result.references { @is_admitted(target) }
-  }
-
-  var references = Map<Text, RecordKey>()
-  for name, target in content.references {
-    invariant every done, now in references {
-      content.references.get(done) is some(given) and now.is_rewrite_of(given, @confirmed)
-    }
-
-    invariant every done, _ in content.references { _rest.has(done) or references.has(done) }
-    invariant every done, given in content.references { _rest.has(done) or @knows(given) }
-
-    references[name] = @admit(target)
-  }
-
-  Content { value: take content.value, references }
-}
-
-// The app's own content, unlike the server's, mustn't refer to a deleted record.
-fn Records.admit_edit(self, take content: Content<T>) -> Content<T> fails Refusal {
-  claim succeeds == (@knows_all(old content) and @is_all_live(old content))
-  claim if fails refusal { @faults_edit(refusal, old content) }
-  claim if succeeds { result.is_rewrite_of(old content, @confirmed) }
-  claim if succeeds {
-    every _, target in result.references { @is_admitted(target) and @has_live_parts(target) }
-  }
-
-  admitted = @admit_content(content)
-  prove every name, target in admitted.references {
-    every deleted: RecordKey {
-      @reaches_deleted((old content).references[name], deleted) == @names_deleted(target, deleted)
-    }
-  } by {
-    rewrite_reaches_the_same(self, (old content).references[name], target)
-  }
-
-  for _, target in admitted.references { @check_live(target) }
-  admitted
-}
-
-// A merge may keep the server's reference to a deleted record. It mustn't bring in a deleted
-// record's provisional key, which a rejection would take away.
-fn Records.admit_merge(self, local: Record<T>, loaded: Record<T>) -> Content<T> fails Refusal {
-  claim if fails refusal { @faults_merge(refusal) }
-  claim if succeeds { result.is_rewrite_of(@merge(local, loaded), @confirmed) }
-  claim if succeeds {
-    every _, target in result.references { @is_admitted(target) and @has_live_parts(target) }
-  }
-
-  proposed = @merge(local, loaded)
-  spec given = proposed.references
-  admitted = @admit_content(proposed)
-  prove every name, target in admitted.references {
-    every deleted: RecordKey {
-      @reaches_deleted(given[name], deleted) == @names_deleted(target, deleted)
-    }
-  } by {
-    rewrite_reaches_the_same(self, given[name], target)
-  }
-
-  for _, target in admitted.references {
-    if not target.is_permanent() { @check_live(target) }
-  }
-
-  admitted
-}
-
-fn Records.admit_loaded(self, key: RecordKey, take content: Content<T>) -> Record<T> fails Refusal {
-  claim succeeds
-    == (@has_room()
-      and @is_settled(key)
-      and every _, target in (old content).references { @is_settled(target) })
-  claim if succeeds {
-    result.key == @resolve(key)
-      and result.content.is_rewrite_of(old content, @confirmed)
-      and result.creation == :accepted
-      and not result.has_changes
-      and result.former_targets.is_empty()
-  }
-
-  claim if succeeds { result.key.is_permanent() and result.content.is_permanent() }
-  claim if succeeds {
-    @is_admitted(result.key)
-      and every _, target in result.content.references { @is_admitted(target) }
-  }
-
-  claim if fails refusal {
-    refusal == :exhausted or @faults_loaded(refusal, key, old content)
-  }
-
-  @check_room()
-  loaded = Record {
-    key: @admit(key),
-    content: @admit_content(content),
-    creation: :accepted,
-    has_changes: false,
-    revision: @last_revision + 1,
-  }
-
-  prove every name, target in loaded.content.references {
-    every own: Placeholder {
-      if target.holds(own) {
-        (old content).references[name].holds(own) and not @confirmed.has(own)
-      }
-    }
-  } by {
-    keys.rewrite_only_settles((old content).references[name], target, @confirmed)
-  }
-
-  if loaded.mentions().first_where(each => not each.is_permanent()) is some(mention) {
-    proof keys.permanent_holds_nothing(mention)
-    prove any own: Placeholder { loaded.holds(own) }
-    proof mention_is_at_fault(self, loaded, key, old content, mention)
-    fail :not_permanent(mention)
-  }
-
-  loaded
-}
-
-fn Records.store(
-  edit self,
-  take key: RecordKey,
-  take content: Content<T>,
-  creation: Creation,
-  has_changes: Bool,
-  deletion: Deletion? = none,
-  take merged_with: Record<T>? = none,
-) {
-  proved require @last_revision < Size.largest()
-  proved require @is_admitted(key)
-    or (key.placeholder() is some(own) and own.serial <= @last_serial and not @confirmed.has(own))
-  proved require every _, target in content.references {
-    @is_admitted(target) and @has_live_parts(target)
-  }
-
-  proved require @has_live_parts(key)
-  proved require if deletion is some(kept) {
-    kept.revision <= @last_revision
-      and has_changes
-      and creation == :accepted
-      and key.is_permanent()
-      and content.is_permanent()
-  }
-
-  proved require if merged_with is some(loaded) { loaded.former_targets.is_empty() }
-  proved require has_changes
-    or (creation == :accepted and key.is_permanent() and content.is_permanent())
-
-  claim @last_revision == old @last_revision + 1 and @differs_only_at(old self, old key)
-  claim @shelf.records.get(old key) is some(after)
-    and identical(after.content, old content)
-    and after.creation == creation
-    and after.has_changes == has_changes
-    and after.revision == @last_revision
-    and after.deletion == deletion
-  claim if has_changes and @shelf.records.get(old key) is some(after) {
-    (if (old @shelf.records).get(old key) is some(before) { after.keeps_targets_of(before) })
-      and if (old merged_with) is some(loaded) { after.keeps_targets_of(loaded) }
-  }
-
-  @last_revision += 1
-  var record = Record { key, content, creation, has_changes, revision: @last_revision, deletion }
-  prove record.is_sound(record.revision)
-  if take merged_with is some(loaded) { record.inherit(loaded) }
-  prove record.is_sound(record.revision)
-  if @shelf.remove(record.key) is some(earlier) { record.inherit(earlier) }
-  prove record.is_sound(record.revision)
-  @shelf.put(record)
 }

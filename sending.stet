@@ -111,8 +111,3 @@ fn Records.is_ready(self, record: Record<T>, held_back: Set<RecordKey>) -> Bool 
       (_, target) => target.is_permanent() and (target == record.key or not @is_only_local(target))
     )
 }
-
-// A key that has no record here is taken to be one of the server's that hasn't been loaded.
-fn Records.is_only_local(self, key: RecordKey) -> Bool {
-  @shelf.records.get(key) is some(record) and record.creation != :accepted
-}
