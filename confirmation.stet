@@ -223,7 +223,10 @@ fn Records.plan_confirmation<T: Owned + Copy + Equal>(self, change: Change) -> P
   proved require @revives_none(change.permanent)
 
   claim if fails refusal { refusal == :exhausted or @faults_merge(refusal) }
-  claim if succeeds { @is_sound(result, change) and @is_complete(result, change) }
+  claim if succeeds {
+    @can_carry_out(result, change) and @is_complete(result, change)
+  }
+
   claim if succeeds { @has_merged(result.replacements, change.permanent) }
   claim if fails {
     any key: RecordKey { @collide_at(key, change.permanent) }
@@ -242,7 +245,7 @@ fn Records.plan_confirmation<T: Owned + Copy + Equal>(self, change: Change) -> P
   }
 
   for at, record in affected {
-    invariant @is_sound(plan, change)
+    invariant @can_carry_out(plan, change)
     invariant every _, each in plan.replacements { each.is_deleted() == is_deletion }
     invariant every key, each in plan.replacements { @brings(each.creation, key, change.permanent) }
     invariant @has_merged(plan.replacements, change.permanent)
@@ -268,7 +271,7 @@ fn Records.replacement<T: Owned + Copy + Equal>(
   plan: Plan<T>,
   change: Change,
 ) -> Record<T> fails Refusal {
-  proved require @is_sound(plan, change)
+  proved require @can_carry_out(plan, change)
     and @stores(record)
     and record.key.holds(change.placeholder)
   proved require every key: RecordKey { not @deletion_clash_at(key, change.permanent) }
@@ -359,7 +362,7 @@ fn Records.replacement<T: Owned + Copy + Equal>(
   proof targets_carry_on(resident, after, change.permanent, @last_revision)
   prove every _, before in @shelf.records {
     if resident.continues(before, change.permanent, @last_revision) {
-      after.has_changes or before.was_sent_as(after.content)
+      after.has_changes or before.is_sent_as_spec(after.content)
     }
   } by {
     sent_content_carries_on(before, resident, after, change.permanent, @last_revision)

@@ -500,7 +500,8 @@ pub fn Records.confirm<T: Owned + Copy + Equal>(
     every _, half in old @shelf.records {
       every key, after in @shelf.records {
         if key.is_rewrite_of(half.key, @confirmed) {
-          after.keeps_targets_of(half) and (after.has_changes or half.was_sent_as(after.content))
+          after.keeps_targets_of(half)
+            and (after.has_changes or half.is_sent_as_spec(after.content))
         }
       }
     }

@@ -183,8 +183,9 @@ internal fn Record.is_sent_as<T: Equal>(self, content: Content<T>) -> Bool {
   not @has_changes and @content.matches(content)
 }
 
-// The same, for claims. As in marking, any two values that hold a NaN count as the same.
-internal spec fn Record.was_sent_as<T: Equal>(self, content: Content<T>) -> Bool {
+// What claims mean by `is_sent_as`. It's written out apart from `matches`, so that a slip there
+// can't change both. As in marking, any two values that hold a NaN count as the same.
+internal spec fn Record.is_sent_as_spec<T: Equal>(self, content: Content<T>) -> Bool {
   not @has_changes
     and @content.references == content.references
     and (@content.value == content.value
@@ -308,7 +309,7 @@ internal spec fn Record.continues<T: Equal>(
   creation = before.creation_after(permanent)
   @key.is_rewrite_of(before.key, permanent)
     and if @revision > last_revision {
-      (@has_changes or before.was_sent_as(@content))
+      (@has_changes or before.is_sent_as_spec(@content))
         and (@creation == creation or creation == :unsent)
         and @keeps_targets_of(before)
         and if before.has_changes { @is_deleted() == before.is_deleted() }

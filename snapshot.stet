@@ -59,9 +59,9 @@ internal fn Snapshot.check(self) fails Damaged {
   }
 
   for at, record in @records {
-    invariant every done in @records[..at] { @accepts(done, present) }
+    invariant every done in @records[..at] { @can_restore_spec(done, present) }
 
-    if not @is_sound(record, present) { fail Damaged { key: record.key } }
+    if not @can_restore(record, present) { fail Damaged { key: record.key } }
   }
 
   prove every own: Placeholder {
@@ -126,7 +126,8 @@ fn Snapshot.check_deleted_keys(self) fails Damaged {
   }
 }
 
-spec fn Snapshot.accepts(self, record: Record<T>, present: Set<RecordKey>) -> Bool {
+// What claims mean by `can_restore`.
+spec fn Snapshot.can_restore_spec(self, record: Record<T>, present: Set<RecordKey>) -> Bool {
   record.is_sound(@last_revision)
     and (if record.key.placeholder() is some(own) { own.serial <= @last_serial })
     and every own: Placeholder {
@@ -134,8 +135,9 @@ spec fn Snapshot.accepts(self, record: Record<T>, present: Set<RecordKey>) -> Bo
     }
 }
 
-fn Snapshot.is_sound(self, record: Record<T>, present: Set<RecordKey>) -> Bool {
-  claim result == @accepts(record, present)
+// Whether a collection could have saved this record, among those whose keys are present.
+fn Snapshot.can_restore(self, record: Record<T>, present: Set<RecordKey>) -> Bool {
+  claim result == @can_restore_spec(record, present)
 
   if record.key.placeholder() is some(own) and own.serial > @last_serial { return false }
 

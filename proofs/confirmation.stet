@@ -3,7 +3,7 @@
 part of provisional
 
 proof fn key_is_planned<T: Owned + Copy + Equal>(book: Records<T>, plan: Plan<T>, change: Change) {
-  require book.is_sound(plan, change),
+  require book.can_carry_out(plan, change),
     book.is_complete(plan, change),
     book.is_pending(change.placeholder)
 
@@ -41,7 +41,7 @@ proof fn plan_is_carried_out<T: Owned + Copy + Equal>(
   plan: Plan<T>,
   change: Change,
 ) {
-  require earlier.is_sound(plan, change), earlier.is_complete(plan, change)
+  require earlier.can_carry_out(plan, change), earlier.is_complete(plan, change)
   require every own: Placeholder {
     later.confirmed.get(own)
       == if own == change.placeholder {
@@ -141,7 +141,7 @@ proof fn merge_is_witnessed<T: Owned + Copy + Equal>(
   require (after.creation == :unsent) == (local.creation == :unsent and loaded.creation == :unsent)
   require after.is_deleted() == (mover.is_deleted() or resident.is_deleted())
   require after.has_changes
-    != (mover.was_sent_as(after.content) and resident.was_sent_as(after.content))
+    != (mover.is_sent_as_spec(after.content) and resident.is_sent_as_spec(after.content))
   require book.is_kept_of(kept, local, loaded)
   require after.content.is_rewrite_of(kept, permanent)
 
@@ -154,7 +154,7 @@ proof fn merges_are_stored<T: Owned + Copy + Equal>(
   plan: Plan<T>,
   change: Change,
 ) {
-  require earlier.is_sound(plan, change), earlier.is_complete(plan, change)
+  require earlier.can_carry_out(plan, change), earlier.is_complete(plan, change)
   require earlier.has_merged(plan.replacements, change.permanent)
   require every key, after in plan.replacements { identical(later.get(key), some(after)) }
 
@@ -234,7 +234,7 @@ proof fn changes_are_kept<T: Owned + Copy + Equal>(
 }
 
 proof fn same_content_keeps_targets<T: Copy + Equal>(half: Record<T>, after: Record<T>) {
-  require half.is_sound(half.revision), half.was_sent_as(after.content)
+  require half.is_sound(half.revision), half.is_sent_as_spec(after.content)
 
   claim after.content.is_permanent() and after.keeps_targets_of(half)
 }
@@ -249,7 +249,7 @@ proof fn sent_content_is_continued<T: Copy + Equal>(
   require before.is_sound(last_revision), after.continues(before, permanent, last_revision)
 
   claim after.keeps_targets_of(before)
-  claim after.has_changes or before.was_sent_as(after.content)
+  claim after.has_changes or before.is_sent_as_spec(after.content)
 
   prove every key: RecordKey {
     if key.is_permanent() { key.is_rewrite_of(key, permanent) }
@@ -264,9 +264,9 @@ proof fn sent_content_carries_on<T: Copy + Equal>(
   last_revision: Int,
 ) {
   require before.is_sound(last_revision), middle.continues(before, permanent, last_revision)
-  require after.has_changes or middle.was_sent_as(after.content)
+  require after.has_changes or middle.is_sent_as_spec(after.content)
 
-  claim after.has_changes or before.was_sent_as(after.content)
+  claim after.has_changes or before.is_sent_as_spec(after.content)
 
   sent_content_is_continued(before, middle, permanent, last_revision)
 }
@@ -285,7 +285,7 @@ proof fn halves_are_kept<T: Owned + Copy + Equal>(
     every key, after in later.shelf.records {
       if key.is_rewrite_of(half.key, later.confirmed) {
         after.keeps_targets_of(half)
-          and (after.has_changes or half.was_sent_as(after.content))
+          and (after.has_changes or half.is_sent_as_spec(after.content))
           and if half.creation == :rejected { after.creation == :rejected }
       }
     }

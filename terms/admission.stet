@@ -1,8 +1,11 @@
 // The words for claims about which keys a call accepts, and why it refuses the others.
+//
+// A *given* key is as a caller wrote it, and may hold confirmed keys. A *resolved* one has those
+// replaced, as each stored key does.
 
 part of provisional
 
-// Whether a caller may use this key.
+// Whether a caller may use this given key: each provisional key in it is pending or confirmed.
 spec fn Records.knows(self, key: RecordKey) -> Bool {
   key.parts.size > 0 and every own: Placeholder {
     if key.holds(own) { @is_pending(own) or @confirmed.has(own) }
@@ -13,28 +16,33 @@ spec fn Records.knows_all(self, content: Content<T>) -> Bool {
   every _, target in content.references { @knows(target) }
 }
 
-// Whether a key is permanent, once the confirmed keys in it are replaced.
+// Whether a given key is permanent, once it's resolved.
 spec fn Records.is_settled(self, key: RecordKey) -> Bool {
   key.parts.size > 0 and every own: Placeholder {
     if key.holds(own) { @confirmed.has(own) }
   }
 }
 
+// Whether this is a resolved key that may be stored: each provisional key in it is pending. It's
+// what `admit` makes of a key that the collection `knows`.
 spec fn Records.is_admitted(self, key: RecordKey) -> Bool {
   key.parts.size > 0 and every placeholder: Placeholder {
     if key.holds(placeholder) { @is_pending(placeholder) }
   }
 }
 
-// Whether a record that mentioned this key would be a referrer of the deleted one.
+// Whether a record that mentioned this given key would be a referrer of the deleted one.
 spec fn Records.reaches_deleted(self, key: RecordKey, deleted: RecordKey) -> Bool {
   @is_deleted(deleted) and (deleted.is_rewrite_of(key, @confirmed) or key.is_built_from(deleted))
 }
 
+// The same, for a resolved key: whether it's the deleted record's, or is built from that record's
+// provisional key.
 spec fn Records.names_deleted(self, key: RecordKey, deleted: RecordKey) -> Bool {
   @is_deleted(deleted) and (key == deleted or key.is_built_from(deleted))
 }
 
+// Whether a given key reaches no deleted record at all. It needn't find a record.
 spec fn Records.is_live(self, key: RecordKey) -> Bool {
   every deleted: RecordKey { not @reaches_deleted(key, deleted) }
 }
@@ -43,6 +51,8 @@ spec fn Records.is_all_live(self, content: Content<T>) -> Bool {
   every _, target in content.references { @is_live(target) }
 }
 
+// Whether no provisional key in this resolved key is a deleted record's. That's less than `is_live`
+// asks, since a permanent key always passes, even if its own record is deleted.
 spec fn Records.has_live_parts(self, key: RecordKey) -> Bool {
   every own: Placeholder {
     if key.holds(own) { not @is_deleted(own.key()) }

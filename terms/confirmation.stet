@@ -2,6 +2,7 @@
 
 part of provisional
 
+// Whether a record would meet the collection's own claims, once the change is made.
 spec fn Records.can_store(self, record: Record<T>, change: Change) -> Bool {
   record.is_sound(record.revision)
     and @holds_only_pending(record)
@@ -10,7 +11,11 @@ spec fn Records.can_store(self, record: Record<T>, change: Change) -> Bool {
 }
 
 // Whether each replacement can be stored, and loses nothing of a record that it would overwrite.
-spec fn Records.is_sound<T: Owned + Copy + Equal>(self, plan: Plan<T>, change: Change) -> Bool {
+spec fn Records.can_carry_out<T: Owned + Copy + Equal>(
+  self,
+  plan: Plan<T>,
+  change: Change,
+) -> Bool {
   plan.last_revision >= @last_revision and every key, record in plan.replacements {
     record.key == key
       and record.revision <= plan.last_revision
@@ -22,6 +27,7 @@ spec fn Records.is_sound<T: Owned + Copy + Equal>(self, plan: Plan<T>, change: C
   }
 }
 
+// Whether one of the plan's records continues this one.
 spec fn Records.is_carried<T: Owned + Copy + Equal>(
   self,
   before: Record<T>,
@@ -125,6 +131,7 @@ spec fn Records.would_revive(
     }
 }
 
+// Whether no rejected creation would share a key with a record that the server has.
 spec fn Records.revives_none(self, permanent: Map<Placeholder, RecordKey>) -> Bool {
   opaque
   every key: RecordKey {
@@ -172,7 +179,7 @@ spec fn Records.is_merge_of<T: Owned + Copy + Equal>(
   opaque
   after.is_deleted() == (mover.is_deleted() or resident.is_deleted())
     and after.has_changes
-      != (mover.was_sent_as(after.content) and resident.was_sent_as(after.content))
+      != (mover.is_sent_as_spec(after.content) and resident.is_sent_as_spec(after.content))
     and any local: Record<T> {
       any loaded: Record<T> {
         local.continues(mover, permanent, local.revision)
@@ -188,6 +195,7 @@ spec fn Records.is_merge_of<T: Owned + Copy + Equal>(
     }
 }
 
+// Whether this is the content that a merge keeps of two records.
 spec fn Records.is_kept_of(self, kept: Content<T>, local: Record<T>, loaded: Record<T>) -> Bool {
   if local.is_deleted() {
     identical(kept, loaded.content)

@@ -35,6 +35,7 @@ spec fn Records.plans_deletion(self, plan: Plan<T>, going: [RecordKey]) -> Bool 
     }
 }
 
+// Whether `remove` may take this record: it's created, or all whose changes mention it go too.
 spec fn Records.can_go(self, key: RecordKey, going: Set<RecordKey>) -> Bool {
   (@shelf.records.get(key) is some(gone) and gone.is_created())
     or every other, record in @shelf.records {

@@ -59,6 +59,7 @@ spec fn Records.can_send(self, record: Record<T>) -> Bool {
     and every cause: RecordKey { cause == record.key or not @waits_for(record.key, cause) }
 }
 
+// What holds all through the search for stranded records.
 spec fn Records.is_searching(self, found: Set<RecordKey>, unvisited: [RecordKey]) -> Bool {
   (every key, record in @shelf.records {
     if record.is_rejected() { found.has(key) }
@@ -69,6 +70,7 @@ spec fn Records.is_searching(self, found: Set<RecordKey>, unvisited: [RecordKey]
     and every key in unvisited { found.has(key) }
 }
 
+// Whether the search has found each record that follows this one.
 spec fn Records.is_visited(self, cause: RecordKey, found: Set<RecordKey>) -> Bool {
   every key: RecordKey {
     if @follows(key, cause) { found.has(key) }
