@@ -54,10 +54,14 @@ fn Records.admit_content(self, take content: Content<T>) -> Content<T> fails Ref
   Content { value: take content.value, references }
 }
 
-// The app's own content, unlike the server's, mustn't refer to a deleted record.
-fn Records.admit_edit(self, take content: Content<T>) -> Content<T> fails Refusal {
-  claim succeeds == (@knows_all(old content) and @is_all_live(old content))
+// Admits content that the app wrote, which unlike the server's mustn't refer to a deleted record.
+// A merge may, by a permanent key, since that can be the server's own reference. But not even a
+// merge may bring in a deleted record's provisional key, which a rejection would take away.
+fn Records.admit_edit(self, take content: Content<T>, is_merge: Bool = false) -> Content<T>
+    fails Refusal {
+  claim is_merge or succeeds == (@knows_all(old content) and @is_all_live(old content))
   claim if fails refusal { @faults_edit(refusal, old content) }
+  claim if is_merge and fails :deleted(held) { held.is_provisional() }
   claim if succeeds { result.is_rewrite_of(old content, @confirmed) }
   claim if succeeds {
     every _, target in result.references { @is_admitted(target) and @has_live_parts(target) }
@@ -72,12 +76,14 @@ fn Records.admit_edit(self, take content: Content<T>) -> Content<T> fails Refusa
     rewrite_reaches_the_same(self, (old content).references[name], target)
   }
 
-  for _, target in admitted.references { @check_live(target) }
+  for _, target in admitted.references {
+    if not (is_merge and target.is_permanent()) { @check_live(target) }
+  }
+
   admitted
 }
 
-// A merge may keep the server's reference to a deleted record. It mustn't bring in a deleted
-// record's provisional key, which a rejection would take away.
+// What the app's function makes of two records, as it's to be stored.
 fn Records.admit_merge(self, local: Record<T>, loaded: Record<T>) -> Content<T> fails Refusal {
   claim if fails refusal { @faults_merge(refusal) }
   claim if succeeds { result.is_rewrite_of(@merge(local, loaded), @confirmed) }
@@ -85,22 +91,7 @@ fn Records.admit_merge(self, local: Record<T>, loaded: Record<T>) -> Content<T> 
     every _, target in result.references { @is_admitted(target) and @has_live_parts(target) }
   }
 
-  proposed = @merge(local, loaded)
-  spec given = proposed.references
-  admitted = @admit_content(proposed)
-  prove every name, target in admitted.references {
-    every deleted: RecordKey {
-      @reaches_deleted(given[name], deleted) == @names_deleted(target, deleted)
-    }
-  } by {
-    rewrite_reaches_the_same(self, given[name], target)
-  }
-
-  for _, target in admitted.references {
-    if not target.is_permanent() { @check_live(target) }
-  }
-
-  admitted
+  @admit_edit(@merge(local, loaded), is_merge: true)
 }
 
 fn Records.admit_loaded(self, key: RecordKey, take content: Content<T>) -> Record<T> fails Refusal {
