@@ -19,13 +19,8 @@ fn Records.make_permanent<T: Owned + Copy + Equal>(
     identical(self, old self) and @has_collision(placeholder, key)
   }
 
-  claim if fails :clash(shared) {
-    @deletion_clash_at(shared, Map.of_pairs([(placeholder, key)]))
-      or (not @shelf.records.has(key) and @clash_at(shared, Map.of_pairs([(placeholder, key)])))
-  } else if fails :rejected(held) {
-    @would_revive(held, Map.of_pairs([(placeholder, key)]))
-  } else if fails refusal {
-    refusal == :exhausted or @faults_merge(refusal)
+  claim if fails refusal {
+    refusal == :exhausted or @faults_collision(refusal, placeholder, key) or @faults_merge(refusal)
   }
 
   claim if succeeds and not (old @shelf.records).has(key) {

@@ -495,28 +495,9 @@ pub fn Records.confirm<T: Owned + Copy + Equal>(
   claim if succeeds and not (old self).is_confirmed(provisional) { @is_rewrite_of(old self) }
 
   // The server may hold any of the records that came to have one key. So the result counts as sent
-  // only if each of them did and is the same as it, and it forgets none of their references.
-  claim if succeeds and not (old self).is_confirmed(provisional) {
-    every _, half in old @shelf.records {
-      every key, after in @shelf.records {
-        if key.is_rewrite_of(half.key, @confirmed) {
-          after.keeps_targets_of(half)
-            and (after.has_changes or half.is_sent_as_spec(after.content))
-        }
-      }
-    }
-  }
-
-  // A rejected creation stays rejected, whatever it's merged with.
-  claim if succeeds and not (old self).is_confirmed(provisional) {
-    every _, half in old @shelf.records {
-      every key, after in @shelf.records {
-        if key.is_rewrite_of(half.key, @confirmed) and half.creation == :rejected {
-          after.creation == :rejected
-        }
-      }
-    }
-  }
+  // only if each of them did and is the same as it, and it forgets none of their references. A
+  // rejected creation stays rejected, whatever it's merged with.
+  claim if succeeds and not (old self).is_confirmed(provisional) { @keeps_halves_of(old self) }
 
   // Two records that the server lacks stay apart, unless the confirmed record is itself merged.
   claim if succeeds
@@ -536,14 +517,9 @@ pub fn Records.confirm<T: Owned + Copy + Equal>(
       :not_permanent(held) => held == @resolve(permanent) and not held.is_permanent()
       :wrong_kind(held) => held == @resolve(permanent) and held.kind != provisional.kind
       :already_confirmed(held) => @is_confirmed(provisional) and held == @resolve(provisional)
-      :rejected(held) => @creation_of(held) == :rejected
-        and (held == provisional
-          or (provisional.placeholder() is some(own)
-            and @would_revive(held, Map.of_pairs([(own, @resolve(permanent))]))))
-      :clash(held) => provisional.placeholder() is some(own)
-        and (@deletion_clash_at(held, Map.of_pairs([(own, @resolve(permanent))]))
-          or (not @shelf.records.has(@resolve(permanent))
-            and @clash_at(held, Map.of_pairs([(own, @resolve(permanent))]))))
+      :rejected(held) if held == provisional => @creation_of(held) == :rejected
+      :rejected(_) | :clash(_) => provisional.placeholder() is some(own)
+        and @faults_collision(refusal, own, @resolve(permanent))
       :exhausted => true
       else => @faults_key(refusal, provisional)
         or @faults_key(refusal, permanent)

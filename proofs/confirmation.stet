@@ -281,18 +281,23 @@ proof fn halves_are_kept<T: Owned + Copy + Equal>(
     other == own or later.confirmed.get(other) == earlier.confirmed.get(other)
   }
 
-  claim every _, half in earlier.shelf.records {
+  claim later.keeps_halves_of(earlier)
+
+  prove every _, half in earlier.shelf.records {
     every key, after in later.shelf.records {
       if key.is_rewrite_of(half.key, later.confirmed) {
-        after.keeps_targets_of(half)
+        after.continues(half, later.confirmed, earlier.last_revision)
+          and after.keeps_targets_of(half)
           and (after.has_changes or half.is_sent_as_spec(after.content))
-          and if half.creation == :rejected { after.creation == :rejected }
       }
     }
   } by {
     prove after.continues(half, later.confirmed, earlier.last_revision)
-    prove if half.creation == :rejected { half.creation_after(later.confirmed) == :rejected }
     sent_content_is_continued(half, after, later.confirmed, earlier.last_revision)
+  }
+
+  prove every _, half in earlier.shelf.records {
+    if half.creation == :rejected { half.creation_after(later.confirmed) == :rejected }
   }
 }
 

@@ -139,6 +139,23 @@ spec fn Records.revives_none(self, permanent: Map<Placeholder, RecordKey>) -> Bo
   }
 }
 
+// Whether a refusal says truly why records can't come to share a key, if this one is confirmed.
+spec fn Records.faults_collision(
+  self,
+  refusal: Refusal,
+  placeholder: Placeholder,
+  key: RecordKey,
+) -> Bool {
+  permanent = Map.of_pairs([(placeholder, key)])
+  match refusal {
+    :clash(held) => @deletion_clash_at(held, permanent)
+      or (not @shelf.records.has(key) and @clash_at(held, permanent))
+    :rejected(held) => @creation_of(held) == :rejected and @would_revive(held, permanent)
+    else => false
+  }
+}
+
+// Whether confirming this key would bring any two records to one key.
 spec fn Records.has_collision(self, placeholder: Placeholder, permanent: RecordKey) -> Bool {
   any key: RecordKey { @collide_at(key, Map.of_pairs([(placeholder, permanent)])) }
 }
@@ -165,6 +182,20 @@ spec fn Records.is_rewrite_of<T: Owned + Copy + Equal>(self, earlier: Records<T>
   }
 
   none_is_lost and none_is_made_up and only_collisions_merge and others_are_untouched
+}
+
+// Whether each record keeps the targets, the changes and the rejection of each earlier one that has
+// come to have its key.
+spec fn Records.keeps_halves_of<T: Owned + Copy + Equal>(self, earlier: Records<T>) -> Bool {
+  every _, half in earlier.shelf.records {
+    every key, after in @shelf.records {
+      if key.is_rewrite_of(half.key, @confirmed) {
+        after.keeps_targets_of(half)
+          and (after.has_changes or half.is_sent_as_spec(after.content))
+          and if half.creation == :rejected { after.creation == :rejected }
+      }
+    }
+  }
 }
 
 // Whether this is what the app's function makes of a record that moved and the one that was in its
