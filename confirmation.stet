@@ -2,11 +2,14 @@
 
 part of provisional
 
-// The placeholder that's being confirmed, with its permanent key as the one entry of a map.
+// The placeholder that's being confirmed, and its permanent key. Rewriting takes a map like
+// `confirmed`, so the key is held as the one entry of such a map, which is built once for all the
+// records. The placeholder has a field too, so that code and claims can name it without a lookup.
 type Change { placeholder: Placeholder, permanent: Map<Placeholder, RecordKey> }
   claim @permanent.has(@placeholder)
   claim every own, key in @permanent { own == @placeholder and key.can_replace(own) }
 
+// Confirms a pending key, once the keys that `confirm` was given have been checked.
 fn Records.make_permanent<T: Owned + Copy + Equal>(
   edit self,
   placeholder: Placeholder,
@@ -46,10 +49,10 @@ fn Records.make_permanent<T: Owned + Copy + Equal>(
   claim @last_revision >= old @last_revision
 
   change = Change { placeholder, permanent: Map.of_pairs([(placeholder, key)]) }
-  moving = @shelf.keys_holding(placeholder)
+  moving = @moving_keys(change)
 
   // If the confirmed record is itself merged, the records under it are taken to be the same too.
-  if not @shelf.records.has(key) { @check_apart(moving, change) }
+  if not @shelf.records.has(key) { @check_new_records_apart(moving, change) }
   @check_deletions_apart(moving, change)
   @check_rejections_apart(moving, change)
 
@@ -77,62 +80,9 @@ fn Records.make_permanent<T: Owned + Copy + Equal>(
   proof clashes_agree(old self, change.permanent, @confirmed)
 }
 
-// Refuses a change that would give one key to two records that the server lacks.
-fn Records.check_apart(self, moving: [RecordKey], change: Change) fails Refusal {
-  proved require moving.all_distinct(key => key)
-  proved require every key, _ in @shelf.records { moving.has(key) == key.holds(change.placeholder) }
-
-  claim if fails {
-    fails :clash(shared) and @clash_at(shared, change.permanent)
-  } else {
-    every key: RecordKey { not @clash_at(key, change.permanent) }
-  }
-
-  var taken = Set<RecordKey>()
-  for at, source in moving {
-    invariant every key: RecordKey {
-      taken.has(key) == any i in 0..at { @brings_new(moving[i], key, change.permanent) }
-    }
-
-    invariant every key in taken { not @is_only_local(key) }
-    invariant every key: RecordKey {
-      every i in 0..at {
-        every j in 0..i {
-          not (@brings_new(moving[i], key, change.permanent)
-            and @brings_new(moving[j], key, change.permanent))
-        }
-      }
-    }
-
-    if not @is_only_local(source) { continue }
-    moved = source.rewritten(change.permanent)
-    prove moved != source and @brings_new(source, moved, change.permanent)
-    prove if @is_only_local(moved) { @brings_new(moved, moved, change.permanent) }
-    if @is_only_local(moved) or taken.has(moved) { fail :clash(moved) }
-    taken.add(moved)
-  }
-
-  prove every key, _ in @shelf.records {
-    if not key.holds(change.placeholder) { key.is_rewrite_of(key, change.permanent) }
-  } by {
-    keys.rewrite_leaves_alone(key, change.permanent)
-  }
-}
-
-// Refuses a change that would merge a deleted record with a live one, unless that already has the
-// key and has no changes to lose.
-fn Records.check_deletions_apart(self, moving: [RecordKey], change: Change) fails Refusal {
-  proved require every key: RecordKey {
-    moving.has(key) == (@shelf.records.has(key) and key.holds(change.placeholder))
-  }
-
-  claim if fails {
-    fails :clash(shared)
-      and @deletion_clash_at(shared, change.permanent)
-      and @collide_at(shared, change.permanent)
-  } else {
-    every key: RecordKey { not @deletion_clash_at(key, change.permanent) }
-  }
+// The keys of the records that the change gives another key.
+fn Records.moving_keys(self, change: Change) -> List<RecordKey> {
+  claim @moves_just(result, change)
 
   prove every key, _ in @shelf.records {
     if not key.holds(change.placeholder) { key.is_rewrite_of(key, change.permanent) }
@@ -140,78 +90,10 @@ fn Records.check_deletions_apart(self, moving: [RecordKey], change: Change) fail
     keys.rewrite_leaves_alone(key, change.permanent)
   }
 
-  for source in moving {
-    resident = @shelf.records.get(source.rewritten(change.permanent)) else continue
-    if records.is_deletion_clash(@is_deleted(source), resident.is_deleted(), resident.has_changes) {
-      fail :clash(resident.key)
-    }
-  }
+  @shelf.keys_holding(change.placeholder)
 }
 
-// Refuses a change that would merge a rejected creation with a record that the server has, which
-// may be someone else's.
-fn Records.check_rejections_apart(self, moving: [RecordKey], change: Change) fails Refusal {
-  proved require @creation_of(change.placeholder.key()) != :rejected
-  proved require every key: RecordKey {
-    moving.has(key) == (@shelf.records.has(key) and key.holds(change.placeholder))
-  }
-
-  claim if fails {
-    fails :rejected(held)
-      and @would_revive(held, change.permanent)
-      and any key: RecordKey { @collide_at(key, change.permanent) }
-  } else {
-    @revives_none(change.permanent)
-  }
-
-  prove every key, _ in @shelf.records {
-    if not key.holds(change.placeholder) { key.is_rewrite_of(key, change.permanent) }
-  } by {
-    keys.rewrite_leaves_alone(key, change.permanent)
-  }
-
-  // These are the new keys of the moving records that the server has.
-  confirmed = change.placeholder.key()
-  var arriving = Set<RecordKey>()
-  for at, source in moving {
-    invariant every key: RecordKey {
-      arriving.has(key) == any i in 0..at {
-        key.is_rewrite_of(moving[i], change.permanent)
-          and @shelf.records[moving[i]].creation_after(change.permanent) == :accepted
-      }
-    }
-
-    invariant every key in arriving { @creation_of(key) != :rejected }
-
-    if source != confirmed and @creation_of(source) != :accepted { continue }
-    moved = source.rewritten(change.permanent)
-    prove moved != source and moved.is_rewrite_of(moved, change.permanent)
-    prove @brings(:accepted, moved, change.permanent)
-    if @creation_of(moved) == :rejected { fail :rejected(moved) }
-    arriving.add(moved)
-  }
-
-  prove every key in arriving { @brings(:accepted, key, change.permanent) }
-  prove every key: RecordKey {
-    if @brings(:accepted, key, change.permanent) {
-      arriving.has(key) or @creation_of(key) == :accepted
-    }
-  }
-
-  for at, source in moving {
-    invariant every i in 0..at { not @would_revive(moving[i], change.permanent) }
-
-    if @creation_of(source) != :rejected { continue }
-    moved = source.rewritten(change.permanent)
-    prove moved != source and moved.is_rewrite_of(moved, change.permanent)
-    if arriving.has(moved) or @creation_of(moved) == :accepted { fail :rejected(source) }
-  }
-
-  prove every source, _ in @shelf.records { not @would_revive(source, change.permanent) } by {
-    cases source.holds(change.placeholder)
-  }
-}
-
+// Plans what's to replace the records that move, taking them in the order of the lists.
 fn Records.plan_confirmation<T: Owned + Copy + Equal>(self, change: Change) -> Plan<T>
     fails Refusal {
   proved require every key: RecordKey { not @deletion_clash_at(key, change.permanent) }

@@ -6,7 +6,7 @@
 pub module
 
 // This file has the public calls, and these have the helpers that do their work.
-part admission, confirmation, deletion, lookup, sending, storing
+part admission, clashes, confirmation, deletion, lookup, sending, storing
 
 // The words that claims use are in terms/, and lemmas are in proofs/. Neither is built into a
 // program.

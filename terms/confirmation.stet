@@ -2,6 +2,17 @@
 
 part of provisional
 
+// Whether these are the keys that hold the placeholder, once each, and every other stays as it is.
+spec fn Records.moves_just(self, moving: [RecordKey], change: Change) -> Bool {
+  moving.all_distinct(key => key)
+    and (every key: RecordKey {
+      moving.has(key) == (@shelf.records.has(key) and key.holds(change.placeholder))
+    })
+    and every key, _ in @shelf.records {
+      if not key.holds(change.placeholder) { key.is_rewrite_of(key, change.permanent) }
+    }
+}
+
 // Whether a record would meet the collection's own claims, once the change is made.
 spec fn Records.can_store(self, record: Record<T>, change: Change) -> Bool {
   record.is_sound(record.revision)

@@ -3,8 +3,8 @@
 import provisional { RecordKey, Records }
 import /demo/samples { merge }
 import ./helpers {
-  about, empty, join, keys_of, line_of, lists, maybe_restart, maybe_restart_with, plain,
-  ready_values, send, values,
+  about, empty, join, keys_of, line_of, lists, maybe_restart, maybe_restart_with, never_merge,
+  plain, ready_values, send, values,
 }
 
 const ann = RecordKey.named("customer", "ann")
@@ -184,4 +184,16 @@ test "a load is refused for a key that isn't permanent, ahead of its rejected cr
   order = book.create("order", plain())
   expect book.load(ann, about(order)) fails :not_permanent(order)
   expect book.load(ann, plain()) fails :rejected(ann)
+}
+
+test "a rejected line isn't merged with one that a hand-made snapshot counts as created" {
+  var book = empty()
+  order = book.create("order", plain())
+  (line, rejected) = (line_of(order, 1), line_of(order_7, 1))
+  for key in [line, rejected] { book.add(key, plain()) }
+  book.reject(rejected)
+  var saved = book.snapshot()
+  saved.records[1].creation = :accepted
+  book = Records<Text>.restore(saved, never_merge)
+  expect book.confirm(order, order_7) fails :rejected(rejected)
 }
