@@ -158,17 +158,16 @@ fn Records.replacement<T: Owned + Copy + Equal>(
     @brings(each.creation, key, change.permanent)
   }
 
-  claim if succeeds { @brings(result.creation, result.key, change.permanent) }
+  claim if fails refusal { refusal == :exhausted or @faults_merge(refusal) }
   claim if succeeds {
-    result.is_deleted() == record.is_deleted()
+    @can_store(result, change)
+      and result.revision <= Size.largest()
+      and @brings(result.creation, result.key, change.permanent)
+      and result.is_deleted() == record.is_deleted()
       and (result.key.is_permanent() or not result.is_deleted())
   }
 
-  claim if fails refusal { refusal == :exhausted or @faults_merge(refusal) }
-  claim if succeeds {
-    @can_store(result, change) and result.revision <= Size.largest()
-  }
-
+  // It continues this record, and each other that has come to its key.
   claim if succeeds { result.continues(record, change.permanent, @last_revision) }
   claim if succeeds and @shelf.records.get(result.key) is some(before) {
     result.continues(before, change.permanent, @last_revision)
@@ -188,6 +187,7 @@ fn Records.replacement<T: Owned + Copy + Equal>(
     @is_merge_of(result, record, before, change.permanent)
   }
 
+  // Only a collision leads to a merge, or to a refusal.
   claim if succeeds and result.revision > @last_revision {
     plan.replacements.has(result.key) or @collide_at(result.key, change.permanent)
   }
@@ -212,7 +212,7 @@ fn Records.replacement<T: Owned + Copy + Equal>(
   prove not @deletion_clash_at(moved.key, change.permanent)
   prove record.is_deleted() == resident.is_deleted() or not resident.has_changes
 
-  // The record that's already there may mention the placeholder too, and so may a merge's result.
+  // The record that's already there may mention the placeholder too.
   loaded = resident.rewritten(change.permanent)
   prove resident.key == moved.key and not moved.key.holds(change.placeholder)
   prove @brings(resident.creation, moved.key, change.permanent)
@@ -223,74 +223,40 @@ fn Records.replacement<T: Owned + Copy + Equal>(
   prove loaded.is_redirect_of(resident, change.permanent)
   spec first = moved
   spec second = loaded
-  joined = @merged(moved, loaded, plan.last_revision + 1)
-  prove joined.key == resident.key
-  var after = joined.rewritten(change.permanent)
-
-  // The server may hold either half, so there's nothing to send only if both are the same as this.
-  if record.is_sent_as(after.content) and resident.is_sent_as(after.content) {
-    after.has_changes = false
-    after.former_targets = Set()
-    proof same_content_keeps_targets(record, after)
-    proof same_content_keeps_targets(resident, after)
-  }
-
-  prove after.keeps_targets_of(record) and after.keeps_targets_of(resident)
-  proof targets_carry_on(resident, after, change.permanent, @last_revision)
-  prove every _, before in @shelf.records {
-    if resident.continues(before, change.permanent, @last_revision) {
-      after.has_changes or before.is_sent_as_spec(after.content)
-    }
-  } by {
-    sent_content_carries_on(before, resident, after, change.permanent, @last_revision)
-  }
-
-  proof merge_is_witnessed(
-    self, after, record, resident, first, second, joined.content, change.permanent,
-  )
+  after = @merged(moved, loaded, plan.last_revision + 1, change)
+  proof merge_continues_halves(self, after, record, resident, first, second, change)
   after
 }
 
-// The result needs a new revision, so that a send of either half isn't taken for a send of it.
-fn Records.merged(self, take local: Record<T>, take loaded: Record<T>, revision: Int) -> Record<T>
-    fails Refusal {
+// Makes one record of two whose keys are rewritten. It gets a new revision, so that a send of
+// either half isn't taken for a send of it.
+fn Records.merged<T: Owned + Copy + Equal>(
+  self,
+  take local: Record<T>,
+  take loaded: Record<T>,
+  revision: Int,
+  change: Change,
+) -> Record<T> fails Refusal {
   proved require local.is_sound(revision) and loaded.is_sound(revision)
+  proved require @can_store(loaded, change)
   proved require if local.is_deleted() {
     local.creation == :accepted and loaded.key.is_permanent() and loaded.content.is_permanent()
   }
 
   claim if fails refusal { @faults_merge(refusal) }
-  claim if succeeds { result.is_deleted() == (old local).is_deleted() }
-  claim if succeeds {
-    result.has_changes
-      and result.keeps_targets_of(old local)
-      and result.keeps_targets_of(old loaded)
-  }
+  claim if succeeds { result.revision == revision and @can_store(result, change) }
+  claim if succeeds { @joins(result, old local, old loaded, change.permanent) }
 
-  claim if succeeds and @avoids_deleted(old loaded) { @avoids_deleted(result) }
-  claim if succeeds {
-    result.key == (old loaded).key and result.revision == revision
-  }
-
-  claim if succeeds { @is_kept_of(result.content, old local, old loaded) }
-
-  claim if succeeds {
-    (result.creation == :accepted)
-        == ((old local).creation == :accepted or (old loaded).creation == :accepted)
-      and (result.creation == :unsent)
-        == ((old local).creation == :unsent and (old loaded).creation == :unsent)
-  }
-
-  claim if succeeds { result.is_sound(revision) }
-  claim if succeeds and @holds_only_pending(old loaded) { @holds_only_pending(result) }
-
-  content = if local.is_deleted() { copy loaded.content } else { @admit_merge(local, loaded) }
+  kept = if local.is_deleted() { copy loaded.content } else { @admit_merge(local, loaded) }
+  content = kept.rewritten(change.permanent)
 
   var joined = Record {
     key: loaded.key,
-    content,
+    content: kept,
     creation: records.merged_creation(local.creation, loaded.creation),
-    has_changes: true,
+    // The server may hold either half, so there's nothing to send only if both are the same as
+    // this.
+    has_changes: not (local.is_sent_as(content) and loaded.is_sent_as(content)),
     revision,
   }
 
@@ -298,7 +264,13 @@ fn Records.merged(self, take local: Record<T>, take loaded: Record<T>, revision:
     joined.deletion = Deletion { revision, is_rejected: loaded.is_rejected() }
   }
 
+  // What the merge left out is judged by what it returned, before the placeholder is rewritten.
   joined.inherit(local)
   joined.inherit(loaded)
+  spec before = joined
+  joined.content = content
+  proof merge_keeps_targets(old local, before, joined, change)
+  proof merge_keeps_targets(old loaded, before, joined, change)
+  proof merge_can_be_stored(self, old local, old loaded, before.content, joined, change)
   joined
 }

@@ -143,6 +143,10 @@ internal fn Record.inherit(edit self, take earlier: Record<T>) {
       == ((old self).may_refer_to(key) or (@has_changes and (old earlier).may_refer_to(key)))
   }
 
+  claim every key in @former_targets {
+    (old @former_targets).has(key) or (@has_changes and (old earlier).may_refer_to(key))
+  }
+
   claim if (old self).is_sound(@revision)
       and every key in (old earlier).former_targets { key.is_permanent() } {
     @is_sound(@revision)
@@ -323,6 +327,17 @@ internal spec fn Record.continues<T: Equal>(
     }
 }
 
+internal fn Content.rewritten<T: Copy>(self, permanent: Map<Placeholder, RecordKey>) -> Content<T> {
+  claim result.is_rewrite_of(self, permanent)
+  claim every name, target in @references {
+    result.references.get(name) == target.rewritten(permanent)
+  }
+
+  var references = Map<Text, RecordKey>()
+  for name, target in @references { references[name] = target.rewritten(permanent) }
+  Content { value: @value, references }
+}
+
 internal fn Record.rewritten<T: Copy>(self, permanent: Map<Placeholder, RecordKey>) -> Record<T> {
   claim result.key == @key.rewritten(permanent) and result.key.is_rewrite_of(@key, permanent)
   claim result.content.is_rewrite_of(@content, permanent)
@@ -342,10 +357,7 @@ internal fn Record.rewritten<T: Copy>(self, permanent: Map<Placeholder, RecordKe
     result.is_sound(@revision)
   }
 
-  var references = Map<Text, RecordKey>()
-  for name, target in @content.references { references[name] = target.rewritten(permanent) }
-  content = Content { value: @content.value, references }
-  Record { ..self, key: @key.rewritten(permanent), content }
+  Record { ..self, key: @key.rewritten(permanent), content: @content.rewritten(permanent) }
 }
 
 // The server has a merged record if it had either half.

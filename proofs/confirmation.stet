@@ -21,15 +21,25 @@ proof fn redirect_can_be_stored<T: Owned + Copy>(
 
   claim book.can_store(after, change)
 
-  prove every name, target in after.content.references {
-    before.content.references.get(name) is some(earlier)
-      and target.parts.size > 0
+  rewrite_only_settles_content(before.content, after.content, change)
+}
+
+proof fn rewrite_only_settles_content<T: Copy>(
+  before: Content<T>,
+  after: Content<T>,
+  change: Change,
+) {
+  require after.is_rewrite_of(before, change.permanent)
+
+  claim every name, target in after.references {
+    before.references.get(name) is some(earlier)
+      and (if earlier.parts.size > 0 { target.parts.size > 0 })
       and (if earlier.is_permanent() { target == earlier })
       and every own: Placeholder {
         if target.holds(own) { earlier.holds(own) and own != change.placeholder }
       }
   } by {
-    keys.rewrite_only_settles(before.content.references[name], target, change.permanent)
+    keys.rewrite_only_settles(before.references[name], target, change.permanent)
   }
 }
 
@@ -124,28 +134,67 @@ proof fn plan_is_carried_out<T: Owned + Copy + Equal>(
   }
 }
 
-proof fn merge_is_witnessed<T: Owned + Copy + Equal>(
+// `merged` sees its halves with their keys rewritten. This leads back to them as they were, and to
+// any records that an earlier merge of the same confirmation put into the resident.
+proof fn merge_continues_halves<T: Owned + Copy + Equal>(
   book: Records<T>,
   after: Record<T>,
   mover: Record<T>,
   resident: Record<T>,
   local: Record<T>,
   loaded: Record<T>,
-  kept: Content<T>,
+  change: Change,
+) {
+  require book.stores(mover), resident.is_sound(resident.revision)
+  require local.continues(mover, change.permanent, local.revision), local.key == resident.key
+  require loaded.is_redirect_of(resident, change.permanent)
+  require local.keeps_targets_of(mover), loaded.keeps_targets_of(resident)
+  require book.joins(after, local, loaded, change.permanent), after.revision > book.last_revision
+  require mover.is_deleted() == resident.is_deleted() or not resident.has_changes
+  require local.creation == loaded.creation
+    or local.creation == :unsent
+    or loaded.creation == :unsent
+
+  claim book.is_merge_of(after, mover, resident, change.permanent)
+  claim after.continues(mover, change.permanent, book.last_revision)
+  claim after.keeps_targets_of(resident)
+  claim after.has_changes or resident.is_sent_as_spec(after.content)
+  claim every _, before in book.shelf.records {
+    if resident.continues(before, change.permanent, book.last_revision) {
+      after.continues(before, change.permanent, book.last_revision)
+    }
+  }
+
+  rewrite_leaves_sent_content(mover, local, after.content, change.permanent)
+  rewrite_leaves_sent_content(resident, loaded, after.content, change.permanent)
+  prove after.keeps_targets_of(mover) and after.keeps_targets_of(resident)
+  targets_carry_on(resident, after, change.permanent, book.last_revision)
+  prove every _, before in book.shelf.records {
+    if resident.continues(before, change.permanent, book.last_revision) {
+      after.has_changes or before.is_sent_as_spec(after.content)
+    }
+  } by {
+    sent_content_carries_on(before, resident, after, change.permanent, book.last_revision)
+  }
+}
+
+// A record that was sent has only permanent references, which a rewrite leaves as they are.
+proof fn rewrite_leaves_sent_content<T: Copy + Equal>(
+  before: Record<T>,
+  after: Record<T>,
+  content: Content<T>,
   permanent: Map<Placeholder, RecordKey>,
 ) {
-  require local.continues(mover, permanent, local.revision),
-    loaded.is_redirect_of(resident, permanent)
-  require (after.creation == :accepted)
-    == (local.creation == :accepted or loaded.creation == :accepted)
-  require (after.creation == :unsent) == (local.creation == :unsent and loaded.creation == :unsent)
-  require after.is_deleted() == (mover.is_deleted() or resident.is_deleted())
-  require after.has_changes
-    != (mover.is_sent_as_spec(after.content) and resident.is_sent_as_spec(after.content))
-  require book.is_kept_of(kept, local, loaded)
-  require after.content.is_rewrite_of(kept, permanent)
+  require before.is_sound(before.revision), after.has_changes == before.has_changes
+  require after.content.is_rewrite_of(before.content, permanent)
 
-  claim book.is_merge_of(after, mover, resident, permanent)
+  claim after.is_sent_as_spec(content) == before.is_sent_as_spec(content)
+
+  prove every key: RecordKey {
+    if key.is_permanent() { key.is_rewrite_of(key, permanent) }
+  }
+
+  prove before.has_changes or after.content.references == before.content.references
 }
 
 proof fn merges_are_stored<T: Owned + Copy + Equal>(
@@ -233,10 +282,53 @@ proof fn changes_are_kept<T: Owned + Copy + Equal>(
   }
 }
 
-proof fn same_content_keeps_targets<T: Copy + Equal>(half: Record<T>, after: Record<T>) {
-  require half.is_sound(half.revision), half.is_sent_as_spec(after.content)
+// A merge either inherits a half's targets before its content is rewritten, or is the same as it.
+proof fn merge_keeps_targets<T: Copy + Equal>(
+  half: Record<T>,
+  before: Record<T>,
+  after: Record<T>,
+  change: Change,
+) {
+  require half.is_sound(half.revision), after.is_redirect_of(before, change.permanent)
+  require before.keeps_targets_of(half) or half.is_sent_as_spec(after.content)
 
-  claim after.content.is_permanent() and after.keeps_targets_of(half)
+  claim after.keeps_targets_of(half)
+
+  prove every key: RecordKey {
+    if key.is_permanent() { key.is_rewrite_of(key, change.permanent) }
+  }
+}
+
+proof fn merge_can_be_stored<T: Owned + Copy + Equal>(
+  book: Records<T>,
+  local: Record<T>,
+  loaded: Record<T>,
+  kept: Content<T>,
+  after: Record<T>,
+  change: Change,
+) {
+  require local.is_sound(local.revision), book.can_store(loaded, change)
+  require after.key == loaded.key, after.content.is_rewrite_of(kept, change.permanent)
+  require after.has_changes
+    or (loaded.is_sent_as_spec(after.content) and after.creation == :accepted)
+  require every key in after.former_targets {
+    after.has_changes and (local.may_refer_to(key) or loaded.may_refer_to(key))
+  }
+
+  require if after.deletion is some(deletion) {
+    identical(kept, loaded.content)
+      and kept.is_permanent()
+      and after.key.is_permanent()
+      and after.has_changes
+      and after.creation == :accepted
+      and deletion.revision == after.revision
+  } else {
+    every _, target in kept.references { book.is_admitted(target) and book.has_live_parts(target) }
+  }
+
+  claim book.can_store(after, change)
+
+  rewrite_only_settles_content(kept, after.content, change)
 }
 
 // What has nothing to send after a confirmation is the same as each record that it continues.

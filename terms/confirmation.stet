@@ -237,6 +237,28 @@ spec fn Records.is_merge_of<T: Owned + Copy + Equal>(
     }
 }
 
+// Whether this is the merge of two records whose keys are already rewritten.
+spec fn Records.joins<T: Owned + Copy + Equal>(
+  self,
+  after: Record<T>,
+  local: Record<T>,
+  loaded: Record<T>,
+  permanent: Map<Placeholder, RecordKey>,
+) -> Bool {
+  after.key == loaded.key
+    and after.is_deleted() == local.is_deleted()
+    and after.has_changes
+      != (local.is_sent_as_spec(after.content) and loaded.is_sent_as_spec(after.content))
+    and (after.creation == :accepted)
+      == (local.creation == :accepted or loaded.creation == :accepted)
+    and (after.creation == :unsent) == (local.creation == :unsent and loaded.creation == :unsent)
+    and after.keeps_targets_of(local)
+    and after.keeps_targets_of(loaded)
+    and any kept: Content<T> {
+      @is_kept_of(kept, local, loaded) and after.content.is_rewrite_of(kept, permanent)
+    }
+}
+
 // Whether this is the content that a merge keeps of two records.
 spec fn Records.is_kept_of(self, kept: Content<T>, local: Record<T>, loaded: Record<T>) -> Bool {
   if local.is_deleted() {
