@@ -1,120 +1,63 @@
 # provisional
-A collection for an offline app, which creates an order and its lines before a server has numbered them. A new record gets a provisional key. When its permanent key arrives, every reference and compound key that mentions it is rewritten, and records that turn out to be the same are merged. The collection says what's ready to send and what a rejection has stranded. Your app does the sending.
+This package is for an app that has to create linked records while it's offline, such as an order and its lines, before a server has numbered them.
 
-Add it to a Stet project with `stet add PATH/TO/THIS/FOLDER local/provisional`.
+You keep the records in a collection, which gives each new one a *provisional* key. When the server's *permanent* key arrives, the collection rewrites every reference and compound key that mentions the provisional one, and merges records that turn out to be the same. It also tells you what's ready to send, and what a rejection has held up. Your app does the sending and the saving.
+
+Start with [the example](#create-records-offline-and-sync-them), and the rules for a safe sync that follow it. Later sections cover [deleting](#deleting-records), [clearing](#clearing-out-after-a-sync), [what to do when a sync goes wrong](#when-a-sync-goes-wrong), [other limits](#other-limits), and [what's proved](#whats-proved) and [only tested](#whats-only-tested).
+
+## Create records offline and sync them
+The program below takes an order with one line, and then syncs. The order is sent first, since its line needs the order's number. To try it:
+1. Make a project with `stet new DIR tool empty`, and put the program in its src/main.stet.
+2. In that project, run `stet add PATH/TO/THIS/FOLDER local/provisional`.
+3. Run `stet needs --fix`, which lets the program keep its snapshot in book.json, and then `stet run`.
+
+For your own app, copy `sync` and `merge`, and put your requests in `save` and `erase`.
 
 ```stet
+import io
+import json
 import local/provisional { Content, Record, RecordKey, Records, Snapshot }
 
-// Called when two records turn out to be the same one. Either or both may have unsent edits.
-fn merge(local: Record<Text>, loaded: Record<Text>) -> Content<Text> {
-  if not local.has_changes and not loaded.has_changes {
-    // Keep the one that was set later.
-    return if local.revision > loaded.revision { local.content } else { loaded.content }
-  }
-
-  if not local.has_changes { return loaded.content }
-  if not loaded.has_changes { return local.content }
-  var both = Content { ..local.content, value: "{local.content.value}; {loaded.content.value}" }
-  for name, target in loaded.content.references { both.references[name] = target }
-  both
-}
-
 fn main() {
-  var book = Records<Text>.new(merge)
+  var book = open_book()
+
+  // While offline, make an order, and a line whose key is built from the order's.
   order = book.create("order", Content("for Ann"))
   line = order.child("line", [:number(1)])
   book.add(line, Content<Text>("tea").with_reference("order", order))
+  keep_snapshot(book.snapshot())
 
-  // Only the order is ready. Save a snapshot, send the order, and pass on the server's answer.
-  for outgoing in book.ready() {
-    book.mark_sent(outgoing)
-    book.confirm(outgoing.record.key, RecordKey.number("order", 1001))
+  // Once online, send all that can be sent, and show what the server refused.
+  refused = sync(edit book, save, erase, keep_snapshot)
+  for key in refused { Console.print("the edit of {key} was refused") }
+  for record in book.rejected() { Console.print("{record.key} was rejected") }
+
+  // The old keys still find their records, until you retire the order's.
+  if book.get(line) is some(found) { Console.print("{line} is now {found.key}") }
+  if book.resolve(order).is_permanent() { book.retire(order) }
+  keep_snapshot(book.snapshot())
+}
+
+// Carries on from the last snapshot, if there is one.
+fn open_book() -> Records<Text> {
+  if not io.exists("book.json") { return Records<Text>.new(merge) }
+  Records<Text>.restore(json.decode_strict<Snapshot<Text>>(io.read("book.json")), merge)
+}
+
+fn keep_snapshot(snapshot: Snapshot<Text>) { io.save("book.json", json.encode(snapshot)) }
+
+// These two stand in for a server, which gives a repeated creation the same number again.
+fn save(record: Record<Text>) -> RecordKey? {
+  Console.print("saving {record.key}")
+  if record.key.is_provisional() and record.key.parts[0] is :placeholder(own) {
+    return RecordKey.number(own.kind, 1000 + own.serial)
   }
 
-  for outgoing in book.ready() { Console.print("{outgoing.record.key}") }  // line/1001/1
-  if book.get(order) is some(found) { Console.print("{found.key}") }  // order/1001
-  book.retire(order)
-}
-```
-
-demo/samples.stet has this `merge` and the samples below, and demo/main.stet syncs with them, with a rejection and a deletion.
-
-## Keys and records
-A `RecordKey` is a kind, such as "order", and one or more parts, each a number or a text. Make one with `RecordKey.number`, `RecordKey.named` or `key.child(kind, more_parts)`. A provisional key stands for a whole permanent key, which may itself be compound. Use it only with the collection that issued it.
-
-A compound key keeps its parent's parts, but not its kind. So give the children of different kinds of parent different kinds, or note 1 of order/7 and note 1 of invoice/7 are both note/7/1, and they clash or get merged (see Clashes). And give each child a reference to its parent, since a key alone only makes it wait for a parent whose key is provisional. Once that key is permanent, a child with no reference neither waits for its parent nor is stranded by it.
-
-A record's `Content` is a value of your own type, which `mark_sent` and `confirm` compare with `==`, and its references by name. **Put keys in the references,** since one that's inside the value isn't rewritten.
-
-| Call | What it does |
-|-|-|
-| `create(kind, content)` | Adds a record that the server will name, and returns its provisional key |
-| `add(key, content)` | Adds a new record under a key that you choose or build |
-| `update(key, content)` | Replaces a record's content, which then has to be sent |
-| `delete(keys)` | Marks records as deleted, which then has to be sent (see Deletions) |
-| `load(key, content)` | Stores a record from the server, merging it with any unsent edits. A deleted one stays deleted, and a rejected creation gets the load refused |
-| `remove(keys)` | Forgets records here, and any deletions of them, without telling the server. A new one has to go together with those that depend on it |
-| `clear_synced(kinds)` | Forgets the synced records of those kinds, without telling the server, and returns their keys (see Clearing out after a sync) |
-| `get(key)`, `resolve(key)` | The record, and the key as it is now |
-| `all()`, `referrers(key)` | Every record, and the others that refer to a key. While a key is provisional, that includes those that have it inside a compound key |
-| `ready()` | The creations, edits and deletions to send now, in any order |
-| `mark_sent(outgoing)` | Notes that the server accepted one. Edits and deletions made meanwhile still have to be sent |
-| `confirm(provisional, permanent)` | Rewrites and merges, or refuses (see Merges and Clashes). Keys can be confirmed in any order |
-| `retire(provisional)` | Forgets a confirmed key, so that it and the keys built from it find nothing |
-| `reject(key)`, `retry(key)` | Notes that the server won't create or delete a record, and lets it be sent again |
-| `waiting()`, `stranded()`, `rejected()` | With `ready()`, these list each record that has unsent changes or whose key isn't permanent, once |
-| `snapshot()`, `Records.restore(saved, merge)` | The collection as data that can be written as JSON or bytes, and back |
-
-A call that can't be done fails with a `Refusal`, and `restore` with `Damaged`. Read a snapshot's JSON with `json.decode_strict`, since `json.decode` skips a field whose name is damaged, which can drop a record's references or its deletion.
-
-Call `mark_sent` before `confirm`, or the record may be sent once more, as an update. A record stays ready until it's marked, so finish one batch before you ask for the next. If a reply is lost, a creation is sent again, so have your server recognize repeats, as by the device's id and the provisional key. It has to store a repeat's content, which may have been edited since.
-
-**If a record was marked as sent after you began to fetch it, fetch it again,** and don't load that copy. A load can't know how old its copy is, and it replaces a record that has no changes. So the old copy would undo the edit that was sent, and leave nothing to send.
-
-**Save a snapshot before each batch, and don't send the batch if saving fails,** as `sync` does under Deletions. Once for a whole sync isn't enough. In an older snapshot, a line that the server has stored may still be under its order's provisional key, and so count as never sent. If you then delete it, no deletion is sent, no list shows it, and the server keeps it. A collection restored from an older snapshot also doesn't know of the keys issued since, and issues them again. If you do go back to an older one, drop the answers to what was sent since, as their keys may now name other records.
-
-`confirm` visits only the references that it rewrites and the records that it moves or merges, and the lists of ready, waiting, stranded and rejected records read them all. Creating, merging, confirming and restoring 100,000 orders with a line each takes a second or two and 300 MB. `clear_synced` reads every record too, and loading and clearing that many takes under a second.
-
-## The key that a refusal holds
-| Refusal | Its key |
-|-|-|
-| `not_found`, `no_parts`, `not_provisional`, `not_confirmed` | The one at fault, as you gave it |
-| `already_exists`, `already_created`, `wrong_kind` | The one at fault, as it is now |
-| `not_permanent` | The same, or for a loaded record's own key, a provisional key in it |
-| `unknown_provisional` | The provisional key that was retired, removed or never issued |
-| `already_confirmed` | The permanent key that was confirmed first |
-| `still_needed` | That of a record that would stay, and needs one that would go |
-| `clash` | One that two new records would share, or a deleted record and a live one |
-| `rejected` | That of the rejected creation, as it is now, or of any one of several |
-| `deleted` | That of the deleted record, as it is now |
-
-## Keys that come later
-A record that was sent under a provisional key is on `waiting` until it's confirmed, rejected or removed. It isn't sent again, and an edit to it waits for the permanent key. Its `has_changes` is false unless it was edited or deleted. After a restart, pick these records out and ask your server for their keys:
-
-```stet
-fn awaits_key(record: Record<Text>) -> Bool {
-  record.key.is_provisional() and record.creation == :accepted
+  record.key
 }
 
-// ask_server returns none for a record that has no number yet.
-fn ask_for_keys(edit book: Records<Text>, ask_server: fn(RecordKey) -> RecordKey?) {
-  for record in book.waiting().filter(awaits_key) {
-    if ask_server(record.key) is some(permanent) { book.confirm(record.key, permanent) }
-  }
-}
-```
+fn erase(_key: RecordKey) -> Bool { true }
 
-If an edit has stranded such a record, it's on `stranded` alone, where the same test picks it out.
-
-## Deletions
-`delete(keys)` marks records as deleted. Each is still found, and still among `all` and `referrers`, so leave those that are `is_deleted()` off your screens. Its deletion replaces its edits, and it loses its references to keys that aren't permanent. A rejected creation goes at once, as does a record whose compound key still holds a provisional key.
-
-Delete a record together with its live referrers, or that's refused with `:still_needed`. From then on, updating it, adding a record under its key, and creating, adding or updating a referrer are refused with `:deleted`. Loads are accepted, and the record stays deleted.
-
-A deletion comes in the ready list, and the record goes once that's marked as sent:
-
-```stet
 // Sends all that it can, and returns the keys of the edits that the server refused.
 // `save` and `erase` stand for your requests. `save` returns the record's permanent key, or none if
 // the server won't create or change it, and `erase` returns false if the server won't delete it.
@@ -144,51 +87,106 @@ fn sync<E>(
     }
   }
 }
-```
 
-**Your server must accept a repeated deletion,** since one is sent again if its reply is lost. Nothing is remembered of a record that has gone, so from then on, don't load a copy that you fetched earlier, or mark an earlier creation or edit of it. Either would say that the server has it.
-
-A deletion waits while the server's copy of another record here may refer to it. That's so if the other refers to it now, or has unsent changes and has held or been loaded with such a reference since it last had none. A rejected creation doesn't count. So an order's deletion follows those of its lines, and the edit that moved its shipment elsewhere. A snapshot from before `delete` was added only knows its records' present references, so send its edits before you delete what they used to refer to.
-
-A rejected deletion is on `rejected`, still deleted, until you retry or remove it. A deletion that waits for it, or for a stranded record, is on `stranded`. To undo a deletion, `remove` the record and load it again.
-
-### Records that the server may not have
-A deletion also waits until the server is known to have the record under a permanent key, by a mark, a confirmation or a load. The collection can't tell whether a creation is on its way, and never lists a deleted record's creation again. So **`remove` a record that you know was never sent,** since its deletion would wait for good. For the others, ask your server, once no request is still on its way:
-
-```stet
-fn is_in_doubt(record: Record<Text>) -> Bool {
-  record.is_deleted() and (record.creation != :accepted or record.key.is_provisional())
-}
-
-// ask_server returns the record's permanent key and content, or none if it was never created.
-fn ask_about_deleted(
-  edit book: Records<Text>,
-  ask_server: fn(RecordKey) -> (RecordKey, Content<Text>)?,
-) {
-  for record in book.all().filter(is_in_doubt) {
-    if ask_server(record.key) is some((permanent, content)) {
-      if record.key.is_provisional() { book.confirm(record.key, permanent) }
-      book.load(permanent, content)
-    } else {
-      book.reject(record.key)  // The record goes.
-    }
+// Called when two records turn out to be the same one. Either or both may have unsent edits.
+fn merge(local: Record<Text>, loaded: Record<Text>) -> Content<Text> {
+  if not local.has_changes and not loaded.has_changes {
+    // Keep the one that was set later.
+    return if local.revision > loaded.revision { local.content } else { loaded.content }
   }
+
+  if not local.has_changes { return loaded.content }
+  if not loaded.has_changes { return local.content }
+  var both = Content { ..local.content, value: "{local.content.value}; {loaded.content.value}" }
+  for name, target in loaded.content.references { both.references[name] = target }
+  both
 }
 ```
 
-### Circles
-**Deletions that wait for each other in a circle stay waiting.** To avoid that, update one of the records to take its reference out, and send that edit before you delete them. If they're already deleted, `remove` one, load it again, update it without its references to deleted records, send that, and delete it again. If your server can delete them all in one request, you can instead make that request yourself and `remove` them.
+Its first run prints this, where `?1` stands for the number that the order doesn't have yet:
 
-## Refused edits
-Only a creation or a deletion can be rejected. An edit that the server refuses stays ready, and still holds back the deletion of whatever its record referred to. The sample `sync` offers it once in each sync, sends everything else, and returns its key. Show those keys to the user, who has two ways on:
-- **To correct the edit,** `update` the record, and sync again.
-- **To give it up,** fetch the server's copy, and then `remove` the record and `load` that copy. A load alone would merge the copy with the edit. Don't sync between the two calls, since a deletion only waits for records that are here.
+```text
+saving order/?1
+saving line/1001/1
+line/?1/1 is now line/1001/1
+```
+
+demo/samples.stet has this `sync` and `merge`, and the other samples on this page. demo/main.stet syncs with them, with a rejection and a deletion.
+
+### Rules for a safe sync
+**Save a snapshot before each batch, and don't send the batch if saving fails,** as `sync` does. Once for a whole sync isn't enough, since a restart would then [go back to an older snapshot](#going-back-to-an-older-snapshot), which can lose a deletion and issue keys again.
+
+**Read a snapshot's JSON with `json.decode_strict`.** Plain `json.decode` skips a field whose name is damaged, which can drop a record's references or its deletion.
+
+**Finish one batch before you ask for the next,** since a record stays ready until it's marked as sent. Call `mark_sent` before `confirm`, or the record may be sent once more, as an update.
+
+**Your server must accept repeats,** since a creation or a deletion is sent again if its reply is lost. Have it recognize a repeated creation, as by the device's id and the provisional key. It has to store a repeat's content, which may have been edited since.
+
+**A request that gets no answer isn't a refusal,** so don't return none from `save` or false from `erase` for one. Let the sync fail instead, by adding `fails E` to the types of its `save` and `erase`. What wasn't marked is sent again by the next sync.
+
+**Where you can, finish a sync before you fetch and load.** Otherwise a stale copy can [win over your edit](#merges).
+
+**If a record was marked as sent after you began to fetch it, fetch it again,** and don't load that copy. A load can't know how old its copy is, and it replaces a record that has no changes. So the old copy would undo the edit that was sent, and leave nothing to send.
+
+## Keys and records
+A `RecordKey` is a kind, such as "order", and one or more parts, each a number or a text. Make one with `RecordKey.number` or `RecordKey.named`, or build a *compound* key from a parent's with `key.child(kind, more_parts)`. A provisional key stands for a whole permanent key, which may itself be compound. Use it only with the collection that issued it, since in another it can find a different record.
+
+A record's `Content` is a value of your own type, which `mark_sent` and `confirm` compare with `==`, and its references by name. **Put keys in the references,** since one that's inside the value isn't rewritten.
+
+**Give the children of different kinds of parent different kinds.** A compound key keeps its parent's parts, but not its kind. So note 1 of order/7 and note 1 of invoice/7 would both be note/7/1, and they'd [clash or get merged](#clashes).
+
+**Give each child a reference to its parent.** A key alone only makes it wait for a parent whose key is provisional. Once that key is permanent, a child with no reference neither waits for its parent nor is stranded by it.
+
+### The four lists
+Each record that has unsent changes, or whose key isn't permanent, is on exactly one of these lists.
+
+| List | What's on it |
+|-|-|
+| `ready()` | The creations, edits and deletions to send now, in any order |
+| `waiting()` | The records that wait for a permanent key, or for another record to be sent |
+| `rejected()` | The records that the server wouldn't create or delete |
+| `stranded()` | The records that can't be sent because of a rejected one |
+
+### The other calls
+| Call | What it does |
+|-|-|
+| `create(kind, content)` | Adds a record that the server will name, and returns its provisional key |
+| `add(key, content)` | Adds a new record under a key that you choose or build |
+| `update(key, content)` | Replaces a record's content, which then has to be sent |
+| `delete(keys)` | Marks records as [deleted](#deleting-records), which then has to be sent |
+| `load(key, content)` | Stores a record from the server, merging it with any unsent edits. A deleted one stays deleted, and a rejected creation gets the load refused |
+| `remove(keys)` | Forgets records here, and any deletions of them, without telling the server. A new one has to go together with those that depend on it |
+| `clear_synced(kinds)` | [Forgets the synced records](#clearing-out-after-a-sync) of those kinds, without telling the server, and returns their keys |
+| `get(key)`, `resolve(key)` | Return the record, and the key as it is now |
+| `all()`, `referrers(key)` | Return every record, and the others that refer to a key. While a key is provisional, that includes those that have it inside a compound key |
+| `mark_sent(outgoing)` | Notes that the server accepted one from the ready list. Edits and deletions made meanwhile still have to be sent |
+| `confirm(provisional, permanent)` | Rewrites the key and [merges](#merges) records, or [refuses](#clashes). Keys can be confirmed in any order |
+| `retire(provisional)` | Forgets a confirmed key, so that it and the keys built from it find nothing |
+| `reject(key)`, `retry(key)` | Note that the server won't create or delete a record, and let it be sent again |
+| `snapshot()`, `Records.restore(saved, merge)` | Turn the collection into data that can be written as JSON or bytes, and back |
+
+A call that can't be done changes nothing, and fails with a [`Refusal`](#the-key-that-a-refusal-holds). `restore` fails with `Damaged`.
+
+## Deleting records
+`delete(keys)` marks records as deleted. Each is still found, and still among `all` and `referrers`, so leave those that are `is_deleted()` off your screens. Its deletion replaces its edits, and it loses its references to keys that aren't permanent. A rejected creation goes at once, as does a record whose compound key still holds a provisional key.
+
+Delete a record together with its live referrers, or that's refused with `:still_needed`. From then on, updating it, adding a record under its key, and creating, adding or updating a referrer are refused with `:deleted`. Loads are accepted, and the record stays deleted.
+
+A deletion comes in the ready list, so `sync` sends it, and the record goes once that's marked as sent. **Nothing is remembered of a record that has gone.** So from then on, don't load a copy that you fetched earlier, or mark an earlier creation or edit of it. Either would say that the server has it.
+
+A deletion waits while the server's copy of another record here may refer to it. That's so if the other refers to it now, or has unsent changes and has held or been loaded with such a reference since it last had none. A rejected creation doesn't count. So an order's deletion follows those of its lines, and the edit that moved its shipment elsewhere.
+
+A deletion also waits until the server is known to have the record. So **`remove` a record that you know was never sent,** since its deletion would wait for good. If you can't be sure, [ask the server](#deleted-records-that-the-server-may-not-have).
+
+A rejected deletion is on `rejected`, still deleted, until you retry or remove it. A deletion that waits for it, or for a stranded record, is on `stranded`.
+
+To undo a deletion, `remove` the record and load it again.
 
 ## Clearing out after a sync
 Every record that you've sent or loaded stays in memory and in each snapshot. `clear_synced(kinds)` forgets those of the given kinds that are *synced*, which means that the key is permanent and there are no unsent changes. It returns their keys, in the order of the other lists, and is never refused. Kinds match exactly.
 
 ```stet
-// `sync` is the loop under Deletions, and `issued` holds the keys that `create` has returned.
+// `sync` is the loop in the first example, and `issued` holds the keys that `create` has returned.
 fn sync_and_clear<E>(
   edit book: Records<Text>,
   edit issued: List<RecordKey>,
@@ -218,26 +216,106 @@ A synced record stays in two cases:
 
 Being referred to doesn't keep a record, and references to it stay as they are. To update or delete a forgotten record, load it again, which needs no merge. A deletion only waits for records that are here, so **load an order's lines again before you delete it.**
 
-## Merges
-When `confirm` merges two live records, nothing can always tell which half the server holds. So **the result has to be sent,** unless neither half had changes, and both halves and the result have the same value and references. As in `mark_sent`, any two values that hold a NaN count as the same. Until it's sent, the result holds back the deletion of whatever either half referred to.
-
-**Sending the result can replace a newer copy on the server.** That may be another device's, or your own. Given two halves without changes, the sample `merge` keeps the one that was set later here, which has the higher `revision`. So if a creation's reply is lost, and you edit the record and only then load the server's copy, that copy wins over your edit. Where you can, finish a sync before you fetch and load.
+## When a sync goes wrong
 
 ### Rejected creations
+When the server won't create a record, it goes on `rejected`, and the records that depend on it go on `stranded`. You can `update` and `retry` it, which frees them, or give it up, and `remove` it together with them.
+
 A creation is often rejected because its key is taken, so the server's record may be someone else's. `load` is therefore refused with `:rejected(key)` if the key's creation is rejected. So is a `confirm` that would merge a rejected creation with a record that the server has, counting the one that's being confirmed, unless it's refused as a clash. There are two ways on:
 - **If it's the same record,** `retry` yours and repeat the call. The two are merged, and the result has to be sent.
 - **If it isn't,** `remove` yours, along with any records that depend on it, and repeat the call. If you still want them, add them again, yours under another key. To keep one that only refers to yours, first `update` it without that reference.
 
-The sample `sync` fails if one of its confirmations is refused, whether as rejected or as a clash. That record then awaits its key (see Keys that come later), and the next sync goes on without it.
+### Refused edits
+Only a creation or a deletion can be rejected. An edit that the server refuses stays ready, and still holds back the deletion of whatever its record referred to. The sample `sync` offers it once in each sync, sends everything else, and returns its key. Show those keys to the user, who has two ways on:
+- **To correct the edit,** `update` the record, and sync again.
+- **To give it up,** fetch the server's copy, and then `remove` the record and `load` that copy. A load alone would merge the copy with the edit. Don't sync between the two calls, since a deletion only waits for records that are here.
 
-## Clashes
+### Keys that come later
+A record that was sent under a provisional key is on `waiting` until it's confirmed, rejected or removed. It isn't sent again, and an edit to it waits for the permanent key. Its `has_changes` is false unless it was edited or deleted. After a restart, pick these records out and ask your server for their keys:
+
+```stet
+fn awaits_key(record: Record<Text>) -> Bool {
+  record.key.is_provisional() and record.creation == :accepted
+}
+
+// ask_server returns none for a record that has no number yet.
+fn ask_for_keys(edit book: Records<Text>, ask_server: fn(RecordKey) -> RecordKey?) {
+  for record in book.waiting().filter(awaits_key) {
+    if ask_server(record.key) is some(permanent) { book.confirm(record.key, permanent) }
+  }
+}
+```
+
+If an edit has stranded such a record, it's on `stranded` alone, where the same test picks it out.
+
+The sample `sync` fails if one of its confirmations is refused, whether as rejected or as a clash. That record then awaits its key in the same way, and the next sync goes on without it.
+
+### Merges
+Your merge function is called when you load a record that has unsent edits, and when a confirmation gives two live records one key. The two records are the merge's *halves*.
+
+When `confirm` merges two live records, nothing can always tell which half the server holds. So **the result has to be sent,** unless neither half had changes, and both halves and the result have the same value and references. As in `mark_sent`, any two values that hold a NaN count as the same. Until it's sent, the result holds back the deletion of whatever either half referred to.
+
+**Sending the result can replace a newer copy on the server.** That may be another device's, or your own. Given two halves without changes, the sample `merge` keeps the one that was set later here, which has the higher `revision`. So if a creation's reply is lost, and you edit the record and only then load the server's copy, that copy wins over your edit. Where you can, finish a sync before you fetch and load.
+
+### Clashes
 A key can't say whether two records are really the same. So `confirm` is refused with `:clash(key)` if no record here has the permanent key that's being confirmed, and it would give one key to two records that the server lacks, whether unsent or rejected. The refusal holds the key that they'd share, or any one such key, and changes nothing.
 
 To get past it, `remove` one of the two, along with any records that depend on it. If you still want them, add them again, that one under another key. Then repeat the confirmation. `referrers(provisional)` includes each other record whose key it would change.
 
 Merging a deleted record with a live one is always a clash, unless the live one already has the permanent key and no unsent changes. Then, as when both are deleted, the result is deleted, and keeps the content of the one that had the key, without your merge function. If that one's deletion was rejected, it stays rejected. To get past such a clash, delete the live one too, or `remove` the deleted one.
 
-**Two live records are still merged** if the server has one of the two and the other isn't rejected, or if it has neither and the confirmed record is itself merged. So choose kinds that keep unrelated records apart, as above.
+**Two live records are still merged** if the server has one of the two and the other isn't rejected, or if it has neither and the confirmed record is itself merged. So choose kinds that keep unrelated records apart, as [Keys and records](#keys-and-records) says.
+
+### Deleted records that the server may not have
+A deletion waits until the server is known to have the record under a permanent key, by a mark, a confirmation or a load. The collection can't tell whether a creation is on its way, and never lists a deleted record's creation again. So ask your server about these records, once no request is still on its way:
+
+```stet
+fn is_in_doubt(record: Record<Text>) -> Bool {
+  record.is_deleted() and (record.creation != :accepted or record.key.is_provisional())
+}
+
+// ask_server returns the record's permanent key and content, or none if it was never created.
+fn ask_about_deleted(
+  edit book: Records<Text>,
+  ask_server: fn(RecordKey) -> (RecordKey, Content<Text>)?,
+) {
+  for record in book.all().filter(is_in_doubt) {
+    if ask_server(record.key) is some((permanent, content)) {
+      if record.key.is_provisional() { book.confirm(record.key, permanent) }
+      book.load(permanent, content)
+    } else {
+      book.reject(record.key)  // The record goes.
+    }
+  }
+}
+```
+
+### Deletions in a circle
+**Deletions that wait for each other in a circle stay waiting.** To avoid that, update one of the records to take its reference out, and send that edit before you delete them. If they're already deleted, `remove` one, load it again, update it without its references to deleted records, send that, and delete it again. If your server can delete them all in one request, you can instead make that request yourself and `remove` them.
+
+### Going back to an older snapshot
+Restoring an older snapshot drops all that was done since. In it, a line that the server has stored may still be under its order's provisional key, and so count as never sent. If you then delete it, no deletion is sent, no list shows it, and the server keeps it.
+
+The restored collection also doesn't know of the keys issued since, and issues them again. So if you do go back, **drop the answers to what was sent since,** as their keys may now name other records.
+
+### The key that a refusal holds
+| Refusal | Its key |
+|-|-|
+| `not_found`, `no_parts`, `not_provisional`, `not_confirmed` | The one at fault, as you gave it |
+| `already_exists`, `already_created`, `wrong_kind` | The one at fault, as it is now |
+| `not_permanent` | The same, or for a loaded record's own key, a provisional key in it |
+| `unknown_provisional` | The provisional key that was retired, removed or never issued |
+| `already_confirmed` | The permanent key that was confirmed first |
+| `still_needed` | That of a record that would stay, and needs one that would go |
+| `clash` | One that two new records would share, or a deleted record and a live one |
+| `rejected` | That of the rejected creation, as it is now, or of any one of several |
+| `deleted` | That of the deleted record, as it is now |
+
+## Other limits
+- A snapshot from before `delete` was added only knows its records' present references, so send its edits before you delete what they used to refer to.
+
+### Speed
+`confirm` visits only the references that it rewrites and the records that it moves or merges, and the lists of ready, waiting, stranded and rejected records read them all. Creating, merging, confirming and restoring 100,000 orders with a line each takes a second or two and 300 MB. `clear_synced` reads every record too, and loading and clearing that many takes under a second.
 
 ## What's proved
 These are numbered as the rules in NOTES.md are. They hold for calls that return, and are proved for values of Text or Int. The laws about several calls are in proved.stet.

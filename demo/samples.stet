@@ -76,7 +76,7 @@ pub fn ask_about_deleted(
   }
 }
 
-// `sync` is the loop under Deletions, and `issued` holds the keys that `create` has returned.
+// `sync` is the loop in the first example, and `issued` holds the keys that `create` has returned.
 pub fn sync_and_clear<E>(
   edit book: Records<Text>,
   edit issued: List<RecordKey>,
