@@ -126,7 +126,7 @@ demo/samples.stet has this `sync` and `merge`, and the other samples on this pag
 
 **Where you can, finish a sync before you fetch and load.** Otherwise a stale copy can [win over your edit](#merges).
 
-**If a record was marked as sent after you began to fetch it, fetch it again,** and don't load that copy. A load can't know how old its copy is, and it replaces a record that has no changes. So the old copy would undo the edit that was sent, and leave nothing to send.
+**If a record was marked as sent after you began to fetch it, fetch it again,** and don't load that copy. A load can't know how old its copy is, and it replaces a record that has no changes. So the old copy would undo the edit that was sent, leave nothing to send, and let you delete what that edit refers to.
 
 ## Keys and records
 A `RecordKey` is a kind, such as "order", and one or more parts, each a number or a text. Make one with `RecordKey.number` or `RecordKey.named`, or build a *compound* key from a parent's with `key.child(kind, more_parts)`. A provisional key stands for a whole permanent key, which may itself be compound. Use it only with the collection that issued it, since in another it can find a different record.
@@ -180,7 +180,7 @@ A deletion also waits until the server is known to have the record. So **`remove
 
 A rejected deletion is on `rejected`, still deleted, until you retry or remove it. A deletion that waits for it, or for a stranded record, is on `stranded`.
 
-To undo a deletion, `remove` the record and load it again.
+**To undo a deletion,** `remove` the record and load it again. Don't do that while the deletion is on its way, since marking it would then leave a record that counts as synced, though the server has deleted it. And don't sync between the two calls: if an order and its line are both deleted, the order's deletion is ready for as long as the line is missing.
 
 ## Clearing out after a sync
 Every record that you've sent or loaded stays in memory and in each snapshot. `clear_synced(kinds)` forgets those of the given kinds that are *synced*, which means that the key is permanent and there are no unsent changes. It returns their keys, in the order of the other lists, and is never refused. Kinds match exactly.
@@ -211,15 +211,21 @@ fn sync_and_clear<E>(
 ```
 
 A synced record stays in two cases:
-- **A provisional key was confirmed as its key, and you haven't retired it,** since that key has to keep finding it. This doesn't keep the records whose keys were built from that one, such as an order's lines. If you've lost track of such keys, `snapshot().confirmed` has the placeholder of each, whose key is `RecordKey { kind: placeholder.kind, parts: [:placeholder(placeholder)] }`.
+- **A provisional key was confirmed as its key, and you haven't retired it,** since that key has to keep finding it. That's so even if you removed the record and loaded it again. It doesn't keep the records whose keys were built from that one, such as an order's lines, so a key like line/?1/1 can come to find nothing. If you've lost track of such keys, `snapshot().confirmed` has the placeholder of each, whose key is `RecordKey { kind: placeholder.kind, parts: [:placeholder(placeholder)] }`.
 - **A deletion is waiting for it,** because it refers to the deleted record.
 
-Being referred to doesn't keep a record, and references to it stay as they are. To update or delete a forgotten record, load it again, which needs no merge. A deletion only waits for records that are here, so **load an order's lines again before you delete it.**
+Being referred to doesn't keep a record, and references to it stay as they are. To update or delete a forgotten record, load it again, which needs no merge. A deletion only waits for records that are here, so **load an order's lines again before you delete it.** A merge needs the record too: if you clear line/7/1, and a new order with a line 1 is then confirmed as order/7, that line replaces the server's without a merge.
+
+`sync_and_clear` reports permanent keys, after it has retired the provisional ones. So a screen that still holds order/?1 is told to take off order/7, and can no longer resolve its own key. If your screens hold provisional keys, `resolve` those between the sync and the retiring.
 
 ## When a sync goes wrong
 
 ### Rejected creations
 When the server won't create a record, it goes on `rejected`, and the records that depend on it go on `stranded`. You can `update` and `retry` it, which frees them, or give it up, and `remove` it together with them.
+
+**Look at the stranded records before you remove them all,** as the demo does. They can include your edits to the server's records, and the deletions that wait for those, which would be forgotten too. To keep such an edit, first `update` it without its reference to the rejected record.
+
+**A rejected creation is taken never to have reached the server.** If the server stored it, the reply was lost, and it then refuses the edited repeat, `sync` rejects a record that the server has. What the server's copy refers to can then be deleted, and deleting the record itself sends nothing.
 
 A creation is often rejected because its key is taken, so the server's record may be someone else's. `load` is therefore refused with `:rejected(key)` if the key's creation is rejected. So is a `confirm` that would merge a rejected creation with a record that the server has, counting the one that's being confirmed, unless it's refused as a clash. There are two ways on:
 - **If it's the same record,** `retry` yours and repeat the call. The two are merged, and the result has to be sent.
@@ -248,7 +254,7 @@ fn ask_for_keys(edit book: Records<Text>, ask_server: fn(RecordKey) -> RecordKey
 
 If an edit has stranded such a record, it's on `stranded` alone, where the same test picks it out.
 
-The sample `sync` fails if one of its confirmations is refused, whether as rejected or as a clash. That record then awaits its key in the same way, and the next sync goes on without it.
+The sample `sync` fails if one of its confirmations is refused, whether as rejected or as a clash. That record then awaits its key in the same way, and the next sync goes on without it. `ask_for_keys` fails likewise, so the records after that one get no key until you've dealt with the refusal.
 
 ### Merges
 Your merge function is called when you load a record that has unsent edits, and when a confirmation gives two live records one key. The two records are the merge's *halves*.
@@ -262,7 +268,11 @@ A key can't say whether two records are really the same. So `confirm` is refused
 
 To get past it, `remove` one of the two, along with any records that depend on it. If you still want them, add them again, that one under another key. Then repeat the confirmation. `referrers(provisional)` includes each other record whose key it would change.
 
-Merging a deleted record with a live one is always a clash, unless the live one already has the permanent key and no unsent changes. Then, as when both are deleted, the result is deleted, and keeps the content of the one that had the key, without your merge function. If that one's deletion was rejected, it stays rejected. To get past such a clash, delete the live one too, or `remove` the deleted one.
+The order of confirmations can decide between a merge and a clash. Say that order/7 is loaded, link/7/5 is unsent, and a new link's key is built from a new order's and a new product's. Confirming product/5 and then order/7 merges the two links, but the other way round, the second confirmation is refused.
+
+Merging a deleted record with a live one is always a clash, unless the live one already has the permanent key and no unsent changes. Then, as when both are deleted, the result is deleted, and keeps the content of the one that had the key, without your merge function. If that one's deletion was rejected, it stays rejected. To get past such a clash, delete the live one too, or `remove` the deleted one. That has two traps:
+- **Deleting a duplicate deletes the original.** If you delete a new customer, and it's then confirmed as customer/7, which you had loaded, the deletion of customer/7 is ready. To drop just your copy, `remove` it instead.
+- **A clash doesn't hold its deletion back,** so deal with it before you sync again. If you send the deletion of customer/7 and then repeat the confirmation, the new customer/7 counts as synced, though the server has just deleted that key.
 
 **Two live records are still merged** if the server has one of the two and the other isn't rejected, or if it has neither and the confirmed record is itself merged. So choose kinds that keep unrelated records apart, as [Keys and records](#keys-and-records) says.
 
@@ -290,6 +300,8 @@ fn ask_about_deleted(
 }
 ```
 
+**This can delete someone else's record.** If you add customer/ann and delete it before it's sent, while the server has another customer/ann, then asking makes that one's deletion ready. So `remove` what you know was never sent, before you ask.
+
 ### Deletions in a circle
 **Deletions that wait for each other in a circle stay waiting.** To avoid that, update one of the records to take its reference out, and send that edit before you delete them. If they're already deleted, `remove` one, load it again, update it without its references to deleted records, send that, and delete it again. If your server can delete them all in one request, you can instead make that request yourself and `remove` them.
 
@@ -312,10 +324,19 @@ The restored collection also doesn't know of the keys issued since, and issues t
 | `deleted` | That of the deleted record, as it is now |
 
 ## Other limits
+- A rejection doesn't say which content was refused. One that arrives after the user has corrected the record rejects the corrected one, which you then have to `retry`.
+- Once a deletion has been sent, a new record that refers to the deleted one is accepted, and is ready.
+- Different keys can print alike, such as the number 7 and the text "7", or the text "?1" and a provisional key. So compare keys, and not their text.
+- A snapshot has no checksum. `restore` refuses one that no collection could have made, but a changed byte can still take a record off the four lists unnoticed.
 - A snapshot from before `delete` was added only knows its records' present references, so send its edits before you delete what they used to refer to.
 
 ### Speed
 `confirm` visits only the references that it rewrites and the records that it moves or merges, and the lists of ready, waiting, stranded and rejected records read them all. Creating, merging, confirming and restoring 100,000 orders with a line each takes a second or two and 300 MB. `clear_synced` reads every record too, and loading and clearing that many takes under a second.
+
+Three unlikely shapes take quadratic time:
+- Syncing a chain of new records, each referring to the one before, needs a batch for each. For 10,000, that takes about a second, or ten with a snapshot before each batch, and longer to store those.
+- Confirming unsent records that each have a different reference as one and the same key takes about two seconds for 10,000.
+- Calling `referrers` for each target of one large record takes about two seconds for 10,000 references.
 
 ## What's proved
 These are numbered as the rules in NOTES.md are. They hold for calls that return, and are proved for values of Text or Int. The laws about several calls are in proved.stet.
