@@ -339,55 +339,75 @@ Three unlikely shapes take quadratic time:
 - Calling `referrers` for each target of one large record takes about two seconds for 10,000 references.
 
 ## What's proved
-These are numbered as the rules in NOTES.md are. They hold for calls that return, and are proved for values of Text or Int. The laws about several calls are in proved.stet.
+The compiler proves the thirteen rules below, which are numbered as in NOTES.md. Each is proved for every call that returns, in a collection whose values are Text or Int.
 
 **The proofs are about the collection, and take your merge function's result as right.** They don't show that it keeps an edit. Nor do they show that a record with nothing to send matches the server's copy, since a load can be out of date. This page's samples aren't proved.
 
-"Any later calls" includes `clear_synced`, and a restart from an up-to-date snapshot. A record *goes* when it's removed, when its deletion is marked as sent, or when it's deleted and its creation is rejected or can't have been sent.
+Two phrases come up often:
+- *Any later calls* includes `clear_synced`, and a restart from an up-to-date snapshot, but not going back to an older one. These laws about several calls are in proved.stet.
+- A record *goes* when it's removed, when its deletion is marked as sent, or when it's deleted and its creation is rejected or can't have been sent.
 
-1. **A confirmed key keeps finding its record,** through any later calls but its own `retire` and one that lets that very record go. Once retired, it finds nothing. This doesn't cover a key that's only built from it, such as a line's, whose record can be cleared.
-2. **A record is ready only if all its references are permanent,** and its own key is permanent or is the provisional key that it's to be created under. Unless it's deleted, such a record is ready exactly when it has changes, isn't rejected, and refers to no other record here that the server lacks. That goes for edits as well as new records.
-3. **Confirming a confirmed key as a different one is refused,** and every refused call changes nothing. Unless a counter of keys or revisions runs out, at 2^56, good calls are accepted:
-   - That's proved for `create`, `add`, `update`, `mark_sent`, `reject`, `retry`, the `retire` of a confirmed key and a repeated `confirm`. For `load` and a first `confirm`, it's proved when there's nothing to merge.
+1. **A confirmed key keeps finding its record,** through any later calls, until you retire it or that record goes. Once retired, it finds nothing. This doesn't cover a key that's only built from it, such as a line's, whose record can be cleared.
+2. **A record is ready only if all its references are permanent.**
+   - Its own key has to be permanent too, or be the provisional key that it's to be created under.
+   - A live record with such keys is ready exactly when it has changes, isn't rejected, and refers to no other record here that the server lacks. That goes for edits as well as new records.
+3. **A refused call changes nothing, and confirming a confirmed key as a different one is refused.** Good calls are accepted, unless a counter of keys or revisions runs out, at 2^56.
+   - Acceptance is proved for `create`, `add`, `update`, `mark_sent`, `reject`, `retry`, the `retire` of a confirmed key and a repeated `confirm`. For `load` and a first `confirm`, it's proved when there's nothing to merge.
    - `remove` is only refused if a record isn't there, or is new and needed by one that would stay.
    - `delete` is only refused if a record isn't there, or would keep a live referrer.
-4. **A confirmation puts the permanent key in the provisional key's place,** in every key and reference, and no later call brings the provisional key back.
+4. **A confirmation puts the permanent key in the provisional key's place,** in every key and reference. No later call brings the provisional key back.
    - Every record is still there, with the other parts of its key in order, and none is made up.
-   - Records are merged only if they come to have the same key. When one record takes the key that another already has, and no third does, the result is what your merge function made of the two (for deleted ones, see 11). It counts as on the server exactly if either half did.
    - A record that isn't merged keeps its value, each of its references, its revision and its need to be sent. It's untouched if it didn't mention the key.
+   - Records are merged only if they come to have the same key.
+   - In a *simple* merge, one record takes the key that another already has, and no third does. If both are live, the result is what your merge function made of them. It counts as on the server exactly if either half did.
 5. **Unsent work isn't dropped or taken for sent.**
    - `create`, `add` and `update` store what they're given, with a new revision, and touch no other record. So does `load`, which stores the merge function's result if there were unsent edits.
-   - A merged record gets a new revision, and has to be sent if either half did. One that a confirmation merges counts as sent only if each half did, and has the same value and references as it. When one record takes the key that another already has, and no third does, it counts as sent exactly then.
-   - After an `update`, its key finds a record that has to be sent, through any later calls, including `mark_sent` of a batch that was listed just before. That ends if a later batch is marked, the record goes or a part of that key is retired.
-   - `mark_sent` only clears `has_changes` if the record has the references and the value that were sent, even after going back to an older snapshot. That leaves out a value that holds a NaN. An old mark can still make a different record with that key count as on the server, so drop the answers from before you went back.
+   - A merged record gets a new revision, and has to be sent if either half did.
+   - One that a confirmation merges counts as sent only if each half did, and has the same value and references as it. After a simple merge, it counts as sent exactly then.
+   - After an `update`, its key finds a record that has to be sent, through any later calls, even `mark_sent` of a batch that was listed just before. That ends if a later batch is marked, the record goes or a part of that key is retired.
+   - `mark_sent` only takes a record for sent if it has the references and the value that were sent. The proof leaves out a value that holds a NaN.
+   - That holds even after going back to an older snapshot. But an old mark can then make a different record with that key count as on the server, so drop the answers from before you went back.
    - `remove` takes just the records that it's given, and leaves nothing waiting for one of them.
    - A collection's own snapshot is always restored, with the same records and confirmed keys.
-6. **The stranded records are exactly those with changes that depend on a rejected one,** and aren't rejected themselves. A creation or an edit depends on the live records that it mentions and the server lacks, and a deletion on those that hold it back, each directly or through others. The search for them ends.
+6. **The stranded records are exactly those with changes that depend on a rejected one,** directly or through others, and aren't rejected themselves. The search for them always ends.
+   - A creation or an edit depends on the live records that it mentions and the server lacks.
+   - A deletion depends on the records that hold it back.
 7. **No provisional key is issued twice,** through any later calls.
-8. **A confirmation merges two records that the server lacks only if the confirmed record is itself merged.** Apart from 11, it's only refused as a clash if no record has its permanent key, and two that the server lacks would share the key that the refusal holds.
-9. **Each record that has changes, or whose key isn't permanent, is on exactly one** of the ready, waiting, stranded and rejected lists, and no other is on any.
-10. **A deletion is ready exactly when the server is known to have the record under a permanent key, the deletion isn't rejected, and no other record here refers to that key or remembers it.** Rejected creations don't count.
+8. **A confirmation merges two records that the server lacks only if the confirmed record is itself merged.** A clash between live records is only reported if no record has the permanent key, and two that the server lacks would share the key that the refusal holds.
+9. **Each record that has changes, or whose key isn't permanent, is on exactly one of the four lists.** No other record is on any.
+10. **A deletion waits until nothing here may still refer to its record.**
+    - It's ready exactly when the server is known to have the record under a permanent key, the deletion isn't rejected, and no other record here refers to that key or remembers it. Rejected creations don't count.
     - While a record has to be sent, it remembers each permanent key that it has referred to or been loaded with.
     - A merged record refers to or remembers each key that any of its halves did.
-11. **A deleted record stays deleted,** and the key that it was deleted under finds it, through any later calls, until it goes or a part of that key is retired. The lists hold records as they're stored, so it's only ever listed as deleted.
-    - `delete` marks or lets go just the live records that it's given, as Deletions says, and leaves none of them a live referrer. `create`, `add` and `update` never give a deleted record one.
+11. **A deleted record stays deleted,** through any later calls, and the key that it was deleted under finds it. That ends when it goes, or a part of that key is retired.
+    - The lists hold records as they're stored, so it's only ever listed as deleted.
+    - `delete` marks or lets go just the live records that it's given, as [Deleting records](#deleting-records) says, and leaves none of them a live referrer. `create`, `add` and `update` never give a deleted record one.
     - `mark_sent` of a deletion lets the record go if that's its present deletion, and otherwise changes nothing.
     - A confirmation is refused if it would merge a deleted record with a live one that moves or has changes. When a deleted record is merged, the result is deleted, with the content of the one that had the key.
-12. **`clear_synced` forgets just the records whose keys it returns.** Every other is as it was, and the same records are on each of the four lists just after it as just before it. They're exactly the synced records of the given kinds, once each, apart from any that refers to a deleted record or is still found by a provisional key that you haven't retired.
-13. **Only `retry` ends a creation's rejection,** and nothing that's rejected is ready. After any other call, the record has gone or is still rejected, and so is whatever it was merged into. A `confirm` is only refused as rejected for its own record, or for one that would be merged with a record that the server has.
+12. **`clear_synced` forgets just the records whose keys it returns.**
+    - Those are exactly the synced records of the given kinds, once each, apart from any that refers to a deleted record or is still found by a provisional key that you haven't retired.
+    - Every other record is as it was, and each of the four lists has the same records as just before.
+13. **Only `retry` ends a creation's rejection,** and nothing that's rejected is ready.
+    - After any other call, the record has gone or is still rejected, and so is whatever it was merged into.
+    - A `confirm` is only refused as rejected for its own record, or for one that would be merged with a record that the server has.
 
-`referrers` is also proved to list exactly the records that the table says.
-
-A refusal that holds a key is true of that key, and holds the one that its table says. For `load`'s `not_permanent`, the proof allows either the whole key or a provisional key in it. For a bad key from the merge function, it only shows that the function can return that key.
+Two smaller things are proved as well:
+- `referrers` lists exactly the records that [the table of calls](#the-other-calls) says.
+- A refusal that holds a key is true of that key, and holds the one that [its table](#the-key-that-a-refusal-holds) says. For `load`'s `not_permanent`, the proof allows either the whole key or a provisional key in it. For a bad key from the merge function, it only shows that the function can return that key.
 
 ## What's only tested
+Tests check these things, but no proof covers them:
 - What a merged record holds if both halves' keys changed, or if three or more records came to have one key.
-- That a record remembers no more keys than Deletions says, and that a rejected deletion stays rejected through a merge.
+- That a record remembers no more keys than [Deleting records](#deleting-records) says, and that a rejected deletion stays rejected through a merge.
 - That a good `load` or `confirm` is accepted when it merges, and which `Refusal` a bad call gets where the proofs allow several.
 - The order of the lists and of the keys that `clear_synced` returns, and that clearing keeps the lists in order.
 - Writing a snapshot as JSON or bytes.
 - That the sample `sync` saves before each batch, offers a refused edit once, sends all else and ends, and that the sample `merge` keeps the half that was set later.
 
-The tests compare the collection with a plain model on random steps, with up to three references given to a record and a merge function that may add another, and on each way that up to four records can come to one key. They also sync it with a strict fake server, amid edits, lost requests, keys that come later, rejections, loads, merges, retirements and restarts. A second such test adds deletions, and checks that the server is never left with a dangling reference. This page's `merge` and `sync` are run as they're written, amid lost replies, crashes at any request and refused edits.
+Besides single cases, there are four kinds of test:
+- The collection is compared with a plain model on random steps, with up to three references given to a record and a merge function that may add another. It's also compared on each way that up to four records can come to one key.
+- A simulated user syncs with a strict fake server, amid edits, lost requests, keys that come later, rejections, loads, merges, retirements and restarts. A second such test has deletions, and checks that the server is never left with a dangling reference.
+- This page's `merge` and `sync` are run as they're written, amid lost replies, crashes at any request and refused edits.
+- Scripts run the first example in a new project, and run collections of 100,000 records.
 
-At run time, `restore` checks each snapshot, and guards that only a bug could fail check the revision counter and lookups by stored keys. Going back to an older snapshot drops all that was done since, and rule 7 doesn't hold across it.
+At run time, `restore` checks each snapshot, and guards that only a bug could fail check the revision counter and lookups by stored keys.
