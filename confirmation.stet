@@ -84,12 +84,6 @@ fn Records.make_permanent<T: Owned + Copy + Equal>(
 fn Records.moving_keys(self, change: Change) -> List<RecordKey> {
   claim @moves_just(result, change)
 
-  prove every key, _ in @shelf.records {
-    if not key.holds(change.placeholder) { key.is_rewrite_of(key, change.permanent) }
-  } by {
-    keys.rewrite_leaves_alone(key, change.permanent)
-  }
-
   @shelf.keys_holding(change.placeholder)
 }
 

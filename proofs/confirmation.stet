@@ -38,8 +38,6 @@ proof fn rewrite_only_settles_content<T: Copy>(
       and every own: Placeholder {
         if target.holds(own) { earlier.holds(own) and own != change.placeholder }
       }
-  } by {
-    keys.rewrite_only_settles(before.references[name], target, change.permanent)
   }
 }
 
@@ -189,10 +187,6 @@ proof fn rewrite_leaves_sent_content<T: Copy + Equal>(
   require after.content.is_rewrite_of(before.content, permanent)
 
   claim after.is_sent_as_spec(content) == before.is_sent_as_spec(content)
-
-  prove every key: RecordKey {
-    if key.is_permanent() { key.is_rewrite_of(key, permanent) }
-  }
 
   prove before.has_changes or after.content.references == before.content.references
 }
