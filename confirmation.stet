@@ -142,15 +142,7 @@ fn Records.replacement<T: Owned + Copy + Equal>(
   plan: Plan<T>,
   change: Change,
 ) -> Record<T> fails Refusal {
-  proved require @can_carry_out(plan, change)
-    and @stores(record)
-    and record.key.holds(change.placeholder)
-  proved require every key: RecordKey { not @deletion_clash_at(key, change.permanent) }
-  proved require @revives_none(change.permanent)
-  proved require every _, each in plan.replacements { each.is_deleted() == record.is_deleted() }
-  proved require every key, each in plan.replacements {
-    @brings(each.creation, key, change.permanent)
-  }
+  proved require @can_carry_out(plan, change) and @can_move_next(record, plan, change)
 
   claim if fails refusal { refusal == :exhausted or @faults_merge(refusal) }
   claim if succeeds {
@@ -193,28 +185,15 @@ fn Records.replacement<T: Owned + Copy + Equal>(
     }
   }
 
-  proof deleted_moves_alone(self, record, change.placeholder)
   var moved = record.rewritten(change.permanent)
   if record.key == change.placeholder.key() { moved.creation = :accepted }
-  prove moved.creation == record.creation_after(change.permanent)
-  prove @brings(moved.creation, moved.key, change.permanent)
+  proof record_arrives(self, record, moved, plan, change)
 
   resident = plan.replacements.get(moved.key) else @shelf.records.get(moved.key) else return moved
-  prove moved.key != record.key and moved.key.is_rewrite_of(moved.key, change.permanent)
-  prove plan.replacements.has(moved.key) or @collide_at(moved.key, change.permanent)
   if plan.last_revision == Size.largest() { fail :exhausted }
-  prove not @deletion_clash_at(moved.key, change.permanent)
-  prove record.is_deleted() == resident.is_deleted() or not resident.has_changes
 
   // The record that's already there may mention the placeholder too.
   loaded = resident.rewritten(change.permanent)
-  prove resident.key == moved.key and not moved.key.holds(change.placeholder)
-  prove @brings(resident.creation, moved.key, change.permanent)
-  prove moved.creation == resident.creation
-    or moved.creation == :unsent
-    or resident.creation == :unsent
-  prove moved.continues(record, change.permanent, moved.revision)
-  prove loaded.is_redirect_of(resident, change.permanent)
   spec first = moved
   spec second = loaded
   after = @merged(moved, loaded, plan.last_revision + 1, change)
@@ -244,13 +223,13 @@ fn Records.merged<T: Owned + Copy + Equal>(
   kept = if local.is_deleted() { copy loaded.content } else { @admit_merge(local, loaded) }
   content = kept.rewritten(change.permanent)
 
+  // The server may hold either half, so there's nothing to send only if both are the same as this.
+  has_changes = not (local.is_sent_as(content) and loaded.is_sent_as(content))
   var joined = Record {
     key: loaded.key,
     content: kept,
     creation: records.merged_creation(local.creation, loaded.creation),
-    // The server may hold either half, so there's nothing to send only if both are the same as
-    // this.
-    has_changes: not (local.is_sent_as(content) and loaded.is_sent_as(content)),
+    has_changes,
     revision,
   }
 
@@ -258,7 +237,8 @@ fn Records.merged<T: Owned + Copy + Equal>(
     joined.deletion = Deletion { revision, is_rejected: loaded.is_rejected() }
   }
 
-  // What the merge left out is judged by what it returned, before the placeholder is rewritten.
+  // It remembers the halves' references that differ from those that the app's function returned, so
+  // it only takes the rewritten content after that.
   joined.inherit(local)
   joined.inherit(loaded)
   spec before = joined

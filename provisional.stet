@@ -11,7 +11,7 @@ part admission, clashes, confirmation, deletion, lookup, sending, storing
 // The words that claims use are in terms/, and lemmas are in proofs/. Neither is built into a
 // program.
 part terms/admission, terms/collection, terms/confirmation, terms/deletion, terms/sending
-part proofs/admission, proofs/confirmation, proofs/deletion, proofs/sending
+part proofs/admission, proofs/confirmation, proofs/deletion, proofs/merging, proofs/sending
 
 import ./keys
 import ./record as records

@@ -38,6 +38,17 @@ spec fn Records.can_carry_out<T: Owned + Copy + Equal>(
   }
 }
 
+// Whether this is a record that moves, and no merge that it could come to is one to refuse.
+spec fn Records.can_move_next(self, record: Record<T>, plan: Plan<T>, change: Change) -> Bool {
+  @stores(record)
+    and record.key.holds(change.placeholder)
+    and (every key: RecordKey { not @deletion_clash_at(key, change.permanent) })
+    and @revives_none(change.permanent)
+    and every key, each in plan.replacements {
+      each.is_deleted() == record.is_deleted() and @brings(each.creation, key, change.permanent)
+    }
+}
+
 // Whether one of the plan's records continues this one.
 spec fn Records.is_carried<T: Owned + Copy + Equal>(
   self,
