@@ -375,7 +375,7 @@ Two phrases come up often:
 7. **No provisional key is issued twice,** through any later calls.
 8. **A confirmation merges two records that the server lacks only if the confirmed record is itself merged.** A clash between live records is only reported if no record has the permanent key, and two that the server lacks would share the key that the refusal holds.
 9. **Each record that has changes, or whose key isn't permanent, is on exactly one of the four lists.** No other record is on any.
-10. **A deletion waits until nothing here may still refer to its record.**
+10. **A deletion waits for the records here that may still refer to it on the server.**
     - It's ready exactly when the server is known to have the record under a permanent key, the deletion isn't rejected, and no other record here refers to that key or remembers it. Rejected creations don't count.
     - While a record has to be sent, it remembers each permanent key that it has referred to or been loaded with.
     - A merged record refers to or remembers each key that any of its halves did.

@@ -34,7 +34,7 @@ fn Records.make_permanent<T: Owned + Copy + Equal>(
     every shared: RecordKey { not (old self).deletion_clash_at(shared, @confirmed) }
   }
 
-  claim if succeeds { @is_rewrite_of(old self) }
+  claim if succeeds { @is_rewrite_of(old self) and @keeps_halves_of(old self) }
   claim if succeeds { (old self).has_merged_for(self, placeholder) }
 
   claim if succeeds {
@@ -76,6 +76,7 @@ fn Records.make_permanent<T: Owned + Copy + Equal>(
   prove every _, record in @shelf.records { (old self).can_store(record, change) }
   prove every _, record in @shelf.records { record.revision <= @last_revision }
   proof plan_is_carried_out(old self, self, plan, change)
+  proof halves_are_kept(old self, self, placeholder)
   proof merges_are_stored(old self, @shelf.records, plan, change)
   proof clashes_agree(old self, change.permanent, @confirmed)
 }

@@ -549,7 +549,6 @@ pub fn Records.confirm<T: Owned + Copy + Equal>(
   if record.creation == :rejected { fail :rejected(provisional) }
   prove key == @resolve(permanent)
   @make_permanent(placeholder, key)
-  proof halves_are_kept(old self, self, placeholder)
   prove every each: RecordKey { @keeps_changes(old self, each) } by {
     changes_are_kept(old self, self, each)
   }

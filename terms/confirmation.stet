@@ -209,6 +209,7 @@ spec fn Records.is_rewrite_of<T: Owned + Copy + Equal>(self, earlier: Records<T>
 // Whether each record keeps the targets, the changes and the rejection of each earlier one that has
 // come to have its key.
 spec fn Records.keeps_halves_of<T: Owned + Copy + Equal>(self, earlier: Records<T>) -> Bool {
+  opaque
   every _, half in earlier.shelf.records {
     every key, after in @shelf.records {
       if key.is_rewrite_of(half.key, @confirmed) {
