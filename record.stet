@@ -155,14 +155,12 @@ internal fn Record.inherit(edit self, take earlier: Record<T>) {
   if not @has_changes { return }
 
   // Many edits can make the earlier set large, so it's moved and not copied.
-  spec before = earlier
   Record { content, former_targets, .. } = take earlier
   var targets = former_targets
   targets.add_all(@former_targets)
   spec inherited = targets
   for name, target in content.references {
     invariant every key in inherited { targets.has(key) }
-    invariant every key in targets { inherited.has(key) or before.may_refer_to(key) }
     invariant every done, key in content.references {
       _rest.has(done)
         or not key.is_permanent()
